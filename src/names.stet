@@ -1,0 +1,20 @@
+// The kinds of text that callers send.
+
+// An id that can go in an address as it is.
+pub type Slug = Text where is_slug(it), "must be 1 to 40 lower-case letters, digits or hyphens"
+
+pub type CityName = Text where is_phrase(it, 60), "must be one trimmed line of 1 to 60 bytes"
+
+pub fn is_slug(text: Str) -> Bool {
+  1 <= text.size <= 40 and text.bytes.all(byte => byte is 'a'..='z' | '0'..='9' | '-')
+}
+
+pub fn is_phrase(text: Str, max_bytes: Int) -> Bool {
+  1 <= text.size <= max_bytes
+    and text.trim() == text
+    and not text.char_list().any(char => char.is_unsafe_to_print())
+}
+
+expect is_slug("sao-paulo-2") and not is_slug("") and not is_slug("Lisbon") and not is_slug("a/b")
+expect is_phrase("São Paulo", 10) and not is_phrase("São Paulo", 9)
+expect ["", " ", "Porto ", "a\nb"].all(text => not is_phrase(text, 10))
