@@ -29,3 +29,43 @@ test "a city needs a known token, a plain id and a name" {
     expect feed().put("/cities/lisbon", lisbon).body == `{"id":"lisbon","name":"Lisbon"}`
   })
 }
+
+test "hotels are saved, listed by city and removed" {
+  with_server(() => {
+    ritz = `{"name":"Ritz","city":"lisbon","stars":5,"price":400,"features":["pool"]}`
+    expect feed().put("/hotels/ritz", ritz).text_at("error") == "unknown_city"
+    expect feed().put("/cities/lisbon", `{"name":"Lisbon"}`).status() == 200
+    expect feed().put("/hotels/ritz", ritz.replace("5", "6")).status() == 400
+    for id in ["ritz", "annex"] { expect feed().put("/hotels/{id}", ritz).status() == 200 }
+    expect feed().get("/hotels/ritz").body == `{"id":"ritz",` + ritz[1..]
+    expect feed().get("/cities").text_at("items.0.name") == "Lisbon"
+
+    first = feed().get("/cities/lisbon/hotels?limit=1")
+    expect first.text_at("items.0.id") == "annex"
+    rest = feed().get("/cities/lisbon/hotels?from={first.text_at("next")}")
+    expect rest.text_at("items.0.id") == "ritz" and rest.json_at("next") == "null"
+
+    expect feed().delete("/cities/lisbon").status() == 409
+    for id in ["ritz", "annex"] { expect feed().delete("/hotels/{id}").status() == 204 }
+    expect feed().delete("/hotels/ritz").status() == 404
+    expect feed().delete("/cities/lisbon").status() == 204
+    expect feed().get("/cities/lisbon/hotels").status() == 404
+  })
+}
+
+test "an import with one bad hotel saves none" {
+  with_server(() => {
+    _ = feed().put("/cities/lisbon", `{"name":"Lisbon"}`)
+    both = `
+      {"hotels":[
+      {"id":"a","name":"A","city":"lisbon","stars":3,"price":90,"features":[]},
+      {"id":"b","name":"B","city":"porto","stars":3,"price":90,"features":[]}]}
+      `
+
+    expect feed().post("/hotels", both).text_at("field") == "hotels[1].city"
+    expect feed().get("/hotels/a").status() == 404
+    _ = feed().put("/cities/porto", `{"name":"Porto"}`)
+    expect feed().post("/hotels", both).status() == 204
+    expect feed().get("/hotels/b").text_at("city") == "porto"
+  })
+}

@@ -1,27 +1,60 @@
 // The stored data, and the rules that every change to it has to pass.
 import server/saved_state { Tx }
 import server/store
+import ./hotel { Hotel }
 import ./names { CityName }
 
 const max_cities = 1_000
+const max_hotels = 100_000
+const max_hotels_in_city = 10_000
 
 pub data City { name: CityName }
 
-pub type State { pub cities: store.Table<Text, City> = store.Table() }
+pub type State {
+  pub cities: store.Table<Text, City> = store.Table(),
+  pub hotels: store.Table<Text, Hotel, store.InMemory, HotelIndexes> = store.Table(),
+}
+
 pub State is store.Tables
+
+pub data HotelIndexes { pub city: store.Index<Text> }
+
+HotelIndexes is store.Indexes<Text, Hotel> {
+  fn add_keys(edit self, _id: Text, hotel: Hotel) { @city.add(hotel.city) }
+}
 
 pub const database = saved_state.Database<State>.new()
 
 pub State is saved_state.Stored {
   // Breaking a rule that has a message gets 409. Routes rely on those, and don't test them again.
-  fn rules(_before: State, after: State, edit tx: Tx) {
+  fn rules(before: State, after: State, edit tx: Tx) {
     // A new table won't compile until it's listed here.
-    State { cities } = after
+    State { cities: _, hotels: _ } = after
 
-    tx.guard_rule(
-      "the quota of cities",
-      cities.size() <= max_cities,
-      message: "There are too many cities.",
-    )
+    guard_listings(before, after, edit tx)
   }
+}
+
+fn guard_listings(before: State, after: State, edit tx: Tx) {
+  city_exists =
+    after.hotels.all_new_values(before.hotels, hotel => hotel.city, city => after.cities.has(city))
+  tx.guard_rule("a hotel's city exists", city_exists)
+
+  none_stranded = after.cities.all_changes(before.cities, (id, _, city) => {
+    city is not none or after.hotels.count_by(it => it.city, id) == 0
+  })
+
+  tx.guard_rule("a city with hotels stays", none_stranded, message: "The city still has hotels.")
+
+  cities_fit = after.cities.size() <= max_cities
+  tx.guard_rule("the quota of cities", cities_fit, message: "There are too many cities.")
+
+  hotels_fit = after.hotels.size() <= max_hotels
+    and after.hotels.all_new_values(
+      before.hotels,
+      hotel => hotel.city,
+      city => after.hotels.count_by(it => it.city, city) <= max_hotels_in_city,
+    )
+
+  tx.guard_rule("the quotas of hotels", hotels_fit, message: "There are too many hotels.")
 }

@@ -1,0 +1,11 @@
+// How a long list is asked for and sent.
+import json { Json }
+import server/http
+
+pub type PageSize = Int where 1 <= it <= 200
+
+// `from` is the `next` of the previous reply.
+pub data Wanted is http.Query { from: Text = "", limit: PageSize = 50 }
+
+pub data Batch<T> { items: List<T>, next: Text? }
+pub Batch<T: Json> is Json { writes_null = true }
