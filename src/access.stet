@@ -12,6 +12,9 @@ pub const publisher_role = 3
 // Keeps the cities and hotels up to date.
 pub type Feed = verbs.HasRole<Text, feed_role>
 
+// Drafts filters and templates, and sees previews.
+pub type Editor = verbs.HasRole<Text, editor_role>
+
 pub type Tokens { feeds: config.Tokens, editors: config.Tokens, publishers: config.Tokens }
 
 // Only publishers are required, since they can do everything.

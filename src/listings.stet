@@ -16,12 +16,14 @@ pub fn add_routes(edit router: http.Router<Text>) {
   router.write("DELETE /cities/:id", delete_city)
   router.read("GET /cities/:id/hotels", list_hotels)
   router.read("GET /hotels/:id", show_hotel)
+
+  // allow(mass-assignment): the feed sets all of a hotel.
   router.write("PUT /hotels/:id", put_hotel)
   router.write("DELETE /hotels/:id", delete_hotel)
-  router.with(
-    http.Options { max_body: 4_000_000 },
-    group => group.write("POST /hotels", import_hotels),
-  )
+  router.with(http.Options { max_body: 4_000_000 }, group => {
+    // allow(mass-assignment): as above.
+    group.write("POST /hotels", import_hotels)
+  })
 }
 
 data CityBody is Json { name: CityName }

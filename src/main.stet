@@ -8,11 +8,13 @@ import server/config
 import server/http
 import server/saved_state
 import ./access
+import ./drafts
 import ./listings
 import ./state { database }
 
 fn add_routes(edit router: http.Router<Text>) {
   listings.add_routes(edit router)
+  drafts.add_routes(edit router)
   router.health("/healthz", () => true)
 }
 

@@ -18,6 +18,7 @@ fn signed_in(name: Str) -> TestClient {
 }
 
 fn feed() -> TestClient { signed_in("feed") }
+fn editor() -> TestClient { signed_in("editor") }
 
 test "a city needs a known token, a plain id and a name" {
   with_server(() => {
@@ -67,5 +68,18 @@ test "an import with one bad hotel saves none" {
     _ = feed().put("/cities/porto", `{"name":"Porto"}`)
     expect feed().post("/hotels", both).status() == 204
     expect feed().get("/hotels/b").text_at("city") == "porto"
+  })
+}
+
+test "editors keep the permitted filters" {
+  with_server(() => {
+    budget = `{"wording":"budget","condition":{"max_price":80}}`
+    expect feed().put("/filters/budget", budget).status() == 403
+    expect editor().put("/filters/budget", budget.replace("80", "0")).status() == 400
+    expect editor().put("/filters/budget", budget.replace("max_", "min_")).status() == 400
+    expect editor().put("/filters/budget", budget).status() == 200
+    expect editor().get("/filters").json_at("items.0") == `{"id":"budget",` + budget[1..]
+    expect editor().delete("/filters/budget").status() == 204
+    expect editor().delete("/filters/budget").status() == 404
   })
 }

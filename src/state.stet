@@ -3,16 +3,19 @@ import server/saved_state { Tx }
 import server/store
 import ./hotel { Hotel }
 import ./names { CityName }
+import ./template { Filter }
 
 const max_cities = 1_000
 const max_hotels = 100_000
 const max_hotels_in_city = 10_000
+const max_filters = 200
 
 pub data City { name: CityName }
 
 pub type State {
   pub cities: store.Table<Text, City> = store.Table(),
   pub hotels: store.Table<Text, Hotel, store.InMemory, HotelIndexes> = store.Table(),
+  pub filters: store.Table<Text, Filter> = store.Table(),
 }
 
 pub State is store.Tables
@@ -29,9 +32,10 @@ pub State is saved_state.Stored {
   // Breaking a rule that has a message gets 409. Routes rely on those, and don't test them again.
   fn rules(before: State, after: State, edit tx: Tx) {
     // A new table won't compile until it's listed here.
-    State { cities: _, hotels: _ } = after
+    State { cities: _, hotels: _, filters: _ } = after
 
     guard_listings(before, after, edit tx)
+    guard_drafts(after, edit tx)
   }
 }
 
@@ -57,4 +61,9 @@ fn guard_listings(before: State, after: State, edit tx: Tx) {
     )
 
   tx.guard_rule("the quotas of hotels", hotels_fit, message: "There are too many hotels.")
+}
+
+fn guard_drafts(after: State, edit tx: Tx) {
+  filters_fit = after.filters.size() <= max_filters
+  tx.guard_rule("the quota of filters", filters_fit, message: "There are too many filters.")
 }

@@ -1,0 +1,44 @@
+// The routes for what editors draft. None of it is seen by the public until it's released.
+import error
+import format { Flat }
+import json { Json }
+import server/http { Request, Response }
+import server/verbs { Verbs }
+import ./access { Editor }
+import ./names { Slug }
+import ./paging { Batch, Wanted }
+import ./state { database }
+import ./template { Filter }
+
+pub fn add_routes(edit router: http.Router<Text>) {
+  router.read("GET /filters", list_filters)
+
+  // allow(mass-assignment): an editor sets all of a filter.
+  router.write("PUT /filters/:id", put_filter)
+  router.write("DELETE /filters/:id", delete_filter)
+}
+
+data FilterReply is Json { id: Text, filter: Flat<Filter> }
+
+fn list_filters(_: Editor, request: Request, wanted: Wanted) -> Batch<FilterReply> {
+  database.read(request, state => {
+    page = state.filters.all()
+      .page(wanted.from, wanted.limit, (id, filter) => FilterReply { id, filter: Flat(filter) })
+    Batch { items: page.items, next: page.next }
+  })
+}
+
+fn put_filter(editor: Editor, request: Request, id: Slug, filter: Filter) -> Response {
+  database.write(request, editor.caller, (state, _) => {
+    state.filters.put(id, filter)
+    http.json_of(200, FilterReply { id, filter: Flat(filter) })
+  })
+}
+
+fn delete_filter(editor: Editor, request: Request, id: Slug) -> Response {
+  database.write(request, editor.caller, (state, _) => {
+    if not state.filters.has(id) { fail error.not_found() }
+    state.filters.remove(id)
+    http.empty(204)
+  })
+}
