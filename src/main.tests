@@ -83,3 +83,19 @@ test "editors keep the permitted filters" {
     expect editor().delete("/filters/budget").status() == 404
   })
 }
+
+test "a template uses only permitted filters, which then can't be removed" {
+  with_server(() => {
+    amenity = `{"pattern":"Hotels with {a} in {city}","slots":{"a":["pool"]}}`
+    expect editor().put("/templates/amenity", amenity).text_at("field") == "slots.a[0]"
+    _ = editor().put("/filters/pool", `{"wording":"pools","condition":{"feature":"pool"}}`)
+    expect editor().put("/templates/amenity", amenity.replace("with", "without")).status() == 400
+    expect editor().put("/templates/amenity", amenity.replace(`{a}`, `{b}`)).status() == 400
+    expect editor().put("/templates/amenity", amenity).status() == 200
+    expect editor().get("/templates").json_at("items.0") == `{"id":"amenity",` + amenity[1..]
+
+    expect editor().delete("/filters/pool").status() == 409
+    expect editor().delete("/templates/amenity").status() == 204
+    expect editor().delete("/filters/pool").status() == 204
+  })
+}

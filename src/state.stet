@@ -3,12 +3,13 @@ import server/saved_state { Tx }
 import server/store
 import ./hotel { Hotel }
 import ./names { CityName }
-import ./template { Filter }
+import ./template { Filter, Template }
 
 const max_cities = 1_000
 const max_hotels = 100_000
 const max_hotels_in_city = 10_000
 const max_filters = 200
+const max_combinations = 1_000
 
 pub data City { name: CityName }
 
@@ -16,6 +17,7 @@ pub type State {
   pub cities: store.Table<Text, City> = store.Table(),
   pub hotels: store.Table<Text, Hotel, store.InMemory, HotelIndexes> = store.Table(),
   pub filters: store.Table<Text, Filter> = store.Table(),
+  pub templates: store.Table<Text, Template> = store.Table(),
 }
 
 pub State is store.Tables
@@ -32,10 +34,10 @@ pub State is saved_state.Stored {
   // Breaking a rule that has a message gets 409. Routes rely on those, and don't test them again.
   fn rules(before: State, after: State, edit tx: Tx) {
     // A new table won't compile until it's listed here.
-    State { cities: _, hotels: _, filters: _ } = after
+    State { cities: _, hotels: _, filters: _, templates: _ } = after
 
     guard_listings(before, after, edit tx)
-    guard_drafts(after, edit tx)
+    guard_drafts(before, after, edit tx)
   }
 }
 
@@ -63,7 +65,30 @@ fn guard_listings(before: State, after: State, edit tx: Tx) {
   tx.guard_rule("the quotas of hotels", hotels_fit, message: "There are too many hotels.")
 }
 
-fn guard_drafts(after: State, edit tx: Tx) {
+fn guard_drafts(before: State, after: State, edit tx: Tx) {
   filters_fit = after.filters.size() <= max_filters
   tx.guard_rule("the quota of filters", filters_fit, message: "There are too many filters.")
+
+  filters_exist = after.templates.all_new_values(
+    before.templates,
+    template => template.filter_ids(),
+    ids => ids.all(id => after.filters.has(id)),
+  )
+  tx.guard_rule("a template's filters exist", filters_exist)
+
+  none_in_use = after.filters.all_changes(before.filters, (id, _, filter) => {
+    filter is not none or after.templates.all().values().all(it => not it.filter_ids().has(id))
+  })
+
+  tx.guard_rule("a filter in use stays", none_in_use, message: "A template uses the filter.")
+
+  combinations_fit = after.templates.all_changes(before.templates, (_, _, _) => {
+    after.templates.all().values().sum(it => it.combination_count()) <= max_combinations
+  })
+
+  tx.guard_rule(
+    "the quota of combinations",
+    combinations_fit,
+    message: "The templates allow too many combinations.",
+  )
 }

@@ -28,3 +28,32 @@ test "cities and hotels have quotas" {
   expect is_allowed(state => add_hotels(edit state, "lisbon", 10_000))
   expect not is_allowed(state => add_hotels(edit state, "lisbon", 10_001))
 }
+
+fn add_filters(edit state: State, count: Int) {
+  for n in 0..count {
+    state.filters.put("f{n}", Filter { wording: "x", condition: :feature("x") })
+  }
+}
+
+// Adds templates that each allow 100 combinations of the filter f0.
+fn add_templates(edit state: State, count: Int) {
+  slots = Map<Text, template.Choices>.of_pairs([("a", List.filled(100, "f0"))])
+  for n in 0..count {
+    state.templates.put("t{n}", Template { pattern: `{a} {city}`, slots })
+  }
+}
+
+test "a template's filters exist" { expect not is_allowed(state => add_templates(edit state, 1)) }
+
+test "filters and combinations have quotas" {
+  expect is_allowed(state => {
+    add_filters(edit state, 200)
+    add_templates(edit state, 10)
+  })
+
+  expect not is_allowed(state => add_filters(edit state, 201))
+  expect not is_allowed(state => {
+    add_filters(edit state, 1)
+    add_templates(edit state, 11)
+  })
+}

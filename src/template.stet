@@ -1,9 +1,118 @@
-// What editors draft.
+// What editors draft, and the combinations of filters that it allows.
 import json { Json }
-import ./names { is_phrase }
-import ./search { Condition }
+import unicode
+import ./names { Slug, is_phrase, is_slug }
+import ./search { Condition, Search }
 
 pub type Wording = Text where is_phrase(it, 40), "must be one trimmed line of 1 to 40 bytes"
 
 // A condition that titles may use, and the words that say it there.
 pub data Filter is Json { wording: Wording, condition: Condition }
+
+// The only words that a pattern may have of its own. Any other, such as "cheap" or "without", could
+// put a promise in a title that no condition checks.
+const neutral_words: List<Text> = [
+  "a", "an", "and", "at", "for", "hotel", "hotels", "in", "offering", "places", "stay", "stays",
+  "the", "to", "where", "with",
+]
+
+const max_slots = 4
+
+// A title with slots, such as "{mood} hotels with {amenity} in {city}".
+pub type Pattern = Text
+  where is_pattern(it),
+    "must be at most 100 bytes of neutral words, one \{city} and up to 4 other slots"
+
+pub type Choices = List<Slug> where 1 <= it.size <= 200, "must list 1 to 200 filters"
+
+// `slots` has the ids of the filters that may fill each slot.
+pub data Template is Json { pattern: Pattern, slots: Map<Text, Choices> = Map() }
+  where fills_pattern(slots, pattern), "must list filters for just the slots in its pattern"
+
+// One way to fill a template, which can be tried in any city.
+pub data Combination { search: Search, before_city: Text, after_city: Text }
+
+fn slot_name(word: Str) -> Str? {
+  (try word.trim_suffix(",").strip_prefix("\{")).strip_suffix("}")
+}
+
+// The pattern's slots in order, apart from the city.
+fn filter_slots(pattern: Str) -> List<Str> {
+  pattern.split(' ').filter_map(word => slot_name(word)).filter(name => name != "city")
+}
+
+fn is_pattern(text: Str) -> Bool {
+  if text.size > 100 or text.count("\{city}") != 1 { return false }
+  slots = filter_slots(text)
+  slots.size <= max_slots
+    and slots.all(name => is_slug(name) and slots.count(other => other == name) == 1)
+    and text.split(' ').all(word => {
+      slot_name(word) is not none or neutral_words.has(word.trim_suffix(",").lower_ascii())
+    })
+}
+
+fn fills_pattern(slots: Map<Text, Choices>, pattern: Str) -> Bool {
+  names = filter_slots(pattern)
+  slots.size == names.size and names.all(name => slots.has(name))
+}
+
+pub fn Template.filter_ids(self) -> List<Slug> { @slots.values().flat_map(ids => copy ids) }
+
+// This includes any that `combinations` goes on to leave out.
+pub fn Template.combination_count(self) -> Int {
+  var count = 1
+  for _, choices in @slots { count *= choices.size }
+  count
+}
+
+// Returns each search that the templates allow, once. It gets the first title that's found for it.
+// `filters` has to have every filter that they name.
+pub fn combinations(templates: [Template], filters: Map<Text, Filter>) -> List<Combination> {
+  var found = List<Combination>(), seen = Set<Search>()
+  for template in templates {
+    for chosen in template.fillings(filters) {
+      search = Search.of(chosen.map(filter => filter.condition)) else continue
+      if seen.add(search) { found.push(fill(template.pattern, chosen, search)) }
+    }
+  }
+
+  found
+}
+
+// Every way to pick one filter for each slot, in the order of the pattern.
+fn Template.fillings(self, filters: Map<Text, Filter>) -> List<List<Filter>> {
+  var fillings: List<List<Filter>> = [[]]
+  for name in filter_slots(@pattern) {
+    choices = @slots[name].map(id => filters.get(id) else panic("a template's filters exist"))
+    fillings = fillings.flat_map(earlier => choices.map(filter => earlier + [filter]))
+  }
+
+  fillings
+}
+
+// Goes word by word, so that a wording with braces in it isn't taken for a slot.
+fn fill(pattern: Str, chosen: [Filter], take search: Search) -> Combination {
+  var text = "", before_city = "", filled = 0
+  for at, word in pattern.split(' ').list() {
+    if at > 0 { text.add(" ") }
+    match slot_name(word) {
+      none => text.add(word.trim_suffix(","))
+      some("city") => before_city = replace(edit text, "")
+      some(_) => {
+        text.add(chosen[filled].wording)
+        filled += 1
+      }
+    }
+
+    if word.ends_with(",") { text.add(",") }
+  }
+
+  Combination { search, before_city: capitalized(before_city), after_city: text }
+}
+
+fn capitalized(text: Str) -> Text {
+  (first, size) = text.decode_char(0) else return ""
+  "{unicode.title_char(first)}{text[size..]}"
+}
+
+pub fn Combination.title(self, city_name: Str) -> Text { "{@before_city}{city_name}{@after_city}" }
