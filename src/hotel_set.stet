@@ -1,0 +1,61 @@
+// The hotels that a search finds in one city, and how much two such sets overlap.
+import bitset { BitSet }
+import server/store
+import ./hotel { Hotel }
+import ./search { Condition, Search }
+
+// Positions in a list of one city's hotels.
+pub type HotelSet { positions: BitSet, pub readonly size: Size }
+pub HotelSet is store.Row
+
+pub fn HotelSet.of(take positions: BitSet) -> HotelSet {
+  size = positions.count()
+  HotelSet { positions, size }
+}
+
+pub fn HotelSet.has(self, position: Int) -> Bool { @positions.has(position) }
+
+// In ascending order.
+pub fn HotelSet.list(self) -> List<Size> { @positions.list() }
+
+// How many hotels are in both of two sets, and how many are in either.
+pub data Overlap { both: Int, either: Int }
+
+pub fn HotelSet.overlap(self, other: HotelSet) -> Overlap {
+  both = @positions.count_shared(other.positions)
+  Overlap { both, either: @size + other.size - both }
+}
+
+pub type Percent = Int where 0 <= it <= 100
+
+// Nothing is rounded, so 80.1% exceeds 80%.
+pub fn Overlap.exceeds(self, limit: Percent) -> Bool { @both * 100 > limit * @either }
+
+pub fn Overlap.is_more_than(self, other: Overlap) -> Bool {
+  @both * other.either > other.both * @either
+}
+
+// Runs searches on one city's hotels. Searches share their conditions, so each condition is tested
+// against the hotels only once.
+pub type Finder { pub readonly hotels: List<Hotel>, meeting: Map<Condition, BitSet> }
+
+pub fn Finder.new(take hotels: List<Hotel>) -> Finder { Finder { hotels, meeting: Map() } }
+
+pub fn Finder.find(edit self, search: Search) -> HotelSet {
+  var found = BitSet.new().complement(@hotels.size)
+  for condition in search.conditions {
+    if not @meeting.has(condition) { @meeting[condition] = positions_meeting(@hotels, condition) }
+    found.retain_all(@meeting[condition])
+  }
+
+  HotelSet.of(found)
+}
+
+fn positions_meeting(hotels: [Hotel], condition: Condition) -> BitSet {
+  var positions = BitSet.new()
+  for at, hotel in hotels {
+    if condition.is_met_by(hotel) { positions.add(at) }
+  }
+
+  positions
+}
