@@ -15,6 +15,9 @@ pub type Feed = verbs.HasRole<Text, feed_role>
 // Drafts filters and templates, and sees previews.
 pub type Editor = verbs.HasRole<Text, editor_role>
 
+// Sets the policy and makes releases.
+pub type Publisher = verbs.HasRole<Text, publisher_role>
+
 pub type Tokens { feeds: config.Tokens, editors: config.Tokens, publishers: config.Tokens }
 
 // Only publishers are required, since they can do everything.

@@ -10,11 +10,13 @@ import server/saved_state
 import ./access
 import ./drafts
 import ./listings
+import ./publishing
 import ./state { database }
 
 fn add_routes(edit router: http.Router<Text>) {
   listings.add_routes(edit router)
   drafts.add_routes(edit router)
+  publishing.add_routes(edit router)
   router.health("/healthz", () => true)
 }
 

@@ -19,6 +19,7 @@ fn signed_in(name: Str) -> TestClient {
 
 fn feed() -> TestClient { signed_in("feed") }
 fn editor() -> TestClient { signed_in("editor") }
+fn publisher() -> TestClient { signed_in("publisher") }
 
 test "a city needs a known token, a plain id and a name" {
   with_server(() => {
@@ -97,5 +98,19 @@ test "a template uses only permitted filters, which then can't be removed" {
     expect editor().delete("/filters/pool").status() == 409
     expect editor().delete("/templates/amenity").status() == 204
     expect editor().delete("/filters/pool").status() == 204
+  })
+}
+
+test "the publisher sets thresholds that are looser at exit than at entry" {
+  with_server(() => {
+    policy = `{"entry":{"min_hotels":3,"max_overlap":60},"exit":{"min_hotels":2,"max_overlap":75}}`
+    expect editor().get("/policy").int_at("entry.min_hotels") == 8
+    expect editor().put("/policy", policy).status() == 403
+    for (good, bad) in [("3", "2"), ("2", "0"), ("60", "76"), ("75", "101")] {
+      expect publisher().put("/policy", policy.replace(good, bad)).status() == 400
+    }
+
+    expect publisher().put("/policy", policy).status() == 200
+    expect editor().get("/policy").body == policy
   })
 }

@@ -3,6 +3,7 @@ import server/saved_state { Tx }
 import server/store
 import ./hotel { Hotel }
 import ./names { CityName }
+import ./policy { Policy, default_policy }
 import ./template { Filter, Template }
 
 const max_cities = 1_000
@@ -18,6 +19,7 @@ pub type State {
   pub hotels: store.Table<Text, Hotel, store.InMemory, HotelIndexes> = store.Table(),
   pub filters: store.Table<Text, Filter> = store.Table(),
   pub templates: store.Table<Text, Template> = store.Table(),
+  pub policy: Policy = default_policy,
 }
 
 pub State is store.Tables
@@ -34,7 +36,7 @@ pub State is saved_state.Stored {
   // Breaking a rule that has a message gets 409. Routes rely on those, and don't test them again.
   fn rules(before: State, after: State, edit tx: Tx) {
     // A new table won't compile until it's listed here.
-    State { cities: _, hotels: _, filters: _, templates: _ } = after
+    State { cities: _, hotels: _, filters: _, templates: _, policy: _ } = after
 
     guard_listings(before, after, edit tx)
     guard_drafts(before, after, edit tx)

@@ -1,0 +1,36 @@
+import ./hotel_set { span }
+import ./policy { default_policy }
+
+fn page(title: Str, start: Size, end: Size) -> Page {
+  Page { search: Search { conditions: [:feature(title)] }, title, hotels: span(start, end) }
+}
+
+// The default policy asks for 8 hotels and 70% at entry, and 5 hotels and 80% at exit.
+fn titles(incumbents: [Page], newcomers: [Page]) -> List<Text> {
+  select(incumbents, newcomers, default_policy).map(it => it.title)
+}
+
+test "a page needs more hotels to enter than to stay" {
+  expect titles([], [page("a", 0, 7), page("b", 10, 18)]) == ["b"]
+  expect titles([page("a", 0, 4), page("b", 10, 15)], []) == ["b"]
+}
+
+test "a page may overlap more once it's live" {
+  all = page("all", 0, 100)
+  expect titles([all], [page("a", 0, 71), page("b", 30, 100)]) == ["all", "b"]
+  expect titles([page("a", 0, 81), page("b", 20, 100), all], []) == ["all", "b"]
+}
+
+test "of two near duplicates, the larger wins, and then the simpler" {
+  expect titles([], [page("small", 0, 9), page("large", 0, 10)]) == ["large"]
+  simple = Page { ..page("simple", 0, 10), search: Search { conditions: [] } }
+  expect titles([], [page("fussy", 0, 10), simple]) == ["simple"]
+}
+
+test "a better newcomer doesn't push out a live page" {
+  expect titles([page("live", 0, 9)], [page("better", 0, 10)]) == ["live"]
+}
+
+test "a page that was folded doesn't keep another out" {
+  expect titles([], [page("a", 0, 20), page("b", 0, 16), page("c", 0, 13)]) == ["a", "c"]
+}
