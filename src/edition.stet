@@ -1,0 +1,96 @@
+// One city's part of a release: its live pages, and where each of its retired addresses leads.
+import server/store
+import ./hotel_set { Finder, HotelSet, Percent }
+import ./policy { Policy }
+import ./search { Search }
+import ./selection { Page }
+
+// The numbers are positions in the edition's live pages, so one redirect can't lead to another.
+pub type Destination = equivalent(Size) | broader(Size) | gone
+
+pub data Retired { search: Search, destination: Destination }
+
+// The pages' sets are of positions in `hotel_ids`, which is in ascending order.
+pub type Edition {
+  pub readonly hotel_ids: List<Text>,
+  pub readonly pages: List<Page>,
+  pub readonly retired: List<Retired>,
+}
+
+pub Edition is store.Row
+
+pub fn Edition.empty() -> Edition { Edition { hotel_ids: [], pages: [], retired: [] } }
+
+// Returns the edition that would follow this one. `hotel_ids` are those of the finder's hotels.
+// Every retired address is given its destination afresh, since the old one may be retiring too.
+pub fn Edition.next(
+  self,
+  take hotel_ids: List<Text>,
+  edit finder: Finder,
+  candidates: [Page],
+  policy: Policy,
+) -> Edition {
+  was_live = Set.of(@pages.map(page => page.search))
+  incumbents = candidates.filter(page => was_live.has(page.search))
+  newcomers = candidates.filter(page => not was_live.has(page.search))
+  pages = selection.select(incumbents, newcomers, policy)
+
+  live = Set.of(pages.map(page => page.search))
+  var retired = List<Retired>()
+  for search in @published() {
+    if live.has(search) { continue }
+    retired.push(Retired {
+      search,
+      destination: destination(search, finder.find(search), pages, policy),
+    })
+  }
+
+  Edition { hotel_ids, pages, retired }
+}
+
+// Every search that has ever had a page in this city.
+fn Edition.published(self) -> List<Search> {
+  @pages.map(it => it.search) + @retired.map(it => it.search)
+}
+
+// A strict policy may keep out pages that have only a few hotels in common, but those are hardly
+// equivalent.
+const least_equivalent_overlap = 50
+
+// `hotels` are those that the retired search finds now.
+fn destination(search: Search, hotels: HotelSet, pages: [Page], policy: Policy) -> Destination {
+  limit = max(policy.entry.max_overlap, least_equivalent_overlap)
+  if closest_beyond(limit, hotels, pages) is some(at) { return :equivalent(at) }
+  if narrowest_broader(search, pages) is some(at) { return :broader(at) }
+  :gone
+}
+
+// Finds the page that overlaps `hotels` the most, if that's more than the limit.
+pub fn closest_beyond(limit: Percent, hotels: HotelSet, pages: [Page]) -> Size? {
+  var closest: Size? = none, most = hotel_set.Overlap { both: limit, either: 100 }
+  for at, page in pages {
+    overlap = page.hotels.overlap(hotels)
+    if overlap.is_more_than(most) { (closest, most) = (some(at), overlap) }
+  }
+
+  closest
+}
+
+fn narrowest_broader(search: Search, pages: [Page]) -> Size? {
+  var narrowest: Size? = none
+  for at, page in pages {
+    if not search.is_within(page.search) { continue }
+    if narrowest is some(best) and pages[best].hotels.size <= page.hotels.size { continue }
+    narrowest = at
+  }
+
+  narrowest
+}
+
+// Returns none if the address is gone.
+pub fn Edition.address_of(self, destination: Destination, city: Str) -> Text? {
+  match destination {
+    :equivalent(at) | :broader(at) => @pages[at].search.address(city)
+    :gone => none
+  }
+}

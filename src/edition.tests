@@ -1,0 +1,83 @@
+import ./hotel { Hotel }
+import ./policy { Thresholds }
+
+const small_town = Policy {
+  entry: Thresholds { min_hotels: 3, max_overlap: 70 },
+  exit: Thresholds { min_hotels: 2, max_overlap: 80 },
+}
+
+// In these tests a feature is one letter. So "pq" is a hotel that has p and q, or a search for
+// both, and "" is the search for all hotels.
+fn letters(text: Str) -> List<Text> { text.char_list().map(char => "{char}") }
+
+fn search_for(text: Str) -> Search { Search { conditions: letters(text).map(it => :feature(it)) } }
+
+fn Edition.after(self, hotels: [Str], searches: [Str], policy: Policy = small_town) -> Edition {
+  var finder = Finder(hotels.map(text => {
+    Hotel { name: "Inn", city: "x", stars: 3, price: 90, features: letters(text).map(it => it) }
+  }))
+
+  candidates = searches.map(text => Page {
+    search: search_for(text),
+    title: text,
+    hotels: finder.find(search_for(text)),
+  })
+
+  @next(List.filled_by(hotels.size, n => "h{n}"), edit finder, candidates, policy)
+}
+
+fn Edition.fate_of(self, text: Str) -> Text {
+  if @pages.any(it => it.search == search_for(text)) { return "live" }
+  retired = @retired.first_where(it => it.search == search_for(text)) else return "unknown"
+  match retired.destination {
+    :equivalent(at) => "like {@pages[at].title}"
+    :broader(at) => "within {@pages[at].title}"
+    :gone => "gone"
+  }
+}
+
+const nested: List<Str> = ["", "p", "pq"]
+
+fn first_edition() -> Edition {
+  Edition.empty().after(["pq", "pq", "pq", "p", "p", "", "", ""], nested)
+}
+
+test "a thin page leads to the narrowest broader page, and comes back only at the entry threshold" {
+  expect first_edition().after(["pq", "pq", "p", "p", "", ""], nested).fate_of("pq") == "live"
+  thin = first_edition().after(["pq", "p", "p", "", ""], nested)
+  expect thin.fate_of("pq") == "within p"
+  expect thin.after(["pq", "pq", "p", "p", "", ""], nested).fate_of("pq") == "within p"
+  back = thin.after(["pq", "pq", "pq", "p", "p", "", "", ""], nested)
+  expect back.fate_of("pq") == "live" and back.retired.is_empty()
+}
+
+test "an address moves on when its destination retires, until nothing is left" {
+  second = first_edition().after(["pq", "p", "p", "", ""], nested)
+  third = second.after(["pq", "", ""], nested)
+  expect third.fate_of("pq") == "within " and third.fate_of("p") == "within "
+  last = third.after([], nested)
+  expect nested.all(text => last.fate_of(text) == "gone") and last.fate_of("q") == "unknown"
+}
+
+test "a page that becomes a near duplicate is folded into the other" {
+  expect first_edition().after(["pq", "pq", "pq", "", ""], nested).fate_of("pq") == "like p"
+}
+
+test "a withdrawn page leads to the page with most nearly its hotels, but never to an unrelated one" {
+  hotels: List<Str> = [
+    "pqs", "pqs", "pqs", "pqs", "pqs", "pqs", "pqs", "pq", "p", "s", "r", "r", "r",
+  ]
+  first = Edition.empty().after(hotels, ["q"])
+  expect first.after(hotels, ["s", "r"]).fate_of("q") == "like s"
+  expect first.after(hotels, ["p", "r"]).fate_of("q") == "like p"
+  expect first.after(hotels, ["r"]).fate_of("q") == "gone"
+
+  both = first.after(hotels, ["s", "p"])
+  expect both.fate_of("s") == "live" and both.fate_of("q") == "like p"
+}
+
+test "under a strict policy, a page that shares only half of the hotels isn't equivalent" {
+  strict = Policy { ..small_town, entry: Thresholds { min_hotels: 3, max_overlap: 10 } }
+  hotels: List<Str> = ["pq", "pq", "p", "q"]
+  expect Edition.empty().after(hotels, ["q"]).after(hotels, ["p"], strict).fate_of("q") == "gone"
+}
