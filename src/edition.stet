@@ -48,6 +48,8 @@ pub fn Edition.next(
   Edition { hotel_ids, pages, retired }
 }
 
+pub fn Edition.address_count(self) -> Int { @pages.size + @retired.size }
+
 // Every search that has ever had a page in this city.
 fn Edition.published(self) -> List<Search> {
   @pages.map(it => it.search) + @retired.map(it => it.search)

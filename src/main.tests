@@ -1,5 +1,6 @@
 // These tests run the real server on a simulated network, disk and clock.
-import server/scenarios { TestClient, anonymous, as_user }
+import json
+import server/scenarios { Reply, TestClient, anonymous, as_user }
 
 with scenarios
 
@@ -112,5 +113,65 @@ test "the publisher sets thresholds that are looser at exit than at entry" {
 
     expect publisher().put("/policy", policy).status() == 200
     expect editor().get("/policy").body == policy
+  })
+}
+
+fn put_hotel(id: Str, features: [Str], city: Str = "lisbon", price: Int = 90) {
+  hotel =
+    json.object().put("name", "Hotel {id}").put("city", city).put("stars", 3).put("price", price)
+  expect feed().put("/hotels/{id}", hotel.put("features", features).finish()).status() == 200
+}
+
+fn put_filter(id: Str, wording: Str, condition: Str) {
+  body = `{"wording":` + json.quote(wording) + `,"condition":` + condition + "}"
+  expect editor().put("/filters/{id}", body).status() == 200
+}
+
+fn put_template(id: Str, body: Str) { expect editor().put("/templates/{id}", body).status() == 200 }
+
+// Lisbon has eight hotels, a to h. Five have pools, of which three are quiet. Four of the five have
+// spas, which makes that page a near duplicate. Only one has a gym.
+fn set_up_lisbon() {
+  policy = `{"entry":{"min_hotels":3,"max_overlap":70},"exit":{"min_hotels":2,"max_overlap":80}}`
+  expect publisher().put("/policy", policy).status() == 200
+  expect feed().put("/cities/lisbon", `{"name":"Lisbon"}`).status() == 200
+  for id in ["a", "b", "c"] { put_hotel(id, ["pool", "spa", "quiet"]) }
+  put_hotel("d", ["pool", "spa"])
+  put_hotel("e", ["pool", "gym"])
+  for id in ["f", "g", "h"] { put_hotel(id, []) }
+
+  for id in ["pool", "spa", "gym"] {
+    put_filter(id, "{id}s", json.object().put("feature", id).finish())
+  }
+
+  put_filter("quiet", "quiet", `{"feature":"quiet"}`)
+  put_template("all", `{"pattern":"Hotels in {city}"}`)
+  put_template(
+    "amenity",
+    `{"pattern":"Hotels with {a} in {city}","slots":{"a":["pool","spa","gym"]}}`,
+  )
+  put_template(
+    "mood",
+    `{"pattern":"{m} hotels with {a} in {city}","slots":{"m":["quiet"],"a":["pool"]}}`,
+  )
+}
+
+fn release() -> Reply {
+  reply = publisher().post("/releases", `{}`)
+  expect reply.status() == 201
+  reply
+}
+
+test "only a publisher releases, and each release is recorded" {
+  with_server(() => {
+    expect release().int_at("live_pages") == 0
+    set_up_lisbon()
+    expect each(feed(), editor()).post("/releases", `{}`).status() == 403
+    expect release().int_at("live_pages") == 3
+
+    history = editor().get("/releases")
+    expect history.int_at("items.size") == 2 and history.int_at("items.0.number") == 2
+    expect history.text_at("items.0.publisher") == "publisher"
+    expect history.int_at("items.0.policy.entry.min_hotels") == 3
   })
 }

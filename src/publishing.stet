@@ -1,15 +1,25 @@
 // The routes for deciding what goes live.
+import error
+import json { Json }
 import server/http { Request, Response }
 import server/verbs { Verbs }
 import ./access { Editor, Publisher }
+import ./paging { Batch, Wanted }
+import ./plan
 import ./policy { Policy }
-import ./state { database }
+import ./state { database, Release }
 
 pub fn add_routes(edit router: http.Router<Text>) {
   router.read("GET /policy", show_policy)
 
   // allow(mass-assignment): a publisher sets all of the policy.
   router.write("PUT /policy", put_policy)
+  router.read("GET /releases", list_releases)
+
+  // These go through every city.
+  router.with(http.Options { time_limit: 120s, cpu: 5s, memory: 1 << 30, slow: :finish }, group => {
+    group.write("POST /releases", release)
+  })
 }
 
 fn show_policy(_: Editor) -> Policy { database.state().policy }
@@ -18,5 +28,50 @@ fn put_policy(publisher: Publisher, request: Request, policy: Policy) -> Respons
   database.write(request, publisher.caller, (state, _) => {
     state.policy = policy
     http.json_of(200, policy)
+  })
+}
+
+data ReleaseReply is Json {
+  number: Int,
+  at: Moment,
+  publisher: Text,
+  policy: Policy,
+  live_pages: Int,
+}
+
+fn ReleaseReply.of(number: Int, row: Release) -> ReleaseReply {
+  ReleaseReply {
+    number,
+    at: row.at,
+    publisher: row.publisher,
+    policy: row.policy,
+    live_pages: row.live_pages,
+  }
+}
+
+fn list_releases(_: Editor, request: Request, wanted: Wanted) -> Batch<ReleaseReply> {
+  database.read(request, state => {
+    page = state.releases.all()
+      .reversed()
+      .page(wanted.from, wanted.limit, (number, row) => ReleaseReply.of(number, row))
+    Batch { items: page.items, next: page.next }
+  })
+}
+
+// Planning is slow, so it's done before the change, while other writes go on. A listing or a draft
+// that's edited meanwhile counts as edited just after the release. But another release would have
+// published addresses that this plan knows nothing of.
+fn release(publisher: Publisher, request: Request) -> Response {
+  planned = database.read(request, state => Frozen.of(plan.for_site(state)))
+  database.write(request, publisher.caller, (state, tx) => {
+    if state.next_release() != planned.number {
+      fail error.conflict("another release was made meanwhile", code: "superseded")
+    }
+
+    for (city, edition) in planned.editions { state.editions.put(city, edition) }
+    live_pages = planned.editions.sum(((_, edition)) => edition.pages.size)
+    row = Release { at: tx.now, publisher: tx.user_id, policy: planned.policy, live_pages }
+    state.releases.insert(planned.number, row)
+    http.json_of(201, ReleaseReply.of(planned.number, row))
   })
 }

@@ -1,6 +1,8 @@
 // The stored data, and the rules that every change to it has to pass.
 import server/saved_state { Tx }
 import server/store
+import ./access
+import ./edition { Edition }
 import ./hotel { Hotel }
 import ./names { CityName }
 import ./policy { Policy, default_policy }
@@ -14,15 +16,23 @@ const max_combinations = 1_000
 
 pub data City { name: CityName }
 
+pub data Release { at: Moment, publisher: Text, policy: Policy, live_pages: Int }
+
 pub type State {
   pub cities: store.Table<Text, City> = store.Table(),
   pub hotels: store.Table<Text, Hotel, store.InMemory, HotelIndexes> = store.Table(),
   pub filters: store.Table<Text, Filter> = store.Table(),
   pub templates: store.Table<Text, Template> = store.Table(),
   pub policy: Policy = default_policy,
+
+  // Releases are numbered from 1. The editions are those of the latest, by city.
+  pub releases: store.Table<Int, Release> = store.Table(),
+  pub editions: store.Table<Text, Edition> = store.Table(),
 }
 
 pub State is store.Tables
+
+pub fn State.next_release(self) -> Int { @releases.size() + 1 }
 
 pub data HotelIndexes { pub city: store.Index<Text> }
 
@@ -36,10 +46,12 @@ pub State is saved_state.Stored {
   // Breaking a rule that has a message gets 409. Routes rely on those, and don't test them again.
   fn rules(before: State, after: State, edit tx: Tx) {
     // A new table won't compile until it's listed here.
-    State { cities: _, hotels: _, filters: _, templates: _, policy: _ } = after
+    State { cities: _, hotels: _, filters: _, templates: _, policy: _, releases: _, editions: _ } =
+      after
 
     guard_listings(before, after, edit tx)
     guard_drafts(before, after, edit tx)
+    guard_publishing(before, after, edit tx)
   }
 }
 
@@ -93,4 +105,20 @@ fn guard_drafts(before: State, after: State, edit tx: Tx) {
     combinations_fit,
     message: "The templates allow too many combinations.",
   )
+}
+
+fn guard_publishing(before: State, after: State, edit tx: Tx) {
+  is_release = after.releases.size() > before.releases.size()
+  by_publisher =
+    tx.role >= access.publisher_role or (not is_release and after.policy == before.policy)
+  tx.guard_rule("only a publisher releases, or sets the policy", by_publisher)
+
+  only_released = after.editions.all_changes(
+    before.editions,
+    (_, _, edition) => is_release and edition is not none,
+  )
+  tx.guard_rule("an edition changes only in a release, and is never removed", only_released)
+
+  history_is_fixed = after.releases.all_old_rows(before.releases, _ => false)
+  tx.guard_rule("a past release never changes", history_is_fixed)
 }

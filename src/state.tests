@@ -1,10 +1,12 @@
 // These tests break the rules in `State.rules` on purpose, so that it's noticed if one is weakened.
 
-// Returns whether the rules allow this edit of a state that has Lisbon, and one hotel there.
-fn is_allowed(make_edit: fn(edit State)) -> Bool {
+// Returns whether the rules allow this edit of a state that has one hotel in Lisbon, and one
+// release.
+fn is_allowed(make_edit: fn(edit State), role: Int = access.editor_role) -> Bool {
   var before = State {}
   add_hotels(edit before, "lisbon", 1)
-  var after = copy before, tx = saved_state.fake_tx("someone", Moment.epoch())
+  add_release(edit before, 1, "faro")
+  var after = copy before, tx = saved_state.fake_tx("someone", Moment.epoch(), role)
   make_edit(edit after)
   saved_state.run_rules(before, after, edit tx)
   tx.broken_rule is none
@@ -56,4 +58,25 @@ test "filters and combinations have quotas" {
     add_filters(edit state, 1)
     add_templates(edit state, 11)
   })
+}
+
+fn add_release(edit state: State, number: Int, city: Str) {
+  row = Release { at: Moment.epoch(), publisher: "someone", policy: default_policy, live_pages: 0 }
+  state.releases.insert(number, row)
+  state.editions.put(city, Edition.empty())
+}
+
+test "an editor changes nothing that's published" {
+  expect not is_allowed(state => add_release(edit state, 2, "porto"))
+  expect not is_allowed(state => state.editions.put("porto", Edition.empty()))
+  expect not is_allowed(state => state.policy.entry.min_hotels = 9)
+}
+
+test "a publisher can release, but can't erase a past release or a city's addresses" {
+  expect is_allowed(state => add_release(edit state, 2, "porto"), role: access.publisher_role)
+  expect not is_allowed(state => state.releases.remove(1), role: access.publisher_role)
+  expect not is_allowed(state => {
+    add_release(edit state, 2, "porto")
+    state.editions.remove("faro")
+  }, role: access.publisher_role)
 }
