@@ -52,7 +52,7 @@ fn delete_city(feed: Feed, request: Request, id: Slug) -> Response {
   })
 }
 
-data Listing is Json { id: Slug, hotel: Flat<Hotel> }
+pub data Listing is Json { id: Slug, hotel: Flat<Hotel> }
 
 fn list_hotels(_: Feed, request: Request, id: Slug, wanted: Wanted) -> Batch<Listing> {
   database.read(request, state => {

@@ -11,12 +11,14 @@ import ./access
 import ./drafts
 import ./listings
 import ./publishing
+import ./site
 import ./state { database }
 
 fn add_routes(edit router: http.Router<Text>) {
   listings.add_routes(edit router)
   drafts.add_routes(edit router)
   publishing.add_routes(edit router)
+  site.add_routes(edit router)
   router.health("/healthz", () => true)
 }
 

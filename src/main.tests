@@ -175,3 +175,103 @@ test "only a publisher releases, and each release is recorded" {
     expect history.int_at("items.0.policy.entry.min_hotels") == 3
   })
 }
+
+const all_hotels = "/pages/lisbon"
+const pools = "/pages/lisbon/pool"
+const quiet_pools = "/pages/lisbon/pool/quiet"
+
+// Returns one field of each item of a list, with spaces between.
+fn column(reply: Reply, list: Str, field: Str) -> Text {
+  List.filled_by(reply.int_at("{list}.size"), n => reply.text_at("{list}.{n}.{field}")).join(" ")
+}
+
+// What a visitor gets: the page's hotels, a redirect, or another status.
+fn visit(address: Str) -> Text {
+  reply = anonymous().get(address)
+  match reply.status() {
+    200 => column(reply, "hotels.items", "id")
+    301 => "-> {reply.header("location")}"
+    else => "{reply.status()}"
+  }
+}
+
+test "the chosen pages appear with the release, and the thin and folded ones never do" {
+  with_server(() => {
+    set_up_lisbon()
+    expect visit(pools) == "404"
+    _ = release()
+    expect column(anonymous().get("/pages"), "items.0.pages", "address")
+      == "{all_hotels} {pools} {quiet_pools}"
+    expect visit(all_hotels) == "a b c d e f g h" and visit(quiet_pools) == "a b c"
+    expect anonymous().get(quiet_pools).text_at("title") == "Quiet hotels with pools in Lisbon"
+    for path in ["lisbon/spa", "lisbon/gym", "lisbon/quiet/pool", "lisbon/", "porto/pool"] {
+      expect visit("/pages/{path}") == "404"
+    }
+  })
+}
+
+test "a page's hotels come in batches" {
+  with_server(() => {
+    set_up_lisbon()
+    _ = release()
+    expect visit("{pools}?limit=2") == "a b" and visit("{pools}?from=b&limit=2") == "c d"
+    expect anonymous().get("{pools}?limit=2").text_at("hotels.next") == "b"
+    expect anonymous().get("{pools}?from=b&limit=3").json_at("hotels.next") == "null"
+  })
+}
+
+test "a hotel leaves a page as soon as it stops fitting the title, and joins only with a release" {
+  with_server(() => {
+    set_up_lisbon()
+    _ = release()
+    _ = feed().put("/cities/porto", `{"name":"Porto"}`)
+    put_hotel("a", ["quiet"])
+    put_hotel("b", ["pool"], city: "porto")
+    expect feed().delete("/hotels/c").status() == 204
+    put_hotel("f", ["pool"])
+    expect visit(pools) == "d e"
+    _ = release()
+    expect visit(pools) == "d e f"
+  })
+}
+
+test "editing a filter changes no live page, and the release gives it a new address" {
+  with_server(() => {
+    set_up_lisbon()
+    put_hotel("c", ["pool", "quiet"], price: 120)
+    put_hotel("d", ["pool"], price: 120)
+    put_hotel("e", ["pool"], price: 200)
+    for id in ["f", "g"] { put_hotel(id, [], price: 200) }
+    put_filter("budget", "rooms up to €100", `{"max_price":100}`)
+    put_template("price", `{"pattern":"Hotels with {p} in {city}","slots":{"p":["budget"]}}`)
+    _ = release()
+
+    put_filter("budget", "rooms up to €150", `{"max_price":150}`)
+    before = "/pages/lisbon/100-or-less"
+    expect visit(before) == "a b h" and anonymous().get(before).contains("€100")
+    _ = release()
+    expect visit(before) == "-> /pages/lisbon/150-or-less"
+    expect visit("/pages/lisbon/150-or-less") == "a b c d h"
+  })
+}
+
+test "a retired address leads straight to a live page, and is gone with its city" {
+  with_server(() => {
+    set_up_lisbon()
+    _ = release()
+    for id in ["a", "b"] { put_hotel(id, ["pool"]) }
+    _ = release()
+    expect visit(quiet_pools) == "-> {pools}"
+    expect anonymous().get(quiet_pools).header("cache-control") == "no-store"
+
+    expect editor().delete("/templates/amenity").status() == 204
+    _ = release()
+    expect visit(quiet_pools) == "-> {all_hotels}" and visit(pools) == "-> {all_hotels}"
+
+    for id in "a b c d e f g h".words() { expect feed().delete("/hotels/{id}").status() == 204 }
+    expect feed().delete("/cities/lisbon").status() == 204
+    _ = release()
+    expect [all_hotels, pools, quiet_pools].all(address => visit(address) == "410")
+    expect anonymous().get("/pages").int_at("items.size") == 0
+  })
+}
