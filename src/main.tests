@@ -275,3 +275,17 @@ test "a retired address leads straight to a live page, and is gone with its city
     expect anonymous().get("/pages").int_at("items.size") == 0
   })
 }
+
+test "broader and narrower pages link to each other, around one that has retired" {
+  with_server(() => {
+    set_up_lisbon()
+    _ = release()
+    expect column(anonymous().get(all_hotels), "narrower", "title") == "Hotels with pools in Lisbon"
+    expect column(anonymous().get(pools), "narrower", "address") == quiet_pools
+    expect column(anonymous().get(pools), "broader", "address") == all_hotels
+
+    expect editor().delete("/templates/amenity").status() == 204
+    _ = release()
+    expect column(anonymous().get(all_hotels), "narrower", "address") == quiet_pools
+  })
+}

@@ -5,6 +5,7 @@ import json { Json }
 import server/http { Anyone, Request, Response }
 import server/verbs { Verbs }
 import ./edition { Edition }
+import ./links
 import ./listings { Listing }
 import ./names { Slug }
 import ./paging { Batch, Wanted }
@@ -42,6 +43,8 @@ data PageReply is Json {
   title: Text,
   release: Int,
   conditions: List<Condition>,
+  broader: List<Link>,
+  narrower: List<Link>,
   hotels: Batch<Listing>,
 }
 
@@ -86,6 +89,8 @@ fn answer(state: State, city: Str, edition: Edition, search: Search, wanted: Wan
       title: page.title,
       release: state.releases.size(),
       conditions: search.conditions,
+      broader: links.broader(search, edition.pages).map(at => Link.to(edition.pages[at], city)),
+      narrower: links.narrower(search, edition.pages).map(at => Link.to(edition.pages[at], city)),
       hotels: hotels_on(state, city, edition, page, wanted),
     })
   }
