@@ -289,3 +289,60 @@ test "broader and narrower pages link to each other, around one that has retired
     expect column(anonymous().get(all_hotels), "narrower", "address") == quiet_pools
   })
 }
+
+fn preview() -> Reply { editor().get("/preview") }
+
+fn approval_of(previewed: Reply) -> Text {
+  json.object().put("fingerprint", previewed.text_at("fingerprint")).finish()
+}
+
+test "a preview shows additions, new titles, retirements and redirects, and changes nothing" {
+  with_server(() => {
+    set_up_lisbon()
+    expect feed().get("/preview").status() == 403
+    expect column(preview(), "added", "address") == "{all_hotels} {pools} {quiet_pools}"
+    expect column(preview(), "added", "hotels") == "8 5 3" and visit(pools) == "404"
+    _ = release()
+    expect preview().body.ends_with(`"added":[],"retitled":[],"retired":[],"redirected":[]}`)
+
+    for id in ["a", "b"] { put_hotel(id, ["pool"]) }
+    put_filter("pool", "swimming pools", `{"feature":"pool"}`)
+    expect column(preview(), "retitled", "title") == "Hotels with swimming pools in Lisbon"
+    expect retirements() == ["{quiet_pools} too_thin broader {pools}"]
+    _ = release()
+
+    for id in ["f", "g"] { put_hotel(id, ["pool"]) }
+    expect retirements() == ["{pools} near_duplicate equivalent {all_hotels}"]
+    expect column(preview(), "redirected", "address") == quiet_pools
+    expect column(preview(), "redirected", "leads_to") == all_hotels
+
+    expect editor().delete("/templates/all").status() == 204
+    expect retirements() == ["{all_hotels} withdrawn equivalent {pools}"]
+  })
+}
+
+fn retirements() -> List<Text> {
+  reply = preview()
+  List.filled_by(reply.int_at("retired.size"), n => {
+    ["address", "reason", "outcome", "leads_to"]
+      .map(field => reply.text_at("retired.{n}.{field}"))
+      .join(" ")
+  })
+}
+
+test "a preview can be released only while it shows the same changes" {
+  with_server(() => {
+    set_up_lisbon()
+    stale = approval_of(preview())
+    put_filter("quiet", "noisy", `{"feature":"quiet"}`)
+    expect publisher().post("/releases", stale).text_at("error") == "stale_preview"
+    expect publisher().post("/releases", `{"fingerprint":null}`).status() == 400
+    expect visit(pools) == "404"
+
+    fresh = approval_of(preview())
+    put_hotel("i", [])
+    expect publisher().post("/releases", fresh).status() == 201
+    expect visit(all_hotels) == "a b c d e f g h i"
+    expect publisher().post("/releases", fresh).text_at("error") == "stale_preview"
+  })
+}

@@ -3,6 +3,7 @@
 // A hotel is in just one city, so pages of different cities have nothing in common, and each city
 // is planned by itself.
 import error
+import ./changes { Changes }
 import ./edition { Edition }
 import ./hotel_set { Finder }
 import ./policy { Policy }
@@ -15,15 +16,19 @@ import ./template { Combination }
 const max_addresses = 75_000
 
 // `number` is the one that the release would get.
-pub data Plan { number: Int, policy: Policy, editions: List<(Text, Edition)> }
+pub data Plan { number: Int, policy: Policy, editions: List<(Text, Edition)>, changes: Changes }
+
+pub fn Plan.fingerprint(self) -> Text { @changes.fingerprint(@number, @policy) }
+
+pub fn Plan.live_pages(self) -> Int { @editions.sum(((_, edition)) => edition.pages.size) }
 
 pub data CityPlan { current: Edition, candidates: List<Page>, next: Edition }
 
 pub fn for_site(state: State, address_quota: Int = max_addresses) -> Plan {
   combinations = drafted(state)
-  var editions = List<(Text, Edition)>(), addresses = 0
+  var editions = List<(Text, Edition)>(), changes = Changes {}, addresses = 0
   for city in cities(state) {
-    next = for_city(state, combinations, city).next
+    CityPlan { current, candidates, next } = for_city(state, combinations, city)
     if next.address_count() == 0 { continue }
     addresses += next.address_count()
     if addresses > address_quota {
@@ -33,10 +38,11 @@ pub fn for_site(state: State, address_quota: Int = max_addresses) -> Plan {
       )
     }
 
+    changes.add_city(city, current, next, candidates, state.policy)
     editions.push((city, next))
   }
 
-  Plan { number: state.next_release(), policy: state.policy, editions }
+  Plan { number: state.next_release(), policy: state.policy, editions, changes }
 }
 
 // A city that has been deleted still has its addresses.

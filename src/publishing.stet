@@ -1,9 +1,11 @@
 // The routes for deciding what goes live.
 import error
+import format { Flat }
 import json { Json }
 import server/http { Request, Response }
 import server/verbs { Verbs }
 import ./access { Editor, Publisher }
+import ./changes { Changes }
 import ./paging { Batch, Wanted }
 import ./plan
 import ./policy { Policy }
@@ -18,6 +20,7 @@ pub fn add_routes(edit router: http.Router<Text>) {
 
   // These go through every city.
   router.with(http.Options { time_limit: 120s, cpu: 5s, memory: 1 << 30, slow: :finish }, group => {
+    group.read("GET /preview", preview)
     group.write("POST /releases", release)
   })
 }
@@ -28,6 +31,20 @@ fn put_policy(publisher: Publisher, request: Request, policy: Policy) -> Respons
   database.write(request, publisher.caller, (state, _) => {
     state.policy = policy
     http.json_of(200, policy)
+  })
+}
+
+data Preview is Json { fingerprint: Text, release: Int, live_pages: Int, changes: Flat<Changes> }
+
+fn preview(_: Editor, request: Request) -> Response {
+  database.read(request, state => {
+    planned = plan.for_site(state)
+    http.json_of(200, Preview {
+      fingerprint: planned.fingerprint(),
+      release: planned.number,
+      live_pages: planned.live_pages(),
+      changes: Flat(planned.changes),
+    })
   })
 }
 
@@ -58,18 +75,31 @@ fn list_releases(_: Editor, request: Request, wanted: Wanted) -> Batch<ReleaseRe
   })
 }
 
+// With a preview's fingerprint, the release is refused unless it would make just those changes.
+data Approval { fingerprint: Text? }
+Approval is Json { null_is_none = false }
+
 // Planning is slow, so it's done before the change, while other writes go on. A listing or a draft
 // that's edited meanwhile counts as edited just after the release. But another release would have
 // published addresses that this plan knows nothing of.
-fn release(publisher: Publisher, request: Request) -> Response {
+fn release(publisher: Publisher, request: Request, approval: Approval) -> Response {
   planned = database.read(request, state => Frozen.of(plan.for_site(state)))
+  is_approved = request.compute(() => {
+    approval.fingerprint is none or approval.fingerprint == planned.fingerprint()
+  })
+
   database.write(request, publisher.caller, (state, tx) => {
+    // Refusing in here lets a retry with the same idempotency key get its first reply.
+    if not is_approved {
+      fail error.conflict("the selection has changed since that preview", code: "stale_preview")
+    }
+
     if state.next_release() != planned.number {
       fail error.conflict("another release was made meanwhile", code: "superseded")
     }
 
     for (city, edition) in planned.editions { state.editions.put(city, edition) }
-    live_pages = planned.editions.sum(((_, edition)) => edition.pages.size)
+    live_pages = planned.live_pages()
     row = Release { at: tx.now, publisher: tx.user_id, policy: planned.policy, live_pages }
     state.releases.insert(planned.number, row)
     http.json_of(201, ReleaseReply.of(planned.number, row))
