@@ -346,3 +346,22 @@ test "a preview can be released only while it shows the same changes" {
     expect publisher().post("/releases", fresh).text_at("error") == "stale_preview"
   })
 }
+
+test "a city's preview says why each combination gets no page" {
+  with_server(() => {
+    set_up_lisbon()
+    expect editor().get("/preview/porto").status() == 404
+    reply = editor().get("/preview/lisbon")
+    expect column(reply, "combinations", "decision") == "selected selected folded too_thin selected"
+    expect column(reply, "combinations", "hotels") == "8 5 4 1 3"
+    expect reply.json_at("combinations.2.folded")
+      == `{"into":"/pages/lisbon/pool","shared_hotels":4}`
+
+    // Two hotels are enough for the page that's live, but not for the one that isn't.
+    _ = release()
+    put_hotel("a", ["pool", "spa", "gym"])
+    later = editor().get("/preview/lisbon")
+    expect column(later, "combinations", "hotels") == "8 5 4 2 2"
+    expect column(later, "combinations", "decision") == "selected selected folded too_thin selected"
+  })
+}

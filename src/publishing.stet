@@ -6,10 +6,12 @@ import server/http { Request, Response }
 import server/verbs { Verbs }
 import ./access { Editor, Publisher }
 import ./changes { Changes }
+import ./names { Slug }
 import ./paging { Batch, Wanted }
 import ./plan
 import ./policy { Policy }
 import ./state { database, Release }
+import ./verdicts { Verdict }
 
 pub fn add_routes(edit router: http.Router<Text>) {
   router.read("GET /policy", show_policy)
@@ -18,9 +20,10 @@ pub fn add_routes(edit router: http.Router<Text>) {
   router.write("PUT /policy", put_policy)
   router.read("GET /releases", list_releases)
 
-  // These go through every city.
+  // These work out a selection, which takes seconds on a large site.
   router.with(http.Options { time_limit: 120s, cpu: 5s, memory: 1 << 30, slow: :finish }, group => {
     group.read("GET /preview", preview)
+    group.read("GET /preview/:city", preview_city)
     group.write("POST /releases", release)
   })
 }
@@ -45,6 +48,16 @@ fn preview(_: Editor, request: Request) -> Response {
       live_pages: planned.live_pages(),
       changes: Flat(planned.changes),
     })
+  })
+}
+
+data CityPreview is Json { combinations: List<Verdict> }
+
+fn preview_city(_: Editor, request: Request, city: Slug) -> CityPreview {
+  database.read(request, state => {
+    if not state.cities.has(city) { fail error.not_found() }
+    planned = plan.for_city(state, plan.drafted(state), city)
+    CityPreview { combinations: verdicts.explain(planned, city, state.policy) }
   })
 }
 
