@@ -1,6 +1,9 @@
 // These tests run the real server on a simulated network, disk and clock.
 import json
-import server/scenarios { Reply, TestClient, anonymous, as_user }
+import tasks
+import server/access_test { Customer }
+import server/request_search
+import server/scenarios { Reply, TestClient, anonymous, as_user, power_loss, start }
 
 with scenarios
 
@@ -364,4 +367,120 @@ test "a city's preview says why each combination gets no page" {
     expect column(later, "combinations", "hotels") == "8 5 4 2 2"
     expect column(later, "combinations", "decision") == "selected selected folded too_thin selected"
   })
+}
+
+test "pages and redirects outlast a power failure" {
+  with_server(() => {
+    set_up_lisbon()
+    _ = release()
+    for id in ["a", "b"] { put_hotel(id, ["pool"]) }
+    _ = release()
+    before = preview().body
+
+    power_loss()
+    start([])
+    expect visit(pools) == "a b c d e" and visit(quiet_pools) == "-> {pools}"
+    expect preview().body == before
+  })
+}
+
+test "whatever fails, a release is whole or absent, and a retry doesn't make a second" {
+  set_time_limit(120s)
+  with_server(() => {
+    set_up_lisbon()
+    _ = feed().put("/cities/porto", `{"name":"Porto"}`)
+    for id in ["x", "y", "z"] { put_hotel(id, [], city: "porto") }
+    (client, approval) = (publisher().with_header("idempotency-key", "k"), approval_of(preview()))
+
+    reply = simulate(() => client.post("/releases", approval))
+    is_saved = editor().get("/releases").int_at("items.size") == 1
+    if reply.end is :status(201) { expect is_saved }
+    expect [visit(quiet_pools), visit("/pages/porto")]
+      == if is_saved { ["a b c", "x y z"] } else { ["404", "404"] }
+
+    expect client.post("/releases", approval).int_at("number") == 1
+    expect editor().get("/releases").int_at("items.size") == 1
+  })
+}
+
+test "when two publishers release the same preview at once, only one does" {
+  with_server(() => {
+    set_up_lisbon()
+    approval = approval_of(preview())
+    statuses = simulate(
+      only: [],
+      () => tasks.map_index(2, _ => publisher().post("/releases", approval).status()),
+    )
+    expect statuses.sorted() == [201, 409]
+  })
+}
+
+test "releases that race with each other and with the feed lose no address and break no title" {
+  with_server(() => {
+    set_up_lisbon()
+    statuses = simulate(only: [], () => tasks.map_index(2, task => {
+      if task == 1 { put_hotel("a", []) }
+      publisher().post("/releases", `{}`).status()
+    }))
+
+    expect statuses.sorted() is [201, 201] | [201, 409]
+    history = editor().get("/releases")
+    expect history.int_at("items.size") == statuses.count(status => status == 201)
+    expect visit(pools) == "b c d e"
+
+    // The quiet page can enter only in a release that was planned before the feed's edit.
+    had_quiet_page = column(history, "items", "live_pages").contains("3")
+    expect visit(quiet_pools) == if had_quiet_page { "b c" } else { "404" }
+  })
+}
+
+test "each route is closed to strangers and to lower roles" {
+  with_server(() => {
+    feeds = [
+      "GET /cities",
+      "PUT /cities/x",
+      "DELETE /cities/x",
+      "GET /cities/x/hotels",
+      "POST /hotels",
+      "GET /hotels/x",
+      "PUT /hotels/x",
+      "DELETE /hotels/x",
+    ]
+    editors = [
+      "GET /filters",
+      "PUT /filters/x",
+      "DELETE /filters/x",
+      "GET /templates",
+      "PUT /templates/x",
+      "DELETE /templates/x",
+      "GET /policy",
+      "GET /preview",
+      "GET /preview/x",
+      "GET /releases",
+    ]
+    publishers = ["PUT /policy", "POST /releases"]
+    for route in feeds[..] + editors[..] + publishers[..] {
+      expect status_of(anonymous(), route) == 401
+    }
+
+    for route in editors[..] + publishers[..] { expect status_of(feed(), route) == 403 }
+    for route in publishers { expect status_of(editor(), route) == 403 }
+  })
+}
+
+fn status_of(client: TestClient, route: Str) -> Int {
+  (method, path) = route.cut(' ')
+  client.call(method, path else panic("a route has a path"), "").status()
+}
+
+// Everyone works on the same site, so each "customer" is the same three people.
+fn set_up_team(_name: Str) -> Customer {
+  set_up_lisbon()
+  _ = release()
+  Customer { people: [publisher(), editor(), feed()] }
+}
+
+test "no sequence of requests breaks a rule or gets a 500" (seed: request_search.Seed) {
+  set_time_limit(5m)
+  request_search.run(with_server, seed, set_up_team)
 }
