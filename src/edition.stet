@@ -68,26 +68,22 @@ fn destination(search: Search, hotels: HotelSet, pages: [Page], policy: Policy) 
 }
 
 // Finds the page that overlaps `hotels` the most, if that's more than the limit.
+//
+// Here and below, a tie goes by address. The order of the pages depends on which were live before,
+// so going by that would move a redirect in a release that changes nothing.
 pub fn closest_beyond(limit: Percent, hotels: HotelSet, pages: [Page]) -> Size? {
-  var closest: Size? = none, most = hotel_set.Overlap { both: limit, either: 100 }
-  for at, page in pages {
-    overlap = page.hotels.overlap(hotels)
-    if overlap.is_more_than(most) { (closest, most) = (some(at), overlap) }
-  }
-
-  closest
+  positions(pages)
+    .filter(at => pages[at].hotels.overlap(hotels).exceeds(limit))
+    .min_by(at => (-pages[at].hotels.overlap(hotels).share(), pages[at].search.path()))
 }
 
 fn narrowest_broader(search: Search, pages: [Page]) -> Size? {
-  var narrowest: Size? = none
-  for at, page in pages {
-    if not search.is_within(page.search) { continue }
-    if narrowest is some(best) and pages[best].hotels.size <= page.hotels.size { continue }
-    narrowest = at
-  }
-
-  narrowest
+  positions(pages)
+    .filter(at => search.is_within(pages[at].search))
+    .min_by(at => (pages[at].hotels.size, pages[at].search.path()))
 }
+
+fn positions(pages: [Page]) -> List<Size> { List.filled_by(pages.size, at => at) }
 
 // Returns none if the address is gone.
 pub fn Edition.address_of(self, destination: Destination, city: Str) -> Text? {

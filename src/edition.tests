@@ -81,3 +81,9 @@ test "under a strict policy, a page that shares only half of the hotels isn't eq
   hotels: List<Str> = ["pq", "pq", "p", "q"]
   expect Edition.empty().after(hotels, ["q"]).after(hotels, ["p"], strict).fate_of("q") == "gone"
 }
+
+test "a tie between destinations doesn't depend on which page went live first" {
+  hotels: List<Str> = ["pq", "pq", "pq", "p", "p", "q", "q"]
+  first = Edition.empty().after(hotels, ["pq", each("p", "q")])
+  expect first.after(hotels, ["p", "q"]).fate_of("pq") == "within p"
+}

@@ -31,9 +31,8 @@ pub type Percent = Int where 0 <= it <= 100
 // Nothing is rounded, so 80.1% exceeds 80%.
 pub fn Overlap.exceeds(self, limit: Percent) -> Bool { @both * 100 > limit * @either }
 
-pub fn Overlap.is_more_than(self, other: Overlap) -> Bool {
-  @both * other.either > other.both * @either
-}
+// From 0 to 1, for ranking sets that have something in common.
+pub fn Overlap.share(self) -> F64 { F64(@both) / F64(@either) }
 
 // Runs searches on one city's hotels. Searches share their conditions, so each condition is tested
 // against the hotels only once.

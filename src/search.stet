@@ -83,13 +83,13 @@ pub fn Search.is_within(self, broader: Search) -> Bool {
 }
 
 pub fn Search.address(self, city: Str) -> Text {
-  var address = "/pages/{city}"
-  for condition in @conditions { address.add("/{condition.segment()}") }
-  address
+  if @conditions.is_empty() { "/pages/{city}" } else { "/pages/{city}/{@path()}" }
 }
 
-// Reads the part of an address after its city, such as "pool/quiet". It takes only the spelling
-// that `address` writes.
+// The part of an address after its city, such as "pool/quiet".
+pub fn Search.path(self) -> Text { @conditions.map(it => it.segment()).join("/") }
+
+// Takes only the spelling that `path` writes.
 pub fn Search.from_path(path: Str) -> Search? {
   var conditions = List<Condition>()
   for segment in path.split('/') {
