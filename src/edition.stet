@@ -55,13 +55,14 @@ fn Edition.published(self) -> List<Search> {
   @pages.map(it => it.search) + @retired.map(it => it.search)
 }
 
-// A strict policy may keep out pages that have only a few hotels in common, but those are hardly
-// equivalent.
-const least_equivalent_overlap = 50
+// Pages are equivalent if they overlap by more than this. A strict policy may keep out pages that
+// have only a few hotels in common, and a lax one may let in pages with the very same hotels, so
+// the policy has its say only between those extremes.
+fn equivalence_limit(policy: Policy) -> Percent { policy.entry.max_overlap.clamp(50, 99) }
 
 // `hotels` are those that the retired search finds now.
 fn destination(search: Search, hotels: HotelSet, pages: [Page], policy: Policy) -> Destination {
-  limit = max(policy.entry.max_overlap, least_equivalent_overlap)
+  limit = equivalence_limit(policy)
   if closest_beyond(limit, hotels, pages) is some(at) { return :equivalent(at) }
   if narrowest_broader(search, pages) is some(at) { return :broader(at) }
   :gone

@@ -87,3 +87,13 @@ test "a tie between destinations doesn't depend on which page went live first" {
   first = Edition.empty().after(hotels, ["pq", each("p", "q")])
   expect first.after(hotels, ["p", "q"]).fate_of("pq") == "within p"
 }
+
+test "under a policy that folds nothing, a page with the same hotels is still equivalent" {
+  lax = Policy {
+    entry: Thresholds { min_hotels: 3, max_overlap: 100 },
+    exit: Thresholds { min_hotels: 2, max_overlap: 100 },
+  }
+
+  hotels: List<Str> = ["pq", "pq", "pq"]
+  expect Edition.empty().after(hotels, ["q"]).after(hotels, ["p"], lax).fate_of("q") == "like p"
+}

@@ -159,7 +159,7 @@ fn expect_right_redirects(was: Site, now: Site, state: State) {
   expect Set.of(now.retired.keys())
     == Set.of((was.live.keys() + was.retired.keys()).filter(it => not now.live.has(it)))
   for address, target in now.retired {
-    (hotels, limit) = (hotels_at(address, state), max(state.policy.entry.max_overlap, 50))
+    (hotels, limit) = (hotels_at(address, state), min(max(state.policy.entry.max_overlap, 50), 99))
     equivalents = now.live.keys().filter(it => overlap_is_over(limit, hotels, now.live[it]))
     choices = if equivalents.is_empty() {
       now.live.keys().filter(it => is_broader(it, address))
