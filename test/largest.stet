@@ -1,0 +1,157 @@
+// Runs the built server at its quotas: 1,000 cities, 100,000 hotels with the longest names and
+// lists of features, 1,000 combinations and 75,000 addresses. It logs how long each stage takes.
+import exec
+import json { Json }
+import random
+import settings
+import web
+
+const token: Literal = "the-publisher-of-this-test"
+const slot_sizes = [10, 10, 5, 2]
+
+data Hotel is Json {
+  id: Text,
+  name: Text,
+  city: Text,
+  stars: Int,
+  price: Int,
+  features: List<Text>,
+}
+
+fn start() -> exec.Child {
+  program = settings.program("PROGRAM") else panic("PROGRAM isn't set")
+  options = exec.Start {
+    output: :pipe,
+    error: :inherit,
+    overrides: exec.any_environment(),
+    settings: [exec.EnvVar { name: "PUBLISHER_TOKENS", value: "pat:{token}" }],
+  }
+
+  :started(server) = exec.start(program, options) else panic("the server didn't start")
+  if Exec.stream(server, :output)?.next() is none { panic("the server didn't start") }
+  server
+}
+
+// Ids that differ only at the end are the slowest to compare.
+fn long_id(letter: Str, number: Int) -> Text { letter + number.zero_pad(39) }
+
+fn put(api: web.Client, path: Url, body: Str) {
+  _ = api.request(path, web.Request { method: "PUT", body: :bytes("application/json", body) })
+}
+
+fn add_city(api: web.Client, number: Int, hotel_count: Int, edit rng: random.Rng) {
+  city = long_id("c", number)
+  put(api, "/cities/{city}", json.object().put("name", "C".repeat(60)).finish())
+  var hotels = List<Hotel>()
+  for n in 0..hotel_count {
+    // It has most of the features that the template asks for, and others in place of the rest.
+    var features = List<Text>()
+    for f in reverse 0..50 {
+      features.push(long_id("f", if rng.below(4) > 0 { f } else { f + 100 }))
+    }
+
+    id = long_id("h", number * 10_000 + n)
+    hotels.push(Hotel { id, name: "H".repeat(120), city, stars: 3, price: 90, features })
+  }
+
+  for batch in hotels.chunks(1_000) {
+    body = json.object().put("hotels", batch).finish()
+    _ = api.post("/hotels", :bytes("application/json", body))
+  }
+}
+
+fn add_drafts(api: web.Client) {
+  for n in 0..200 {
+    id = long_id("f", n)
+    filter = json.object().put("wording", id).object("condition", json.object().put("feature", id))
+    put(api, "/filters/{id}", filter.finish())
+  }
+
+  // With no limit on overlap, every candidate is compared with every other, and is kept.
+  put(
+    api,
+    "/policy",
+    `{"entry":{"min_hotels":2,"max_overlap":100},"exit":{"min_hotels":1,"max_overlap":100}}`,
+  )
+}
+
+fn put_template(api: web.Client, choices_in_last_slot: Int) {
+  var slots = Map<Text, List<Text>>(), first = 0
+  for at, name in ["a", "b", "c", "d"] {
+    size = if name == "d" { choices_in_last_slot } else { slot_sizes[at] }
+    slots[name] = List.filled_by(size, n => long_id("f", first + n))
+    first += size
+  }
+
+  pattern = `{a}, {b} places to stay in {city} offering {c} and {d}` + " hotels".repeat(6)
+  put(api, "/templates/all", json.object().put("pattern", pattern).put("slots", slots).finish())
+}
+
+fn timed<E>(stage: Literal, work: fn() fails E) {
+  began = Clock.monotonic()
+  work()
+  Log.line("{stage}: {Clock.monotonic() - began}")
+}
+
+data Preview is Json { fingerprint: Text, live_pages: Int }
+data Released is Json { live_pages: Int }
+
+fn preview_and_release(api: web.Client, live_pages: Int) {
+  var fingerprint = ""
+  timed("preview", () => {
+    reply = api.request("/preview", web.Request { max_body: 200 << 20 })
+    fingerprint = json.decode<Preview>(reply.body).fingerprint
+  })
+
+  timed("release", () => {
+    released =
+      api.post_json<Released>("/releases", json.object().put("fingerprint", fingerprint).finish())
+    if released.live_pages != live_pages { panic("the release has {released.live_pages} pages") }
+  })
+}
+
+// Follows any redirect, and returns the address that answered.
+fn visit(api: web.Client, last_feature: Int) -> Text {
+  (a, b, c, d) = (long_id("f", 0), long_id("f", 10), long_id("f", 20), long_id("f", last_feature))
+  reply = api.request("/pages/{long_id("c", 0)}/{a}/{b}/{c}/{d}?limit=200", web.Request {
+    max_redirects: 1,
+  })
+
+  json.parse(reply.body).at("address").text()
+}
+
+fn main() {
+  url = settings.url("URL") else panic("URL isn't set")
+  var server = start(), rng = random.new(1)
+  api = web.Client { site: web.site(url), auth: web.bearer_from_secret(token, url), timeout: 120s }
+
+  timed(
+    "listings",
+    () => for city in 0..1_000 {
+      count = if city < 9 { 10_000 } else if city < 74 { 150 } else if city == 74 { 250 } else { 0 }
+      add_city(api, city, count, edit rng)
+    },
+  )
+
+  add_drafts(api)
+  put_template(api, 2)
+  preview_and_release(api, 75_000)
+  timed("a city's preview", () => { _ = api.get("/preview/{long_id("c", 0)}") })
+  timed("a page", () => if not visit(api, 26).ends_with("26") { panic("the page isn't live") })
+  timed("the list of pages", () => { _ = api.get("/pages?limit=200") })
+
+  // Half of the pages retire. Each overlaps some live ones by about 60%, which now counts as
+  // equivalent.
+  put(
+    api,
+    "/policy",
+    `{"entry":{"min_hotels":2,"max_overlap":50},"exit":{"min_hotels":1,"max_overlap":100}}`,
+  )
+  put_template(api, 1)
+  preview_and_release(api, 37_500)
+
+  _ = exec.stop(server, :kill, 0s)
+  timed("restart", () => server = start())
+  if not visit(api, 26).ends_with("25") { panic("the redirect is lost") }
+  if exec.stop(server, :term, 10s) is not :exited(0) { panic("the server didn't stop cleanly") }
+}
