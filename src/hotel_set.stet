@@ -34,15 +34,36 @@ pub fn Overlap.exceeds(self, limit: Percent) -> Bool { @both * 100 > limit * @ei
 // From 0 to 1, for ranking sets that have something in common.
 pub fn Overlap.share(self) -> F64 { F64(@both) / F64(@either) }
 
+// The set has the hotels that match the search, and no others.
+pub spec fn HotelSet.is_found_by(self, search: Search, hotels: [Hotel]) -> Bool {
+  every at: Int {
+    @has(at) == (0 <= at < hotels.size and search.matches(hotels[at]))
+  }
+}
+
 // Runs searches on one city's hotels. Searches share their conditions, so each condition is tested
 // against the hotels only once.
 pub type Finder { pub readonly hotels: List<Hotel>, meeting: Map<Condition, BitSet> }
+  claim every condition, positions in @meeting {
+    every at: Int {
+      positions.has(at) == (0 <= at < @hotels.size and condition.is_met_by(@hotels[at]))
+    }
+  }
 
 pub fn Finder.new(take hotels: List<Hotel>) -> Finder { Finder { hotels, meeting: Map() } }
 
 pub fn Finder.find(edit self, search: Search) -> HotelSet {
+  claim result.is_found_by(search, @hotels)
+  claim identical(@hotels, old @hotels)
+
   var found = BitSet.new().complement(@hotels.size)
-  for condition in search.conditions {
+  for done, condition in search.conditions {
+    invariant every at: Int {
+      found.has(at)
+        == (0 <= at < @hotels.size
+          and search.conditions[..done].all(it => it.is_met_by(@hotels[at])))
+    }
+
     if not @meeting.has(condition) { @meeting[condition] = positions_meeting(@hotels, condition) }
     found.retain_all(@meeting[condition])
   }
@@ -51,6 +72,10 @@ pub fn Finder.find(edit self, search: Search) -> HotelSet {
 }
 
 fn positions_meeting(hotels: [Hotel], condition: Condition) -> BitSet {
+  claim every at: Int {
+    result.has(at) == (0 <= at < hotels.size and condition.is_met_by(hotels[at]))
+  }
+
   var positions = BitSet.new()
   for at, hotel in hotels {
     if condition.is_met_by(hotel) { positions.add(at) }

@@ -68,7 +68,17 @@ pub fn Search.of(conditions: [Condition]) -> Search? {
   Search { conditions: conditions.sorted_by(it => it.segment()) }
 }
 
-pub fn Search.matches(self, hotel: Hotel) -> Bool { @conditions.all(it => it.is_met_by(hotel)) }
+pub fn Search.matches(self, hotel: Hotel) -> Bool {
+  claim result == every condition in @conditions {
+    (if condition is :feature(feature) {
+      any offered in hotel.features { offered == feature }
+    })
+      and (if condition is :min_stars(least) { least <= hotel.stars })
+      and (if condition is :max_price(most) { most >= hotel.price })
+  }
+
+  @conditions.all(it => it.is_met_by(hotel))
+}
 
 // Whether this asks for all that `broader` does. It goes by the conditions, so it stays true
 // whatever happens to the listings.

@@ -108,6 +108,13 @@ fn hotels_on(
   page: Page,
   wanted: Wanted,
 ) -> Batch<Listing> {
+  claim every listing in result.items {
+    state.hotels.row(listing.id) is some(hotel)
+      and identical(hotel, listing.hotel.value)
+      and hotel.city == city
+      and page.search.matches(hotel)
+  }
+
   var items = List<Listing>()
   for position in page.hotels.list() {
     id = edition.hotel_ids[position]

@@ -56,7 +56,9 @@ fn fills_pattern(slots: Map<Text, Choices>, pattern: Str) -> Bool {
   slots.size == names.size and names.all(name => slots.has(name))
 }
 
-pub fn Template.filter_ids(self) -> List<Slug> { @slots.values().flat_map(ids => copy ids) }
+pub fn Template.filter_ids(self) -> List<Text> {
+  @slots.values().flat_map(ids => ids.map(id => Text(id)))
+}
 
 // This includes any that `combinations` goes on to leave out.
 pub fn Template.combination_count(self) -> Int {
