@@ -34,6 +34,12 @@ pub fn Overlap.exceeds(self, limit: Percent) -> Bool { @both * 100 > limit * @ei
 // From 0 to 1, for ranking sets that have something in common.
 pub fn Overlap.share(self) -> F64 { F64(@both) / F64(@either) }
 
+// The hotels in both sets are more than `percent` of those in either.
+pub spec fn HotelSet.overlaps_over(self, other: HotelSet, percent: Int) -> Bool {
+  both = @positions.count_shared(other.positions)
+  100 * both > percent * (@size + other.size - both)
+}
+
 // The set has the hotels that match the search, and no others.
 pub spec fn HotelSet.is_found_by(self, search: Search, hotels: [Hotel]) -> Bool {
   every at: Int {
