@@ -1,5 +1,6 @@
 // One city's part of a release: its live pages, and where each of its retired addresses leads.
 import server/store
+import ./hotel { Hotel }
 import ./hotel_set { Finder, HotelSet, Percent }
 import ./policy { Policy }
 import ./search { Search }
@@ -21,8 +22,33 @@ pub Edition is store.Row
 
 pub fn Edition.empty() -> Edition { Edition { hotel_ids: [], pages: [], retired: [] } }
 
+pub spec fn Edition.is_live(self, search: Search) -> Bool {
+  any page in @pages { page.search == search }
+}
+
+pub spec fn Edition.is_retired(self, search: Search) -> Bool {
+  any it in @retired { it.search == search }
+}
+
+// Whether a retired search, which now finds these hotels, may lead to this destination.
+pub spec fn is_fair(
+  to: Destination,
+  search: Search,
+  hotels: HotelSet,
+  pages: [Page],
+  policy: Policy,
+) -> Bool {
+  limit = min(max(policy.entry.max_overlap, 50), 99)
+  match to {
+    :equivalent(at) => at < pages.size and pages[at].hotels.overlaps_over(hotels, limit)
+    :broader(at) => at < pages.size and search.is_within(pages[at].search)
+    :gone => every page in pages {
+      not search.is_within(page.search) and not page.hotels.overlaps_over(hotels, limit)
+    }
+  }
+}
+
 // Returns the edition that would follow this one. `hotel_ids` are those of the finder's hotels.
-// Every retired address is given its destination afresh, since the old one may be retiring too.
 pub fn Edition.next(
   self,
   take hotel_ids: List<Text>,
@@ -30,14 +56,107 @@ pub fn Edition.next(
   candidates: [Page],
   policy: Policy,
 ) -> Edition {
-  was_live = Set.of(@pages.map(page => page.search))
+  claim selection.are_distinct(result.pages, policy.exit.max_overlap)
+  claim @meets_thresholds(result.pages, candidates, policy)
+  claim @keeps_incumbents(result.pages, candidates, policy)
+
+  // No address is forgotten, and none is both live and retired.
+  claim every page in @pages {
+    result.is_live(page.search) or result.is_retired(page.search)
+  }
+
+  claim every it in @retired { result.is_live(it.search) or result.is_retired(it.search) }
+  claim every it in result.retired { not result.is_live(it.search) }
+
+  claim every it in result.retired {
+    is_fairly_retired(it, old finder.hotels, result.pages, policy)
+  }
+
+  pages = @next_pages(candidates, policy)
+  retired = retire(@published(), edit finder, pages, policy)
+  Edition { hotel_ids, pages, retired }
+}
+
+// A page that's live now meets the exit threshold for size, and any other both entry thresholds.
+spec fn Edition.meets_thresholds(self, pages: [Page], candidates: [Page], policy: Policy) -> Bool {
+  every at, page in pages {
+    candidates.has(page)
+      and if @is_live(page.search) {
+        page.hotels.size >= policy.exit.min_hotels
+      } else {
+        selection.qualifies(page, pages[..at], policy.entry)
+      }
+  }
+}
+
+// A live page with enough hotels makes way only for a near duplicate that's live too.
+spec fn Edition.keeps_incumbents(self, pages: [Page], candidates: [Page], policy: Policy) -> Bool {
+  every page in candidates {
+    if @is_live(page.search) and page.hotels.size >= policy.exit.min_hotels {
+      pages.has(page) or any rival in pages {
+        @is_live(rival.search) and rival.hotels.overlaps_over(page.hotels, policy.exit.max_overlap)
+      }
+    }
+  }
+}
+
+fn Edition.next_pages(self, candidates: [Page], policy: Policy) -> List<Page> {
+  claim selection.are_distinct(result, policy.exit.max_overlap)
+  claim @meets_thresholds(result, candidates, policy)
+  claim @keeps_incumbents(result, candidates, policy)
+
+  was_live = searches_of(@pages)
   incumbents = candidates.filter(page => was_live.has(page.search))
   newcomers = candidates.filter(page => not was_live.has(page.search))
-  pages = selection.select(incumbents, newcomers, policy)
+  prove every page in candidates {
+    if @is_live(page.search) { incumbents.has(page) }
+  }
 
-  live = Set.of(pages.map(page => page.search))
+  prove every page in incumbents { @is_live(page.search) }
+  selection.select(incumbents, newcomers, policy)
+}
+
+pub fn searches_of(pages: [Page]) -> Set<Search> {
+  claim every search: Search {
+    result.has(search) == any page in pages { page.search == search }
+  }
+
+  Set.of(pages.map(page => page.search))
+}
+
+spec fn is_fairly_retired(
+  retired: Retired,
+  hotels: [Hotel],
+  pages: [Page],
+  policy: Policy,
+) -> Bool {
+  any found: HotelSet {
+    found.is_found_by(retired.search, hotels)
+      and is_fair(retired.destination, retired.search, found, pages, policy)
+  }
+}
+
+// Gives a destination to each published search that has no page now. One that was already retired
+// gets it afresh, since its old destination may be retiring too.
+fn retire(
+  published: [Search],
+  edit finder: Finder,
+  pages: [Page],
+  policy: Policy,
+) -> List<Retired> {
+  claim every search in published {
+    (any page in pages { page.search == search }) or any it in result { it.search == search }
+  }
+
+  claim every it in result {
+    every page in pages { page.search != it.search }
+  }
+
+  claim every it in result { is_fairly_retired(it, old finder.hotels, pages, policy) }
+
+  live = searches_of(pages)
   var retired = List<Retired>()
-  for search in @published() {
+  for search in published {
     if live.has(search) { continue }
     retired.push(Retired {
       search,
@@ -45,13 +164,16 @@ pub fn Edition.next(
     })
   }
 
-  Edition { hotel_ids, pages, retired }
+  retired
 }
 
 pub fn Edition.address_count(self) -> Int { @pages.size + @retired.size }
 
 // Every search that has ever had a page in this city.
 fn Edition.published(self) -> List<Search> {
+  claim every page in @pages { result.has(page.search) }
+  claim every it in @retired { result.has(it.search) }
+
   @pages.map(it => it.search) + @retired.map(it => it.search)
 }
 
@@ -62,6 +184,8 @@ fn equivalence_limit(policy: Policy) -> Percent { policy.entry.max_overlap.clamp
 
 // `hotels` are those that the retired search finds now.
 fn destination(search: Search, hotels: HotelSet, pages: [Page], policy: Policy) -> Destination {
+  claim is_fair(result, search, hotels, pages, policy)
+
   limit = equivalence_limit(policy)
   if closest_beyond(limit, hotels, pages) is some(at) { return :equivalent(at) }
   if narrowest_broader(search, pages) is some(at) { return :broader(at) }

@@ -1,4 +1,3 @@
-import ./hotel { Hotel }
 import ./policy { Thresholds }
 
 const small_town = Policy {

@@ -5,6 +5,12 @@ import ./selection { Page }
 
 // Returns positions in `pages`, in their order.
 pub fn narrower(search: Search, pages: [Page]) -> List<Size> {
+  claim every at in result {
+    at < pages.size
+      and pages[at].search.is_within(search)
+      and not search.is_within(pages[at].search)
+  }
+
   var nearest = List<Size>()
   for at, page in pages {
     if not is_narrower(page.search, search) { continue }
@@ -18,6 +24,12 @@ pub fn narrower(search: Search, pages: [Page]) -> List<Size> {
 
 // The pages that link to this search as narrower.
 pub fn broader(search: Search, pages: [Page]) -> List<Size> {
+  claim every at in result {
+    at < pages.size
+      and search.is_within(pages[at].search)
+      and not pages[at].search.is_within(search)
+  }
+
   var nearest = List<Size>()
   for at, page in pages {
     if not is_narrower(search, page.search) { continue }

@@ -59,6 +59,8 @@ pub fn drafted(state: State) -> List<Combination> {
 }
 
 pub fn for_city(state: State, combinations: [Combination], city: Str) -> CityPlan {
+  claim selection.are_distinct(result.next.pages, state.policy.exit.max_overlap)
+
   var finder = Finder(state.hotels.all_with_key(it => it.city, city).values())
   var candidates = List<Page>()
   if state.cities.get(city) is some(known) {

@@ -20,8 +20,8 @@ pub data Verdict is Json {
 
 pub fn explain(planned: CityPlan, city: Str, policy: Policy) -> List<Verdict> {
   pages = planned.next.pages
-  live = Set.of(planned.current.pages.map(page => page.search))
-  selected = Set.of(pages.map(page => page.search))
+  live = edition.searches_of(planned.current.pages)
+  selected = edition.searches_of(pages)
   planned.candidates.map(candidate => {
     is_live = live.has(candidate.search)
     thresholds = if is_live { policy.exit } else { policy.entry }
