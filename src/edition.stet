@@ -108,10 +108,6 @@ fn Edition.next_pages(self, candidates: [Page], policy: Policy) -> List<Page> {
   was_live = searches_of(@pages)
   incumbents = candidates.filter(page => was_live.has(page.search))
   newcomers = candidates.filter(page => not was_live.has(page.search))
-  prove every page in candidates {
-    if @is_live(page.search) { incumbents.has(page) }
-  }
-
   prove every page in incumbents { @is_live(page.search) }
   selection.select(incumbents, newcomers, policy)
 }
