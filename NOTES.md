@@ -8,7 +8,8 @@ SPEC.md is a short brief, so these were decided here. The owner may want otherwi
 - **What is overlap?** The hotels on both pages, as a share of the hotels on either. Measured against
   the smaller page, every narrower page would overlap its broader one fully, and none could be linked.
 - **What is an equivalent page?** A live page that the retired one overlaps too much to be added
-  beside it. Its title may name other conditions, since it's the hotels that are nearly the same.
+  beside it. Whatever the policy, that takes over 50%, and over 99% is enough. Its title may name
+  other conditions, since it's the hotels that are nearly the same.
 - **Who vouches for a title's words?** A template's own words come from a short neutral English list,
   so it can't promise "cheap" or "without" by itself. That a filter's wording ("quiet") describes its
   condition, and that a city's name is right, is left to those who write them.
@@ -23,3 +24,27 @@ SPEC.md is a short brief, so these were decided here. The owner may want otherwi
 5. A link to a narrower page leads to a live page that asks for all that this one does, and more.
 6. Only a publisher changes which pages are live. A release happens whole or not at all, and one that
    names a preview makes just the changes that the preview showed.
+
+## Other rules
+- An address is the city and the conditions, in alphabetical order. Rewording keeps it. Changing a
+  filter's condition retires it, and the page at the new address has to meet the entry thresholds.
+- Edits to filters, templates, city names and the policy reach the public only with a release.
+- A live page stays up until the next release, even if all of its hotels have left it.
+- Of two near duplicates that are both live or both new, the one with more hotels is kept, then the
+  one with fewer conditions, and then the one from the template whose id comes first.
+- If several templates give the same search, the one whose id comes first gives the title.
+- A combination is skipped if one of its conditions implies another, as in "pools and pools".
+- A retired address prefers an equivalent page (the closest) to a broader one (the smallest), and
+  stays in its city. Ties go by address. Each release works this out again, and may revive the page.
+- A redirect is a 301 that mustn't be cached, since its page may come back.
+- A combination that was never published gets 404, even if it was folded into a live page.
+- Links skip no live page that lies between their ends.
+- A page lists its hotels in order of id.
+- `entry.min_hotels` has to be above `exit.min_hotels`, and `entry.max_overlap` no more than
+  `exit.max_overlap`.
+- A fingerprint covers the changed addresses, titles and redirects, the policy and the release's
+  number, but not which hotels a page has. A release always takes the current listings.
+- Of two releases that were planned at the same time, the later to be saved gets 409.
+- A city with hotels, or a filter that a template uses, can't be deleted (409).
+- Addresses are never forgotten. Past the quota, a preview or a release gets 409 until stricter entry
+  thresholds or fewer templates bring the additions within it.

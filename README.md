@@ -1,3 +1,91 @@
 # Landing Pages Worth Having
 
-An HTTP service that decides which hotel searches deserve a published page. See SPEC.md.
+An HTTP service that decides which hotel searches, such as "Quiet hotels with pools in Lisbon",
+deserve a published page. Editors draft filters and templates. The service tries each combination in
+each city, drops the thin ones, folds near duplicates together and links broader pages to narrower
+ones. A publisher previews the changes and releases them. Retired addresses redirect, or answer 410.
+
+## Running it
+
+    stet build
+    PUBLISHER_TOKENS=pat:[REDACTED] tmp/main
+
+It listens on 127.0.0.1:8080 (`HOST`, `PORT`) and keeps its data in data/ (`DATA`). `FEED_TOKENS`,
+`EDITOR_TOKENS` and `PUBLISHER_TOKENS` each list `name:token` pairs, with commas between. Only the
+last is required, since each role may do all that the ones before it may. In another shell:
+
+    api() { curl -s -X "$1" "127.0.0.1:8080$2" -H 'Authorization: Bearer [REDACTED]' ${3:+--json "$3"}; echo; }
+
+    api PUT /cities/lisbon '{"name":"Lisbon"}'
+    api PUT /hotels/alfama '{"name":"Alfama","city":"lisbon","stars":4,"price":140,"features":["pool","quiet"]}'
+    api PUT /hotels/belem '{"name":"Belém","city":"lisbon","stars":3,"price":90,"features":["pool","quiet"]}'
+    api PUT /hotels/chiado '{"name":"Chiado","city":"lisbon","stars":2,"price":60,"features":[]}'
+
+    api PUT /filters/quiet '{"wording":"quiet","condition":{"feature":"quiet"}}'
+    api PUT /filters/pool '{"wording":"pools","condition":{"feature":"pool"}}'
+    api PUT /templates/all '{"pattern":"Hotels in {city}"}'
+    api PUT /templates/mood '{"pattern":"{mood} hotels with {amenity} in {city}","slots":{"mood":["quiet"],"amenity":["pool"]}}'
+
+    api PUT /policy '{"entry":{"min_hotels":2,"max_overlap":70},"exit":{"min_hotels":1,"max_overlap":80}}'
+    api GET /preview
+    api POST /releases '{}'
+    curl -s 127.0.0.1:8080/pages/lisbon/pool/quiet     # Quiet hotels with pools in Lisbon
+
+    api DELETE /templates/mood
+    api POST /releases '{}'
+    curl -si 127.0.0.1:8080/pages/lisbon/pool/quiet    # 301 to /pages/lisbon
+
+## Routes
+
+| Who | Route | What it does |
+|-|-|-|
+| Anyone | `GET /pages` | Lists the live pages, by city |
+| Anyone | `GET /pages/:city`, `GET /pages/:city/…` | A page with its hotels and links, or 301, 410 or 404 |
+| Anyone | `GET /healthz` | Says whether the server is ready |
+| Feed | `GET /cities`, `PUT` or `DELETE /cities/:id` | Keeps the cities |
+| Feed | `GET /cities/:id/hotels`, `GET`, `PUT` or `DELETE /hotels/:id` | Keeps the hotels |
+| Feed | `POST /hotels` | Saves `{"hotels":[…]}`, each with an `id`: all of them or none |
+| Editor | `GET /filters`, `PUT` or `DELETE /filters/:id` | Keeps the permitted filters |
+| Editor | `GET /templates`, `PUT` or `DELETE /templates/:id` | Keeps the templates |
+| Editor | `GET /preview` | What a release would add, retitle, retire and redirect, with a `fingerprint` |
+| Editor | `GET /preview/:city` | Each combination there: `selected`, `too_thin`, or `folded` into which page |
+| Editor | `GET /policy`, `GET /releases` | The thresholds, and the past releases |
+| Publisher | `PUT /policy` | Sets the thresholds |
+| Publisher | `POST /releases` | Releases the selection |
+
+- A condition is `{"feature":"pool"}`, `{"min_stars":4}` or `{"max_price":100}`. Prices are whole
+  units of one currency, for a night.
+- A pattern has `{city}`, up to four other slots, commas, and only these words: a, an, and, at, for,
+  hotel, hotels, in, offering, places, stay, stays, the, to, where, with.
+- Overlap is the hotels on both pages, as a percentage of those on either. By default a page needs 8
+  hotels and at most 70% to enter, and 5 hotels and at most 80% to stay.
+- Release with `{"fingerprint":"…"}` to get 409 if the changes are no longer those of that preview.
+  `{}` releases whatever the selection is now. A write may have an `idempotency-key` header.
+- Lists, and a page's hotels, take `limit` (up to 200) and `from`, which is the last reply's `next`.
+- The quotas are 1,000 cities, 100,000 hotels (10,000 in a city, 1,000 in an import, 50 features
+  each), 200 filters, 1,000 combinations and 75,000 addresses, live or retired. At those sizes a
+  preview or a release takes about 4 seconds, and the server about 750 MB.
+
+## What's proved
+- Each hotel that's picked for a page's reply is, by its current listing, in the page's city and meets
+  all of the page's conditions. That the title names just those conditions, and that no hotel is left
+  off, is only tested.
+- No two pages that are chosen for a city overlap by more than the exit threshold. Counting the hotels
+  in a set, and in two sets, is only tested. So is that different cities' pages share none.
+- A new page meets the entry threshold for size, and for overlap with each page chosen before it. A
+  live page meets the exit threshold for size. If it does, and it's still a candidate, it's dropped
+  only for a near duplicate that was live too. A candidate is never left out without such a cause.
+- Each address that was live or retired in a city is live or retired after the next release, and not
+  both. A retired one points at a live page with most of the same hotels, or at one that's broader,
+  and is gone only if there's neither. Turning that into a 301 or a 410 is only tested.
+- A link to a narrower page leads to a live page whose conditions imply this page's and ask for more,
+  and the reverse for a broader one. That no link is missing is only tested.
+
+## What's checked as it runs
+Every change is refused unless a hotel's city and a template's filters exist, the quotas hold, and any
+release or new policy comes from a publisher.
+
+## What's only tested
+Besides the above: previews and fingerprints, who may call each route, and that a release is saved
+whole and once through crashes, a bad disk and races. Random histories of edits and releases are
+compared with a plain reading of the rules, and test/largest.stet runs the built server at its quotas.
