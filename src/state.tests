@@ -29,6 +29,7 @@ test "cities and hotels have quotas" {
   expect not is_allowed(state => for n in 0..1_000 { add_hotels(edit state, "c{n}", 0) })
   expect is_allowed(state => add_hotels(edit state, "lisbon", 10_000))
   expect not is_allowed(state => add_hotels(edit state, "lisbon", 10_001))
+  expect not is_allowed(state => for n in 0..10 { add_hotels(edit state, "c{n}", 10_000) })
 }
 
 fn add_filters(edit state: State, count: Int) {
