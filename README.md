@@ -67,6 +67,7 @@ last is required, since each role may do all that the ones before it may. In ano
   preview or a release takes about 4 seconds, and the server about 750 MB.
 
 ## What's proved
+These are about one city at a time. That a release plans and saves every city is only tested.
 - Each hotel that's picked for a page's reply is, by its current listing, in the page's city and meets
   all of the page's conditions. That the title names just those conditions, and that no hotel is left
   off, is only tested.
@@ -74,7 +75,7 @@ last is required, since each role may do all that the ones before it may. In ano
   in a set, and in two sets, is only tested. So is that different cities' pages share none.
 - A new page meets the entry threshold for size, and for overlap with each page chosen before it. A
   live page meets the exit threshold for size. If it does, and it's still a candidate, it's dropped
-  only for a near duplicate that was live too. A candidate is never left out without such a cause.
+  only for a near duplicate that was live too. No candidate is left out that could have entered.
 - Each address that was live or retired in a city is live or retired after the next release, and not
   both. A retired one points at a live page with most of the same hotels, or at one that's broader,
   and is gone only if there's neither. Turning that into a 301 or a 410 is only tested.

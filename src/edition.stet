@@ -59,6 +59,7 @@ pub fn Edition.next(
   claim selection.are_distinct(result.pages, policy.exit.max_overlap)
   claim @meets_thresholds(result.pages, candidates, policy)
   claim @keeps_incumbents(result.pages, candidates, policy)
+  claim misses_none(result.pages, candidates, policy)
 
   // No address is forgotten, and none is both live and retired.
   claim every page in @pages {
@@ -100,10 +101,18 @@ spec fn Edition.keeps_incumbents(self, pages: [Page], candidates: [Page], policy
   }
 }
 
+// No candidate that's left out could be added.
+spec fn misses_none(pages: [Page], candidates: [Page], policy: Policy) -> Bool {
+  every page in candidates {
+    pages.has(page) or not selection.qualifies(page, pages, policy.entry)
+  }
+}
+
 fn Edition.next_pages(self, candidates: [Page], policy: Policy) -> List<Page> {
   claim selection.are_distinct(result, policy.exit.max_overlap)
   claim @meets_thresholds(result, candidates, policy)
   claim @keeps_incumbents(result, candidates, policy)
+  claim misses_none(result, candidates, policy)
 
   was_live = searches_of(@pages)
   incumbents = candidates.filter(page => was_live.has(page.search))

@@ -42,7 +42,7 @@ pub spec fn HotelSet.overlaps_over(self, other: HotelSet, percent: Int) -> Bool 
 
 // The set has the hotels that match the search, and no others.
 pub spec fn HotelSet.is_found_by(self, search: Search, hotels: [Hotel]) -> Bool {
-  every at: Int {
+  @size == @positions.count() and every at: Int {
     @has(at) == (0 <= at < hotels.size and search.matches(hotels[at]))
   }
 }
