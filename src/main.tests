@@ -350,6 +350,48 @@ test "a preview can be released only while it shows the same changes" {
   })
 }
 
+// Makes an edit after a preview, and expects that preview to be refused and a new one accepted.
+fn expect_spoils_preview(make_edit: fn()) {
+  (stale, shown) = (approval_of(preview()), anonymous().get("/pages").body)
+  make_edit()
+  expect publisher().post("/releases", stale).text_at("error") == "stale_preview"
+  expect anonymous().get("/pages").body == shown
+  expect publisher().post("/releases", approval_of(preview())).status() == 201
+}
+
+test "a new title, a retirement, a new policy or another release is enough to spoil a preview" {
+  with_server(() => {
+    set_up_lisbon()
+    _ = release()
+    expect_spoils_preview(() => put_filter("quiet", "calm", `{"feature":"quiet"}`))
+
+    put_filter("quiet", "peaceful", `{"feature":"quiet"}`)
+    expect_spoils_preview(() => put_filter("quiet", "noisy", `{"feature":"quiet"}`))
+    expect_spoils_preview(() => { expect editor().delete("/templates/mood").status() == 204 })
+    expect_spoils_preview(() => { _ = release() })
+    expect_spoils_preview(() => {
+      policy = editor().get("/policy").body.replace("80", "81")
+      expect publisher().put("/policy", policy).status() == 200
+    })
+  })
+}
+
+test "a preview is spoiled when an address that's retiring, or retired, would lead somewhere else" {
+  with_server(() => {
+    set_up_lisbon()
+    _ = release()
+    put_hotel("f", ["quiet"])
+    put_template("mood", `{"pattern":"{m} hotels in {city}","slots":{"m":["quiet"]}}`)
+    expect retirements() == ["{quiet_pools} withdrawn equivalent /pages/lisbon/quiet"]
+
+    expect_spoils_preview(() => for id in ["g", "i"] { put_hotel(id, ["quiet"]) })
+    expect visit(quiet_pools) == "-> {pools}"
+
+    expect_spoils_preview(() => for id in ["g", "i"] { put_hotel(id, []) })
+    expect visit(quiet_pools) == "-> /pages/lisbon/quiet"
+  })
+}
+
 test "a city's preview says why each combination gets no page" {
   with_server(() => {
     set_up_lisbon()
