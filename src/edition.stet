@@ -30,6 +30,12 @@ pub spec fn Edition.is_retired(self, search: Search) -> Bool {
   any it in @retired { it.search == search }
 }
 
+pub spec fn Edition.has_ids_in_order(self) -> Bool {
+  every j in 0..@hotel_ids.size {
+    every i in 0..j { @hotel_ids[i] < @hotel_ids[j] }
+  }
+}
+
 // Whether a retired search, which now finds these hotels, may lead to this destination.
 pub spec fn is_fair(
   to: Destination,

@@ -213,6 +213,29 @@ test "the chosen pages appear with the release, and the thin and folded ones nev
   })
 }
 
+test "a page's reply has its title, its conditions, the latest release, its links and its hotels" {
+  with_server(() => {
+    set_up_lisbon()
+    for number in 1..=2 {
+      _ = release()
+      expect anonymous().get(pools).int_at("release") == number
+    }
+
+    expect anonymous().get(all_hotels).json_at("conditions") == "[]"
+    expect anonymous().get(quiet_pools).json_at("conditions")
+      == `[{"feature":"pool"},{"feature":"quiet"}]`
+
+    expect anonymous().get("{pools}?from=c&limit=1").body
+      == `{"address":"/pages/lisbon/pool","title":"Hotels with pools in Lisbon","release":2,`
+        + `"conditions":[{"feature":"pool"}],`
+        + `"broader":[{"address":"/pages/lisbon","title":"Hotels in Lisbon"}],`
+        + `"narrower":[{"address":"/pages/lisbon/pool/quiet",`
+        + `"title":"Quiet hotels with pools in Lisbon"}],`
+        + `"hotels":{"items":[{"id":"d","name":"Hotel d","city":"lisbon","stars":3,"price":90,`
+        + `"features":["pool","spa"]}],"next":"d"}}`
+  })
+}
+
 test "a page's hotels come in batches" {
   with_server(() => {
     set_up_lisbon()

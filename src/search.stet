@@ -92,6 +92,10 @@ pub fn Search.is_within(self, broader: Search) -> Bool {
   broader.conditions.all(wanted => @conditions.any(it => it.implies(wanted)))
 }
 
+pub spec fn Search.asks_more_than(self, other: Search) -> Bool {
+  @is_within(other) and not other.is_within(self)
+}
+
 pub fn Search.address(self, city: Str) -> Text {
   if @conditions.is_empty() { "/pages/{city}" } else { "/pages/{city}/{@path()}" }
 }

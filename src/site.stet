@@ -25,6 +25,10 @@ fn Link.to(page: Page, city: Str) -> Link {
   Link { address: page.search.address(city), title: page.title }
 }
 
+spec fn Link.leads_to(self, page: Page, city: Str) -> Bool {
+  @address == page.search.address(city) and @title == page.title
+}
+
 data CityPages is Json { city: Text, pages: List<Link> }
 
 fn list_pages(_: Anyone, request: Request, wanted: Wanted) -> Batch<CityPages> {
@@ -83,6 +87,54 @@ fn show(request: Request, city: Str, search: Search, wanted: Wanted) -> Response
 }
 
 fn answer(state: State, city: Str, edition: Edition, search: Search, wanted: Wanted) -> Answer {
+  claim succeeds == (edition.is_live(search) or edition.is_retired(search))
+  claim if succeeds { (result is :live(_)) == edition.is_live(search) }
+
+  claim if succeeds and result is :live(reply) {
+    reply.address == search.address(city)
+      and reply.release == state.releases.size()
+      and reply.conditions == search.conditions
+      and any page in edition.pages { page.search == search and page.title == reply.title }
+  }
+
+  // Whatever the edition holds, no hotel is shown beside a condition that it doesn't meet.
+  claim if succeeds and result is :live(reply) {
+    every listing in reply.hotels.items {
+      state.hotels.row(listing.id) is some(hotel)
+        and identical(hotel, listing.hotel.value)
+        and hotel.city == city
+        and every condition in reply.conditions { condition.is_met_by(hotel) }
+    }
+  }
+
+  claim if succeeds and result is :live(reply) {
+    every link in reply.narrower {
+      any page in edition.pages {
+        link.leads_to(page, city) and page.search.asks_more_than(search)
+      }
+    }
+  }
+
+  claim if succeeds and result is :live(reply) {
+    every link in reply.broader {
+      any page in edition.pages {
+        link.leads_to(page, city) and search.asks_more_than(page.search)
+      }
+    }
+  }
+
+  // A retired address gets the destination that the release gave it.
+  claim if succeeds and result is not :live(_) {
+    any it in edition.retired {
+      it.search == search and match it.destination {
+        :equivalent(at) | :broader(at) => at < edition.pages.size
+          and result is :moved(address)
+          and address == edition.pages[at].search.address(city)
+        :gone => result is :gone
+      }
+    }
+  }
+
   if edition.pages.first_where(it => it.search == search) is some(page) {
     return :live(PageReply {
       address: search.address(city),
@@ -115,8 +167,38 @@ fn hotels_on(
       and page.search.matches(hotel)
   }
 
+  // No hotel joins between releases.
+  claim every listing in result.items {
+    listing.id > wanted.from
+      and any at, id in edition.hotel_ids { id == listing.id and page.hotels.has(at) }
+  }
+
+  // A hotel that still fits is in this batch, or else after the cursor of a full one.
+  claim if edition.has_ids_in_order() {
+    every at, id in edition.hotel_ids {
+      if page.hotels.has(at) and id > wanted.from and still_fits(state, id, city, page.search) {
+        (any listing in result.items { listing.id == id })
+          or (result.items.size == wanted.limit and result.next is some(last) and id > last)
+      }
+    }
+  }
+
   var items = List<Listing>()
-  for position in page.hotels.list() {
+  positions = page.hotels.list()
+  for done, position in positions {
+    invariant items.size <= wanted.limit
+    invariant every at in positions[..done] { at < edition.hotel_ids.size }
+    invariant every listing in items {
+      any at in positions[..done] { edition.hotel_ids[at] == listing.id }
+    }
+
+    invariant every at in positions[..done] {
+      if edition.hotel_ids[at] > wanted.from
+          and still_fits(state, edition.hotel_ids[at], city, page.search) {
+        any listing in items { listing.id == edition.hotel_ids[at] }
+      }
+    }
+
     id = edition.hotel_ids[position]
     if id <= wanted.from { continue }
     hotel = state.hotels.get(id) else continue
@@ -126,4 +208,8 @@ fn hotels_on(
   }
 
   Batch { items, next: none }
+}
+
+spec fn still_fits(state: State, id: Str, city: Str, search: Search) -> Bool {
+  state.hotels.row(id) is some(hotel) and hotel.city == city and search.matches(hotel)
 }
