@@ -81,14 +81,43 @@ fn reason_to_retire(hotel_count: Int?, policy: Policy) -> Reason {
   if count < policy.exit.min_hotels { :too_thin } else { :near_duplicate }
 }
 
-// Identifies what the publisher is agreeing to. It leaves out the pages' sizes and order, so that
-// the steady edits to listings don't spoil a preview unless they change the selection.
+// Identifies what the publisher is agreeing to.
 pub fn Changes.fingerprint(self, release: Int, policy: Policy) -> Text {
-  var lines = @added.map(it => "add {it.address} {it.title}")
-    + @retitled.map(it => "retitle {it.address} {it.title}")
-    + @retired.map(it => "retire {it.address} {it.leads_to else "gone"}")
-    + @redirected.map(it => "redirect {it.address} {it.leads_to else "gone"}")
+  claim result == codec.hex(sha256.sha256(@agreement(release, policy)))
 
-  lines.sort()
-  codec.hex(sha256.sha256("{release} {json.encode(policy)}\n{lines.join("\n")}"))
+  codec.hex(sha256.sha256(@agreement(release, policy)))
+}
+
+type Action = add | retitle | retire | redirect
+
+// `to` is the address's new title, or where it would lead.
+data Term { address: Text, action: Action, to: Text? }
+data Agreement is Json { release: Int, policy: Policy, terms: List<Term> }
+
+// This leaves out the pages' sizes and order, so that the steady edits to listings don't spoil a
+// preview unless they change the selection.
+fn Changes.agreement(self, release: Int, policy: Policy) -> Text {
+  // The text reads back whole, so two different agreements are never written alike.
+  claim json.spells(result, Agreement { release, policy, terms: @terms() })
+
+  json.encode(Agreement { release, policy, terms: @terms() })
+}
+
+fn Changes.terms(self) -> List<Term> {
+  claim every term: Term {
+    result.has(term) == match term.action {
+      :add => any it in @added { it.address == term.address and term.to == some(it.title) }
+      :retitle => any it in @retitled { it.address == term.address and term.to == some(it.title) }
+      :retire => any it in @retired { it.address == term.address and term.to == it.leads_to }
+      :redirect => any it in @redirected { it.address == term.address and term.to == it.leads_to }
+    }
+  }
+
+  var terms = @added.map(it => Term { address: it.address, action: :add, to: it.title })
+    + @retitled.map(it => Term { address: it.address, action: :retitle, to: it.title })
+    + @retired.map(it => Term { address: it.address, action: :retire, to: it.leads_to })
+    + @redirected.map(it => Term { address: it.address, action: :redirect, to: it.leads_to })
+
+  terms.sort_by(it => it.address[..])
+  terms
 }
