@@ -33,6 +33,41 @@ pub data Changes is Json {
   redirected: List<Redirection> = [],
 }
 
+// Whether these changes have each difference that a visitor could see between two editions of a
+// city, apart from which hotels a page has.
+pub spec fn Changes.cover(self, city: Str, current: Edition, next: Edition) -> Bool {
+  (every page in next.pages { @covers_page(city, current, page) })
+    and every retired in next.retired { @covers_retired(city, current, next, retired) }
+}
+
+spec fn Changes.covers_page(self, city: Str, current: Edition, page: Page) -> Bool {
+  address = page.search.address(city)
+  if current.is_live(page.search) {
+    (any was in current.pages { was.search == page.search and was.title == page.title })
+      or any it in @retitled { it.address == address and it.title == page.title }
+  } else {
+    any it in @added { it.address == address and it.title == page.title }
+  }
+}
+
+spec fn Changes.covers_retired(
+  self,
+  city: Str,
+  current: Edition,
+  next: Edition,
+  retired: Retired,
+) -> Bool {
+  address = retired.search.address(city)
+  leads_to = next.address_of(retired.destination, city)
+  if current.is_live(retired.search) {
+    any it in @retired { it.address == address and it.leads_to == leads_to }
+  } else {
+    (any was in current.retired {
+      was.search == retired.search and current.address_of(was.destination, city) == leads_to
+    }) or any it in @redirected { it.address == address and it.leads_to == leads_to }
+  }
+}
+
 pub fn Changes.add_city(
   edit self,
   city: Str,
@@ -41,6 +76,10 @@ pub fn Changes.add_city(
   candidates: [Page],
   policy: Policy,
 ) {
+  claim @cover(city, current, next)
+  claim (old @added).is_prefix_of(@added) and (old @retitled).is_prefix_of(@retitled)
+  claim (old @retired).is_prefix_of(@retired) and (old @redirected).is_prefix_of(@redirected)
+
   titles = Map.of(current.pages, page => (page.search, page.title))
   for page in next.pages {
     address = page.search.address(city)
