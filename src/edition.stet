@@ -66,6 +66,7 @@ pub fn Edition.next(
   claim @meets_thresholds(result.pages, candidates, policy)
   claim @keeps_incumbents(result.pages, candidates, policy)
   claim misses_none(result.pages, candidates, policy)
+  claim result.hotel_ids == old hotel_ids
 
   // No address is forgotten, and none is both live and retired.
   claim every page in @pages {
@@ -87,7 +88,7 @@ pub fn Edition.next(
 // A page that's live now meets the exit threshold for size, and any other both entry thresholds.
 spec fn Edition.meets_thresholds(self, pages: [Page], candidates: [Page], policy: Policy) -> Bool {
   every at, page in pages {
-    candidates.has(page)
+    page.is_one_of(candidates)
       and if @is_live(page.search) {
         page.hotels.size >= policy.exit.min_hotels
       } else {

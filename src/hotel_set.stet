@@ -40,9 +40,11 @@ pub spec fn HotelSet.overlaps_over(self, other: HotelSet, percent: Int) -> Bool 
   100 * both > percent * (@size + other.size - both)
 }
 
+pub spec fn HotelSet.is_counted(self) -> Bool { @size == @positions.count() }
+
 // The set has the hotels that match the search, and no others.
 pub spec fn HotelSet.is_found_by(self, search: Search, hotels: [Hotel]) -> Bool {
-  @size == @positions.count() and every at: Int {
+  @is_counted() and every at: Int {
     @has(at) == (0 <= at < hotels.size and search.matches(hotels[at]))
   }
 }

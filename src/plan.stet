@@ -5,8 +5,10 @@
 import error
 import ./changes { Changes }
 import ./edition { Edition }
-import ./hotel_set { Finder }
+import ./hotel { Hotel }
+import ./hotel_set { Finder, HotelSet }
 import ./policy { Policy }
+import ./search { Search }
 import ./selection { Page }
 import ./state { State }
 import ./template { Combination }
@@ -58,24 +60,77 @@ pub fn drafted(state: State) -> List<Combination> {
   template.combinations(state.templates.all().values(), Map.of_pairs(state.filters.all().to_list()))
 }
 
+// The edition's ids are those of the city's hotels, and each page's set has the positions of just
+// the hotels that its search finds.
+pub spec fn has_right_hotels(edition: Edition, state: State, city: Str) -> Bool {
+  are_ids_in(edition.hotel_ids, state, city)
+    and edition.has_ids_in_order()
+    and every page in edition.pages { finds(page.search, page.hotels, edition.hotel_ids, state) }
+}
+
+spec fn are_ids_in(ids: [Text], state: State, city: Str) -> Bool {
+  every id: Text {
+    ids.has(id) == (state.hotels.row(id) is some(hotel) and hotel.city == city)
+  }
+}
+
+spec fn finds(search: Search, found: HotelSet, ids: [Text], state: State) -> Bool {
+  found.is_counted() and every at: Int {
+    found.has(at)
+      == (0 <= at < ids.size and state.hotels.row(ids[at]) is some(hotel) and search.matches(hotel))
+  }
+}
+
 pub fn for_city(state: State, combinations: [Combination], city: Str) -> CityPlan {
   claim selection.are_distinct(result.next.pages, state.policy.exit.max_overlap)
+  claim has_right_hotels(result.next, state, city)
 
-  var finder = Finder(state.hotels.all_with_key(it => it.city, city).values())
-  var candidates = List<Page>()
-  if state.cities.get(city) is some(known) {
-    for combination in combinations {
-      search = combination.search
-      candidates.push(Page {
-        search,
-        title: combination.title(known.name),
-        hotels: finder.find(search),
-      })
-    }
+  (hotel_ids, hotels) = hotels_in(state, city)
+  var finder = Finder(hotels)
+  candidates = if state.cities.get(city) is some(known) {
+    candidates_in(known.name, edit finder, combinations)
+  } else {
+    []
   }
 
+  prove every page in candidates { finds(page.search, page.hotels, hotel_ids, state) }
   current = state.editions.get(city) else Edition.empty()
-  hotel_ids = state.hotels.all_with_key(it => it.city, city).keys()
   next = current.next(hotel_ids, edit finder, candidates, state.policy)
   CityPlan { current, candidates, next }
+}
+
+fn candidates_in(city_name: Str, edit finder: Finder, combinations: [Combination]) -> List<Page> {
+  claim identical(finder.hotels, old finder.hotels)
+  claim result.size == combinations.size and every at, page in result {
+    page.search == combinations[at].search
+      and page.title == combinations[at].title(city_name)
+      and page.hotels.is_found_by(page.search, finder.hotels)
+  }
+
+  var candidates = List<Page>()
+  for combination in combinations {
+    search = combination.search
+    candidates.push(Page {
+      search,
+      title: combination.title(city_name),
+      hotels: finder.find(search),
+    })
+  }
+
+  candidates
+}
+
+// Returns the city's hotels and their ids, at the same positions.
+fn hotels_in(state: State, city: Str) -> (List<Text>, List<Hotel>) {
+  claim are_ids_in(result.0, state, city)
+  claim every j in 0..result.0.size {
+    every i in 0..j { result.0[i] < result.0[j] }
+  }
+
+  claim result.1.size == result.0.size
+    and every at, id in result.0 { identical(state.hotels.row(id), some(result.1[at])) }
+
+  ids = state.hotels.all_with_key(it => it.city, city).keys()
+  hotels = ids.map(id => state.hotels.get(id) else panic("an index has only ids that exist"))
+  (ids, hotels)
 }

@@ -5,6 +5,11 @@ import ./search { Search }
 
 pub data Page { search: Search, title: Text, hotels: HotelSet }
 
+// Unlike `has`, this lets a proof use the one page in place of the other.
+pub spec fn Page.is_one_of(self, pages: [Page]) -> Bool {
+  any page in pages { identical(page, self) }
+}
+
 pub spec fn are_distinct(pages: [Page], percent: Int) -> Bool {
   every j in 0..pages.size {
     every i in 0..j { not pages[i].hotels.overlaps_over(pages[j].hotels, percent) }
@@ -21,6 +26,7 @@ pub spec fn qualifies(page: Page, others: [Page], thresholds: Thresholds) -> Boo
 // the place of one.
 pub fn select(incumbents: [Page], newcomers: [Page], policy: Policy) -> List<Page> {
   claim are_distinct(result, policy.exit.max_overlap)
+  claim every page in result { page.is_one_of(incumbents) or page.is_one_of(newcomers) }
 
   // A newcomer is chosen only if it meets the entry thresholds, and an incumbent the exit
   // thresholds.
@@ -55,7 +61,7 @@ fn ranked(candidates: [Page]) -> List<Page> {
 fn admit(edit chosen: List<Page>, candidates: [Page], thresholds: Thresholds) {
   claim chosen.size >= old chosen.size and identical(chosen[..old chosen.size], (old chosen)[..])
   claim every at in (old chosen.size)..chosen.size {
-    candidates.has(chosen[at]) and qualifies(chosen[at], chosen[..at], thresholds)
+    chosen[at].is_one_of(candidates) and qualifies(chosen[at], chosen[..at], thresholds)
   }
 
   claim every page in candidates { chosen.has(page) or not qualifies(page, chosen, thresholds) }
