@@ -30,6 +30,12 @@ pub spec fn Edition.is_retired(self, search: Search) -> Bool {
   any it in @retired { it.search == search }
 }
 
+// Every address of the earlier edition still answers in this one.
+pub spec fn Edition.remembers(self, earlier: Edition) -> Bool {
+  (every page in earlier.pages { @is_live(page.search) or @is_retired(page.search) })
+    and every it in earlier.retired { @is_live(it.search) or @is_retired(it.search) }
+}
+
 pub spec fn Edition.has_ids_in_order(self) -> Bool {
   every j in 0..@hotel_ids.size {
     every i in 0..j { @hotel_ids[i] < @hotel_ids[j] }
@@ -69,11 +75,7 @@ pub fn Edition.next(
   claim result.hotel_ids == old hotel_ids
 
   // No address is forgotten, and none is both live and retired.
-  claim every page in @pages {
-    result.is_live(page.search) or result.is_retired(page.search)
-  }
-
-  claim every it in @retired { result.is_live(it.search) or result.is_retired(it.search) }
+  claim result.remembers(self)
   claim every it in result.retired { not result.is_live(it.search) }
 
   claim every it in result.retired {
@@ -181,10 +183,18 @@ fn retire(
 
 pub fn Edition.address_count(self) -> Int { @pages.size + @retired.size }
 
+pub fn Edition.has_addresses_of(self, earlier: Edition) -> Bool {
+  claim result == @remembers(earlier)
+
+  known = Set.of(@published())
+  earlier.pages.all(it => known.has(it.search)) and earlier.retired.all(it => known.has(it.search))
+}
+
 // Every search that has ever had a page in this city.
 fn Edition.published(self) -> List<Search> {
-  claim every page in @pages { result.has(page.search) }
-  claim every it in @retired { result.has(it.search) }
+  claim every search: Search {
+    result.has(search) == (@is_live(search) or @is_retired(search))
+  }
 
   @pages.map(it => it.search) + @retired.map(it => it.search)
 }

@@ -25,6 +25,16 @@ fn Edition.after(self, hotels: [Str], searches: [Str], policy: Policy = small_to
   @next(List.filled_by(hotels.size, n => "h{n}"), edit finder, candidates, policy)
 }
 
+// The edition that's left by a release for each list of searches, in a city with p, q and r hotels.
+pub fn after_releases(releases: [List<Str>]) -> Edition {
+  var edition = Edition.empty()
+  for searches in releases {
+    edition = edition.after(["p", "p", "p", "q", "q", "q", "r", "r", "r"], searches)
+  }
+
+  edition
+}
+
 fn Edition.fate_of(self, text: Str) -> Text {
   if @pages.any(it => it.search == search_for(text)) { return "live" }
   retired = @retired.first_where(it => it.search == search_for(text)) else return "unknown"

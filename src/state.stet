@@ -119,6 +119,12 @@ fn guard_publishing(before: State, after: State, edit tx: Tx) {
   )
   tx.guard_rule("an edition changes only in a release, and is never removed", only_released)
 
+  none_forgotten = after.editions.all_changes(before.editions, (_, was, now) => {
+    was is not some(earlier) or (now is some(later) and later.has_addresses_of(earlier))
+  })
+
+  tx.guard_rule("a published address is never forgotten", none_forgotten)
+
   history_is_fixed = after.releases.all_old_rows(before.releases, _ => false)
   tx.guard_rule("a past release never changes", history_is_fixed)
 }

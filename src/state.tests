@@ -1,11 +1,15 @@
 // These tests break the rules in `State.rules` on purpose, so that it's noticed if one is weakened.
+import ./edition { after_releases }
+
+// The page for p is live, and the one for q is retired.
+fn in_faro() -> Edition { after_releases([["p", "q"], ["p"]]) }
 
 // Returns whether the rules allow this edit of a state that has one hotel in Lisbon, and one
 // release.
 fn is_allowed(make_edit: fn(edit State), role: Int = access.editor_role) -> Bool {
   var before = State {}
   add_hotels(edit before, "lisbon", 1)
-  add_release(edit before, 1, "faro")
+  add_release(edit before, 1, "faro", in_faro())
   var after = copy before, tx = saved_state.fake_tx("someone", Moment.epoch(), role)
   make_edit(edit after)
   saved_state.run_rules(before, after, edit tx)
@@ -61,10 +65,10 @@ test "filters and combinations have quotas" {
   })
 }
 
-fn add_release(edit state: State, number: Int, city: Str) {
+fn add_release(edit state: State, number: Int, city: Str, edition: Edition = Edition.empty()) {
   row = Release { at: Moment.epoch(), publisher: "someone", policy: default_policy, live_pages: 0 }
   state.releases.insert(number, row)
-  state.editions.put(city, Edition.empty())
+  state.editions.put(city, edition)
 }
 
 test "an editor changes nothing that's published" {
@@ -80,4 +84,16 @@ test "a publisher can release, but can't erase a past release or a city's addres
     add_release(edit state, 2, "porto")
     state.editions.remove("faro")
   }, role: access.publisher_role)
+}
+
+fn can_release_in_faro(edition: Edition) -> Bool {
+  is_allowed(state => add_release(edit state, 2, "faro", edition), role: access.publisher_role)
+}
+
+test "a release may add, retire and revive addresses, but can't forget one" {
+  expect can_release_in_faro(after_releases([["p", "q"], ["q", "r"]]))
+  expect can_release_in_faro(after_releases([["p", "q"], []]))
+
+  expect not can_release_in_faro(Edition.empty())
+  expect not can_release_in_faro(after_releases([[each("p", "q"), "r"]]))
 }
