@@ -88,7 +88,12 @@ pub fn Edition.next(
 }
 
 // A page that's live now meets the exit threshold for size, and any other both entry thresholds.
-spec fn Edition.meets_thresholds(self, pages: [Page], candidates: [Page], policy: Policy) -> Bool {
+pub spec fn Edition.meets_thresholds(
+  self,
+  pages: [Page],
+  candidates: [Page],
+  policy: Policy,
+) -> Bool {
   every at, page in pages {
     page.is_one_of(candidates)
       and if @is_live(page.search) {
@@ -100,7 +105,12 @@ spec fn Edition.meets_thresholds(self, pages: [Page], candidates: [Page], policy
 }
 
 // A live page with enough hotels makes way only for a near duplicate that's live too.
-spec fn Edition.keeps_incumbents(self, pages: [Page], candidates: [Page], policy: Policy) -> Bool {
+pub spec fn Edition.keeps_incumbents(
+  self,
+  pages: [Page],
+  candidates: [Page],
+  policy: Policy,
+) -> Bool {
   every page in candidates {
     if @is_live(page.search) and page.hotels.size >= policy.exit.min_hotels {
       pages.has(page) or any rival in pages {
@@ -111,7 +121,7 @@ spec fn Edition.keeps_incumbents(self, pages: [Page], candidates: [Page], policy
 }
 
 // No candidate that's left out could be added.
-spec fn misses_none(pages: [Page], candidates: [Page], policy: Policy) -> Bool {
+pub spec fn misses_none(pages: [Page], candidates: [Page], policy: Policy) -> Bool {
   every page in candidates {
     pages.has(page) or not selection.qualifies(page, pages, policy.entry)
   }

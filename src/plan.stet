@@ -17,18 +17,47 @@ import ./template { Combination }
 // Retired addresses count too, so a release that only retires pages always fits.
 const max_addresses = 75_000
 
-// `number` is the one that the release would get.
-pub data Plan { number: Int, policy: Policy, editions: List<(Text, Edition)>, changes: Changes }
+// `number` is the one that the release would get. The editions are by city.
+pub type Plan {
+  pub readonly number: Int,
+  pub readonly policy: Policy,
+  pub readonly editions: Map<Text, Edition>,
+  pub readonly changes: Changes,
+}
+  claim every _, edition in @editions {
+    selection.are_distinct(edition.pages, @policy.exit.max_overlap)
+  }
 
 pub fn Plan.fingerprint(self) -> Text { @changes.fingerprint(@number, @policy) }
 
-pub fn Plan.live_pages(self) -> Int { @editions.sum(((_, edition)) => edition.pages.size) }
+pub fn Plan.live_pages(self) -> Int { @editions.map((_, edition) => edition.pages.size).sum() }
 
 pub data CityPlan { current: Edition, candidates: List<Page>, next: Edition }
 
 pub fn for_site(state: State, address_quota: Int = max_addresses) -> Plan {
+  claim if succeeds {
+    result.number == state.next_release() and result.policy == state.policy
+  }
+
+  // Each city has its own plan's edition, and the changes show all that's different there.
+  claim if succeeds {
+    every city, edition in result.editions {
+      identical(edition, for_city(state, drafted(state), city).next)
+        and result.changes.cover(city, state.edition_of(city), edition)
+    }
+  }
+
+  // A city is left out only if it has no address, live or retired.
+  claim if succeeds {
+    every city: Text {
+      if (state.cities.has(city) or state.editions.has(city)) and not result.editions.has(city) {
+        for_city(state, drafted(state), city).next.address_count() == 0
+      }
+    }
+  }
+
   combinations = drafted(state)
-  var editions = List<(Text, Edition)>(), changes = Changes {}, addresses = 0
+  var editions = Map<Text, Edition>(), changes = Changes {}, addresses = 0
   for city in cities(state) {
     CityPlan { current, candidates, next } = for_city(state, combinations, city)
     if next.address_count() == 0 { continue }
@@ -41,7 +70,7 @@ pub fn for_site(state: State, address_quota: Int = max_addresses) -> Plan {
     }
 
     changes.add_city(city, current, next, candidates, state.policy)
-    editions.push((city, next))
+    editions[city] = next
   }
 
   Plan { number: state.next_release(), policy: state.policy, editions, changes }
@@ -49,6 +78,10 @@ pub fn for_site(state: State, address_quota: Int = max_addresses) -> Plan {
 
 // A city that has been deleted still has its addresses.
 fn cities(state: State) -> List<Text> {
+  claim every city: Text {
+    result.has(city) == (state.cities.has(city) or state.editions.has(city))
+  }
+
   var ids = state.cities.all().keys() + state.editions.all().keys()
   ids.sort()
   ids.dedup()
@@ -84,6 +117,11 @@ spec fn finds(search: Search, found: HotelSet, ids: [Text], state: State) -> Boo
 pub fn for_city(state: State, combinations: [Combination], city: Str) -> CityPlan {
   claim selection.are_distinct(result.next.pages, state.policy.exit.max_overlap)
   claim has_right_hotels(result.next, state, city)
+  claim identical(result.current, state.edition_of(city))
+  claim result.next.remembers(result.current)
+  claim result.current.meets_thresholds(result.next.pages, result.candidates, state.policy)
+  claim result.current.keeps_incumbents(result.next.pages, result.candidates, state.policy)
+  claim edition.misses_none(result.next.pages, result.candidates, state.policy)
 
   (hotel_ids, hotels) = hotels_in(state, city)
   var finder = Finder(hotels)
@@ -94,7 +132,7 @@ pub fn for_city(state: State, combinations: [Combination], city: Str) -> CityPla
   }
 
   prove every page in candidates { finds(page.search, page.hotels, hotel_ids, state) }
-  current = state.editions.get(city) else Edition.empty()
+  current = state.edition_of(city)
   next = current.next(hotel_ids, edit finder, candidates, state.policy)
   CityPlan { current, candidates, next }
 }

@@ -119,7 +119,7 @@ fn edit_at_random(edit state: State, edit rng: random.Rng) {
 
 fn site_of(planned: Plan) -> Site {
   var site = Site {}
-  for (city, edition) in planned.editions {
+  for city, edition in planned.editions {
     for page in edition.pages {
       site.live[page.search.address(city)] = page.hotels.list().map(at => edition.hotel_ids[at])
     }
@@ -131,7 +131,7 @@ fn site_of(planned: Plan) -> Site {
 
   // No address comes twice.
   expect Set.of(site.live.keys() + site.retired.keys()).size
-    == planned.editions.sum(((_, it)) => it.pages.size + it.retired.size)
+    == planned.editions.values().sum(it => it.pages.size + it.retired.size)
   site
 }
 
@@ -193,7 +193,7 @@ test "every release in a random history keeps the rules, and releasing again cha
     expect_right_redirects(was, now, state)
     expect_right_preview(was, now, planned.changes)
 
-    for (city, edition) in planned.editions { state.editions.put(city, edition) }
+    for city, edition in planned.editions { state.editions.put(city, edition) }
     expect for_site(state).changes == Changes {}
     was = now
   }

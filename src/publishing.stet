@@ -111,7 +111,7 @@ fn release(publisher: Publisher, request: Request, approval: Approval) -> Respon
       fail error.conflict("another release was made meanwhile", code: "superseded")
     }
 
-    for (city, edition) in planned.editions { state.editions.put(city, edition) }
+    for city, edition in planned.editions { state.editions.put(city, edition) }
     live_pages = planned.live_pages()
     row = Release { at: tx.now, publisher: tx.user_id, policy: planned.policy, live_pages }
     state.releases.insert(planned.number, row)

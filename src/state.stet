@@ -34,6 +34,8 @@ pub State is store.Tables
 
 pub fn State.next_release(self) -> Int { @releases.size() + 1 }
 
+pub fn State.edition_of(self, city: Str) -> Edition { @editions.get(city) else Edition.empty() }
+
 pub data HotelIndexes { pub city: store.Index<Text> }
 
 HotelIndexes is store.Indexes<Text, Hotel> {
