@@ -10,7 +10,7 @@ import ./hotel_set { Finder, HotelSet }
 import ./policy { Policy }
 import ./search { Search }
 import ./selection { Page }
-import ./state { State }
+import ./state { Release, State }
 import ./template { Combination }
 
 // A release is saved in one change, and this keeps the largest within what the store allows.
@@ -31,6 +31,30 @@ pub type Plan {
 pub fn Plan.fingerprint(self) -> Text { @changes.fingerprint(@number, @policy) }
 
 pub fn Plan.live_pages(self) -> Int { @editions.map((_, edition) => edition.pages.size).sum() }
+
+// Makes the release, unless another came first. That one would have published addresses that this
+// plan knows nothing of.
+pub fn Plan.save(self, edit state: State, publisher: Str, at: Moment) -> Release {
+  claim succeeds == ((old state).next_release() == @number)
+  claim if succeeds {
+    every city: Text {
+      identical(state.editions.row(city), @editions.get(city) else (old state).editions.row(city))
+    }
+  }
+
+  claim if succeeds {
+    state.releases.row(@number) == some(result) and result.policy == @policy
+  }
+
+  if state.next_release() != @number {
+    fail error.conflict("another release was made meanwhile", code: "superseded")
+  }
+
+  for city, edition in @editions { state.editions.put(city, edition) }
+  row = Release { at, publisher, policy: @policy, live_pages: @live_pages() }
+  state.releases.insert(@number, row)
+  row
+}
 
 pub data CityPlan { current: Edition, candidates: List<Page>, next: Edition }
 

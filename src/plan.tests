@@ -18,6 +18,14 @@ test "a plan is refused if it has more addresses than the quota" {
   expect for_site(state, address_quota: 1) fails error.Error { status: 409, .. }
 }
 
+test "a plan can't be saved after another release" {
+  var state = State {}
+  (first, second) = (for_site(state), for_site(state))
+  _ = first.save(edit state, "ann", Moment.epoch())
+  expect second.save(edit state, "bo", Moment.epoch()) fails error.Error { status: 409, .. }
+  expect state.releases.all().values().map(it => it.publisher) == ["ann"]
+}
+
 // The rest of this file checks long random histories against the rules, as a visitor would see
 // them. It knows a page only by its address and its hotels' ids, and calls none of the code that
 // matches, counts or compares.
@@ -193,7 +201,7 @@ test "every release in a random history keeps the rules, and releasing again cha
     expect_right_redirects(was, now, state)
     expect_right_preview(was, now, planned.changes)
 
-    for city, edition in planned.editions { state.editions.put(city, edition) }
+    _ = planned.save(edit state, "someone", Moment.epoch())
     expect for_site(state).changes == Changes {}
     was = now
   }

@@ -93,8 +93,7 @@ data Approval { fingerprint: Text? }
 Approval is Json { null_is_none = false }
 
 // Planning is slow, so it's done before the change, while other writes go on. A listing or a draft
-// that's edited meanwhile counts as edited just after the release. But another release would have
-// published addresses that this plan knows nothing of.
+// that's edited meanwhile counts as edited just after the release.
 fn release(publisher: Publisher, request: Request, approval: Approval) -> Response {
   planned = database.read(request, state => Frozen.of(plan.for_site(state)))
   is_approved = request.compute(() => {
@@ -107,14 +106,7 @@ fn release(publisher: Publisher, request: Request, approval: Approval) -> Respon
       fail error.conflict("the selection has changed since that preview", code: "stale_preview")
     }
 
-    if state.next_release() != planned.number {
-      fail error.conflict("another release was made meanwhile", code: "superseded")
-    }
-
-    for city, edition in planned.editions { state.editions.put(city, edition) }
-    live_pages = planned.live_pages()
-    row = Release { at: tx.now, publisher: tx.user_id, policy: planned.policy, live_pages }
-    state.releases.insert(planned.number, row)
+    row = planned.save(edit state, tx.user_id, tx.now)
     http.json_of(201, ReleaseReply.of(planned.number, row))
   })
 }
