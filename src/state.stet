@@ -6,6 +6,7 @@ import ./edition { Edition }
 import ./hotel { Hotel }
 import ./names { CityName }
 import ./policy { Policy, default_policy }
+import ./selection
 import ./template { Filter, Template }
 
 const max_cities = 1_000
@@ -54,13 +55,19 @@ pub State is saved_state.Stored {
     guard_listings(before, after, edit tx)
     guard_drafts(before, after, edit tx)
     guard_publishing(before, after, edit tx)
+
+    // This is only proved, since comparing every pair of pages would keep other writers waiting.
+    if not tx.skips_proof {
+      proved require saves_distinct_pages(before, after)
+    }
   }
 }
 
 fn guard_listings(before: State, after: State, edit tx: Tx) {
   city_exists =
     after.hotels.all_new_values(before.hotels, hotel => hotel.city, city => after.cities.has(city))
-  tx.guard_rule("a hotel's city exists", city_exists)
+  kept_city_exists = tx.keeps_rule("a hotel's city exists", city_exists)
+  proved require kept_city_exists
 
   none_stranded = after.cities.all_changes(before.cities, (id, _, city) => {
     city is not none or after.hotels.count_by(it => it.city, id) == 0
@@ -119,7 +126,9 @@ fn guard_publishing(before: State, after: State, edit tx: Tx) {
     before.editions,
     (_, _, edition) => is_release and edition is not none,
   )
-  tx.guard_rule("an edition changes only in a release, and is never removed", only_released)
+  kept_only_released =
+    tx.keeps_rule("an edition changes only in a release, and is never removed", only_released)
+  proved require kept_only_released
 
   none_forgotten = after.editions.all_changes(before.editions, (_, was, now) => {
     was is not some(earlier) or (now is some(later) and later.has_addresses_of(earlier))
@@ -128,5 +137,16 @@ fn guard_publishing(before: State, after: State, edit tx: Tx) {
   tx.guard_rule("a published address is never forgotten", none_forgotten)
 
   history_is_fixed = after.releases.all_old_rows(before.releases, _ => false)
-  tx.guard_rule("a past release never changes", history_is_fixed)
+  kept_history_is_fixed = tx.keeps_rule("a past release never changes", history_is_fixed)
+  proved require kept_history_is_fixed
+}
+
+// An edition that's saved keeps to the overlap limit that's recorded with its release.
+spec fn saves_distinct_pages(before: State, after: State) -> Bool {
+  every city: Text {
+    identical(after.editions.row(city), before.editions.row(city))
+      or (after.editions.row(city) is some(edition)
+        and after.releases.row(before.releases.size() + 1) is some(release)
+        and selection.are_distinct(edition.pages, release.policy.exit.max_overlap))
+  }
 }
