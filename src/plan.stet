@@ -11,7 +11,8 @@ import ./policy { Policy }
 import ./search { Search }
 import ./selection { Page }
 import ./state { Release, State }
-import ./template { Combination }
+import ./template { Combination, Filter }
+import ./title
 
 // A release is saved in one change, and this keeps the largest within what the store allows.
 // Retired addresses count too, so a release that only retires pages always fits.
@@ -71,6 +72,15 @@ pub fn for_site(state: State, address_quota: Int = max_addresses) -> Plan {
     }
   }
 
+  claim if succeeds {
+    every city, edition in result.editions {
+      every page in edition.pages {
+        state.cities.row(city) is some(known)
+          and is_drafted(page.title, page.search, known.name, state)
+      }
+    }
+  }
+
   // A city is left out only if it has no address, live or retired.
   claim if succeeds {
     every city: Text {
@@ -112,9 +122,42 @@ fn cities(state: State) -> List<Text> {
   ids
 }
 
+// The title is a stored template, filled with stored filters that have just the search's
+// conditions.
+spec fn is_drafted(text: [u8], search: Search, city_name: Str, state: State) -> Bool {
+  any id: Text {
+    state.templates.row(id) is some(template) and any chosen: List<Filter> {
+      are_stored(chosen, state) and title.names(text, search, city_name, template.pattern, chosen)
+    }
+  }
+}
+
+spec fn are_stored(filters: [Filter], state: State) -> Bool {
+  every filter in filters {
+    any id: Text { state.filters.row(id) == filter }
+  }
+}
+
 // Templates go in the order of their ids, which decides a title that two of them could give.
 pub fn drafted(state: State) -> List<Combination> {
-  template.combinations(state.templates.all().values(), Map.of_pairs(state.filters.all().to_list()))
+  claim every it in result {
+    every city_name: Text {
+      is_drafted(it.before_city + city_name + it.after_city, it.search, city_name, state)
+    }
+  }
+
+  templates = state.templates.all().values()
+  filters = state.filters.all().to_map()
+  prove every it in templates {
+    any id: Text { identical(state.templates.row(id), some(it)) }
+  }
+
+  prove every id, filter in filters { state.filters.row(id) == filter }
+  prove every chosen: List<Filter> {
+    if title.are_permitted(chosen, filters) { are_stored(chosen, state) }
+  }
+
+  template.combinations(templates, filters)
 }
 
 // The edition's ids are those of the city's hotels, and each page's set has the positions of just
@@ -141,6 +184,12 @@ spec fn finds(search: Search, found: HotelSet, ids: [Text], state: State) -> Boo
 pub fn for_city(state: State, combinations: [Combination], city: Str) -> CityPlan {
   claim selection.are_distinct(result.next.pages, state.policy.exit.max_overlap)
   claim has_right_hotels(result.next, state, city)
+  claim every page in result.next.pages {
+    state.cities.row(city) is some(known) and any it in combinations {
+      page.search == it.search and page.title == it.before_city + known.name + it.after_city
+    }
+  }
+
   claim identical(result.current, state.edition_of(city))
   claim result.next.remembers(result.current)
   claim result.current.meets_thresholds(result.next.pages, result.candidates, state.policy)
@@ -165,7 +214,7 @@ fn candidates_in(city_name: Str, edit finder: Finder, combinations: [Combination
   claim identical(finder.hotels, old finder.hotels)
   claim result.size == combinations.size and every at, page in result {
     page.search == combinations[at].search
-      and page.title == combinations[at].title(city_name)
+      and page.title == combinations[at].before_city + city_name + combinations[at].after_city
       and page.hotels.is_found_by(page.search, finder.hotels)
   }
 

@@ -3,6 +3,7 @@ import json { Json }
 import unicode
 import ./names { Slug, is_phrase, is_slug }
 import ./search { Condition, Search }
+import ./title
 
 pub type Wording = Text where is_phrase(it, 40), "must be one trimmed line of 1 to 40 bytes"
 
@@ -33,6 +34,9 @@ pub data Template is Json { pattern: Pattern, slots: Map<Text, Choices> = Map() 
 pub data Combination { search: Search, before_city: Text, after_city: Text }
 
 fn slot_name(word: Str) -> Str? {
+  claim (result == "city") == title.is_city(word)
+  claim (result is not none) == (title.is_city(word) or title.is_filter_slot(word))
+
   (try word.trim_suffix(",").strip_prefix("\{")).strip_suffix("}")
 }
 
@@ -70,6 +74,22 @@ pub fn Template.combination_count(self) -> Int {
 // Returns each search that the templates allow, once. It gets the first title that's found for it.
 // `filters` has to have every filter that they name.
 pub fn combinations(templates: [Template], filters: Map<Text, Filter>) -> List<Combination> {
+  claim every it in result {
+    any template in templates {
+      any chosen: List<Filter> {
+        title.are_permitted(chosen, filters) and every city: Text {
+          title.names(
+            it.before_city + city + it.after_city,
+            it.search,
+            city,
+            template.pattern,
+            chosen,
+          )
+        }
+      }
+    }
+  }
+
   var found = List<Combination>(), seen = Set<Search>()
   for template in templates {
     for chosen in template.fillings(filters) {
@@ -83,8 +103,19 @@ pub fn combinations(templates: [Template], filters: Map<Text, Filter>) -> List<C
 
 // Every way to pick one filter for each slot, in the order of the pattern.
 fn Template.fillings(self, filters: Map<Text, Filter>) -> List<List<Filter>> {
+  claim every chosen in result {
+    title.are_permitted(chosen, filters) and chosen.size == title.slot_count(@pattern.parts(' '))
+  }
+
   var fillings: List<List<Filter>> = [[]]
-  for name in filter_slots(@pattern) {
+  for at, word in @pattern.split(' ').list() {
+    invariant every chosen in fillings {
+      title.are_permitted(chosen, filters)
+        and chosen.size == title.slot_count(@pattern.parts(' ')[..at])
+    }
+
+    name = slot_name(word) else continue
+    if name == "city" { continue }
     choices = @slots[name].map(id => filters.get(id) else panic("a template's filters exist"))
     fillings = fillings.flat_map(earlier => choices.map(filter => earlier + [filter]))
   }
@@ -94,8 +125,28 @@ fn Template.fillings(self, filters: Map<Text, Filter>) -> List<List<Filter>> {
 
 // Goes word by word, so that a wording with braces in it isn't taken for a slot.
 fn fill(pattern: Str, chosen: [Filter], take search: Search) -> Combination {
+  // Every Pattern has one city, though that isn't proved.
+  require pattern.split(' ').list().count(word => slot_name(word) == "city") == 1
+  proved require chosen.size == title.slot_count(pattern.parts(' '))
+  claim result.search == old search
+  claim every city: Text {
+    title.spells(result.before_city + city + result.after_city, pattern.parts(' '), chosen, city)
+  }
+
+  spec words = pattern.parts(' ')
   var text = "", before_city = "", filled = 0
   for at, word in pattern.split(' ').list() {
+    invariant filled == title.slot_count(words[..at])
+    invariant if words[..at].count(it => title.is_city(it)) == 0 {
+      every city: Text { text == title.filled_in(words[..at], chosen, city) }
+    }
+
+    invariant if words[..at].count(it => title.is_city(it)) == 1 {
+      every city: Text {
+        before_city + city + text == title.filled_in(words[..at], chosen, city)
+      }
+    }
+
     if at > 0 { text.add(" ") }
     match slot_name(word) {
       none => text.add(word.trim_suffix(","))
@@ -109,10 +160,28 @@ fn fill(pattern: Str, chosen: [Filter], take search: Search) -> Combination {
     if word.ends_with(",") { text.add(",") }
   }
 
-  Combination { search, before_city: capitalized(before_city), after_city: text }
+  prove words[..words.size].count(it => title.is_city(it)) == 1
+  prove every city: Text {
+    before_city + city + text == title.filled_in(words, chosen, city)
+  }
+
+  start = capitalized(before_city)
+  prove every city: Text {
+    title.after_first_letter(start + city + text)
+      == title.after_first_letter(before_city + city + text)
+  }
+
+  Combination { search, before_city: start, after_city: text }
 }
 
 fn capitalized(text: Str) -> Text {
+  claim result.is_empty() == text.is_empty()
+  claim if not text.is_empty() {
+    utf8_width(result[0]) <= result.size
+      and utf8_width(text[0]) <= text.size
+      and title.after_first_letter(result) == title.after_first_letter(text)
+  }
+
   (first, size) = text.decode_char(0) else return ""
   "{unicode.title_char(first)}{text[size..]}"
 }
