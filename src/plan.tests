@@ -1,8 +1,11 @@
 import random
+import server/saved_state
+import ./access
 import ./hotel { Hotel }
 import ./policy { Thresholds }
+import ./search { Condition }
 import ./state { City }
-import ./template { Choices, Filter, Template }
+import ./template { Choices, Template }
 
 test "a plan is refused if it has more addresses than the quota" {
   var state = State {}
@@ -27,15 +30,34 @@ test "a plan can't be saved after another release" {
 }
 
 // The rest of this file checks long random histories against the rules, as a visitor would see
-// them. It knows a page only by its address and its hotels' ids, and calls none of the code that
-// matches, counts or compares.
+// them. It knows a page only by its address, its title and its hotels' ids, and calls none of the
+// code that matches, counts, compares or fills in a template.
 
-// Each live address with its hotels, and each retired one with where it leads.
-data Site { live: Map<Text, List<Text>> = Map(), retired: Map<Text, Text?> = Map() }
+// Each live address with its hotels and its title, and each retired one with where it leads.
+data Site {
+  live: Map<Text, List<Text>> = Map(),
+  titles: Map<Text, Text> = Map(),
+  retired: Map<Text, Text?> = Map(),
+}
 
 const city_ids: List<Text> = ["faro", "porto"]
 const mood_ids: List<Text> = ["pool", "quiet", "spa"]
-const class_ids: List<Text> = ["3-stars-or-more", "4-stars-or-more", "70-or-less"]
+const class_ids: List<Text> = ["good", "fine", "budget"]
+
+const conditions: List<Condition> = [
+  :feature("pool"),
+  :feature("quiet"),
+  :feature("spa"),
+  :min_stars(3),
+  :min_stars(4),
+  :max_price(70),
+  :max_price(69),
+]
+
+// How an address spells each of the conditions.
+const segments: List<Text> = [
+  "pool", "quiet", "spa", "3-stars-or-more", "4-stars-or-more", "70-or-less", "69-or-less",
+]
 
 fn fits(address: Str, hotel: Hotel) -> Bool {
   parts = address.split('/').list()
@@ -43,6 +65,7 @@ fn fits(address: Str, hotel: Hotel) -> Bool {
     "3-stars-or-more" => hotel.stars >= 3
     "4-stars-or-more" => hotel.stars >= 4
     "70-or-less" => hotel.price <= 70
+    "69-or-less" => hotel.price <= 69
     else => hotel.features.has(part)
   })
 }
@@ -51,10 +74,14 @@ fn hotels_at(address: Str, state: State) -> List<Text> {
   state.hotels.all().to_list().filter(((_, hotel)) => fits(address, hotel)).map(((id, _)) => id)
 }
 
+fn implies(strict: Str, loose: Str) -> Bool {
+  strict == loose
+    or (strict == "4-stars-or-more" and loose == "3-stars-or-more")
+    or (strict == "69-or-less" and loose == "70-or-less")
+}
+
 fn is_broader(broad: Str, narrow: Str) -> Bool {
-  parts = narrow.split('/').list()
-  broad.split('/')
-    .all(part => parts.has(part) or (part == "3-stars-or-more" and parts.has("4-stars-or-more")))
+  broad.split('/').all(loose => narrow.split('/').any(strict => implies(strict, loose)))
 }
 
 fn overlap_is_over(percent: Int, a: [Text], b: [Text]) -> Bool {
@@ -62,74 +89,134 @@ fn overlap_is_over(percent: Int, a: [Text], b: [Text]) -> Bool {
   100 * both > percent * (a.size + b.count(id => not a.has(id)))
 }
 
-fn allowed_addresses(state: State) -> List<Text> {
-  var tails = List<Text>()
-  if state.templates.has("all") { tails.push("") }
-  if state.templates.has("one") { tails.append((mood_ids + class_ids).map(id => "/{id}")) }
-  if state.templates.has("two") {
-    tails.append(class_ids.flat_map(class => mood_ids.map(mood => "/{class}/{mood}")))
+// Each address that the templates allow, with its title.
+fn allowed_pages(state: State) -> Map<Text, Text> {
+  var pages = Map<Text, Text>()
+  for (city, known) in state.cities.all().to_list() {
+    (root, name) = ("/pages/{city}", known.name)
+    if state.templates.has("all") { pages[root] = "{name} hotels" }
+    if state.templates.has("one") {
+      for id in mood_ids + class_ids {
+        (segment, wording) = drafted_filter(state, id)
+        _ = pages.get_or_insert("{root}/{segment}", "Hotels with {wording} in {name}")
+      }
+    }
+
+    if not state.templates.has("two") { continue }
+    for class_id in class_ids {
+      for mood_id in mood_ids {
+        (a, mood) = drafted_filter(state, mood_id)
+        (b, class) = drafted_filter(state, class_id)
+        if implies(a, b) or implies(b, a) { continue }
+        address = if a < b { "{root}/{a}/{b}" } else { "{root}/{b}/{a}" }
+        title = "{class[..1].upper_ascii()}{class[1..]} hotels in {name}, with {mood}"
+        _ = pages.get_or_insert(address, title)
+      }
+    }
   }
 
-  city_ids.flat_map(city => tails.map(tail => "/pages/{city}{tail}"))
+  pages
+}
+
+// Returns the filter's part of an address, and its wording.
+fn drafted_filter(state: State, id: Str) -> (Text, Text) {
+  filter = state.filters.get(id) else panic("no filter is removed")
+  (segments[conditions.find(filter.condition) else panic("not a listed condition")], filter.wording)
 }
 
 fn new_state() -> State {
   var state = State {}
   for city in city_ids { state.cities.put(city, City { name: city }) }
-  for id in mood_ids {
-    state.filters.put(id, Filter { wording: id, condition: :feature(id) })
+  for at, id in mood_ids + class_ids {
+    state.filters.put(id, Filter { wording: id, condition: conditions[at] })
   }
 
-  state.filters.put(class_ids[0], Filter { wording: "good", condition: :min_stars(3) })
-  state.filters.put(class_ids[1], Filter { wording: "fine", condition: :min_stars(4) })
-  state.filters.put(class_ids[2], Filter { wording: "budget", condition: :max_price(70) })
   state
 }
 
 fn edit_at_random(edit state: State, edit rng: random.Rng) {
-  for _ in 0..rng.below(20) {
-    id = "h{rng.below(30)}"
-    hotel = Hotel {
-      name: "Inn",
-      city: city_ids[rng.below(2)],
-      stars: 2 + rng.below(4),
-      price: 69 + rng.below(3),
-      features: mood_ids.filter(_ => rng.below(3) > 0).map(it => it),
-    }
+  for _ in 0..rng.below(20) { edit_hotel(edit state, edit rng) }
+  for _ in 0..rng.below(3) { edit_filter_or_city(edit state, edit rng) }
+  edit_templates(edit state, edit rng)
+  if rng.below(4) == 0 { edit_policy(edit state, edit rng) }
+}
 
-    if rng.below(5) == 0 { state.hotels.remove(id) } else { state.hotels.put(id, hotel) }
+fn edit_hotel(edit state: State, edit rng: random.Rng) {
+  id = "h{rng.below(30)}"
+  hotel = Hotel {
+    name: "Inn",
+    city: city_ids[rng.below(2)],
+    stars: 2 + rng.below(4),
+    price: 69 + rng.below(3),
+    features: mood_ids.filter(_ => rng.below(3) > 0).map(it => it),
   }
 
+  if rng.below(5) == 0 { return state.hotels.remove(id) }
+
+  // A deleted city stays away for a few releases.
+  if not state.cities.has(hotel.city) {
+    if rng.below(6) > 0 { return }
+    state.cities.put(hotel.city, City { name: hotel.city })
+  }
+
+  state.hotels.put(id, hotel)
+}
+
+fn edit_filter_or_city(edit state: State, edit rng: random.Rng) {
+  (filter_id, city) = ((mood_ids + class_ids)[rng.below(6)], city_ids[rng.below(2)])
+  (number, condition) = (rng.below(3), conditions[rng.below(conditions.size)])
+  match rng.below(16) {
+    0..=5 => _ = state.filters.update(filter_id, it => it.wording = "{filter_id} {number}")
+    6..=10 => _ = state.filters.update(filter_id, it => it.condition = condition)
+    11..=14 => state.cities.put(city, City { name: "{city} {number}" })
+    else => {
+      for id in hotels_at("/pages/{city}", state) { state.hotels.remove(id) }
+      state.cities.remove(city)
+    }
+  }
+}
+
+fn edit_templates(edit state: State, edit rng: random.Rng) {
   (moods, classes): (Choices, Choices) = (mood_ids.map(it => it), class_ids.map(it => it))
   templates = [
-    ("all", Template { pattern: `{city}` }),
-    ("one", Template { pattern: `{a} {city}`, slots: Map.of_pairs([("a", moods + classes)]) }),
+    ("all", Template { pattern: `{city} hotels` }),
+    (
+      "one",
+      Template {
+        pattern: `hotels with {a} in {city}`,
+        slots: Map.of_pairs([("a", moods + classes)]),
+      },
+    ),
     (
       "two",
-      Template { pattern: `{a} {b} {city}`, slots: Map.of_pairs([("a", moods), ("b", classes)]) },
+      Template {
+        pattern: `{b} hotels in {city}, with {a}`,
+        slots: Map.of_pairs([("a", moods), ("b", classes)]),
+      },
     ),
   ]
 
   for (id, drafted) in templates {
     if rng.below(6) == 0 { state.templates.remove(id) } else { state.templates.put(id, drafted) }
   }
-
-  if rng.below(4) == 0 {
-    exit = Thresholds { min_hotels: 1 + rng.below(3), max_overlap: 40 + 10 * rng.below(7) }
-    entry = Thresholds {
-      min_hotels: exit.min_hotels + 1 + rng.below(2),
-      max_overlap: exit.max_overlap - 10 * rng.below(3),
-    }
-
-    state.policy = Policy { entry, exit }
-  }
 }
 
-fn site_of(planned: Plan) -> Site {
+fn edit_policy(edit state: State, edit rng: random.Rng) {
+  exit = Thresholds { min_hotels: 1 + rng.below(3), max_overlap: 40 + 10 * rng.below(7) }
+  entry = Thresholds {
+    min_hotels: exit.min_hotels + 1 + rng.below(2),
+    max_overlap: exit.max_overlap - 10 * rng.below(3),
+  }
+
+  state.policy = Policy { entry, exit }
+}
+
+fn site_of(state: State) -> Site {
   var site = Site {}
-  for city, edition in planned.editions {
+  for (city, edition) in state.editions.all().to_list() {
     for page in edition.pages {
       site.live[page.search.address(city)] = page.hotels.list().map(at => edition.hotel_ids[at])
+      site.titles[page.search.address(city)] = page.title
     }
 
     for it in edition.retired {
@@ -139,17 +226,17 @@ fn site_of(planned: Plan) -> Site {
 
   // No address comes twice.
   expect Set.of(site.live.keys() + site.retired.keys()).size
-    == planned.editions.values().sum(it => it.pages.size + it.retired.size)
+    == state.editions.all().values().sum(it => it.pages.size + it.retired.size)
   site
 }
 
 fn expect_right_pages(was: Site, now: Site, state: State) {
-  allowed = allowed_addresses(state)
+  allowed = allowed_pages(state)
   for address, hotels in now.live {
-    expect allowed.has(address) and hotels == hotels_at(address, state)
+    expect allowed.get(address) == now.titles[address] and hotels == hotels_at(address, state)
   }
 
-  for address in allowed {
+  for address, _ in allowed {
     hotels = hotels_at(address, state)
     was_live = was.live.has(address)
     limits = if was_live { state.policy.exit } else { state.policy.entry }
@@ -179,13 +266,64 @@ fn expect_right_redirects(was: Site, now: Site, state: State) {
   }
 }
 
-fn expect_right_preview(was: Site, now: Site, changes: Changes) {
-  expect changes.added.map(it => it.address) == now.live.keys().filter(it => not was.live.has(it))
-  expect changes.retired.map(it => (it.address, it.leads_to))
-    == now.retired.keys().filter(it => was.live.has(it)).map(it => (it, now.retired[it]))
+fn expect_right_preview(was: Site, now: Site, state: State, changes: Changes) {
+  (live, retired) = (now.live.keys(), now.retired.keys())
+  expect changes.added.map(it => (it.address, it.title, it.hotels))
+    == live.filter(it => not was.live.has(it)).map(it => (it, now.titles[it], now.live[it].size))
 
-  expect changes.redirected.map(it => it.address)
-    == now.retired.keys().filter(it => was.retired.has(it) and was.retired[it] != now.retired[it])
+  expect changes.retitled.map(it => (it.address, it.title, it.was))
+    == live
+      .filter(it => was.live.has(it) and was.titles[it] != now.titles[it])
+      .map(it => (it, now.titles[it], was.titles[it]))
+
+  expect changes.retired.map(it => (it.address, it.title, it.leads_to))
+    == retired.filter(it => was.live.has(it)).map(it => (it, was.titles[it], now.retired[it]))
+
+  expect changes.redirected.map(it => (it.address, it.leads_to))
+    == retired
+      .filter(it => was.retired.has(it) and was.retired[it] != now.retired[it])
+      .map(it => (it, now.retired[it]))
+
+  allowed = allowed_pages(state)
+  for it in changes.retired {
+    is_thin = hotels_at(it.address, state).size < state.policy.exit.min_hotels
+    expect it.reason
+      == if not allowed.has(it.address) {
+        :withdrawn
+      } else if is_thin {
+        :too_thin
+      } else {
+        :near_duplicate
+      }
+  }
+}
+
+// Returns the state after a release, which the rules for stored data have to accept.
+fn released(state: State, planned: Plan) -> State {
+  var after = copy state
+  var tx = saved_state.fake_tx("someone", Moment.epoch(), access.publisher_role)
+  _ = planned.save(edit after, tx.user_id, tx.now)
+  saved_state.run_rules(state, after, edit tx)
+  expect tx.broken_rule is none
+  after
+}
+
+// After one more edit, the preview's fingerprint has to match just if the outcome would be the
+// same.
+fn expect_right_fingerprint(state: State, previewed: Plan, shown: Site, edit rng: random.Rng) {
+  var edited = copy state
+  match rng.below(6) {
+    0 => edit_policy(edit edited, edit rng)
+    1 | 2 => edit_filter_or_city(edit edited, edit rng)
+    else => edit_hotel(edit edited, edit rng)
+  }
+
+  planned = for_site(edited)
+  made = site_of(released(edited, planned))
+  expect (planned.fingerprint() == previewed.fingerprint())
+    == (made.titles == shown.titles
+      and made.retired == shown.retired
+      and edited.policy == state.policy)
 }
 
 test "every release in a random history keeps the rules, and releasing again changes nothing" (
@@ -196,12 +334,15 @@ test "every release in a random history keeps the rules, and releasing again cha
   for _ in 0..15 {
     edit_at_random(edit state, edit rng)
     planned = for_site(state)
-    now = site_of(planned)
+    after = released(state, planned)
+    now = site_of(after)
     expect_right_pages(was, now, state)
     expect_right_redirects(was, now, state)
-    expect_right_preview(was, now, planned.changes)
+    expect_right_preview(was, now, state, planned.changes)
+    expect_right_fingerprint(state, planned, now, edit rng)
+    expect planned.live_pages() == now.live.size
 
-    _ = planned.save(edit state, "someone", Moment.epoch())
+    state = after
     expect for_site(state).changes == Changes {}
     was = now
   }
