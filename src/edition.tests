@@ -85,6 +85,12 @@ test "a withdrawn page leads to the page with most nearly its hotels, but never 
   expect both.fate_of("s") == "live" and both.fate_of("q") == "like p"
 }
 
+test "the closest page is the one with the largest share in common, not the most hotels" {
+  hotels: List<Str> = ["pqs", "pqs", "pqs", "pqs", "pqs", "pqs", "pqs", "pq", "p", "p", "p"]
+  next = Edition.empty().after(hotels, ["q"]).after(hotels, ["p", "s"])
+  expect next.fate_of("p") == "live" and next.fate_of("q") == "like s"
+}
+
 test "under a strict policy, a page that shares only half of the hotels isn't equivalent" {
   strict = Policy { ..small_town, entry: Thresholds { min_hotels: 3, max_overlap: 10 } }
   hotels: List<Str> = ["pq", "pq", "p", "q"]

@@ -329,6 +329,7 @@ test "a preview shows additions, new titles, retirements and redirects, and chan
     expect column(preview(), "added", "address") == "{all_hotels} {pools} {quiet_pools}"
     expect column(preview(), "added", "hotels") == "8 5 3" and visit(pools) == "404"
     _ = release()
+    expect preview().int_at("release") == 2 and preview().int_at("live_pages") == 3
     expect preview().body.ends_with(`"added":[],"retitled":[],"retired":[],"redirected":[]}`)
 
     for id in ["a", "b"] { put_hotel(id, ["pool"]) }
@@ -422,6 +423,8 @@ test "a city's preview says why each combination gets no page" {
     reply = editor().get("/preview/lisbon")
     expect column(reply, "combinations", "decision") == "selected selected folded too_thin selected"
     expect column(reply, "combinations", "hotels") == "8 5 4 1 3"
+    expect reply.text_at("combinations.2.address") == "/pages/lisbon/spa"
+    expect reply.text_at("combinations.2.title") == "Hotels with spas in Lisbon"
     expect reply.json_at("combinations.2.folded")
       == `{"into":"/pages/lisbon/pool","shared_hotels":4}`
 
@@ -430,6 +433,8 @@ test "a city's preview says why each combination gets no page" {
     put_hotel("a", ["pool", "spa", "gym"])
     later = editor().get("/preview/lisbon")
     expect column(later, "combinations", "hotels") == "8 5 4 2 2"
+    expect List.filled_by(5, n => later.json_at("combinations.{n}.is_live")).join(" ")
+      == "true true false false true"
     expect column(later, "combinations", "decision") == "selected selected folded too_thin selected"
   })
 }

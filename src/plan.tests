@@ -1,6 +1,7 @@
 import random
 import server/saved_state
 import ./access
+import ./changes { Outcome }
 import ./hotel { Hotel }
 import ./policy { Thresholds }
 import ./search { Condition }
@@ -250,20 +251,25 @@ fn expect_right_pages(was: Site, now: Site, state: State) {
   }
 }
 
+// Of the equivalent pages, it's the closest. Of the broader ones, it's the smallest.
+fn right_destination(address: Str, now: Site, state: State) -> (Outcome, Text?) {
+  (hotels, limit) = (hotels_at(address, state), min(max(state.policy.entry.max_overlap, 50), 99))
+  live = now.live.keys().sorted()
+  equivalents = live.filter(it => overlap_is_over(limit, hotels, now.live[it]))
+  closest = equivalents.max_by(it => {
+    both = hotels.count(id => now.live[it].has(id))
+    (1_000_000 * both / (hotels.size + now.live[it].size - both), -live.count(other => other < it))
+  })
+
+  if closest is some(found) { return (:equivalent, found) }
+  broader = live.filter(it => is_broader(it, address))
+  (:broader, broader.min_by(it => (now.live[it].size, it[..])) else return (:gone, none))
+}
+
 fn expect_right_redirects(was: Site, now: Site, state: State) {
   expect Set.of(now.retired.keys())
     == Set.of((was.live.keys() + was.retired.keys()).filter(it => not now.live.has(it)))
-  for address, target in now.retired {
-    (hotels, limit) = (hotels_at(address, state), min(max(state.policy.entry.max_overlap, 50), 99))
-    equivalents = now.live.keys().filter(it => overlap_is_over(limit, hotels, now.live[it]))
-    choices = if equivalents.is_empty() {
-      now.live.keys().filter(it => is_broader(it, address))
-    } else {
-      equivalents
-    }
-
-    expect if target is some(live) { choices.has(live) } else { choices.is_empty() }
-  }
+  for address, target in now.retired { expect target == right_destination(address, now, state).1 }
 }
 
 fn expect_right_preview(was: Site, now: Site, state: State, changes: Changes) {
@@ -284,8 +290,13 @@ fn expect_right_preview(was: Site, now: Site, state: State, changes: Changes) {
       .filter(it => was.retired.has(it) and was.retired[it] != now.retired[it])
       .map(it => (it, now.retired[it]))
 
+  for it in changes.redirected {
+    expect it.outcome == right_destination(it.address, now, state).0
+  }
+
   allowed = allowed_pages(state)
   for it in changes.retired {
+    expect it.outcome == right_destination(it.address, now, state).0
     is_thin = hotels_at(it.address, state).size < state.policy.exit.min_hotels
     expect it.reason
       == if not allowed.has(it.address) {
