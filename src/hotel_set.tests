@@ -1,3 +1,5 @@
+import random
+
 // The set of the positions from `start` up to `end`.
 pub fn span(start: Size, end: Size) -> HotelSet {
   var positions = BitSet.new()
@@ -14,6 +16,29 @@ test "sizes and overlaps agree with counting one by one" (first: List<u8>, secon
     both: all.count(n => first.has(n) and second.has(n)),
     either: all.count(n => first.has(n) or second.has(n)),
   }
+}
+
+// The prover doesn't know what a BitSet counts, so the overlap limit rests on this and the above.
+test "counts are right for sets of different lengths, up to the largest city" (seed: u32) {
+  var rng = random.new(seed)
+  (first, second) = (random_flags(edit rng), random_flags(edit rng))
+  both = List.filled_by(first.size, at => first[at] and second.get(at) == true).count(it => it)
+  either = first.count(it => it) + second.count(it => it) - both
+  expect set_of(first).overlap(set_of(second)) == Overlap { both, either }
+}
+
+fn random_flags(edit rng: random.Rng) -> List<Bool> {
+  percent = rng.below(101)
+  List.filled_by(rng.below(10_001), _ => rng.below(100) < percent)
+}
+
+fn set_of(flags: [Bool]) -> HotelSet {
+  var positions = BitSet.new()
+  for at, is_in in flags {
+    if is_in { positions.add(at) }
+  }
+
+  HotelSet.of(positions)
 }
 
 test "an overlap that's exactly at the limit doesn't exceed it" {

@@ -76,6 +76,17 @@ test "an import with one bad hotel saves none" {
   })
 }
 
+test "an import has at most 1,000 hotels" {
+  with_server(() => {
+    _ = feed().put("/cities/lisbon", `{"name":"Lisbon"}`)
+    hotel = `{"id":"a","name":"A","city":"lisbon","stars":3,"price":90,"features":[]}`
+    for (count, status) in [(1_001, 400), (1_000, 204)] {
+      body = `{"hotels":[` + List.filled(count, hotel).join(",") + "]}"
+      expect feed().post("/hotels", body).status() == status
+    }
+  })
+}
+
 test "editors keep the permitted filters" {
   with_server(() => {
     budget = `{"wording":"budget","condition":{"max_price":80}}`
@@ -175,6 +186,7 @@ test "only a publisher releases, and each release is recorded" {
     history = editor().get("/releases")
     expect history.int_at("items.size") == 2 and history.int_at("items.0.number") == 2
     expect history.text_at("items.0.publisher") == "publisher"
+    expect history.text_at("items.0.at").starts_with("2027-03-01T09:")
     expect history.int_at("items.0.policy.entry.min_hotels") == 3
   })
 }
@@ -243,6 +255,26 @@ test "a page's hotels come in batches" {
     expect visit("{pools}?limit=2") == "a b" and visit("{pools}?from=b&limit=2") == "c d"
     expect anonymous().get("{pools}?limit=2").text_at("hotels.next") == "b"
     expect anonymous().get("{pools}?from=b&limit=3").json_at("hotels.next") == "null"
+  })
+}
+
+test "the list of pages and the list of releases come in batches" {
+  with_server(() => {
+    set_up_lisbon()
+    _ = release()
+    _ = feed().put("/cities/porto", `{"name":"Porto"}`)
+    for id in ["x", "y", "z"] { put_hotel(id, [], city: "porto") }
+    _ = release()
+
+    first = anonymous().get("/pages?limit=1")
+    expect column(first, "items", "city") == "lisbon"
+    expect anonymous().get("/pages?from={first.text_at("next")}").body
+      == `{"items":[{"city":"porto","pages":[{"address":"/pages/porto","title":"Hotels in Porto"}]}],`
+        + `"next":null}`
+
+    latest = editor().get("/releases?limit=1")
+    expect column(latest, "items", "number") == "2"
+    expect column(editor().get("/releases?from={latest.text_at("next")}"), "items", "number") == "1"
   })
 }
 

@@ -20,6 +20,12 @@ test "a plan is refused if it has more addresses than the quota" {
 
   expect for_site(state, address_quota: 2).editions.size == 2
   expect for_site(state, address_quota: 1) fails error.Error { status: 409, .. }
+
+  // Retired addresses count too.
+  _ = for_site(state).save(edit state, "ann", Moment.epoch())
+  state.templates.remove("all")
+  expect for_site(state, address_quota: 2).live_pages() == 0
+  expect for_site(state, address_quota: 1) fails error.Error { status: 409, .. }
 }
 
 test "a plan can't be saved after another release" {

@@ -81,6 +81,10 @@ test "a publisher can release, but can't erase a past release or a city's addres
   expect is_allowed(state => add_release(edit state, 2, "porto"), role: access.publisher_role)
   expect not is_allowed(state => state.releases.remove(1), role: access.publisher_role)
   expect not is_allowed(state => {
+    _ = state.releases.update(1, it => it.publisher = "another")
+  }, role: access.publisher_role)
+
+  expect not is_allowed(state => {
     add_release(edit state, 2, "porto")
     state.editions.remove("faro")
   }, role: access.publisher_role)

@@ -60,12 +60,18 @@ fn add_city(api: web.Client, number: Int, hotel_count: Int, edit rng: random.Rng
   }
 }
 
+fn put_filter(api: web.Client, number: Int, feature: Int) {
+  id = long_id("f", number)
+  condition = json.object().put("feature", long_id("f", feature))
+  put(
+    api,
+    "/filters/{id}",
+    json.object().put("wording", id).object("condition", condition).finish(),
+  )
+}
+
 fn add_drafts(api: web.Client) {
-  for n in 0..200 {
-    id = long_id("f", n)
-    filter = json.object().put("wording", id).object("condition", json.object().put("feature", id))
-    put(api, "/filters/{id}", filter.finish())
-  }
+  for n in 0..200 { put_filter(api, n, feature: n) }
 
   // With no limit on overlap, every candidate is compared with every other, and is kept.
   put(
@@ -110,6 +116,18 @@ fn preview_and_release(api: web.Client, live_pages: Int) {
   })
 }
 
+// The site is at its quota, so a filter's new condition, which needs new addresses, is refused.
+fn expect_no_room(api: web.Client) {
+  put_filter(api, 26, feature: 40)
+  call = web.Request { method: "POST", body: :bytes("application/json", `{}`) }
+  :response(reply) = api.send("/releases", call) else panic("the release got no reply")
+  if json.parse(reply.body).at("error").opt_text() != "too_many_addresses" {
+    panic("a release over the quota got {reply.status}")
+  }
+
+  put_filter(api, 26, feature: 26)
+}
+
 // Follows any redirect, and returns the address that answered.
 fn visit(api: web.Client, last_feature: Int) -> Text {
   (a, b, c, d) = (long_id("f", 0), long_id("f", 10), long_id("f", 20), long_id("f", last_feature))
@@ -139,6 +157,7 @@ fn main() {
   timed("a city's preview", () => { _ = api.get("/preview/{long_id("c", 0)}") })
   timed("a page", () => if not visit(api, 26).ends_with("26") { panic("the page isn't live") })
   timed("the list of pages", () => { _ = api.get("/pages?limit=200") })
+  expect_no_room(api)
 
   // Half of the pages retire. Each overlaps some live ones by about 60%, which now counts as
   // equivalent.
