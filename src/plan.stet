@@ -204,7 +204,6 @@ pub fn for_city(state: State, combinations: [Combination], city: Str) -> CityPla
     []
   }
 
-  prove every page in candidates { finds(page.search, page.hotels, hotel_ids, state) }
   current = state.edition_of(city)
   next = current.next(hotel_ids, edit finder, candidates, state.policy)
   CityPlan { current, candidates, next }

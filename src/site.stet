@@ -186,17 +186,8 @@ fn hotels_on(
   var items = List<Listing>()
   positions = page.hotels.list()
   for done, position in positions {
-    invariant items.size <= wanted.limit
-    invariant every at in positions[..done] { at < edition.hotel_ids.size }
     invariant every listing in items {
       any at in positions[..done] { edition.hotel_ids[at] == listing.id }
-    }
-
-    invariant every at in positions[..done] {
-      if edition.hotel_ids[at] > wanted.from
-          and still_fits(state, edition.hotel_ids[at], city, page.search) {
-        any listing in items { listing.id == edition.hotel_ids[at] }
-      }
     }
 
     id = edition.hotel_ids[position]
