@@ -192,6 +192,20 @@ pub fn for_city(state: State, combinations: [Combination], city: Str) -> CityPla
 
   claim identical(result.current, state.edition_of(city))
   claim result.next.remembers(result.current)
+  claim every it in result.next.retired {
+    not result.next.is_live(it.search) and any found: HotelSet {
+      finds(it.search, found, result.next.hotel_ids, state)
+        and edition.is_fair(it.destination, it.search, found, result.next.pages, state.policy)
+    }
+  }
+
+  // Every combination is a candidate, with the hotels that it finds, unless the city is deleted.
+  claim result.candidates.size == if state.cities.has(city) { combinations.size } else { 0 }
+  claim every at, page in result.candidates {
+    page.search == combinations[at].search
+      and finds(page.search, page.hotels, result.next.hotel_ids, state)
+  }
+
   claim result.current.meets_thresholds(result.next.pages, result.candidates, state.policy)
   claim result.current.keeps_incumbents(result.next.pages, result.candidates, state.policy)
   claim edition.misses_none(result.next.pages, result.candidates, state.policy)
