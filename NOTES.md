@@ -43,7 +43,9 @@ SPEC.md is a short brief, so these were decided here. The owner may want otherwi
 - `entry.min_hotels` has to be above `exit.min_hotels`, and `entry.max_overlap` no more than
   `exit.max_overlap`.
 - A fingerprint covers the changed addresses, titles and redirects, the policy and the release's
-  number, but not which hotels a page has. A release always takes the current listings.
+  number, but not which hotels a page has, or why it's retired. A release always takes the current
+  listings.
+- An edit that's made while a release is being planned counts as made just after that release.
 - Of two releases that were planned at the same time, the later to be saved gets 409.
 - A city with hotels, or a filter that a template uses, can't be deleted (409).
 - Addresses are never forgotten. Past the quota, a preview or a release gets 409 until stricter entry

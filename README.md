@@ -67,26 +67,55 @@ last is required, since each role may do all that the ones before it may. In ano
   preview or a release takes about 4 seconds, and the server about 750 MB.
 
 ## What's proved
-These are about one city at a time. That a release plans and saves every city is only tested.
-- Each hotel that's picked for a page's reply is, by its current listing, in the page's city and meets
-  all of the page's conditions. That the title names just those conditions, and that no hotel is left
-  off, is only tested.
-- No two pages that are chosen for a city overlap by more than the exit threshold. Counting the hotels
-  in a set, and in two sets, is only tested. So is that different cities' pages share none.
+The proofs take the store's word for what its tables do. They leave out how an address is spelled and
+read, and how a reply is sent, which are only tested.
+
+**A planned release**
+- It covers every city that has an address, live or retired, or would get one. Saving it stores just
+  those pages, and is refused if another release came first.
+- A page's title is a stored template with the city's name and stored filters' wordings in its slots,
+  and the page's conditions are exactly those filters'. The proof leaves out the title's first letter,
+  which may be made a capital. That every allowed combination is tried, with only its slots' own
+  filters, is only tested.
+- A page's hotels are exactly the city's stored hotels that meet its conditions.
+- No two of a city's pages overlap by more than the exit threshold. Counting the hotels in a set, and
+  in two sets, is only tested. Pages of different cities share none, since a hotel has one city.
 - A new page meets the entry threshold for size, and for overlap with each page chosen before it. A
   live page meets the exit threshold for size. If it does, and it's still a candidate, it's dropped
-  only for a near duplicate that was live too. No candidate is left out that could have entered.
-- Each address that was live or retired in a city is live or retired after the next release, and not
-  both. A retired one points at a live page with most of the same hotels, or at one that's broader,
-  and is gone only if there's neither. Turning that into a 301 or a 410 is only tested.
+  only for a near duplicate that was live too. No candidate is left out that could have entered. Which
+  of two near duplicates wins is only tested.
+- Each address that was live or retired is still live or retired, and not both. A retired one points
+  at a live page with most of the same hotels, or at one that's broader, and is gone only if there's
+  neither. Which of several it picks is only tested.
+- The changes for its preview list every page that's added, retitled or retired, and every redirect
+  that moves. That they list nothing else, and their counts, reasons and outcomes, are only tested.
+- The fingerprint is the SHA-256 of a text that spells out each of those changes, the policy and the
+  release's number. That a release with another fingerprint is refused is only tested.
+
+**A page's reply**
+- A live address gets its own title and conditions, and the latest release's number. A retired one
+  gets the destination that the release gave it. Turning that into a 301 or a 410 is only tested.
+- Each hotel in it was released with the page and is, by its current listing, in the page's city and
+  meets all of its conditions. Every such hotel after `from` is in the batch, or after its `next`.
 - A link to a narrower page leads to a live page whose conditions imply this page's and ask for more,
   and the reverse for a broader one. That no link is missing is only tested.
 
+**Every route, including any that's added later**
+- A city's pages change only along with a new release, and never overlap by more than the policy
+  that's recorded with it.
+- A past release never changes, and a hotel is saved only in a city that exists.
+
 ## What's checked as it runs
-Every change is refused unless a hotel's city and a template's filters exist, the quotas hold, and any
-release or new policy comes from a publisher.
+A change is refused if it forgets a published address, goes over a quota, names a filter that doesn't
+exist, or deletes a city or a filter that's in use. So is a release or a new policy that doesn't come
+from a publisher. The quota of addresses is checked when a release is planned. A template's words are
+checked when it's read, and its one `{city}` again whenever it's filled in.
 
 ## What's only tested
-Besides the above: previews and fingerprints, who may call each route, and that a release is saved
-whole and once through crashes, a bad disk and races. Random histories of edits and releases are
-compared with a plain reading of the rules, and test/largest.stet runs the built server at its quotas.
+Besides the above: who may call each route, the lists, a city's preview, and that a release is saved
+whole and once through crashes, a bad disk and races. Random histories edit the hotels, cities,
+filters, templates and policy, and compare each release's pages, titles, redirects, preview and
+fingerprint with a plain reading of the rules. test/largest.stet runs the built server at its quotas.
+
+Nothing checks that a filter's wording describes its condition, or that the words which a pattern may
+use are neutral.
