@@ -94,7 +94,11 @@ fn answer(state: State, city: Str, edition: Edition, search: Search, wanted: Wan
     reply.address == search.address(city)
       and reply.release == state.releases.size()
       and reply.conditions == search.conditions
-      and any page in edition.pages { page.search == search and page.title == reply.title }
+      and any page in edition.pages {
+        page.search == search
+          and page.title == reply.title
+          and identical(reply.hotels, hotels_on(state, city, edition, page, wanted))
+      }
   }
 
   // Whatever the edition holds, no hotel is shown beside a condition that it doesn't meet.
