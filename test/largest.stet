@@ -3,41 +3,10 @@
 import exec
 import json { Json }
 import random
-import settings
 import web
+import ./built_server { Hotel, import_hotels, long_id, publisher, put, put_filter, start }
 
-const token: Literal = "the-publisher-of-this-test"
 const slot_sizes = [10, 10, 5, 2]
-
-data Hotel is Json {
-  id: Text,
-  name: Text,
-  city: Text,
-  stars: Int,
-  price: Int,
-  features: List<Text>,
-}
-
-fn start() -> exec.Child {
-  program = settings.program("PROGRAM") else panic("PROGRAM isn't set")
-  options = exec.Start {
-    output: :pipe,
-    error: :inherit,
-    overrides: exec.any_environment(),
-    settings: [exec.EnvVar { name: "PUBLISHER_TOKENS", value: "pat:{token}" }],
-  }
-
-  :started(server) = exec.start(program, options) else panic("the server didn't start")
-  if Exec.stream(server, :output)?.next() is none { panic("the server didn't start") }
-  server
-}
-
-// Ids that differ only at the end are the slowest to compare.
-fn long_id(letter: Str, number: Int) -> Text { letter + number.zero_pad(39) }
-
-fn put(api: web.Client, path: Url, body: Str) {
-  _ = api.request(path, web.Request { method: "PUT", body: :bytes("application/json", body) })
-}
 
 fn add_city(api: web.Client, number: Int, hotel_count: Int, edit rng: random.Rng) {
   city = long_id("c", number)
@@ -54,20 +23,7 @@ fn add_city(api: web.Client, number: Int, hotel_count: Int, edit rng: random.Rng
     hotels.push(Hotel { id, name: "H".repeat(120), city, stars: 3, price: 90, features })
   }
 
-  for batch in hotels.chunks(1_000) {
-    body = json.object().put("hotels", batch).finish()
-    _ = api.post("/hotels", :bytes("application/json", body))
-  }
-}
-
-fn put_filter(api: web.Client, number: Int, feature: Int) {
-  id = long_id("f", number)
-  condition = json.object().put("feature", long_id("f", feature))
-  put(
-    api,
-    "/filters/{id}",
-    json.object().put("wording", id).object("condition", condition).finish(),
-  )
+  import_hotels(api, hotels)
 }
 
 fn add_drafts(api: web.Client) {
@@ -139,9 +95,8 @@ fn visit(api: web.Client, last_feature: Int) -> Text {
 }
 
 fn main() {
-  url = settings.url("URL") else panic("URL isn't set")
   var server = start(), rng = random.new(1)
-  api = web.Client { site: web.site(url), auth: web.bearer_from_secret(token, url), timeout: 120s }
+  api = publisher()
 
   timed(
     "listings",
