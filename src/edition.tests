@@ -1,4 +1,5 @@
 import ./policy { Thresholds }
+import ./search { Condition }
 
 const small_town = Policy {
   entry: Thresholds { min_hotels: 3, max_overlap: 70 },
@@ -111,4 +112,44 @@ test "under a policy that folds nothing, a page with the same hotels is still eq
 
   hotels: List<Str> = ["pq", "pq", "pq"]
   expect Edition.empty().after(hotels, ["q"]).after(hotels, ["p"], lax).fate_of("q") == "like p"
+}
+
+// Names that differ only at the end are the slowest to compare.
+fn long_feature(number: Int) -> Text { "f{number.zero_pad(39)}" }
+
+// A search that no other number gives. The shapes are those whose conditions can be endless.
+fn numbered_search(shape: Int, number: Int) -> Search {
+  features = List<Condition>.filled_by(4, n => :feature(long_feature(4 * number + n)))
+  price: Condition = :max_price(number + 1)
+  conditions: List<Condition> = match shape {
+    0 => [features[0]]
+    1 => features
+    2 => [price]
+    else => [price, :min_stars(1 + number % 5), features[0], :feature("common")]
+  }
+
+  Search.of(conditions) else panic("no condition implies another")
+}
+
+// Every release goes over all that was ever retired, so one that's slow at it would shut the site
+// for good. This is the largest city, with its share of the quota of addresses. Its hotels have the
+// most features, of which they share either all or just one.
+test "a release is in time, whatever has been retired and whatever the hotels have" {
+  set_time_limit(30s)
+  (shape, stride) = (each(0..4), each(0, 49))
+  var finder = Finder(List.filled_by(10_000, n => {
+    features = List<hotel.Feature>.filled_by(50, f => {
+      if f == 0 { "common" } else { long_feature(n * stride + f) }
+    })
+
+    Hotel { name: "Inn", city: "x", stars: n % 6, price: n + 1, features }
+  }))
+
+  retired =
+    List.filled_by(7_500, n => Retired { search: numbered_search(shape, n), destination: :gone })
+
+  all = Page { search: search_for(""), title: "", hotels: finder.find(search_for("")) }
+  ids = List.filled_by(10_000, n => "h{n.zero_pad(4)}")
+  next = Edition { ..Edition.empty(), retired }.next(ids, edit finder, [all], small_town)
+  expect next.retired.size == 7_500 and next.retired.all(it => it.destination is not :gone)
 }
