@@ -64,7 +64,8 @@ last is required, since each role may do all that the ones before it may. In ano
 - Lists, and a page's hotels, take `limit` (up to 200) and `from`, which is the last reply's `next`.
 - The quotas are 1,000 cities, 100,000 hotels (10,000 in a city, 1,000 in an import, 50 features
   each), 200 filters, 1,000 combinations and 75,000 addresses, live or retired. At those sizes a
-  preview or a release takes about 4 seconds, and the server about 750 MB.
+  preview or a release takes about 4 seconds, and the server about 750 MB. It can take 20 seconds if
+  nearly all of the addresses are retired ones in the largest cities.
 
 ## What's proved
 The proofs take the store's word for what its tables do. They leave out how an address is spelled and
@@ -115,7 +116,8 @@ checked when it's read, and its one `{city}` again whenever it's filled in.
 Besides the above: who may call each route, the lists, a city's preview, and that a release is saved
 whole and once through crashes, a bad disk and races. Random histories edit the hotels, cities,
 filters, templates and policy, and compare each release's pages, titles, redirects, preview and
-fingerprint with a plain reading of the rules. test/largest.stet runs the built server at its quotas.
+fingerprint with a plain reading of the rules. test/largest.stet runs the built server at its quotas,
+and test/history.stet times its releases as retired addresses pile up.
 
 Nothing checks that a filter's wording describes its condition, or that the words which a pattern may
 use are neutral.

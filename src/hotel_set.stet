@@ -49,16 +49,64 @@ pub spec fn HotelSet.is_found_by(self, search: Search, hotels: [Hotel]) -> Bool 
   }
 }
 
-// Runs searches on one city's hotels. Searches share their conditions, so each condition is tested
-// against the hotels only once.
-pub type Finder { pub readonly hotels: List<Hotel>, meeting: Map<Condition, BitSet> }
+// The positions of the hotels that have each feature.
+type FeatureIndex = Map<Text, List<Size>>
+
+spec fn is_listed(index: FeatureIndex, feature: Str, at: Int) -> Bool {
+  index.get(feature) is some(positions) and any it in positions { it == at }
+}
+
+spec fn is_index_of(index: FeatureIndex, hotels: [Hotel]) -> Bool {
+  every feature: Text {
+    every at: Int {
+      is_listed(index, feature, at)
+        == (0 <= at < hotels.size and any it in hotels[at].features { it == feature })
+    }
+  }
+}
+
+fn index_features(hotels: [Hotel]) -> FeatureIndex {
+  claim is_index_of(result, hotels)
+
+  var index = FeatureIndex()
+  for at, hotel in hotels {
+    invariant is_index_of(index, hotels[..at])
+
+    spec earlier = index
+    for done, feature in hotel.features {
+      invariant every other: Text {
+        every position: Int {
+          is_listed(index, other, position)
+            == (is_listed(earlier, other, position)
+              or (position == at and any it in hotel.features[..done] { it == other }))
+        }
+      }
+
+      index.get_or_insert(feature, []).push(at)
+    }
+  }
+
+  index
+}
+
+// Runs searches on one city's hotels. A release runs every search that was ever published there, so
+// the hotels' features are read only once, and each condition is worked out only once.
+pub type Finder {
+  pub readonly hotels: List<Hotel>,
+  by_feature: FeatureIndex,
+  meeting: Map<Condition, BitSet>,
+}
+  claim is_index_of(@by_feature, @hotels)
   claim every condition, positions in @meeting {
     every at: Int {
       positions.has(at) == (0 <= at < @hotels.size and condition.is_met_by(@hotels[at]))
     }
   }
 
-pub fn Finder.new(take hotels: List<Hotel>) -> Finder { Finder { hotels, meeting: Map() } }
+pub fn Finder.new(take hotels: List<Hotel>) -> Finder {
+  by_feature = index_features(hotels)
+  Finder { hotels, by_feature, meeting: Map() }
+}
 
 pub fn Finder.find(edit self, search: Search) -> HotelSet {
   claim result.is_found_by(search, @hotels)
@@ -72,20 +120,24 @@ pub fn Finder.find(edit self, search: Search) -> HotelSet {
           and search.conditions[..done].all(it => it.is_met_by(@hotels[at])))
     }
 
-    if not @meeting.has(condition) { @meeting[condition] = positions_meeting(@hotels, condition) }
+    if not @meeting.has(condition) { @meeting[condition] = @positions_meeting(condition) }
     found.retain_all(@meeting[condition])
   }
 
   HotelSet.of(found)
 }
 
-fn positions_meeting(hotels: [Hotel], condition: Condition) -> BitSet {
+fn Finder.positions_meeting(self, condition: Condition) -> BitSet {
   claim every at: Int {
-    result.has(at) == (0 <= at < hotels.size and condition.is_met_by(hotels[at]))
+    result.has(at) == (0 <= at < @hotels.size and condition.is_met_by(@hotels[at]))
+  }
+
+  if condition is :feature(feature) {
+    return BitSet.of(@by_feature.get(feature) else return BitSet.new())
   }
 
   var positions = BitSet.new()
-  for at, hotel in hotels {
+  for at, hotel in @hotels {
     if condition.is_met_by(hotel) { positions.add(at) }
   }
 
