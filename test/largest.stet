@@ -58,7 +58,18 @@ fn timed<E>(stage: Literal, work: fn() fails E) {
 data Preview is Json { fingerprint: Text, live_pages: Int }
 data Released is Json { live_pages: Int }
 
-fn preview_and_release(api: web.Client, live_pages: Int) {
+fn release(api: web.Client, fingerprint: Str) -> Released {
+  reply = api.request("/releases", web.Request {
+    method: "POST",
+    headers: [("idempotency-key", fingerprint)],
+    body: :bytes("application/json", json.object().put("fingerprint", fingerprint).finish()),
+  })
+
+  json.decode<Released>(reply.body)
+}
+
+// Returns the preview's fingerprint.
+fn preview_and_release(api: web.Client, live_pages: Int) -> Text {
   var fingerprint = ""
   timed("preview", () => {
     reply = api.request("/preview", web.Request { max_body: 200 << 20 })
@@ -66,14 +77,16 @@ fn preview_and_release(api: web.Client, live_pages: Int) {
   })
 
   timed("release", () => {
-    released =
-      api.post_json<Released>("/releases", json.object().put("fingerprint", fingerprint).finish())
+    released = release(api, fingerprint)
     if released.live_pages != live_pages { panic("the release has {released.live_pages} pages") }
   })
+
+  fingerprint
 }
 
 // The site is at its quota, so a filter's new condition, which needs new addresses, is refused.
-fn expect_no_room(api: web.Client) {
+// A retry of the release that was already made isn't.
+fn expect_no_room(api: web.Client, released_fingerprint: Str) {
   put_filter(api, 26, feature: 40)
   call = web.Request { method: "POST", body: :bytes("application/json", `{}`) }
   :response(reply) = api.send("/releases", call) else panic("the release got no reply")
@@ -81,6 +94,7 @@ fn expect_no_room(api: web.Client) {
     panic("a release over the quota got {reply.status}")
   }
 
+  if release(api, released_fingerprint).live_pages != 75_000 { panic("a retry got another reply") }
   put_filter(api, 26, feature: 26)
 }
 
@@ -108,11 +122,11 @@ fn main() {
 
   add_drafts(api)
   put_template(api, 2)
-  preview_and_release(api, 75_000)
+  fingerprint = preview_and_release(api, 75_000)
   timed("a city's preview", () => { _ = api.get("/preview/{long_id("c", 0)}") })
   timed("a page", () => if not visit(api, 26).ends_with("26") { panic("the page isn't live") })
   timed("the list of pages", () => { _ = api.get("/pages?limit=200") })
-  expect_no_room(api)
+  expect_no_room(api, fingerprint)
 
   // Half of the pages retire. Each overlaps some live ones by about 60%, which now counts as
   // equivalent.
@@ -122,7 +136,7 @@ fn main() {
     `{"entry":{"min_hotels":2,"max_overlap":50},"exit":{"min_hotels":1,"max_overlap":100}}`,
   )
   put_template(api, 1)
-  preview_and_release(api, 37_500)
+  _ = preview_and_release(api, 37_500)
 
   _ = exec.stop(server, :kill, 0s)
   timed("restart", () => server = start())
