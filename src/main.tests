@@ -505,6 +505,72 @@ test "whatever fails, a release is whole or absent, and a retry doesn't make a s
   })
 }
 
+// Drafts 100 combinations for each of 751 cities, which is more addresses than a site may have.
+fn overflow_the_site() {
+  policy = `{"entry":{"min_hotels":2,"max_overlap":100},"exit":{"min_hotels":1,"max_overlap":100}}`
+  expect publisher().put("/policy", policy).status() == 200
+
+  features = List.filled_by(20, n => "f{n}")
+  for id in features {
+    put_filter(id, id, json.object().put("feature", id).finish())
+  }
+
+  slots = json.object().put("a", features[..10]).put("b", features[10..])
+  put_template(
+    "many",
+    json.object().put("pattern", `{a} {b} {city}`).object("slots", slots).finish(),
+  )
+
+  for n in 0..751 {
+    expect feed().put("/cities/c{n}", `{"name":"Somewhere"}`).status() == 200
+    for id in ["x{n}", "y{n}"] { put_hotel(id, features.map(it => it[..]), city: "c{n}") }
+  }
+}
+
+test "the retry of any write gets its first reply, even if the write would now be refused" {
+  set_time_limit(120s)
+  with_server(() => {
+    set_up_lisbon()
+    inn = `{"name":"Inn","city":"faro","stars":3,"price":90,"features":[]}`
+    policy = editor().get("/policy").body
+
+    // The last four remove what the others name, so most of these couldn't be done again.
+    writes: List<(Text, Text, Text)> = [
+      ("POST", "/releases", approval_of(preview())),
+      ("POST", "/releases", `{}`),
+      ("PUT", "/policy", policy),
+      ("PUT", "/cities/faro", `{"name":"Faro"}`),
+      ("PUT", "/hotels/inn", inn),
+      ("POST", "/hotels", `{"hotels":[{"id":"inn",` + inn[1..] + "]}"),
+      ("PUT", "/filters/bar", `{"wording":"bars","condition":{"feature":"bar"}}`),
+      ("PUT", "/templates/bar", `{"pattern":"{a} in {city}","slots":{"a":["bar"]}}`),
+      ("DELETE", "/templates/bar", ""),
+      ("DELETE", "/filters/bar", ""),
+      ("DELETE", "/hotels/inn", ""),
+      ("DELETE", "/cities/faro", ""),
+    ]
+
+    first = send_with_keys(writes)
+    expect first.all(((status, _)) => status < 300)
+    expect send_with_keys(writes) == first
+
+    overflow_the_site()
+    expect publisher().post("/releases", `{}`).text_at("error") == "too_many_addresses"
+    expect send_with_keys(writes) == first
+    expect editor().get("/releases").int_at("items.size") == 2
+    expect editor().get("/policy").body != policy
+  })
+}
+
+// Each write's idempotency key is its position. Returns the statuses and bodies of the replies.
+fn send_with_keys(writes: [(Text, Text, Text)]) -> List<(Int, Text)> {
+  List.filled_by(writes.size, at => {
+    (method, path, body) = writes[at]
+    reply = publisher().with_header("idempotency-key", "{at}").call(method, path, body)
+    (reply.status(), reply.body)
+  })
+}
+
 test "when two publishers release the same preview at once, only one does" {
   with_server(() => {
     set_up_lisbon()
