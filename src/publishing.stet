@@ -2,15 +2,15 @@
 import error
 import format { Flat }
 import json { Json }
-import server/http { Request, Response }
+import server/http { Attempt, Request, Response }
 import server/verbs { Verbs }
 import ./access { Editor, Publisher }
 import ./changes { Changes }
 import ./names { Slug }
 import ./paging { Batch, Wanted }
-import ./plan
+import ./plan { Plan }
 import ./policy { Policy }
-import ./state { database, Release }
+import ./state { database, Release, State }
 import ./verdicts { Verdict }
 
 pub fn add_routes(edit router: http.Router<Text>) {
@@ -92,20 +92,25 @@ fn list_releases(_: Editor, request: Request, wanted: Wanted) -> Batch<ReleaseRe
 data Approval { fingerprint: Text? }
 Approval is Json { null_is_none = false }
 
+fn approved_plan(state: State, approval: Approval) -> Plan {
+  planned = plan.for_site(state)
+  if approval.fingerprint is some(previewed) and previewed != planned.fingerprint() {
+    fail error.conflict("the selection has changed since that preview", code: "stale_preview")
+  }
+
+  planned
+}
+
 // Planning is slow, so it's done before the change, while other writes go on. A listing or a draft
 // that's edited meanwhile counts as edited just after the release.
 fn release(publisher: Publisher, request: Request, approval: Approval) -> Response {
-  planned = database.read(request, state => Frozen.of(plan.for_site(state)))
-  is_approved = request.compute(() => {
-    approval.fingerprint is none or approval.fingerprint == planned.fingerprint()
+  attempt: Attempt<Frozen<Plan>> = database.read(request, state => {
+    Attempt.passed(Frozen.of(approved_plan(state, approval))) catch refusal { :refused(refusal) }
   })
 
   database.write(request, publisher.caller, (state, tx) => {
-    // Refusing in here lets a retry with the same idempotency key get its first reply.
-    if not is_approved {
-      fail error.conflict("the selection has changed since that preview", code: "stale_preview")
-    }
-
+    // Refusing only in here lets a retry with the same idempotency key get its first reply.
+    planned = attempt.to_response()
     row = planned.save(edit state, tx.user_id, tx.now)
     http.json_of(201, ReleaseReply.of(planned.number, row))
   })
