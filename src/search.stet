@@ -89,6 +89,17 @@ pub fn Search.is_within(self, broader: Search) -> Bool {
     }
   }
 
+  // It misses none either, or an address could be called gone while a broader page is live.
+  claim result == every wanted in broader.conditions {
+    any asked in @conditions {
+      match wanted {
+        :feature(feature) => asked is :feature(same) and same == feature
+        :min_stars(least) => asked is :min_stars(stars) and least <= stars
+        :max_price(most) => asked is :max_price(price) and most >= price
+      }
+    }
+  }
+
   broader.conditions.all(wanted => @conditions.any(it => it.implies(wanted)))
 }
 
