@@ -81,10 +81,10 @@ read, and how a reply is sent, which are only tested.
 - A page's hotels are exactly the city's stored hotels that meet its conditions.
 - No two of a city's pages overlap by more than the exit threshold. Counting the hotels in a set, and
   in two sets, is only tested. Pages of different cities share none, since a hotel has one city.
-- A new page meets the entry threshold for size, and for overlap with each page chosen before it. A
-  live page meets the exit threshold for size. If it does, and it's still a candidate, it's dropped
-  only for a near duplicate that was live too. No candidate is left out that could have entered. Which
-  of two near duplicates wins is only tested.
+- A new page meets the entry threshold for size, and for overlap with every page that stays live and
+  every new one chosen before it. A live page meets the exit threshold for size. If it does, and it's
+  still a candidate, it's dropped only for a near duplicate that was live too. No candidate is left
+  out that could have entered. Which of two near duplicates wins is only tested.
 - Each address that was live or retired is still live or retired, and not both. A retired one points
   at a live page with most of the same hotels, or at one that's broader, and is gone only if there's
   neither. Which of several it picks is only tested.

@@ -88,6 +88,7 @@ pub fn Edition.next(
 }
 
 // A page that's live now meets the exit threshold for size, and any other both entry thresholds.
+// The live pages come first, so a new one is measured against them all.
 pub spec fn Edition.meets_thresholds(
   self,
   pages: [Page],
@@ -100,6 +101,7 @@ pub spec fn Edition.meets_thresholds(
         page.hotels.size >= policy.exit.min_hotels
       } else {
         selection.qualifies(page, pages[..at], policy.entry)
+          and every later in at..pages.size { not @is_live(pages[later].search) }
       }
   }
 }

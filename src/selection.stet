@@ -35,6 +35,13 @@ pub fn select(incumbents: [Page], newcomers: [Page], policy: Policy) -> List<Pag
       or (newcomers.has(page) and qualifies(page, result[..at], policy.entry))
   }
 
+  // So that a newcomer is measured against every incumbent, none of those comes after it.
+  claim every j in 0..result.size {
+    every i in 0..j {
+      result[i].is_one_of(incumbents) or result[j].is_one_of(newcomers)
+    }
+  }
+
   // A page that's large enough is left out only for a near duplicate, and an incumbent only for
   // another incumbent.
   claim every page in incumbents {
