@@ -91,7 +91,8 @@ read, and how a reply is sent, which are only tested.
 - The changes for its preview list every page that's added, retitled or retired, and every redirect
   that moves. That they list nothing else, and their counts, reasons and outcomes, are only tested.
 - The fingerprint is the SHA-256 of a text that spells out each of those changes, the policy and the
-  release's number. That a release with another fingerprint is refused is only tested.
+  release's number. A plan is never approved under another fingerprint. That the route saves only an
+  approved plan is only tested.
 
 **A page's reply**
 - A live address gets its own title and conditions, and the latest release's number. A retired one

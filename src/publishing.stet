@@ -93,6 +93,10 @@ data Approval { fingerprint: Text? }
 Approval is Json { null_is_none = false }
 
 fn approved_plan(state: State, approval: Approval) -> Plan {
+  claim if succeeds and approval.fingerprint is some(previewed) {
+    previewed == result.changes.fingerprint(state.next_release(), state.policy)
+  }
+
   planned = plan.for_site(state)
   if approval.fingerprint is some(previewed) and previewed != planned.fingerprint() {
     fail error.conflict("the selection has changed since that preview", code: "stale_preview")
