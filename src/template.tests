@@ -58,3 +58,10 @@ test "a template fills its slots, and no others" {
   expect json.try_decode<Template>(`{"pattern":"{a} hotels in {city}","slots":` + slots + "}")
     is none
 }
+
+// No test can tell whether a word is neutral. This one stops a word from being added unnoticed,
+// since a title can make any promise that the list allows.
+test "a pattern's own words are just those that README.md lists" {
+  expect neutral_words.join(" ")
+    == "a an and at for hotel hotels in offering places stay stays the to where with"
+}
