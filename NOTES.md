@@ -5,6 +5,8 @@ SPEC.md is a short brief, so these were decided here. The owner may want otherwi
 - **Listings change between releases. Which promise gives way?** Titles stay true: a hotel leaves a
   page as soon as it stops meeting a condition, and none joins until the next release. So sizes and
   overlaps are those at the moment of release, and can drift until the publisher releases again.
+  Meanwhile a live page may be empty, or two may list the very same hotels. The alternative is to
+  release automatically, or to answer for such a page as if it were retired.
 - **What is overlap?** The hotels on both pages, as a share of the hotels on either. Measured against
   the smaller page, every narrower page would overlap its broader one fully, and none could be linked.
 - **What is an equivalent page?** A live page that the retired one overlaps too much to be added
@@ -12,7 +14,18 @@ SPEC.md is a short brief, so these were decided here. The owner may want otherwi
   other conditions, since it's the hotels that are nearly the same.
 - **Who vouches for a title's words?** A template's own words come from a short neutral English list,
   so it can't promise "cheap" or "without" by itself. That a filter's wording ("quiet") describes its
-  condition, and that a city's name is right, is left to those who write them.
+  condition, and that a city's name is right, is left to those who write them. So the feed, whose
+  role is the lowest, can put any words in a title by naming a city, once a publisher releases it.
+- **May the two overlap thresholds be equal?** They may, but one hotel can then make a page come and
+  go with every release, despite rule 4. The alternative is to require a gap, as for `min_hotels`.
+- **Should a fingerprint cover a page's hotels?** It doesn't, so that a busy feed can't spoil every
+  preview. So a release is accepted even if a page's hotels have all been replaced since its preview.
+- **What should happen at the quota of addresses?** Retired ones count for good, so each new price in
+  a filter uses some up. At the quota, one new page blocks the whole release, even its retirements.
+  The alternative is to leave out the new pages that don't fit, or to forget old addresses.
+- **How strict should names and wordings be?** Only ASCII spaces count as blank, so a wording may be
+  just a no-break space, and say nothing. A name with a direction mark, as Hebrew and Arabic ones may
+  have, is refused, along with the rest of its import. The alternative is to clean such text up.
 
 ## Rules that must always hold
 1. Every hotel on a page meets all the conditions in its title.

@@ -103,8 +103,8 @@ read, and how a reply is sent, which are only tested.
   and the reverse for a broader one. That no link is missing is only tested.
 
 **Every route, including any that's added later**
-- A city's pages change only along with a new release, and never overlap by more than the policy
-  that's recorded with it.
+- A city's pages change only along with a new release, and as released never overlap by more than the
+  policy that's recorded with it. Hotels that leave them afterward can raise that until the next one.
 - A past release never changes, and a hotel is saved only in a city that exists.
 
 ## What's checked as it runs
