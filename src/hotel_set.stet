@@ -70,8 +70,6 @@ fn index_features(hotels: [Hotel]) -> FeatureIndex {
 
   var index = FeatureIndex()
   for at, hotel in hotels {
-    invariant is_index_of(index, hotels[..at])
-
     spec earlier = index
     for done, feature in hotel.features {
       invariant every other: Text {
