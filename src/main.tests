@@ -406,6 +406,85 @@ test "a preview can be released only while it shows the same changes" {
   })
 }
 
+// Faro has 30 hotels, h01 to h30. Each feature comes with the first and last of those that have it.
+fn put_faro_hotels(spans: [(Str, Int, Int)]) {
+  for n in 1..=30 {
+    features = spans.filter(((_, first, last)) => first <= n <= last).map(it => it.0)
+    put_hotel("h{n.zero_pad(2)}", features, city: "faro")
+  }
+}
+
+fn set_up_faro() {
+  expect feed().put("/cities/faro", `{"name":"Faro"}`).status() == 200
+  for (id, wording) in [("pets", "pets"), ("pool", "pools"), ("spa", "spas")] {
+    put_filter(id, wording, json.object().put("feature", id).finish())
+  }
+}
+
+fn put_with_template(filter_ids: [Str]) {
+  slots = json.object().put("a", filter_ids)
+  template = json.object().put("pattern", `Hotels with {a} in {city}`).object("slots", slots)
+  put_template("with", template.finish())
+}
+
+const faro_pets = "/pages/faro/pets"
+
+// Releases the pages for pets and pools, and then makes the first a near duplicate of the second.
+// Returns how many pages went live.
+fn fold_pets_into_pools() -> Int {
+  put_with_template(["pets", "pool"])
+  put_faro_hotels([("pets", 1, 10), ("pool", 3, 14)])
+  live_pages = release().int_at("live_pages")
+  put_faro_hotels([("pets", 3, 12), ("pool", 3, 14)])
+  live_pages
+}
+
+test "a page that's folded into one about something else leads to a broader page" {
+  with_server(() => {
+    set_up_faro()
+    put_template("all", `{"pattern":"Hotels in {city}"}`)
+    expect fold_pets_into_pools() == 3
+    expect retirements() == ["{faro_pets} near_duplicate broader /pages/faro"]
+
+    verdicts = editor().get("/preview/faro")
+    expect verdicts.text_at("combinations.1.address") == faro_pets
+    expect verdicts.json_at("combinations.1.folded")
+      == `{"into":"/pages/faro/pool","shared_hotels":10}`
+
+    _ = release()
+    expect visit(faro_pets) == "-> /pages/faro"
+  })
+}
+
+test "a page that's folded into one about something else is gone if none is broader" {
+  with_server(() => {
+    set_up_faro()
+    expect fold_pets_into_pools() == 2
+    expect column(preview(), "retired", "outcome") == "gone"
+    _ = release()
+    expect visit(faro_pets) == "410"
+  })
+}
+
+test "a narrower page is the equivalent, though one about something else is closer" {
+  with_server(() => {
+    set_up_faro()
+    put_template("all", `{"pattern":"Hotels in {city}"}`)
+    put_faro_hotels([("pets", 1, 12), ("pool", 3, 13), ("spa", 1, 9)])
+    put_with_template(["pets"])
+    _ = release()
+
+    put_with_template(["pool"])
+    put_template(
+      "both",
+      `{"pattern":"Hotels with {a} and {b} in {city}","slots":{"a":["pets"],"b":["spa"]}}`,
+    )
+    expect retirements() == ["{faro_pets} withdrawn equivalent {faro_pets}/spa"]
+    expect release().int_at("live_pages") == 3
+    expect visit(faro_pets) == "-> {faro_pets}/spa"
+  })
+}
+
 // Makes an edit after a preview, and expects that preview to be refused and a new one accepted.
 fn expect_spoils_preview(make_edit: fn()) {
   (stale, shown) = (approval_of(preview()), anonymous().get("/pages").body)
