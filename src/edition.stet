@@ -42,6 +42,23 @@ pub spec fn Edition.has_ids_in_order(self) -> Bool {
   }
 }
 
+// Whatever the hotels and the policy are, no visitor is sent to a page about something else.
+pub spec fn Edition.redirects_stay_on_topic(self) -> Bool {
+  every it in @retired {
+    if it.destination is :equivalent(at) | :broader(at) {
+      at < @pages.size
+        and (it.search.is_within(@pages[at].search) or @pages[at].search.is_within(it.search))
+    }
+  }
+}
+
+// A page can stand in for a retired search if it has most of the same hotels, and asks for more or
+// for less.
+spec fn is_equivalent(page: Page, search: Search, hotels: HotelSet, policy: Policy) -> Bool {
+  page.hotels.overlaps_over(hotels, min(max(policy.entry.max_overlap, 50), 99))
+    and (page.search.asks_more_than(search) or search.asks_more_than(page.search))
+}
+
 // Whether a retired search, which now finds these hotels, may lead to this destination.
 pub spec fn is_fair(
   to: Destination,
@@ -50,12 +67,11 @@ pub spec fn is_fair(
   pages: [Page],
   policy: Policy,
 ) -> Bool {
-  limit = min(max(policy.entry.max_overlap, 50), 99)
   match to {
-    :equivalent(at) => at < pages.size and pages[at].hotels.overlaps_over(hotels, limit)
+    :equivalent(at) => at < pages.size and is_equivalent(pages[at], search, hotels, policy)
     :broader(at) => at < pages.size and search.is_within(pages[at].search)
     :gone => every page in pages {
-      not search.is_within(page.search) and not page.hotels.overlaps_over(hotels, limit)
+      not search.is_within(page.search) and not is_equivalent(page, search, hotels, policy)
     }
   }
 }
@@ -78,6 +94,7 @@ pub fn Edition.next(
   claim result.remembers(self)
   claim every it in result.retired { not result.is_live(it.search) }
 
+  claim result.redirects_stay_on_topic()
   claim every it in result.retired {
     is_fairly_retired(it, old finder.hotels, result.pages, policy)
   }

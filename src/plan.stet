@@ -27,6 +27,7 @@ pub type Plan {
 }
   claim every _, edition in @editions {
     selection.are_distinct(edition.pages, @policy.exit.max_overlap)
+      and edition.redirects_stay_on_topic()
   }
 
 pub fn Plan.fingerprint(self) -> Text { @changes.fingerprint(@number, @policy) }
@@ -192,6 +193,7 @@ pub fn for_city(state: State, combinations: [Combination], city: Str) -> CityPla
 
   claim identical(result.current, state.edition_of(city))
   claim result.next.remembers(result.current)
+  claim result.next.redirects_stay_on_topic()
   claim every it in result.next.retired {
     not result.next.is_live(it.search) and any found: HotelSet {
       finds(it.search, found, result.next.hotel_ids, state)

@@ -261,7 +261,10 @@ fn expect_right_pages(was: Site, now: Site, state: State) {
 fn right_destination(address: Str, now: Site, state: State) -> (Outcome, Text?) {
   (hotels, limit) = (hotels_at(address, state), min(max(state.policy.entry.max_overlap, 50), 99))
   live = now.live.keys().sorted()
-  equivalents = live.filter(it => overlap_is_over(limit, hotels, now.live[it]))
+  equivalents = live
+    .filter(it => is_broader(it, address) or is_broader(address, it))
+    .filter(it => overlap_is_over(limit, hotels, now.live[it]))
+
   closest = equivalents.max_by(it => {
     both = hotels.count(id => now.live[it].has(id))
     (1_000_000 * both / (hotels.size + now.live[it].size - both), -live.count(other => other < it))

@@ -56,9 +56,11 @@ pub State is saved_state.Stored {
     guard_drafts(before, after, edit tx)
     guard_publishing(before, after, edit tx)
 
-    // This is only proved, since comparing every pair of pages would keep other writers waiting.
+    // These are only proved, since going through a release's pages would keep other writers
+    // waiting.
     if not tx.skips_proof {
       proved require saves_distinct_pages(before, after)
+      proved require saves_redirects_on_topic(before, after)
     }
   }
 }
@@ -148,5 +150,13 @@ spec fn saves_distinct_pages(before: State, after: State) -> Bool {
       or (after.editions.row(city) is some(edition)
         and after.releases.row(before.releases.size() + 1) is some(release)
         and selection.are_distinct(edition.pages, release.policy.exit.max_overlap))
+  }
+}
+
+// An edition that's left as it was may be older than this rule.
+spec fn saves_redirects_on_topic(before: State, after: State) -> Bool {
+  every city: Text {
+    identical(after.editions.row(city), before.editions.row(city))
+      or (after.editions.row(city) is some(edition) and edition.redirects_stay_on_topic())
   }
 }
