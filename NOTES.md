@@ -9,9 +9,6 @@ SPEC.md is a short brief, so these were decided here. The owner may want otherwi
   release automatically, or to answer for such a page as if it were retired.
 - **What is overlap?** The hotels on both pages, as a share of the hotels on either. Measured against
   the smaller page, every narrower page would overlap its broader one fully, and none could be linked.
-- **What is an equivalent page?** A live page that the retired one overlaps too much to be added
-  beside it. Whatever the policy, that takes over 50%, and over 99% is enough. Its title may name
-  other conditions, since it's the hotels that are nearly the same.
 - **Who vouches for a title's words?** A template's own words come from a short neutral English list,
   so it can't promise "cheap" or "without" by itself. That a filter's wording ("quiet") describes its
   condition, and that a city's name is right, is left to those who write them. So the feed, whose
@@ -30,8 +27,9 @@ SPEC.md is a short brief, so these were decided here. The owner may want otherwi
 ## Rules that must always hold
 1. Every hotel on a page meets all the conditions in its title.
 2. No two pages in a release overlap by more than the policy permits.
-3. An address that was ever published still answers: with its page, with one redirect to a live
-   equivalent or broader page, or by saying that it's gone.
+3. An address that was ever published still answers: with its page, with one redirect, or by saying
+   that it's gone. A release redirects it only to a live page whose conditions are narrower or broader
+   than its own, and calls it gone only if no live page qualifies as equivalent or broader.
 4. Pages don't flicker. A new page has to meet the entry thresholds, a live one only the looser exit
    thresholds, and a newcomer never pushes a live page out.
 5. A link to a narrower page leads to a live page that asks for all that this one does, and more.
@@ -47,8 +45,13 @@ SPEC.md is a short brief, so these were decided here. The owner may want otherwi
   one with fewer conditions, and then the one from the template whose id comes first.
 - If several templates give the same search, the one whose id comes first gives the title.
 - A combination is skipped if one of its conditions implies another, as in "pools and pools".
+- A live page is equivalent to a retired search if it's narrower or broader, as for a link, and the
+  two overlap by more than `entry.max_overlap`. Whatever the policy, that takes over 50%, and over 99%
+  is enough. Folding goes by the hotels alone, so an address may not lead to the page it's folded into.
 - A retired address prefers an equivalent page (the closest) to a broader one (the smallest), and
   stays in its city. Ties go by address. Each release works this out again, and may revive the page.
+- A redirect that was released under an earlier rule stays until the next release, whose preview
+  lists it if it moves.
 - A redirect is a 301 that mustn't be cached, since its page may come back.
 - A combination that was never published gets 404, even if it was folded into a live page.
 - Links skip no live page that lies between their ends.

@@ -86,8 +86,8 @@ read, and how a reply is sent, which are only tested.
   still a candidate, it's dropped only for a near duplicate that was live too. No candidate is left
   out that could have entered. Which of two near duplicates wins is only tested.
 - Each address that was live or retired is still live or retired, and not both. A retired one points
-  at a live page with most of the same hotels, or at one that's broader, and is gone only if there's
-  neither. Which of several it picks is only tested.
+  at an equivalent live page, which is narrower or broader and has most of the same hotels, or at one
+  that's just broader. It's gone only if there's neither. Which of several it picks is only tested.
 - The changes for its preview list every page that's added, retitled or retired, and every redirect
   that moves. That they list nothing else, and their counts, reasons and outcomes, are only tested.
 - The fingerprint is the SHA-256 of a text that spells out each of those changes, the policy and the
@@ -105,6 +105,8 @@ read, and how a reply is sent, which are only tested.
 **Every route, including any that's added later**
 - A city's pages change only along with a new release, and as released never overlap by more than the
   policy that's recorded with it. Hotels that leave them afterward can raise that until the next one.
+- A release redirects an address only to a live page whose conditions imply the address's own, or are
+  implied by them.
 - A past release never changes, and a hotel is saved only in a city that exists.
 
 ## What's checked as it runs

@@ -2,6 +2,7 @@
 import server/store
 import ./hotel { Hotel }
 import ./hotel_set { Finder, HotelSet, Percent }
+import ./links { is_narrower }
 import ./policy { Policy }
 import ./search { Search }
 import ./selection { Page }
@@ -228,7 +229,7 @@ fn Edition.published(self) -> List<Search> {
   @pages.map(it => it.search) + @retired.map(it => it.search)
 }
 
-// Pages are equivalent if they overlap by more than this. A strict policy may keep out pages that
+// Equivalent pages have to overlap by more than this. A strict policy may keep out pages that
 // have only a few hotels in common, and a lax one may let in pages with the very same hotels, so
 // the policy has its say only between those extremes.
 fn equivalence_limit(policy: Policy) -> Percent { policy.entry.max_overlap.clamp(50, 99) }
@@ -237,19 +238,27 @@ fn equivalence_limit(policy: Policy) -> Percent { policy.entry.max_overlap.clamp
 fn destination(search: Search, hotels: HotelSet, pages: [Page], policy: Policy) -> Destination {
   claim is_fair(result, search, hotels, pages, policy)
 
-  limit = equivalence_limit(policy)
-  if closest_beyond(limit, hotels, pages) is some(at) { return :equivalent(at) }
+  equivalent = closest_beyond(equivalence_limit(policy), hotels, pages, page => {
+    is_narrower(page.search, search) or is_narrower(search, page.search)
+  })
+
+  if equivalent is some(at) { return :equivalent(at) }
   if narrowest_broader(search, pages) is some(at) { return :broader(at) }
   :gone
 }
 
-// Finds the page that overlaps `hotels` the most, if that's more than the limit.
+// Finds the eligible page that overlaps `hotels` the most, if that's more than the limit.
 //
 // Here and below, a tie goes by address. The order of the pages depends on which were live before,
 // so going by that would move a redirect in a release that changes nothing.
-pub fn closest_beyond(limit: Percent, hotels: HotelSet, pages: [Page]) -> Size? {
+pub fn closest_beyond(
+  limit: Percent,
+  hotels: HotelSet,
+  pages: [Page],
+  is_eligible: fn(Page) -> Bool,
+) -> Size? {
   positions(pages)
-    .filter(at => pages[at].hotels.overlap(hotels).exceeds(limit))
+    .filter(at => pages[at].hotels.overlap(hotels).exceeds(limit) and is_eligible(pages[at]))
     .min_by(at => (-pages[at].hotels.overlap(hotels).share(), pages[at].search.path()))
 }
 

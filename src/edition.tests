@@ -74,28 +74,38 @@ test "a page that becomes a near duplicate is folded into the other" {
 }
 
 test "a withdrawn page leads to the page with most nearly its hotels, but never to an unrelated one" {
-  hotels: List<Str> = [
-    "pqs", "pqs", "pqs", "pqs", "pqs", "pqs", "pqs", "pq", "p", "s", "r", "r", "r",
-  ]
-  first = Edition.empty().after(hotels, ["q"])
-  expect first.after(hotels, ["s", "r"]).fate_of("q") == "like s"
-  expect first.after(hotels, ["p", "r"]).fate_of("q") == "like p"
-  expect first.after(hotels, ["r"]).fate_of("q") == "gone"
+  hotels: List<Str> = List.filled(8, "pqs") + ["p", "q", "q", "q", "r", "r", "r"]
+  first = Edition.empty().after(hotels, ["pq"])
+  expect first.after(hotels, ["q", "r"]).fate_of("pq") == "like q"
+  expect first.after(hotels, ["p", "r"]).fate_of("pq") == "like p"
+  expect first.after(hotels, ["r"]).fate_of("pq") == "gone"
 
-  both = first.after(hotels, ["s", "p"])
-  expect both.fate_of("s") == "live" and both.fate_of("q") == "like p"
+  // These have the very same hotels, but drop a condition and add another.
+  expect first.after(hotels, [each("s", "ps")]).fate_of("pq") == "gone"
+
+  both = first.after(hotels, ["q", "p"])
+  expect both.fate_of("q") == "live" and both.fate_of("pq") == "like p"
 }
 
 test "the closest page is the one with the largest share in common, not the most hotels" {
-  hotels: List<Str> = ["pqs", "pqs", "pqs", "pqs", "pqs", "pqs", "pqs", "pq", "p", "p", "p"]
-  next = Edition.empty().after(hotels, ["q"]).after(hotels, ["p", "s"])
-  expect next.fate_of("p") == "live" and next.fate_of("q") == "like s"
+  hotels: List<Str> = ["qs", "qs", "qs", "qs", "qs", "qs", "qs", "q", "", "", ""]
+  next = Edition.empty().after(hotels, ["q"]).after(hotels, ["", "qs"])
+  expect next.fate_of("") == "live" and next.fate_of("q") == "like qs"
 }
 
 test "under a strict policy, a page that shares only half of the hotels isn't equivalent" {
   strict = Policy { ..small_town, entry: Thresholds { min_hotels: 3, max_overlap: 10 } }
-  hotels: List<Str> = ["pq", "pq", "p", "q"]
-  expect Edition.empty().after(hotels, ["q"]).after(hotels, ["p"], strict).fate_of("q") == "gone"
+  hotels: List<Str> = ["pq", "pq", "pq", "q", "q", "q"]
+  first = Edition.empty().after(hotels, ["q"])
+  expect first.after(hotels, ["pq"], strict).fate_of("q") == "gone"
+  expect first.after(hotels[..5], ["pq"], strict).fate_of("q") == "like pq"
+}
+
+test "a tie between equivalent pages goes by address" {
+  hotels: List<Str> = List.filled(6, "pqs") + ["pq", "pq", "qs", "qs"]
+  second = Edition.empty().after(hotels, ["q"]).after(hotels, [each("pq", "qs")])
+  third = second.after(hotels, ["qs", "pq"])
+  expect third.fate_of("qs") == "live" and third.fate_of("q") == "like pq"
 }
 
 test "a tie between destinations doesn't depend on which page went live first" {
@@ -111,7 +121,7 @@ test "under a policy that folds nothing, a page with the same hotels is still eq
   }
 
   hotels: List<Str> = ["pq", "pq", "pq"]
-  expect Edition.empty().after(hotels, ["q"]).after(hotels, ["p"], lax).fate_of("q") == "like p"
+  expect Edition.empty().after(hotels, ["q"]).after(hotels, ["pq"], lax).fate_of("q") == "like pq"
 }
 
 // Names that differ only at the end are the slowest to compare.

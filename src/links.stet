@@ -41,4 +41,4 @@ pub fn broader(search: Search, pages: [Page]) -> List<Size> {
   nearest
 }
 
-fn is_narrower(a: Search, b: Search) -> Bool { a.is_within(b) and not b.is_within(a) }
+pub fn is_narrower(a: Search, b: Search) -> Bool { a.is_within(b) and not b.is_within(a) }

@@ -39,7 +39,8 @@ pub fn explain(planned: CityPlan, city: Str, policy: Policy) -> List<Verdict> {
       return Verdict { ..verdict, decision: :too_thin }
     }
 
-    at = edition.closest_beyond(thresholds.max_overlap, candidate.hotels, pages)
+    // Unlike a redirect, a fold goes by the hotels alone.
+    at = edition.closest_beyond(thresholds.max_overlap, candidate.hotels, pages, _ => true)
       else panic("a page with enough hotels is left out only as a near duplicate")
 
     fold = Fold {

@@ -6,7 +6,8 @@ import random
 import web
 import ./built_server { Hotel, import_hotels, long_id, publisher, put, put_filter, start }
 
-const slot_sizes = [10, 10, 5, 2]
+// These give 990 combinations, and `put_broader_template` the other 10.
+const slot_sizes = [11, 9, 5, 2]
 
 fn add_city(api: web.Client, number: Int, hotel_count: Int, edit rng: random.Rng) {
   city = long_id("c", number)
@@ -47,6 +48,21 @@ fn put_template(api: web.Client, choices_in_last_slot: Int) {
 
   pattern = `{a}, {b} places to stay in {city} offering {c} and {d}` + " hotels".repeat(6)
   put(api, "/templates/all", json.object().put("pattern", pattern).put("slots", slots).finish())
+}
+
+// Its pages leave out the last slot, so they're broader than some of those above.
+fn put_broader_template(api: web.Client) {
+  slots = json.object()
+    .put("a", [long_id("f", 0)])
+    .put("b", [long_id("f", 11), long_id("f", 12)])
+    .put("c", List.filled_by(5, n => long_id("f", 20 + n)))
+
+  pattern = `{a}, {b} places to stay in {city} offering {c}` + " hotels".repeat(7)
+  put(
+    api,
+    "/templates/broader",
+    json.object().put("pattern", pattern).object("slots", slots).finish(),
+  )
 }
 
 fn timed<E>(stage: Literal, work: fn() fails E) {
@@ -100,7 +116,7 @@ fn expect_no_room(api: web.Client, released_fingerprint: Str) {
 
 // Follows any redirect, and returns the address that answered.
 fn visit(api: web.Client, last_feature: Int) -> Text {
-  (a, b, c, d) = (long_id("f", 0), long_id("f", 10), long_id("f", 20), long_id("f", last_feature))
+  (a, b, c, d) = (long_id("f", 0), long_id("f", 11), long_id("f", 20), long_id("f", last_feature))
   reply = api.request("/pages/{long_id("c", 0)}/{a}/{b}/{c}/{d}?limit=200", web.Request {
     max_redirects: 1,
   })
@@ -122,24 +138,25 @@ fn main() {
 
   add_drafts(api)
   put_template(api, 2)
+  put_broader_template(api)
   fingerprint = preview_and_release(api, 75_000)
   timed("a city's preview", () => { _ = api.get("/preview/{long_id("c", 0)}") })
   timed("a page", () => if not visit(api, 26).ends_with("26") { panic("the page isn't live") })
   timed("the list of pages", () => { _ = api.get("/pages?limit=200") })
   expect_no_room(api, fingerprint)
 
-  // Half of the pages retire. Each overlaps some live ones by about 60%, which now counts as
-  // equivalent.
+  // Nearly half of the pages retire. Each overlaps some live ones by about 60%, which is now enough
+  // for an equivalent, but only a few have a live page that's narrower or broader.
   put(
     api,
     "/policy",
     `{"entry":{"min_hotels":2,"max_overlap":50},"exit":{"min_hotels":1,"max_overlap":100}}`,
   )
   put_template(api, 1)
-  _ = preview_and_release(api, 37_500)
+  _ = preview_and_release(api, 37_875)
 
   _ = exec.stop(server, :kill, 0s)
   timed("restart", () => server = start())
-  if not visit(api, 26).ends_with("25") { panic("the redirect is lost") }
+  if not visit(api, 26).ends_with("20") { panic("the redirect is lost") }
   if exec.stop(server, :term, 10s) is not :exited(0) { panic("the server didn't stop cleanly") }
 }
