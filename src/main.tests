@@ -130,6 +130,28 @@ test "the publisher sets thresholds that are looser at exit than at entry" {
   })
 }
 
+fn policy_with_overlaps(entry: Int, exit: Int) -> Text {
+  json
+    .object()
+    .object("entry", json.object().put("min_hotels", 8).put("max_overlap", entry))
+    .object("exit", json.object().put("min_hotels", 5).put("max_overlap", exit))
+    .finish()
+}
+
+test "a new policy needs a gap between its overlaps, unless it folds nothing" {
+  with_server(() => {
+    for both in [70, 0, 99] {
+      expect publisher().put("/policy", policy_with_overlaps(both, both)).status() == 400
+      expect editor().get("/policy").body == policy_with_overlaps(70, 80)
+    }
+
+    for (entry, exit) in [(79, 80), (100, 100), (99, 100), (0, 1)] {
+      expect publisher().put("/policy", policy_with_overlaps(entry, exit)).status() == 200
+      expect editor().get("/policy").body == policy_with_overlaps(entry, exit)
+    }
+  })
+}
+
 fn put_hotel(id: Str, features: [Str], city: Str = "lisbon", price: Int = 90) {
   hotel =
     json.object().put("name", "Hotel {id}").put("city", city).put("stars", 3).put("price", price)
