@@ -12,6 +12,27 @@ pub data Policy is Json { entry: Thresholds, exit: Thresholds }
   where entry.min_hotels > exit.min_hotels and entry.max_overlap <= exit.max_overlap,
     "must ask for more hotels at entry than at exit, and allow no more overlap"
 
+// A new policy has to have these. It isn't in the type, since a stored one may be older than that.
+pub fn Policy.has_gaps(self) -> Bool {
+  claim if result { @entry.min_hotels > @exit.min_hotels }
+
+  // Where two pages have 100 hotels between them, one hotel can't take their overlap from what may
+  // enter to what has to leave, whether it joins the second page or leaves its only one.
+  claim if result {
+    every either: Int {
+      every both in 0..either {
+        if either >= 100 and 100 * both <= @entry.max_overlap * either {
+          100 * (both + 1) <= @exit.max_overlap * either
+            and 100 * both <= @exit.max_overlap * (either - 1)
+        }
+      }
+    }
+  }
+
+  folds_nothing = @entry.max_overlap == 100 and @exit.max_overlap == 100
+  @entry.max_overlap < @exit.max_overlap or folds_nothing
+}
+
 pub const default_policy = Policy {
   entry: Thresholds { min_hotels: 8, max_overlap: 70 },
   exit: Thresholds { min_hotels: 5, max_overlap: 80 },

@@ -124,6 +124,10 @@ fn guard_publishing(before: State, after: State, edit tx: Tx) {
     tx.role >= access.publisher_role or (not is_release and after.policy == before.policy)
   tx.guard_rule("only a publisher releases, or sets the policy", by_publisher)
 
+  policy_has_gaps = after.policy == before.policy or after.policy.has_gaps()
+  kept_policy_has_gaps = tx.keeps_rule("a new policy has gaps", policy_has_gaps)
+  proved require kept_policy_has_gaps
+
   only_released = after.editions.all_changes(
     before.editions,
     (_, _, edition) => is_release and edition is not none,

@@ -1,5 +1,6 @@
 // These tests break the rules in `State.rules` on purpose, so that it's noticed if one is weakened.
 import ./edition { after_releases }
+import ./policy { Thresholds }
 
 // The page for p is live, and the one for q is retired.
 fn in_faro() -> Edition { after_releases([["p", "q"], ["p"]]) }
@@ -75,6 +76,17 @@ test "an editor changes nothing that's published" {
   expect not is_allowed(state => add_release(edit state, 2, "porto"))
   expect not is_allowed(state => state.editions.put("porto", Edition.empty()))
   expect not is_allowed(state => state.policy.entry.min_hotels = 9)
+}
+
+test "a new policy's overlaps have a gap, or are both 100" {
+  (entry, exit) = (each(0, 1, 70, 71, 99, 100), each(0, 1, 70, 71, 99, 100))
+  if entry > exit { return }  // No Policy has these.
+  expect is_allowed(state => {
+    state.policy = Policy {
+      entry: Thresholds { min_hotels: 8, max_overlap: entry },
+      exit: Thresholds { min_hotels: 5, max_overlap: exit },
+    }
+  }, role: access.publisher_role) == (entry != exit or exit == 100)
 }
 
 test "a publisher can release, but can't erase a past release or a city's addresses" {
