@@ -13,8 +13,6 @@ SPEC.md is a short brief, so these were decided here. The owner may want otherwi
   so it can't promise "cheap" or "without" by itself. That a filter's wording ("quiet") describes its
   condition, and that a city's name is right, is left to those who write them. So the feed, whose
   role is the lowest, can put any words in a title by naming a city, once a publisher releases it.
-- **May the two overlap thresholds be equal?** They may, but one hotel can then make a page come and
-  go with every release, despite rule 4. The alternative is to require a gap, as for `min_hotels`.
 - **Should a fingerprint cover a page's hotels?** It doesn't, so that a busy feed can't spoil every
   preview. So a release is accepted even if a page's hotels have all been replaced since its preview.
 - **What should happen at the quota of addresses?** Retired ones count for good, so each new price in
@@ -31,7 +29,8 @@ SPEC.md is a short brief, so these were decided here. The owner may want otherwi
    that it's gone. A release redirects it only to a live page whose conditions are narrower or broader
    than its own, and calls it gone only if no live page qualifies as equivalent or broader.
 4. Pages don't flicker. A new page has to meet the entry thresholds, a live one only the looser exit
-   thresholds, and a newcomer never pushes a live page out.
+   thresholds, and a newcomer never pushes a live page out. A newly set policy has a gap between entry
+   and exit for size, and for overlap unless nothing can be folded.
 5. A link to a narrower page leads to a live page that asks for all that this one does, and more.
 6. Only a publisher changes which pages are live. A release happens whole or not at all, and one that
    names a preview makes just the changes that the preview showed.
@@ -56,8 +55,8 @@ SPEC.md is a short brief, so these were decided here. The owner may want otherwi
 - A combination that was never published gets 404, even if it was folded into a live page.
 - Links skip no live page that lies between their ends.
 - A page lists its hotels in order of id.
-- `entry.min_hotels` has to be above `exit.min_hotels`, and `entry.max_overlap` no more than
-  `exit.max_overlap`.
+- A stored policy that would now be refused stays in use until it's replaced. Sending it again gets
+  400.
 - A fingerprint covers the changed addresses, titles and redirects, the policy and the release's
   number, but not which hotels a page has, or why it's retired. A release always takes the current
   listings.

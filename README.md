@@ -59,6 +59,9 @@ last is required, since each role may do all that the ones before it may. In ano
   hotel, hotels, in, offering, places, stay, stays, the, to, where, with.
 - Overlap is the hotels on both pages, as a percentage of those on either. By default a page needs 8
   hotels and at most 70% to enter, and 5 hotels and at most 80% to stay.
+- A new policy has to ask for more hotels at entry than at exit, and allow less overlap, or it gets
+  400. Both overlaps may be 100, which folds nothing. **A narrow gap still lets a small page flicker.**
+  With 70 and 71, a page that has 14 and then 15 of a city's 20 hotels comes and goes with each release.
 - Release with `{"fingerprint":"…"}` to get 409 if the changes are no longer those of that preview.
   `{}` releases whatever the selection is now. A write may have an `idempotency-key` header.
 - Lists, and a page's hotels, take `limit` (up to 200) and `from`, which is the last reply's `next`.
@@ -107,6 +110,7 @@ read, and how a reply is sent, which are only tested.
   policy that's recorded with it. Hotels that leave them afterward can raise that until the next one.
 - A release redirects an address only to a live page whose conditions imply the address's own, or are
   implied by them.
+- A newly set policy has a gap between entry and exit for size, and for overlap unless both are 100.
 - A past release never changes, and a hotel is saved only in a city that exists.
 
 ## What's checked as it runs

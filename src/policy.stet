@@ -12,10 +12,9 @@ pub data Policy is Json { entry: Thresholds, exit: Thresholds }
   where entry.min_hotels > exit.min_hotels and entry.max_overlap <= exit.max_overlap,
     "must ask for more hotels at entry than at exit, and allow no more overlap"
 
-// A new policy has to have these. It isn't in the type, since a stored one may be older than that.
+// The type sees to the gap for size. The one for overlap is asked only of a new policy, since a
+// stored one may lack it.
 pub fn Policy.has_gaps(self) -> Bool {
-  claim if result { @entry.min_hotels > @exit.min_hotels }
-
   // Where two pages have 100 hotels between them, one hotel can't take their overlap from what may
   // enter to what has to leave, whether it joins the second page or leaves its only one.
   claim if result {

@@ -32,6 +32,10 @@ fn show_policy(_: Editor) -> Policy { database.state().policy }
 
 fn put_policy(publisher: Publisher, request: Request, policy: Policy) -> Response {
   database.write(request, publisher.caller, (state, _) => {
+    if not policy.has_gaps() {
+      fail error.bad_request("must allow less overlap at entry than at exit, unless both are 100")
+    }
+
     state.policy = policy
     http.json_of(200, policy)
   })
