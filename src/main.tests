@@ -76,6 +76,25 @@ test "an import with one bad hotel saves none" {
   })
 }
 
+// Imports the hotel "first", which is in order, and the hotel "second" with this name.
+fn import_with_name(name: Str) -> Reply {
+  expect feed().put("/cities/haifa", `{"name":"Haifa"}`).status() == 200
+  rest = `,"city":"haifa","stars":3,"price":90,"features":[]}`
+  (first, second) = (`{"id":"first","name":"Inn"`, `{"id":"second","name":` + json.quote(name))
+  feed().post("/hotels", `{"hotels":[` + first + rest + "," + second + rest + "]}")
+}
+
+test "an import may have a name with a direction mark, but not one that overrides direction" {
+  with_server(() => {
+    expect import_with_name("מלון דן\u{202E}").status() == 400
+    for id in ["first", "second"] { expect feed().get("/hotels/{id}").status() == 404 }
+
+    expect import_with_name("מלון דן\u{200F}").status() == 204
+    expect feed().get("/hotels/first").status() == 200
+    expect feed().get("/hotels/second").text_at("name") == "מלון דן\u{200F}"
+  })
+}
+
 test "an import has at most 1,000 hotels" {
   with_server(() => {
     _ = feed().put("/cities/lisbon", `{"name":"Lisbon"}`)
