@@ -95,6 +95,49 @@ test "an import may have a name with a direction mark, but not one that override
   })
 }
 
+fn send_city_name(name: Str) -> Reply {
+  feed().put("/cities/named", json.object().put("name", name).finish())
+}
+
+fn send_hotel_name(name: Str) -> Reply {
+  expect feed().put("/cities/haifa", `{"name":"Haifa"}`).status() == 200
+  hotel = `{"name":` + json.quote(name) + `,"city":"haifa","stars":3,"price":90,"features":[]}`
+  feed().put("/hotels/named", hotel)
+}
+
+fn send_wording(wording: Str) -> Reply {
+  filter = `{"wording":` + json.quote(wording) + `,"condition":{"min_stars":3}}`
+  editor().put("/filters/named", filter)
+}
+
+// A text of this many bytes, which starts and ends with the mark.
+fn between(mark: Str, size: Int) -> Text { mark + "x".repeat(size - 2 * mark.size) + mark }
+
+test "direction marks count toward the limits, and reach the public as they were sent" {
+  with_server(() => {
+    for mark in ["\u{200E}", "\u{200F}", "\u{61C}"] {
+      (city, hotel, wording) = (between(mark, 60), between(mark, 120), between(mark, 40))
+      expect send_city_name(between(mark, 61)).status() == 400
+      expect send_hotel_name(between(mark, 121)).status() == 400
+      expect send_wording(between(mark, 41)).status() == 400
+      expect send_city_name(city).text_at("name") == city
+      expect send_hotel_name(hotel).text_at("name") == hotel
+      expect send_wording(wording).text_at("wording") == wording
+
+      listing =
+        feed().get("/hotels/named").body.replace(`"id":"named",`, "").replace("haifa", "named")
+      for n in 0..8 { expect feed().put("/hotels/h{n}", listing).status() == 200 }
+      put_with_template(["named"])
+      _ = release()
+      power_loss()
+      start([])
+      page = anonymous().get("/pages/named/3-stars-or-more")
+      expect page.text_at("title") == "Hotels with {wording} in {city}"
+      expect page.text_at("hotels.items.0.name") == hotel
+    }
+  })
+}
+
 test "an import has at most 1,000 hotels" {
   with_server(() => {
     _ = feed().put("/cities/lisbon", `{"name":"Lisbon"}`)
