@@ -19,8 +19,7 @@ SPEC.md is a short brief, so these were decided here. The owner may want otherwi
   a filter uses some up. At the quota, one new page blocks the whole release, even its retirements.
   The alternative is to leave out the new pages that don't fit, or to forget old addresses.
 - **How strict should names and wordings be?** Only ASCII spaces count as blank, so a wording may be
-  just a no-break space, and say nothing. A name with a direction mark, as Hebrew and Arabic ones may
-  have, is refused, along with the rest of its import. The alternative is to clean such text up.
+  just a no-break space, and say nothing. The alternative is to clean such text up.
 
 ## Rules that must always hold
 1. Every hotel on a page meets all the conditions in its title.
@@ -43,6 +42,7 @@ SPEC.md is a short brief, so these were decided here. The owner may want otherwi
 - Of two near duplicates that are both live or both new, the one with more hotels is kept, then the
   one with fewer conditions, and then the one from the template whose id comes first.
 - If several templates give the same search, the one whose id comes first gives the title.
+- A title's first character is made a capital, so one that starts with a direction mark keeps its case.
 - A combination is skipped if one of its conditions implies another, as in "pools and pools".
 - A live page is equivalent to a retired search if it's narrower or broader, as for a link, and the
   two overlap by more than `entry.max_overlap`. Whatever the policy, that takes over 50%, and over 99%

@@ -55,6 +55,9 @@ last is required, since each role may do all that the ones before it may. In ano
 
 - A condition is `{"feature":"pool"}`, `{"min_stars":4}` or `{"max_price":100}`. Prices are whole
   units of one currency, for a night.
+- A hotel's name may have 120 bytes, a city's 60 and a filter's wording 40. They may have the
+  direction marks U+200E, U+200F and U+061C, which are kept as sent and count toward those limits.
+  Control characters, line breaks, and what embeds, overrides or isolates a direction get 400.
 - A pattern has `{city}`, up to four other slots, commas, and only these words: a, an, and, at, for,
   hotel, hotels, in, offering, places, stay, stays, the, to, where, with.
 - Overlap is the hotels on both pages, as a percentage of those on either. By default a page needs 8

@@ -12,8 +12,11 @@ pub fn is_slug(text: Str) -> Bool {
 pub fn is_phrase(text: Str, max_bytes: Int) -> Bool {
   1 <= text.size <= max_bytes
     and text.trim() == text
-    and not text.char_list().any(char => char.is_unsafe_to_print())
+    and not text.char_list().any(char => char.is_unsafe_to_print() and not is_direction_mark(char))
 }
+
+// Hebrew and Arabic text may need these. Unlike an override, a mark can't reverse a word's letters.
+fn is_direction_mark(char: Char) -> Bool { char is '\u{200E}' | '\u{200F}' | '\u{61C}' }
 
 expect is_slug("sao-paulo-2") and not is_slug("") and not is_slug("Lisbon") and not is_slug("a/b")
 expect is_phrase("São Paulo", 10) and not is_phrase("São Paulo", 9)
