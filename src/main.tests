@@ -138,6 +138,29 @@ test "direction marks count toward the limits, and reach the public as they were
   })
 }
 
+test "a name or a wording has to show something" {
+  with_server(() => {
+    for text in ["\u{A0}", "\u{3000}", "\u{200B}\u{200F}"] {
+      replies = [
+        send_city_name(text),
+        send_hotel_name(text),
+        send_wording(text),
+        import_with_name(text),
+      ]
+      expect replies.map(it => it.status()) == [400, 400, 400, 400]
+      expect replies.map(it => it.text_at("field")) == ["name", "name", "wording", "hotels[1].name"]
+      expect feed().get("/hotels/first").status() == 404
+    }
+
+    for text in ["sea\u{A0}view", "★★★★"] {
+      expect send_city_name(text).text_at("name") == text
+      expect send_hotel_name(text).text_at("name") == text
+      expect send_wording(text).text_at("wording") == text
+      expect import_with_name(text).status() == 204
+    }
+  })
+}
+
 test "an import has at most 1,000 hotels" {
   with_server(() => {
     _ = feed().put("/cities/lisbon", `{"name":"Lisbon"}`)
