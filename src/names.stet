@@ -15,6 +15,14 @@ pub fn is_phrase(text: Str, max_bytes: Int) -> Bool {
     and not text.char_list().any(char => char.is_unsafe_to_print() and not is_direction_mark(char))
 }
 
+// A new name or wording has to be. Their types don't ask for it, since a stored one may not be.
+pub fn is_visible(text: Str) -> Bool {
+  text.char_list()
+    .any(char => not (char.is_space() or is_direction_mark(char) or is_zero_width(char)))
+}
+
+fn is_zero_width(char: Char) -> Bool { char is '\u{200B}'..='\u{200D}' | '\u{2060}' | '\u{FEFF}' }
+
 // Hebrew and Arabic text may need these. Unlike an override, a mark can't reverse a word's letters.
 fn is_direction_mark(char: Char) -> Bool { char is '\u{200E}' | '\u{200F}' | '\u{61C}' }
 

@@ -4,7 +4,7 @@ import server/store
 import ./access
 import ./edition { Edition }
 import ./hotel { Hotel }
-import ./names { CityName }
+import ./names { CityName, is_visible }
 import ./policy { Policy, default_policy }
 import ./selection
 import ./template { Filter, Template }
@@ -54,6 +54,7 @@ pub State is saved_state.Stored {
 
     guard_listings(before, after, edit tx)
     guard_drafts(before, after, edit tx)
+    guard_names(before, after, edit tx)
     guard_publishing(before, after, edit tx)
 
     // These are only proved, since going through a release's pages would keep other writers
@@ -116,6 +117,15 @@ fn guard_drafts(before: State, after: State, edit tx: Tx) {
     combinations_fit,
     message: "The templates allow too many combinations.",
   )
+}
+
+fn guard_names(before: State, after: State, edit tx: Tx) {
+  are_visible = after.cities.all_new_values(before.cities, city => city.name, it => is_visible(it))
+    and after.hotels.all_new_values(before.hotels, hotel => hotel.name, it => is_visible(it))
+    and after.filters.all_new_values(before.filters, filter => filter.wording, it => is_visible(it))
+
+  kept_are_visible = tx.keeps_rule("a new name or wording is visible", are_visible)
+  proved require kept_are_visible
 }
 
 fn guard_publishing(before: State, after: State, edit tx: Tx) {

@@ -37,6 +37,15 @@ test "cities and hotels have quotas" {
   expect not is_allowed(state => for n in 0..10 { add_hotels(edit state, "c{n}", 10_000) })
 }
 
+test "no new name or wording is invisible" {
+  (text, kind) = (each("Inn", "\u{A0}"), each(0..3))
+  expect is_allowed(state => match kind {
+    0 => state.cities.put("lisbon", City { name: text })
+    1 => _ = state.hotels.update("lisbon-0", it => it.name = text)
+    else => state.filters.put("spa", Filter { wording: text, condition: :feature("spa") })
+  }) == (text == "Inn")
+}
+
 fn add_filters(edit state: State, count: Int) {
   for n in 0..count {
     state.filters.put("f{n}", Filter { wording: "x", condition: :feature("x") })
