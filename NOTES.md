@@ -18,8 +18,6 @@ SPEC.md is a short brief, so these were decided here. The owner may want otherwi
 - **What should happen at the quota of addresses?** Retired ones count for good, so each new price in
   a filter uses some up. At the quota, one new page blocks the whole release, even its retirements.
   The alternative is to leave out the new pages that don't fit, or to forget old addresses.
-- **How strict should names and wordings be?** Only ASCII spaces count as blank, so a wording may be
-  just a no-break space, and say nothing. The alternative is to clean such text up.
 
 ## Rules that must always hold
 1. Every hotel on a page meets all the conditions in its title.
@@ -55,8 +53,8 @@ SPEC.md is a short brief, so these were decided here. The owner may want otherwi
 - A combination that was never published gets 404, even if it was folded into a live page.
 - Links skip no live page that lies between their ends.
 - A page lists its hotels in order of id.
-- A stored policy that would now be refused stays in use until it's replaced. Sending it again gets
-  400.
+- A stored policy, name or wording that would now be refused stays in use until it's replaced. Sending
+  it again gets 400, so a hotel with an invisible name needs a new one before its price can change.
 - A fingerprint covers the changed addresses, titles and redirects, the policy and the release's
   number, but not which hotels a page has, or why it's retired. A release always takes the current
   listings.

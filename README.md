@@ -58,6 +58,8 @@ last is required, since each role may do all that the ones before it may. In ano
 - A hotel's name may have 120 bytes, a city's 60 and a filter's wording 40. They may have the
   direction marks U+200E, U+200F and U+061C, which are kept as sent and count toward those limits.
   Control characters, line breaks, and what embeds, overrides or isolates a direction get 400.
+- A name or a wording gets 400 if it has nothing but Unicode white space, those three marks, U+200B to
+  U+200D, U+2060 and U+FEFF. Any other character counts as visible.
 - A pattern has `{city}`, up to four other slots, commas, and only these words: a, an, and, at, for,
   hotel, hotels, in, offering, places, stay, stays, the, to, where, with.
 - Overlap is the hotels on both pages, as a percentage of those on either. By default a page needs 8
@@ -114,6 +116,8 @@ read, and how a reply is sent, which are only tested.
 - A release redirects an address only to a live page whose conditions imply the address's own, or are
   implied by them.
 - A newly set policy has a gap between entry and exit for size, and for overlap unless both are 100.
+- A newly saved name or wording has a visible character. Which characters those are is only tested,
+  though on all of Unicode.
 - A past release never changes, and a hotel is saved only in a city that exists.
 
 ## What's checked as it runs

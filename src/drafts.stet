@@ -5,7 +5,7 @@ import json { Json }
 import server/http { Request, Response }
 import server/verbs { Verbs }
 import ./access { Editor }
-import ./names { Slug }
+import ./names { Slug, check_visible }
 import ./paging { Batch, Wanted }
 import ./state { database }
 import ./template { Filter, Template }
@@ -35,6 +35,7 @@ fn list_filters(_: Editor, request: Request, wanted: Wanted) -> Batch<FilterRepl
 
 fn put_filter(editor: Editor, request: Request, id: Slug, filter: Filter) -> Response {
   database.write(request, editor.caller, (state, _) => {
+    check_visible("wording", filter.wording)
     state.filters.put(id, filter)
     http.json_of(200, FilterReply { id, filter: Flat(filter) })
   })

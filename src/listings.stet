@@ -6,7 +6,7 @@ import server/http { Request, Response }
 import server/verbs { Verbs }
 import ./access { Feed }
 import ./hotel { Hotel }
-import ./names { CityName, Slug }
+import ./names { CityName, Slug, check_visible }
 import ./paging { Batch, Wanted }
 import ./state { database, City }
 
@@ -39,6 +39,7 @@ fn list_cities(_: Feed, request: Request, wanted: Wanted) -> Batch<CityReply> {
 
 fn put_city(feed: Feed, request: Request, id: Slug, body: CityBody) -> Response {
   database.write(request, feed.caller, (state, _) => {
+    check_visible("name", body.name)
     state.cities.put(id, City { name: body.name })
     http.json_of(200, CityReply { id, name: body.name })
   })
@@ -73,6 +74,7 @@ fn show_hotel(_: Feed, request: Request, id: Slug) -> Listing {
 
 fn put_hotel(feed: Feed, request: Request, id: Slug, hotel: Hotel) -> Response {
   database.write(request, feed.caller, (state, _) => {
+    check_visible("name", hotel.name)
     if not state.cities.has(hotel.city) { fail unknown_city("city") }
     state.hotels.put(id, hotel)
     http.json_of(200, Listing { id, hotel: Flat(hotel) })
@@ -93,6 +95,7 @@ data Import is Json { hotels: Listings }
 // Saves all of the hotels or none. If an id comes twice, the later one wins.
 fn import_hotels(feed: Feed, request: Request, body: Import) -> Response {
   database.write(request, feed.caller, (state, _) => {
+    for at, listing in body.hotels { check_visible("hotels[{at}].name", listing.hotel.value.name) }
     for at, listing in body.hotels {
       hotel = listing.hotel.value
       if not state.cities.has(hotel.city) { fail unknown_city("hotels[{at}].city") }

@@ -1,4 +1,5 @@
 // The kinds of text that callers send.
+import error
 
 // An id that can go in an address as it is.
 pub type Slug = Text where is_slug(it), "must be 1 to 40 lower-case letters, digits or hyphens"
@@ -19,6 +20,12 @@ pub fn is_phrase(text: Str, max_bytes: Int) -> Bool {
 pub fn is_visible(text: Str) -> Bool {
   text.char_list()
     .any(char => not (char.is_space() or is_direction_mark(char) or is_zero_width(char)))
+}
+
+pub fn check_visible(field: Str, text: Str) {
+  if not is_visible(text) {
+    fail error.with_field(error.bad_request("must have a visible character"), field)
+  }
 }
 
 fn is_zero_width(char: Char) -> Bool { char is '\u{200B}'..='\u{200D}' | '\u{2060}' | '\u{FEFF}' }
