@@ -7,14 +7,16 @@ import server/scenarios { Reply, TestClient, anonymous, as_user, power_loss, sta
 
 with scenarios
 
-fn with_server(scene: fn()) {
+fn with_server(scene: fn()) { with_server_on([], scene) }
+
+fn with_server_on(files: [(Str, [u8])], scene: fn()) {
   tokens = [
     "FEED_TOKENS=feed:token-of-the-feed",
     "EDITOR_TOKENS=editor:token-of-the-editor",
     "PUBLISHER_TOKENS=publisher:token-of-the-publisher",
   ]
 
-  scenarios.run(main, settings: tokens, scene)
+  scenarios.run(main, settings: tokens, files: files, scene)
 }
 
 fn signed_in(name: Str) -> TestClient {
@@ -589,6 +591,61 @@ test "a narrower page is the equivalent, though one about something else is clos
     expect retirements() == ["{faro_pets} withdrawn equivalent {faro_pets}/spa"]
     expect release().int_at("live_pages") == 3
     expect visit(faro_pets) == "-> {faro_pets}/spa"
+  })
+}
+
+// The program wrote these when its only saved types were those of saved/0001. It folded Faro's page
+// for pets into the one for pools. It then stored overlaps of 70 and 70, an invisible wording for
+// "spa", and a city and a hotel with invisible names, both "blank", and made a third release.
+const old_journal_start: [u8] = embed "old_data/state.0"
+const old_journal: [u8] = embed "old_data/state.1"
+const old_journal_end: [u8] = embed "old_data/state.end"
+
+fn with_old_data(scene: fn()) {
+  files: List<(Str, [u8])> = [
+    ("data/state.0", old_journal_start),
+    ("data/state.1", old_journal),
+    ("data/state.end", old_journal_end),
+  ]
+
+  with_server_on(files, scene)
+}
+
+test "old data opens with its releases, and keeps its redirects until the next one" {
+  with_old_data(() => {
+    history = editor().get("/releases")
+    expect column(history, "items", "number") == "3 2 1"
+    expect history.json_at("items.0.policy") == policy_with_overlaps(70, 70)
+    expect editor().get("/policy").body == policy_with_overlaps(70, 70)
+    expect visit(faro_pets) == "-> /pages/faro/pool"
+
+    expect preview().json_at("redirected")
+      == `[{"address":"/pages/faro/pets","outcome":"broader","leads_to":"/pages/faro"}]`
+    expect release().json_at("policy") == policy_with_overlaps(70, 70)
+    expect visit(faro_pets) == "-> /pages/faro"
+  })
+}
+
+test "an old policy, name or wording that would now be refused is used until it's replaced" {
+  with_old_data(() => {
+    expect publisher().put("/policy", policy_with_overlaps(70, 70)).status() == 400
+    for n in 1..8 { put_hotel("x{n}", ["spa"], city: "blank") }
+    put_faro_hotels([("spa", 1, 9)])
+    put_with_template(["spa"])
+    _ = release()
+
+    power_loss()
+    start([])
+    expect anonymous().get("/pages/faro/spa").text_at("title") == "Hotels with \u{A0} in Faro"
+    blank = anonymous().get("/pages/blank")
+    expect blank.text_at("title") == "Hotels in \u{3000}"
+    expect blank.text_at("hotels.items.0.name") == "\u{200B}"
+
+    expect publisher().put("/policy", policy_with_overlaps(70, 80)).status() == 200
+    expect feed().put("/cities/blank", `{"name":"Beja"}`).status() == 200
+    put_hotel("blank", [], city: "blank")
+    put_filter("spa", "spas", `{"feature":"spa"}`)
+    expect column(preview(), "retitled", "title") == "Hotels in Beja Hotels with spas in Faro"
   })
 }
 

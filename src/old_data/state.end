@@ -1,0 +1,2 @@
+
+714957861 6449 19 2 2410
