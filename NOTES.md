@@ -1,24 +1,5 @@
 # Notes
 
-## Open questions
-SPEC.md is a short brief, so these were decided here. The owner may want otherwise.
-- **Listings change between releases. Which promise gives way?** Titles stay true: a hotel leaves a
-  page as soon as it stops meeting a condition, and none joins until the next release. So sizes and
-  overlaps are those at the moment of release, and can drift until the publisher releases again.
-  Meanwhile a live page may be empty, or two may list the very same hotels. The alternative is to
-  release automatically, or to answer for such a page as if it were retired.
-- **What is overlap?** The hotels on both pages, as a share of the hotels on either. Measured against
-  the smaller page, every narrower page would overlap its broader one fully, and none could be linked.
-- **Who vouches for a title's words?** A template's own words come from a short neutral English list,
-  so it can't promise "cheap" or "without" by itself. That a filter's wording ("quiet") describes its
-  condition, and that a city's name is right, is left to those who write them. So the feed, whose
-  role is the lowest, can put any words in a title by naming a city, once a publisher releases it.
-- **Should a fingerprint cover a page's hotels?** It doesn't, so that a busy feed can't spoil every
-  preview. So a release is accepted even if a page's hotels have all been replaced since its preview.
-- **What should happen at the quota of addresses?** Retired ones count for good, so each new price in
-  a filter uses some up. At the quota, one new page blocks the whole release, even its retirements.
-  The alternative is to leave out the new pages that don't fit, or to forget old addresses.
-
 ## Rules that must always hold
 1. Every hotel on a page meets all the conditions in its title.
 2. No two pages in a release overlap by more than the policy permits.
@@ -36,7 +17,11 @@ SPEC.md is a short brief, so these were decided here. The owner may want otherwi
 - An address is the city and the conditions, in alphabetical order. Rewording keeps it. Changing a
   filter's condition retires it, and the page at the new address has to meet the entry thresholds.
 - Edits to filters, templates, city names and the policy reach the public only with a release.
-- A live page stays up until the next release, even if all of its hotels have left it.
+- Sizes and overlaps are judged at release, and may drift until the next one. A hotel leaves a page as
+  soon as it stops meeting a condition, and none joins until the next release. Meanwhile a live page
+  stays up, even if it's empty or lists the very same hotels as another.
+- Overlap is the hotels on both pages, as a share of those on either.
+- Wordings and cities' names are trusted, since the preview shows each new title.
 - Of two near duplicates that are both live or both new, the one with more hotels is kept, then the
   one with fewer conditions, and then the one from the template whose id comes first.
 - If several templates give the same search, the one whose id comes first gives the title.
@@ -61,5 +46,6 @@ SPEC.md is a short brief, so these were decided here. The owner may want otherwi
 - An edit that's made while a release is being planned counts as made just after that release.
 - Of two releases that were planned at the same time, the later to be saved gets 409.
 - A city with hotels, or a filter that a template uses, can't be deleted (409).
-- Addresses are never forgotten. Past the quota, a preview or a release gets 409 until stricter entry
-  thresholds or fewer templates bring the additions within it.
+- Addresses are never forgotten, so retired ones count toward the quota for good. Over it, a preview
+  or a whole release gets 409, until stricter entry thresholds or fewer templates bring the additions
+  within it.

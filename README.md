@@ -74,6 +74,9 @@ last is required, since each role may do all that the ones before it may. In ano
   each), 200 filters, 1,000 combinations and 75,000 addresses, live or retired. At those sizes a
   preview or a release takes about 4 seconds, and the server about 750 MB. It can take 20 seconds if
   nearly all of the addresses are retired ones in the largest cities.
+- Addresses are never forgotten, and a release that would go over their quota gets 409, even if it also
+  retires pages. To let the retirements through, raise `entry.min_hotels` until the new pages that
+  still qualify fit, or none does. Live pages are judged by `exit`, so that doesn't remove any.
 
 ## What's proved
 The proofs take the store's word for what its tables do. They leave out how an address is spelled and

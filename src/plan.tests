@@ -8,15 +8,17 @@ import ./search { Condition }
 import ./state { City }
 import ./template { Choices, Template }
 
+fn add_city_of_eight(edit state: State, city: Str) {
+  state.cities.put(city, City { name: city })
+  for n in 0..8 {
+    state.hotels.put("{city}-{n}", Hotel { name: "Inn", city, stars: 3, price: 90, features: [] })
+  }
+}
+
 test "a plan is refused if it has more addresses than the quota" {
   var state = State {}
   state.templates.put("all", Template { pattern: `Hotels in {city}` })
-  for city in ["faro", "porto"] {
-    state.cities.put(city, City { name: city })
-    for n in 0..8 {
-      state.hotels.put("{city}-{n}", Hotel { name: "Inn", city, stars: 3, price: 90, features: [] })
-    }
-  }
+  for city in ["faro", "porto"] { add_city_of_eight(edit state, city) }
 
   expect for_site(state, address_quota: 2).editions.size == 2
   expect for_site(state, address_quota: 1) fails error.Error { status: 409, .. }
@@ -26,6 +28,21 @@ test "a plan is refused if it has more addresses than the quota" {
   state.templates.remove("all")
   expect for_site(state, address_quota: 2).live_pages() == 0
   expect for_site(state, address_quota: 1) fails error.Error { status: 409, .. }
+}
+
+test "at the quota, raising the entry threshold lets the retirements through" {
+  var state = State {}
+  state.templates.put("all", Template { pattern: `Hotels in {city}` })
+  for city in ["faro", "porto"] { add_city_of_eight(edit state, city) }
+  _ = for_site(state, address_quota: 2).save(edit state, "ann", Moment.epoch())
+
+  for n in 0..4 { state.hotels.remove("faro-{n}") }
+  add_city_of_eight(edit state, "braga")
+  expect for_site(state, address_quota: 2) fails error.Error { status: 409, .. }
+
+  state.policy.entry.min_hotels = 9
+  changes = for_site(state, address_quota: 2).changes
+  expect changes.added.is_empty() and changes.retired.map(it => it.address) == ["/pages/faro"]
 }
 
 test "a plan can't be saved after another release" {
