@@ -66,7 +66,8 @@ last is required, since each role may do all that the ones before it may. In ano
   hotels and at most 70% to enter, and 5 hotels and at most 80% to stay.
 - A new policy has to ask for more hotels at entry than at exit, and allow less overlap, or it gets
   400. Both overlaps may be 100, which folds nothing. **A narrow gap still lets a small page flicker.**
-  With 70 and 71, a page that has 14 and then 15 of a city's 20 hotels comes and goes with each release.
+  With 70 and 71, a page that has 14 and 15 by turns of another page's 20 hotels comes and goes with
+  each release.
 - Release with `{"fingerprint":"…"}` to get 409 if the changes are no longer those of that preview.
   `{}` releases whatever the selection is now. A write may have an `idempotency-key` header.
 - Lists, and a page's hotels, take `limit` (up to 200) and `from`, which is the last reply's `next`.
@@ -118,9 +119,10 @@ read, and how a reply is sent, which are only tested.
   policy that's recorded with it. Hotels that leave them afterward can raise that until the next one.
 - A release redirects an address only to a live page whose conditions imply the address's own, or are
   implied by them.
-- A newly set policy has a gap between entry and exit for size, and for overlap unless both are 100.
-- A newly saved name or wording has a visible character. Which characters those are is only tested,
-  though on all of Unicode.
+- The policy changes only to one with a gap between entry and exit for size, and for overlap unless
+  both are 100.
+- A name or a wording that's added or changed has a visible character. Which characters those are is
+  only tested, though on all of Unicode.
 - A past release never changes, and a hotel is saved only in a city that exists.
 
 ## What's checked as it runs
@@ -134,7 +136,8 @@ Besides the above: who may call each route, the lists, a city's preview, and tha
 whole and once through crashes, a bad disk and races. Random histories edit the hotels, cities,
 filters, templates and policy, and compare each release's pages, titles, redirects, preview and
 fingerprint with a plain reading of the rules. test/largest.stet runs the built server at its quotas,
-and test/history.stet times its releases as retired addresses pile up.
+and test/history.stet times its releases as retired addresses pile up. src/old_data is what an
+earlier build stored, which the tests open.
 
 Nothing checks that a filter's wording describes its condition, or that the words which a pattern may
 use are neutral.

@@ -629,6 +629,8 @@ test "old data opens with its releases, and keeps its redirects until the next o
 test "an old policy, name or wording that would now be refused is used until it's replaced" {
   with_old_data(() => {
     expect publisher().put("/policy", policy_with_overlaps(70, 70)).status() == 400
+    unchanged = feed().get("/hotels/blank").body.replace(`"id":"blank",`, "")
+    expect feed().put("/hotels/blank", unchanged).text_at("field") == "name"
     for n in 1..8 { put_hotel("x{n}", ["spa"], city: "blank") }
     put_faro_hotels([("spa", 1, 9)])
     put_with_template(["spa"])

@@ -16,7 +16,7 @@ pub fn is_phrase(text: Str, max_bytes: Int) -> Bool {
     and not text.char_list().any(char => char.is_unsafe_to_print() and not is_direction_mark(char))
 }
 
-// A new name or wording has to be. Their types don't ask for it, since a stored one may not be.
+// This is asked only of a new name or wording, and not by their types, since a stored one may fail.
 pub fn is_visible(text: Str) -> Bool {
   text.char_list()
     .any(char => not (char.is_space() or is_direction_mark(char) or is_zero_width(char)))
