@@ -7,23 +7,35 @@
    that it's gone. A release redirects it only to a live page whose conditions are narrower or broader
    than its own, and calls it gone only if no live page qualifies as equivalent or broader.
 4. Pages don't flicker. A new page has to meet the entry thresholds, a live one only the looser exit
-   thresholds, and a newcomer never pushes a live page out. A newly set policy has a gap between entry
-   and exit for size, and for overlap unless nothing can be folded.
+   thresholds, and a live page makes way for a newcomer only if that one is pinned. A newly set policy
+   has a gap between entry and exit for size, and for overlap unless nothing can be folded.
 5. A link to a narrower page leads to a live page that asks for all that this one does, and more.
 6. Only a publisher changes which pages are live. A release happens whole or not at all, and one that
    names a preview makes just the changes that the preview showed.
+7. No release has a blocked page, or more pages in a city than its budget.
+8. No pin lets a thin page in, or lets two pages overlap by more than the exit threshold.
+9. A release straight after another, with nothing edited, changes nothing.
 
 ## Other rules
 - An address is the city and the conditions, in alphabetical order. Rewording keeps it. Changing a
   filter's condition retires it, and the page at the new address has to meet the entry thresholds.
-- Edits to filters, templates, city names and the policy reach the public only with a release.
+- Edits to filters, templates, city names, demand, choices and the policy reach the public only with a
+  release. So a blocked page stays up until then.
 - Sizes and overlaps are judged at release, and may drift until the next one. A hotel leaves a page as
   soon as it stops meeting a condition, and none joins until the next release. Meanwhile a live page
   stays up, even if it's empty or lists the very same hotels as another.
 - Overlap is the hotels on both pages, as a share of those on either.
 - Wordings and cities' names are trusted, since the preview shows each new title.
-- Of two near duplicates that are both live or both new, the one with more hotels is kept, then the
-  one with fewer conditions, and then the one from the template whose id comes first.
+- Of two combinations in the same group and with the same demand, the one with more hotels goes first,
+  then the one with fewer conditions, and then the one from the template whose id comes first.
+- A city's pages and links are listed in the order of their selection. A release that changes no page
+  may still reorder them, since the pages that were new are now live.
+- A block covers what's narrower as for a link, so one on 3 stars or more covers 4 stars or more. A pin
+  exempts only its own address, and not the narrower ones.
+- A page that's left out is `too_thin` or a `near_duplicate` by its own thresholds: exit if it's live,
+  and entry if not. A live page that's pinned and retiring is in both `retired` and `unmet_pins`.
+- A request has to give both `pinned` and `blocked`, or `searches`, even if empty (400). An address
+  that's listed with 0 searches is kept, and counts toward the limits. A null `max_pages` is no limit.
 - If several templates give the same search, the one whose id comes first gives the title.
 - A title's first character is made a capital, so one that starts with a direction mark keeps its case.
 - A combination is skipped if one of its conditions implies another, as in "pools and pools".
@@ -41,11 +53,12 @@
 - A stored policy, name or wording that would now be refused stays in use until it's replaced. Sending
   it again gets 400, so a hotel with an invisible name needs a new one before its price can change.
 - A fingerprint covers the changed addresses, titles and redirects, the policy and the release's
-  number, but not which hotels a page has, or why it's retired. A release always takes the current
-  listings.
-- An edit that's made while a release is being planned counts as made just after that release.
+  number, but not which hotels a page has, why it's retired, or the unmet pins. A release always takes
+  the current listings.
+- An edit that's made while a release is being planned counts as made just after that release. That
+  goes for a block or a budget too.
 - Of two releases that were planned at the same time, the later to be saved gets 409.
-- A city with hotels, or a filter that a template uses, can't be deleted (409).
+- A city with hotels, pins or blocks, or a filter that a template uses, can't be deleted (409).
 - Addresses are never forgotten, so retired ones count toward the quota for good. Over it, a preview
   or a whole release gets 409, until stricter entry thresholds or fewer templates bring the additions
   within it.
