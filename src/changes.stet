@@ -4,10 +4,7 @@ import json { Json }
 import sha256
 import ./edition { Edition, Retired }
 import ./policy { Policy }
-import ./selection { Page }
-
-// A page that's `withdrawn` is no longer allowed by any template, or its city has been deleted.
-pub type Reason = too_thin | near_duplicate | withdrawn
+import ./selection { Page, Reason }
 
 pub type Outcome = equivalent | broader | gone
 
@@ -91,14 +88,14 @@ pub fn Changes.add_city(
     }
   }
 
-  sizes = Map.of(candidates, page => (page.search, page.hotels.size))
+  found = Map.of(candidates, page => (page.search, page.hotels))
   targets = Map.of(current.retired, it => (it.search, current.address_of(it.destination, city)))
   for retired in next.retired {
     address = retired.search.address(city)
     leads_to = next.address_of(retired.destination, city)
     outcome = outcome_of(retired)
     if titles.get(retired.search) is some(title) {
-      reason = reason_to_retire(sizes.get(retired.search), policy)
+      reason = selection.reason_left_out(found.get(retired.search), policy.exit, next.pages)
       @retired.push(Retirement { address, title, reason, outcome, leads_to })
     } else if targets[retired.search] != leads_to {
       @redirected.push(Redirection { address, outcome, leads_to })
@@ -112,12 +109,6 @@ fn outcome_of(retired: Retired) -> Outcome {
     :broader(_) => :broader
     :gone => :gone
   }
-}
-
-// `hotel_count` is none if the page isn't a candidate.
-fn reason_to_retire(hotel_count: Int?, policy: Policy) -> Reason {
-  count = hotel_count else return :withdrawn
-  if count < policy.exit.min_hotels { :too_thin } else { :near_duplicate }
 }
 
 // Identifies what the publisher is agreeing to.

@@ -34,13 +34,14 @@ test "a fingerprint covers each change's address, and its new title or where it 
   expect is_noticed(it => it.redirected[0].leads_to = each(some("/x"), none))
 }
 
-test "a fingerprint covers the release's number and each threshold" {
+test "a fingerprint covers the release's number, each threshold and the budget" {
   var policy = default_policy, release = 1
-  match each(0..5) {
+  match each(0..6) {
     0 => policy.entry.min_hotels = 9
     1 => policy.entry.max_overlap = 71
     2 => policy.exit.min_hotels = 6
     3 => policy.exit.max_overlap = 81
+    4 => policy.max_pages = 1_000
     else => release = 2
   }
 

@@ -89,6 +89,7 @@ pub fn Edition.next(
   claim @meets_thresholds(result.pages, candidates, policy)
   claim @keeps_incumbents(result.pages, candidates, policy)
   claim misses_none(result.pages, candidates, policy)
+  claim policy.allows_pages(result.pages.size)
   claim result.hotel_ids == old hotel_ids
 
   // No address is forgotten, and none is both live and retired.
@@ -124,7 +125,8 @@ pub spec fn Edition.meets_thresholds(
   }
 }
 
-// A live page with enough hotels makes way only for a near duplicate that's live too.
+// A live page with enough hotels makes way only for pages that are live too: for a near duplicate,
+// or for those that fill the budget.
 pub spec fn Edition.keeps_incumbents(
   self,
   pages: [Page],
@@ -133,16 +135,19 @@ pub spec fn Edition.keeps_incumbents(
 ) -> Bool {
   every page in candidates {
     if @is_live(page.search) and page.hotels.size >= policy.exit.min_hotels {
-      pages.has(page) or any rival in pages {
-        @is_live(rival.search) and rival.hotels.overlaps_over(page.hotels, policy.exit.max_overlap)
-      }
+      pages.has(page)
+        or (any rival in pages {
+          @is_live(rival.search)
+            and rival.hotels.overlaps_over(page.hotels, policy.exit.max_overlap)
+        })
+        or (selection.is_full(pages, policy) and every rival in pages { @is_live(rival.search) })
     }
   }
 }
 
 // No candidate that's left out could be added.
 pub spec fn misses_none(pages: [Page], candidates: [Page], policy: Policy) -> Bool {
-  every page in candidates {
+  selection.is_full(pages, policy) or every page in candidates {
     pages.has(page) or not selection.qualifies(page, pages, policy.entry)
   }
 }
@@ -152,12 +157,9 @@ fn Edition.next_pages(self, candidates: [Page], policy: Policy) -> List<Page> {
   claim @meets_thresholds(result, candidates, policy)
   claim @keeps_incumbents(result, candidates, policy)
   claim misses_none(result, candidates, policy)
+  claim policy.allows_pages(result.size)
 
-  was_live = searches_of(@pages)
-  incumbents = candidates.filter(page => was_live.has(page.search))
-  newcomers = candidates.filter(page => not was_live.has(page.search))
-  prove every page in incumbents { @is_live(page.search) }
-  selection.select(incumbents, newcomers, policy)
+  selection.select(candidates, searches_of(@pages), policy)
 }
 
 pub fn searches_of(pages: [Page]) -> Set<Search> {

@@ -515,9 +515,9 @@ test "a preview can be released only while it shows the same changes" {
   })
 }
 
-// Faro has 30 hotels, h01 to h30. Each feature comes with the first and last of those that have it.
-fn put_faro_hotels(spans: [(Str, Int, Int)]) {
-  for n in 1..=30 {
+// Faro's hotels start at h01. Each feature comes with the first and last of those that have it.
+fn put_faro_hotels(spans: [(Str, Int, Int)], count: Int = 30) {
+  for n in 1..=count {
     features = spans.filter(((_, first, last)) => first <= n <= last).map(it => it.0)
     put_hotel("h{n.zero_pad(2)}", features, city: "faro")
   }
@@ -713,6 +713,103 @@ test "a city's preview says why each combination gets no page" {
     expect List.filled_by(5, n => later.json_at("combinations.{n}.is_live")).join(" ")
       == "true true false false true"
     expect column(later, "combinations", "decision") == "selected selected folded too_thin selected"
+  })
+}
+
+// Faro has 40 hotels, h01 to h40. Left to itself, it gets its own page and those for pool, spa and
+// pets. Its own page has wifi folded into it (30 of 40), and pool has gym/pool (10 of 12).
+fn set_up_resort(first_with_pets: Int = 32) {
+  expect feed().put("/cities/faro", `{"name":"Faro"}`).status() == 200
+  spans: List<(Str, Int, Int)> = [
+    ("wifi", 1, 30),
+    ("pool", 1, 12),
+    ("gym", 1, 10),
+    ("spa", 21, 30),
+    ("pets", first_with_pets, 40),
+  ]
+  put_faro_hotels(spans, count: 40)
+  for (id, _, _) in spans {
+    put_filter(id, id, json.object().put("feature", id).finish())
+  }
+
+  put_template("all", `{"pattern":"Hotels in {city}"}`)
+  put_with_template(["wifi", "pool", "spa", "pets"])
+  put_template(
+    "both",
+    `{"pattern":"Hotels with {a} and {b} in {city}","slots":{"a":["pool"],"b":["gym"]}}`,
+  )
+}
+
+const faro = "/pages/faro"
+const faro_wifi = "/pages/faro/wifi"
+const faro_pool = "/pages/faro/pool"
+const faro_gym_pool = "/pages/faro/gym/pool"
+const faro_spa = "/pages/faro/spa"
+
+fn policy_with_budget(max_pages: Int) -> Text {
+  policy_with_overlaps(70, 80).trim_suffix("}") + `,"max_pages":` + "{max_pages}}"
+}
+
+fn set_budget(max_pages: Int) {
+  expect publisher().put("/policy", policy_with_budget(max_pages)).body
+    == policy_with_budget(max_pages)
+}
+
+fn live_addresses() -> Text {
+  column(anonymous().get("/pages"), "items.0.pages", "address")
+}
+
+fn additions() -> Text { column(preview(), "added", "address") }
+
+fn has_no_changes() -> Bool {
+  preview().body.ends_with(`"added":[],"retitled":[],"retired":[],"redirected":[]}`)
+}
+
+// One field of each of Faro's combinations: its own page, gym/pool, wifi, pool, spa and pets.
+fn in_faro(field: Str) -> Text {
+  reply = editor().get("/preview/faro")
+  List
+    .filled_by(reply.int_at("combinations.size"), n => reply.json_at("combinations.{n}.{field}"))
+    .join(" ")
+    .replace(`"`, "")
+}
+
+test "a policy may have a budget of 1 to 1,000 pages, which a release records" {
+  with_server(() => {
+    for bad in [0, -1, 1_001] {
+      expect publisher().put("/policy", policy_with_budget(bad)).status() == 400
+      expect editor().get("/policy").body == policy_with_overlaps(70, 80)
+    }
+
+    for good in [1, 1_000] {
+      set_budget(good)
+      expect editor().get("/policy").body == policy_with_budget(good)
+      expect release().json_at("policy") == policy_with_budget(good)
+    }
+
+    unlimited = policy_with_overlaps(70, 80)
+    expect publisher().put("/policy", policy_with_budget(7).replace("7}", "null}")).body
+      == unlimited
+    set_budget(7)
+    expect publisher().put("/policy", unlimited).body == unlimited
+    expect release().json_at("policy") == unlimited
+  })
+}
+
+test "each city has the whole budget, and pages over it retire with the next release" {
+  with_server(() => {
+    set_up_resort()
+    _ = feed().put("/cities/porto", `{"name":"Porto"}`)
+    for n in 0..8 { put_hotel("p{n}", [], city: "porto") }
+    _ = release()
+
+    set_budget(2)
+    expect live_addresses() == "{faro} {faro_pool} {faro_spa} {faro_pets}"
+    expect retirements()
+      == ["{faro_spa} over_budget broader {faro}", "{faro_pets} over_budget broader {faro}"]
+    expect in_faro("decision") == "selected folded folded selected over_budget over_budget"
+    expect release().int_at("live_pages") == 3
+    expect visit(faro_spa) == "-> {faro}" and has_no_changes()
   })
 }
 

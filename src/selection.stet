@@ -22,61 +22,81 @@ pub spec fn qualifies(page: Page, others: [Page], thresholds: Thresholds) -> Boo
   }
 }
 
-// `incumbents` are the candidates that are live now. They go first, so that a newcomer never takes
-// the place of one.
-pub fn select(incumbents: [Page], newcomers: [Page], policy: Policy) -> List<Page> {
+pub spec fn is_full(pages: [Page], policy: Policy) -> Bool {
+  policy.max_pages is some(most) and pages.size == most
+}
+
+// `live` has the searches that have a page now.
+pub fn select(candidates: [Page], live: Set<Search>, policy: Policy) -> List<Page> {
   claim are_distinct(result, policy.exit.max_overlap)
-  claim every page in result { page.is_one_of(incumbents) or page.is_one_of(newcomers) }
+  claim policy.allows_pages(result.size)
 
-  // A newcomer is chosen only if it meets the entry thresholds, and an incumbent the exit
-  // thresholds.
+  // Each page meets its thresholds against those before it: exit if it's live, and entry if not.
   claim every at, page in result {
-    (incumbents.has(page) and page.hotels.size >= policy.exit.min_hotels)
-      or (newcomers.has(page) and qualifies(page, result[..at], policy.entry))
+    page.is_one_of(candidates)
+      and qualifies(
+        page,
+        result[..at],
+        if live.has(page.search) { policy.exit } else { policy.entry },
+      )
   }
 
-  // So that a newcomer is measured against every incumbent, none of those comes after it.
   claim every j in 0..result.size {
-    every i in 0..j {
-      result[i].is_one_of(incumbents) or result[j].is_one_of(newcomers)
-    }
+    every i in 0..j { not outranks(result[j], result[i], live) }
   }
 
-  // A page that's large enough is left out only for a near duplicate, and an incumbent only for
-  // another incumbent.
-  claim every page in incumbents {
-    result.has(page) or page.hotels.size < policy.exit.min_hotels or any rival in result {
-      incumbents.has(rival) and rival.hotels.overlaps_over(page.hotels, policy.exit.max_overlap)
-    }
-  }
-
-  claim every page in newcomers {
-    result.has(page) or not qualifies(page, result, policy.entry)
-  }
+  claim every page in candidates { result.has(page) or is_beaten(page, result, live, policy) }
 
   var chosen = List<Page>()
-  admit(edit chosen, ranked(incumbents), policy.exit)
-  admit(edit chosen, ranked(newcomers), policy.entry)
+  for candidate in ranked(candidates, live) {
+    if policy.max_pages is some(most) and chosen.size == most { break }
+    thresholds = policy.thresholds(live.has(candidate.search))
+    if candidate.hotels.size < thresholds.min_hotels { continue }
+    if not is_near_duplicate(candidate.hotels, chosen, thresholds) { chosen.push(candidate) }
+  }
+
   chosen
 }
 
-// Of two near duplicates, the one with more hotels is the more useful, and then the simpler one.
-fn ranked(candidates: [Page]) -> List<Page> {
-  candidates.sorted_by(page => (-page.hotels.size, page.search.conditions.size))
+// Live pages go first, so that a newcomer never takes the place of one. After that, the page with
+// more hotels is the more useful, and then the simpler one.
+fn ranked(candidates: [Page], live: Set<Search>) -> List<Page> {
+  candidates.sorted_by(
+    page => (not live.has(page.search), -page.hotels.size, page.search.conditions.size)
+  )
 }
 
-fn admit(edit chosen: List<Page>, candidates: [Page], thresholds: Thresholds) {
-  claim chosen.size >= old chosen.size and identical(chosen[..old chosen.size], (old chosen)[..])
-  claim every at in (old chosen.size)..chosen.size {
-    chosen[at].is_one_of(candidates) and qualifies(chosen[at], chosen[..at], thresholds)
+spec fn outranks(page: Page, other: Page, live: Set<Search>) -> Bool {
+  if live.has(page.search) != live.has(other.search) {
+    live.has(page.search)
+  } else if page.hotels.size != other.hotels.size {
+    page.hotels.size > other.hotels.size
+  } else {
+    page.search.conditions.size < other.search.conditions.size
   }
+}
 
-  claim every page in candidates { chosen.has(page) or not qualifies(page, chosen, thresholds) }
+// The page is too thin, or else pages that it doesn't outrank have its hotels or all of the room.
+spec fn is_beaten(page: Page, chosen: [Page], live: Set<Search>, policy: Policy) -> Bool {
+  thresholds = if live.has(page.search) { policy.exit } else { policy.entry }
+  page.hotels.size < thresholds.min_hotels
+    or (any rival in chosen {
+      not outranks(page, rival, live)
+        and rival.hotels.overlaps_over(page.hotels, thresholds.max_overlap)
+    })
+    or (is_full(chosen, policy) and every rival in chosen { not outranks(page, rival, live) })
+}
 
-  for candidate in candidates {
-    if candidate.hotels.size < thresholds.min_hotels { continue }
-    is_duplicate =
-      chosen.any(page => page.hotels.overlap(candidate.hotels).exceeds(thresholds.max_overlap))
-    if not is_duplicate { chosen.push(candidate) }
-  }
+fn is_near_duplicate(hotels: HotelSet, pages: [Page], thresholds: Thresholds) -> Bool {
+  pages.any(page => page.hotels.overlap(hotels).exceeds(thresholds.max_overlap))
+}
+
+// A page that's `withdrawn` isn't allowed by any template, or its city has been deleted.
+pub type Reason = withdrawn | too_thin | near_duplicate | over_budget
+
+// Says why a search has none of the selected pages. `hotels` is none if it wasn't a candidate.
+pub fn reason_left_out(hotels: HotelSet?, thresholds: Thresholds, selected: [Page]) -> Reason {
+  found = hotels else return :withdrawn
+  if found.size < thresholds.min_hotels { return :too_thin }
+  if is_near_duplicate(found, selected, thresholds) { :near_duplicate } else { :over_budget }
 }

@@ -1,13 +1,14 @@
 import ./hotel_set { span }
-import ./policy { default_policy }
+import ./policy { MaxPages, default_policy }
 
 fn page(title: Str, start: Size, end: Size) -> Page {
   Page { search: Search { conditions: [:feature(title)] }, title, hotels: span(start, end) }
 }
 
 // The default policy asks for 8 hotels and 70% at entry, and 5 hotels and 80% at exit.
-fn titles(incumbents: [Page], newcomers: [Page]) -> List<Text> {
-  select(incumbents, newcomers, default_policy).map(it => it.title)
+fn titles(incumbents: [Page], newcomers: [Page], max_pages: MaxPages? = none) -> List<Text> {
+  live = Set.of(incumbents.map(it => it.search))
+  select(newcomers + incumbents, live, Policy { ..default_policy, max_pages }).map(it => it.title)
 }
 
 test "a page needs more hotels to enter than to stay" {
@@ -33,4 +34,12 @@ test "a better newcomer doesn't push out a live page" {
 
 test "a page that was folded doesn't keep another out" {
   expect titles([], [page("a", 0, 20), page("b", 0, 16), page("c", 0, 13)]) == ["a", "c"]
+}
+
+test "the budget goes to live pages first, and none of it to a thin or a folded page" {
+  newcomers = [page("large", 0, 20), page("copy", 0, 19), page("small", 20, 28)]
+  incumbents = [page("thin", 30, 34), page("live", 40, 45)]
+  expect titles(incumbents, newcomers, max_pages: 1) == ["live"]
+  expect titles(incumbents, newcomers, max_pages: 2) == ["live", "large"]
+  expect titles(incumbents, newcomers, max_pages: each(3, 4)) == ["live", "large", "small"]
 }

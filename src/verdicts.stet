@@ -2,9 +2,10 @@
 import json { Json }
 import ./edition
 import ./plan { CityPlan }
-import ./policy { Policy }
+import ./policy { Policy, Thresholds }
+import ./selection { Page }
 
-pub type Decision = selected | too_thin | folded
+pub type Decision = selected | too_thin | folded | over_budget
 
 // `shared_hotels` is how many it has in common with the page that it's folded into.
 pub data Fold { into: Text, shared_hotels: Int }
@@ -24,7 +25,7 @@ pub fn explain(planned: CityPlan, city: Str, policy: Policy) -> List<Verdict> {
   selected = edition.searches_of(pages)
   planned.candidates.map(candidate => {
     is_live = live.has(candidate.search)
-    thresholds = if is_live { policy.exit } else { policy.entry }
+    thresholds = policy.thresholds(is_live)
     verdict = Verdict {
       address: candidate.search.address(city),
       title: candidate.title,
@@ -35,19 +36,26 @@ pub fn explain(planned: CityPlan, city: Str, policy: Policy) -> List<Verdict> {
     }
 
     if selected.has(candidate.search) { return verdict }
-    if candidate.hotels.size < thresholds.min_hotels {
-      return Verdict { ..verdict, decision: :too_thin }
+    match selection.reason_left_out(candidate.hotels, thresholds, pages) {
+      :withdrawn => panic("a template gives each candidate")
+      :too_thin => Verdict { ..verdict, decision: :too_thin }
+      :near_duplicate => Verdict {
+        ..verdict,
+        decision: :folded,
+        folded: fold(candidate, thresholds, pages, city),
+      }
+      :over_budget => Verdict { ..verdict, decision: :over_budget }
     }
-
-    // Unlike a redirect, a fold goes by the hotels alone.
-    at = edition.closest_beyond(thresholds.max_overlap, candidate.hotels, pages, _ => true)
-      else panic("a page with enough hotels is left out only as a near duplicate")
-
-    fold = Fold {
-      into: pages[at].search.address(city),
-      shared_hotels: pages[at].hotels.overlap(candidate.hotels).both,
-    }
-
-    Verdict { ..verdict, decision: :folded, folded: fold }
   })
+}
+
+// Unlike a redirect, a fold goes by the hotels alone.
+fn fold(duplicate: Page, thresholds: Thresholds, pages: [Page], city: Str) -> Fold {
+  at = edition.closest_beyond(thresholds.max_overlap, duplicate.hotels, pages, _ => true)
+    else panic("a near duplicate overlaps a selected page")
+
+  Fold {
+    into: pages[at].search.address(city),
+    shared_hotels: pages[at].hotels.overlap(duplicate.hotels).both,
+  }
 }
