@@ -49,6 +49,7 @@ fn delete_city(feed: Feed, request: Request, id: Slug) -> Response {
   database.write(request, feed.caller, (state, _) => {
     if not state.cities.has(id) { fail error.not_found() }
     state.cities.remove(id)
+    state.demand.remove(id)
     http.empty(204)
   })
 }

@@ -13,10 +13,12 @@ import ./listings
 import ./publishing
 import ./site
 import ./state { database }
+import ./steering
 
 fn add_routes(edit router: http.Router<Text>) {
   listings.add_routes(edit router)
   drafts.add_routes(edit router)
+  steering.add_routes(edit router)
   publishing.add_routes(edit router)
   site.add_routes(edit router)
   router.health("/healthz", () => true)

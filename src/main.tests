@@ -813,6 +813,109 @@ test "each city has the whole budget, and pages over it retire with the next rel
   })
 }
 
+fn demand_of(searches: [(Str, Int)]) -> Text {
+  json.object()
+    .put("searches", Map.of(searches, ((address, count)) => (Text(address), count)))
+    .finish()
+}
+
+fn set_demand(searches: [(Str, Int)]) {
+  expect editor().put("/demand/faro", demand_of(searches)).status() == 200
+}
+
+const no_demand = `{"searches":{}}`
+
+test "a city's demand is replaced whole, comes back sorted, and goes with the city" {
+  with_server(() => {
+    expect editor().get("/demand/faro").status() == 404
+    expect editor().put("/demand/faro", demand_of([("/pages/porto", 1)])).status() == 404
+    set_up_faro()
+    expect editor().get("/demand/faro").body == no_demand
+
+    sent = demand_of([("{faro}/a/b", 0), ("{faro}/a-b", 1_000_000_000), (faro, 7)])
+    sorted = demand_of([(faro, 7), ("{faro}/a-b", 1_000_000_000), ("{faro}/a/b", 0)])
+    expect editor().put("/demand/faro", sent).body == sorted
+    power_loss()
+    start([])
+    expect editor().get("/demand/faro").body == sorted
+
+    set_demand([(faro_spa, 5)])
+    expect editor().get("/demand/faro").body == `{"searches":{"/pages/faro/spa":5}}`
+    expect feed().delete("/cities/faro").status() == 204
+    set_up_faro()
+    expect editor().get("/demand/faro").body == no_demand
+  })
+}
+
+const not_in_faro: List<Str> = [
+  "/pages/faro/pool/gym",
+  "/pages/porto/pool",
+  "/pages/faro/",
+  "/pages/faro/3-stars-or-more/4-stars-or-more",
+  "/pages/faro/a/b/c/d/e",
+]
+
+test "demand with a bad address or count saves nothing" {
+  with_server(() => {
+    set_up_faro()
+    set_demand([(faro_spa, 5)])
+    bodies = not_in_faro.map(address => demand_of([(faro, 1), (address, 1)]))
+      + ["-1", "1000000001", "1.5", `"1"`, "null", `1,"/pages/faro":2`].map(
+        count => `{"searches":{"/pages/faro":` + count + "}}"
+      )
+      + [`{}`]
+
+    for body in bodies {
+      expect editor().put("/demand/faro", body).status() == 400
+      expect editor().get("/demand/faro").body == demand_of([(faro_spa, 5)])
+    }
+  })
+}
+
+// In order, and as long as the city's addresses can be.
+fn long_addresses(city: Str, count: Int) -> List<Text> {
+  start = "/pages/{city}/" + ["a", "b", "c"].map(it => it.repeat(40)).join("/")
+  List.filled_by(count, n => "{start}/d{n.zero_pad(39)}")
+}
+
+fn demand_for(addresses: [Text]) -> Text { demand_of(addresses.map(it => (it[..], 1_000_000_000))) }
+
+test "a city may list demand for 1,000 of the longest addresses, and a retry gets the same reply" {
+  with_server(() => {
+    city = "c".repeat(40)
+    expect feed().put("/cities/{city}", `{"name":"Somewhere"}`).status() == 200
+    expect editor().put("/demand/{city}", demand_for(long_addresses(city, 1_001))).status() == 400
+    (client, most) =
+      (editor().with_header("idempotency-key", "k"), demand_for(long_addresses(city, 1_000)))
+    for _ in 0..2 { expect client.put("/demand/{city}", most).body == most }
+  })
+}
+
+fn list_demand(city: Str, count: Int) -> Int {
+  addresses = List.filled_by(count, n => "/pages/{city}/f{n}")
+  editor().put("/demand/{city}", demand_for(addresses)).status()
+}
+
+test "the site may list demand for 100,000 addresses, even if editors race for the last" {
+  set_time_limit(120s)
+  with_server(() => {
+    for n in 0..102 {
+      expect feed().put("/cities/c{n}", `{"name":"Somewhere"}`).status() == 200
+    }
+
+    for n in 0..100 {
+      expect list_demand("c{n}", if n == 0 { 999 } else { 1_000 }) == 200
+    }
+
+    expect tasks.map_index(2, n => list_demand("c{100 + n}", 1)).sorted() == [200, 409]
+    expect list_demand("c0", 1_000) == 409 and list_demand("c1", 1_000) == 200
+    expect editor().get("/demand/c0").body.count("/pages/") == 999
+
+    expect feed().delete("/cities/c1").status() == 204
+    expect list_demand("c0", 1_000) == 200
+  })
+}
+
 test "pages and redirects outlast a power failure" {
   with_server(() => {
     set_up_lisbon()
@@ -882,6 +985,7 @@ test "the retry of any write gets its first reply, even if the write would now b
       ("POST", "/releases", `{}`),
       ("PUT", "/policy", policy),
       ("PUT", "/cities/faro", `{"name":"Faro"}`),
+      ("PUT", "/demand/faro", demand_of([(faro, 1)])),
       ("PUT", "/hotels/inn", inn),
       ("POST", "/hotels", `{"hotels":[{"id":"inn",` + inn[1..] + "]}"),
       ("PUT", "/filters/bar", `{"wording":"bars","condition":{"feature":"bar"}}`),
@@ -963,6 +1067,8 @@ test "each route is closed to strangers and to lower roles" {
       "GET /templates",
       "PUT /templates/x",
       "DELETE /templates/x",
+      "GET /demand/x",
+      "PUT /demand/x",
       "GET /policy",
       "GET /preview",
       "GET /preview/x",

@@ -125,3 +125,21 @@ pub fn Search.from_path(path: Str) -> Search? {
 
   Search { conditions }
 }
+
+// Takes only what `address` writes for a search that `Search.of` makes.
+pub fn Search.from_address(address: Str, city: Str, max_conditions: Int) -> Search? {
+  claim if result is some(search) {
+    search.address(city) == address and search.conditions.size <= max_conditions
+  }
+
+  rest = try address.strip_prefix("/pages/{city}")
+  listed = if rest.is_empty() {
+    []
+  } else {
+    (try Search.from_path(try rest.strip_prefix("/"))).conditions
+  }
+
+  if listed.size > max_conditions { return none }
+  search = try Search.of(listed)
+  if search.address(city) == address { search } else { none }
+}

@@ -40,3 +40,23 @@ test "no other spelling is an address" {
     each("", "pool/", "Pool", "090-or-less", "+90-or-less", "0-or-less", "6-stars-or-more", "90")
   expect Search.from_path(path) is none
 }
+
+test "a whole address is read only in its own city, and only as the service spells it" {
+  for path in ["", "/pool", "/gym/pool", "/100-or-less/3-stars-or-more/a/b", "/a/a-b"] {
+    address = "/pages/faro{path}"
+    expect Search.from_address(address, "faro", 4)?.address("faro") == address
+    expect Search.from_address(address, each("far", "faro-2", "porto"), 4) is none
+    expect Search.from_address(address[1..], "faro", 4) is none
+  }
+
+  misspelled = ["/", "//pool", "/pool/", "/Pool", "/p%6Fol", "/pool?limit=1", "/090-or-less"]
+  impossible = ["/pool/gym", "/pool/pool", "/50-or-less/90-or-less", "/a/b/c/d/e"]
+  for path in misspelled[..] + impossible[..] {
+    expect Search.from_address("/pages/faro{path}", "faro", 4) is none
+  }
+}
+
+test "any search's address is read back" (conditions: List<Condition>) {
+  wanted = Search.of(conditions.first_items(4)) else return
+  expect Search.from_address(wanted.address("faro"), "faro", 4) == wanted
+}

@@ -3,6 +3,7 @@ import server/saved_state { Tx }
 import server/store
 import ./access
 import ./edition { Edition }
+import ./guidance { Demand }
 import ./hotel { Hotel }
 import ./names { CityName, is_visible }
 import ./policy { Policy, default_policy }
@@ -14,6 +15,7 @@ const max_hotels = 100_000
 const max_hotels_in_city = 10_000
 const max_filters = 200
 const max_combinations = 1_000
+const max_addresses_in_demand = 100_000
 
 pub data City { name: CityName }
 
@@ -26,6 +28,9 @@ pub type State {
   pub templates: store.Table<Text, Template> = store.Table(),
   pub policy: Policy = default_policy,
 
+  // By city.
+  pub demand: store.Table<Text, Demand> = store.Table(),
+
   // Releases are numbered from 1. The editions are those of the latest, by city.
   pub releases: store.Table<Int, Release> = store.Table(),
   pub editions: store.Table<Text, Edition> = store.Table(),
@@ -36,6 +41,8 @@ pub State is store.Tables
 pub fn State.next_release(self) -> Int { @releases.size() + 1 }
 
 pub fn State.edition_of(self, city: Str) -> Edition { @editions.get(city) else Edition.empty() }
+
+pub fn State.demand_in(self, city: Str) -> Demand { @demand.get(city) else Demand {} }
 
 pub data HotelIndexes { pub city: store.Index<Text> }
 
@@ -49,11 +56,20 @@ pub State is saved_state.Stored {
   // Breaking a rule that has a message gets 409. Routes rely on those, and don't test them again.
   fn rules(before: State, after: State, edit tx: Tx) {
     // A new table won't compile until it's listed here.
-    State { cities: _, hotels: _, filters: _, templates: _, policy: _, releases: _, editions: _ } =
-      after
+    State {
+      cities: _,
+      hotels: _,
+      filters: _,
+      templates: _,
+      policy: _,
+      demand: _,
+      releases: _,
+      editions: _,
+    } = after
 
     guard_listings(before, after, edit tx)
     guard_drafts(before, after, edit tx)
+    guard_guidance(before, after, edit tx)
     guard_names(before, after, edit tx)
     guard_publishing(before, after, edit tx)
 
@@ -116,6 +132,30 @@ fn guard_drafts(before: State, after: State, edit tx: Tx) {
     "the quota of combinations",
     combinations_fit,
     message: "The templates allow too many combinations.",
+  )
+}
+
+fn guard_guidance(before: State, after: State, edit tx: Tx) {
+  has_city = after.demand.all_changes(
+    before.demand,
+    (city, _, now) => now is none or after.cities.has(city),
+  )
+    and after.cities.all_changes(
+      before.cities,
+      (city, _, now) => now is not none or not after.demand.has(city),
+    )
+
+  kept_has_city = tx.keeps_rule("only a city that exists has demand", has_city)
+  proved require kept_has_city
+
+  demand_fits = after.demand.total_change(before.demand, it => it.searches.size) <= 0
+    or after.demand.all().map(row => row.read(it => it.searches.size)).sum()
+      <= max_addresses_in_demand
+
+  tx.guard_rule(
+    "the quota of demand",
+    demand_fits,
+    message: "Demand is listed for too many addresses.",
   )
 }
 

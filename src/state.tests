@@ -1,6 +1,7 @@
 // These tests break the rules in `State.rules` on purpose, so that it's noticed if one is weakened.
 import ./edition { after_releases }
 import ./policy { Thresholds }
+import ./search { Search }
 
 // The page for p is live, and the one for q is retired.
 fn in_faro() -> Edition { after_releases([["p", "q"], ["p"]]) }
@@ -73,6 +74,27 @@ test "filters and combinations have quotas" {
     add_filters(edit state, 1)
     add_templates(edit state, 11)
   })
+}
+
+fn add_demand(edit state: State, city: Str, count: Int) {
+  searches = List.filled_by(count, n => Search { conditions: [:max_price(n + 1)] })
+  state.demand.put(city, Demand { searches: Map.of(searches, it => (it, 0)) })
+}
+
+test "demand is always that of a known city" {
+  expect is_allowed(state => add_demand(edit state, "lisbon", 1))
+  expect not is_allowed(state => add_demand(edit state, "porto", 1))
+}
+
+test "the site's demand has a quota" {
+  extra = each(0, 1)
+  expect is_allowed(state => {
+    add_demand(edit state, "lisbon", extra)
+    for n in 0..100 {
+      add_hotels(edit state, "c{n}", 0)
+      add_demand(edit state, "c{n}", 1_000)
+    }
+  }) == (extra == 0)
 }
 
 fn add_release(edit state: State, number: Int, city: Str, edition: Edition = Edition.empty()) {

@@ -17,7 +17,7 @@ const neutral_words: List<Text> = [
   "the", "to", "where", "with",
 ]
 
-const max_slots = 4
+pub const max_slots = 4
 
 // A title with slots, such as "{mood} hotels with {amenity} in {city}".
 pub type Pattern = Text

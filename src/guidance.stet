@@ -1,0 +1,6 @@
+// What editors know and want of one city's pages. No template need give the searches that it names.
+import ./search { Search }
+
+pub type MonthlySearches = Int where 0 <= it <= 1_000_000_000
+
+pub data Demand { searches: Map<Search, MonthlySearches> = Map() }
