@@ -4,3 +4,7 @@ import ./search { Search }
 pub type MonthlySearches = Int where 0 <= it <= 1_000_000_000
 
 pub data Demand { searches: Map<Search, MonthlySearches> = Map() }
+
+pub data Choices { pinned: Set<Search> = Set(), blocked: List<Search> = [] }
+
+pub fn Choices.is_empty(self) -> Bool { @pinned.is_empty() and @blocked.is_empty() }

@@ -916,6 +916,86 @@ test "the site may list demand for 100,000 addresses, even if editors race for t
   })
 }
 
+fn choices_of(pinned: [Str] = [], blocked: [Str] = []) -> Text {
+  json.object().put("pinned", pinned).put("blocked", blocked).finish()
+}
+
+fn choose(pinned: [Str] = [], blocked: [Str] = []) {
+  expect editor().put("/choices/faro", choices_of(pinned, blocked)).status() == 200
+}
+
+test "a city's choices are replaced whole, and come back sorted" {
+  with_server(() => {
+    set_up_faro()
+    expect editor().get("/choices/faro").body == `{"pinned":[],"blocked":[]}`
+    sorted = choices_of([faro_pool, faro_spa], [faro, faro_wifi])
+    expect editor().put("/choices/faro", choices_of([faro_spa, faro_pool], [faro_wifi, faro])).body
+      == sorted
+    power_loss()
+    start([])
+    expect editor().get("/choices/faro").body == sorted
+
+    choose(blocked: [faro_spa])
+    expect editor().get("/choices/faro").body == `{"pinned":[],"blocked":["/pages/faro/spa"]}`
+  })
+}
+
+test "choices with a bad address, one that comes twice or more than 100 save nothing" {
+  with_server(() => {
+    set_up_faro()
+    addresses = long_addresses("faro", 101)
+    many = addresses.map(it => it[..])
+    choose(many[..60], many[60..100])
+    bodies = not_in_faro.flat_map(it => [choices_of([faro, it]), choices_of([faro], [it])]) + [
+      choices_of([faro_spa], [faro_spa]),
+      choices_of([faro_spa, faro_spa]),
+      choices_of([], [faro_spa, faro_spa]),
+      choices_of(many[..60], many[60..]),
+      `{"pinned":[]}`,
+      `{"blocked":[]}`,
+    ]
+
+    for body in bodies {
+      expect editor().put("/choices/faro", body).status() == 400
+      expect editor().get("/choices/faro").body == choices_of(many[..60], many[60..100])
+    }
+  })
+}
+
+test "a city can't be deleted while it has choices" {
+  with_server(() => {
+    expect editor().get("/choices/porto").status() == 404
+    expect editor().put("/choices/porto", choices_of()).status() == 404
+    expect feed().put("/cities/porto", `{"name":"Porto"}`).status() == 200
+    demand = demand_of([("/pages/porto", 9)])
+    expect editor().put("/demand/porto", demand).status() == 200
+    for choices in [choices_of(blocked: ["/pages/porto/spa"]), choices_of(["/pages/porto"])] {
+      expect editor().put("/choices/porto", choices).status() == 200
+      expect feed().delete("/cities/porto").status() == 409
+      expect editor().get("/demand/porto").body == demand
+    }
+
+    expect editor().put("/choices/porto", choices_of()).status() == 200
+    expect feed().delete("/cities/porto").status() == 204
+    expect feed().put("/cities/porto", `{"name":"Porto"}`).status() == 200
+    expect editor().get("/demand/porto").body == no_demand
+  })
+}
+
+test "when a city is deleted just as it gets a pin, only one of the two happens" {
+  with_server(() => {
+    set_up_faro()
+    statuses = simulate(only: [], () => tasks.map_index(2, task => {
+      if task == 0 { return feed().delete("/cities/faro").status() }
+      editor().put("/choices/faro", choices_of([faro])).status()
+    }))
+
+    expect statuses is [204, 404] | [409, 200]
+    set_up_faro()
+    expect editor().get("/choices/faro").int_at("pinned.size") == statuses.count(it => it == 200)
+  })
+}
+
 test "pages and redirects outlast a power failure" {
   with_server(() => {
     set_up_lisbon()
@@ -986,6 +1066,7 @@ test "the retry of any write gets its first reply, even if the write would now b
       ("PUT", "/policy", policy),
       ("PUT", "/cities/faro", `{"name":"Faro"}`),
       ("PUT", "/demand/faro", demand_of([(faro, 1)])),
+      ("PUT", "/choices/faro", choices_of()),
       ("PUT", "/hotels/inn", inn),
       ("POST", "/hotels", `{"hotels":[{"id":"inn",` + inn[1..] + "]}"),
       ("PUT", "/filters/bar", `{"wording":"bars","condition":{"feature":"bar"}}`),
@@ -1069,6 +1150,8 @@ test "each route is closed to strangers and to lower roles" {
       "DELETE /templates/x",
       "GET /demand/x",
       "PUT /demand/x",
+      "GET /choices/x",
+      "PUT /choices/x",
       "GET /policy",
       "GET /preview",
       "GET /preview/x",
@@ -1093,6 +1176,9 @@ fn status_of(client: TestClient, route: Str) -> Int {
 fn set_up_team(_name: Str) -> Customer {
   set_up_lisbon()
   _ = release()
+  expect editor().put("/demand/lisbon", demand_of([(pools, 50)])).status() == 200
+  choices = choices_of(["/pages/lisbon/spa"], [quiet_pools])
+  expect editor().put("/choices/lisbon", choices).status() == 200
   Customer { people: [publisher(), editor(), feed()] }
 }
 

@@ -3,7 +3,7 @@ import server/saved_state { Tx }
 import server/store
 import ./access
 import ./edition { Edition }
-import ./guidance { Demand }
+import ./guidance { Choices, Demand }
 import ./hotel { Hotel }
 import ./names { CityName, is_visible }
 import ./policy { Policy, default_policy }
@@ -30,6 +30,7 @@ pub type State {
 
   // By city.
   pub demand: store.Table<Text, Demand> = store.Table(),
+  pub choices: store.Table<Text, Choices> = store.Table(),
 
   // Releases are numbered from 1. The editions are those of the latest, by city.
   pub releases: store.Table<Int, Release> = store.Table(),
@@ -43,6 +44,7 @@ pub fn State.next_release(self) -> Int { @releases.size() + 1 }
 pub fn State.edition_of(self, city: Str) -> Edition { @editions.get(city) else Edition.empty() }
 
 pub fn State.demand_in(self, city: Str) -> Demand { @demand.get(city) else Demand {} }
+pub fn State.choices_in(self, city: Str) -> Choices { @choices.get(city) else Choices {} }
 
 pub data HotelIndexes { pub city: store.Index<Text> }
 
@@ -63,6 +65,7 @@ pub State is saved_state.Stored {
       templates: _,
       policy: _,
       demand: _,
+      choices: _,
       releases: _,
       editions: _,
     } = after
@@ -147,6 +150,23 @@ fn guard_guidance(before: State, after: State, edit tx: Tx) {
 
   kept_has_city = tx.keeps_rule("only a city that exists has demand", has_city)
   proved require kept_has_city
+
+  city_exists = after.choices.all_changes(
+    before.choices,
+    (city, _, now) => now is none or after.cities.has(city),
+  )
+  kept_city_exists = tx.keeps_rule("choices are saved only for a city that exists", city_exists)
+  proved require kept_city_exists
+
+  none_stranded = after.cities.all_changes(
+    before.cities,
+    (city, _, now) => now is not none or not after.choices.has(city),
+  )
+  tx.guard_rule(
+    "a city with choices stays",
+    none_stranded,
+    message: "The city still has pins or blocks.",
+  )
 
   demand_fits = after.demand.total_change(before.demand, it => it.searches.size) <= 0
     or after.demand.all().map(row => row.read(it => it.searches.size)).sum()

@@ -81,9 +81,11 @@ fn add_demand(edit state: State, city: Str, count: Int) {
   state.demand.put(city, Demand { searches: Map.of(searches, it => (it, 0)) })
 }
 
-test "demand is always that of a known city" {
-  expect is_allowed(state => add_demand(edit state, "lisbon", 1))
-  expect not is_allowed(state => add_demand(edit state, "porto", 1))
+test "demand and choices are always those of a known city" {
+  city = each("lisbon", "porto")
+  choices = Choices { blocked: [Search { conditions: [] }] }
+  expect is_allowed(state => add_demand(edit state, city, 1)) == (city == "lisbon")
+  expect is_allowed(state => state.choices.put(city, choices)) == (city == "lisbon")
 }
 
 test "the site's demand has a quota" {

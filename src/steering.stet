@@ -4,7 +4,7 @@ import json { Json }
 import server/http { Request, Response }
 import server/verbs { Verbs }
 import ./access { Editor }
-import ./guidance { Demand, MonthlySearches }
+import ./guidance { Choices, Demand, MonthlySearches }
 import ./names { Slug }
 import ./search { Search }
 import ./state { database }
@@ -17,6 +17,9 @@ pub fn add_routes(edit router: http.Router<Text>) {
   router.with(http.Options { max_body: 2_000_000 }, group => {
     group.write("PUT /demand/:id", put_demand)
   })
+
+  router.read("GET /choices/:id", show_choices)
+  router.write("PUT /choices/:id", put_choices)
 }
 
 // Fails unless a page of the city could have this address.
@@ -49,5 +52,38 @@ fn put_demand(editor: Editor, request: Request, id: Slug, body: DemandBody) -> R
     demand = Demand { searches: Map.of_pairs(pairs) }
     state.demand.put(id, demand)
     http.json_of(200, DemandBody.of(demand, id))
+  })
+}
+
+data ChoicesBody is Json { pinned: List<Text>, blocked: List<Text> }
+  where pinned.size + blocked.size <= 100
+      and Set.of(pinned + blocked).size == pinned.size + blocked.size,
+    "may list at most 100 addresses in all, and none twice"
+
+fn ChoicesBody.of(choices: Choices, city: Str) -> ChoicesBody {
+  ChoicesBody {
+    pinned: choices.pinned.map(it => it.address(city)).sorted(),
+    blocked: choices.blocked.map(it => it.address(city)).sorted(),
+  }
+}
+
+fn show_choices(_: Editor, request: Request, id: Slug) -> ChoicesBody {
+  database.read(request, state => {
+    if not state.cities.has(id) { fail error.not_found() }
+    ChoicesBody.of(state.choices_in(id), id)
+  })
+}
+
+fn put_choices(editor: Editor, request: Request, id: Slug, body: ChoicesBody) -> Response {
+  database.write(request, editor.caller, (state, _) => {
+    if not state.cities.has(id) { fail error.not_found() }
+    choices = Choices {
+      pinned: Set.of(body.pinned.map(address => search_at(address, id, "pinned"))),
+      blocked: body.blocked.map(address => search_at(address, id, "blocked")),
+    }
+
+    // A city can be deleted only while it has no row here.
+    if choices.is_empty() { state.choices.remove(id) } else { state.choices.put(id, choices) }
+    http.json_of(200, ChoicesBody.of(choices, id))
   })
 }
