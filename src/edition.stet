@@ -1,5 +1,6 @@
 // One city's part of a release: its live pages, and where each of its retired addresses leads.
 import server/store
+import ./guidance { Guidance }
 import ./hotel { Hotel }
 import ./hotel_set { Finder, HotelSet, Percent }
 import ./links { is_narrower }
@@ -83,6 +84,7 @@ pub fn Edition.next(
   take hotel_ids: List<Text>,
   edit finder: Finder,
   candidates: [Page],
+  guidance: Guidance,
   policy: Policy,
 ) -> Edition {
   claim selection.are_distinct(result.pages, policy.exit.max_overlap)
@@ -101,7 +103,7 @@ pub fn Edition.next(
     is_fairly_retired(it, old finder.hotels, result.pages, policy)
   }
 
-  pages = @next_pages(candidates, policy)
+  pages = @next_pages(candidates, guidance, policy)
   retired = retire(@published(), edit finder, pages, policy)
   Edition { hotel_ids, pages, retired }
 }
@@ -152,14 +154,14 @@ pub spec fn misses_none(pages: [Page], candidates: [Page], policy: Policy) -> Bo
   }
 }
 
-fn Edition.next_pages(self, candidates: [Page], policy: Policy) -> List<Page> {
+fn Edition.next_pages(self, candidates: [Page], guidance: Guidance, policy: Policy) -> List<Page> {
   claim selection.are_distinct(result, policy.exit.max_overlap)
   claim @meets_thresholds(result, candidates, policy)
   claim @keeps_incumbents(result, candidates, policy)
   claim misses_none(result, candidates, policy)
   claim policy.allows_pages(result.size)
 
-  selection.select(candidates, searches_of(@pages), policy)
+  selection.select(candidates, searches_of(@pages), guidance, policy)
 }
 
 pub fn searches_of(pages: [Page]) -> Set<Search> {

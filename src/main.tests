@@ -916,6 +916,41 @@ test "the site may list demand for 100,000 addresses, even if editors race for t
   })
 }
 
+test "demand picks between new near duplicates, and doesn't unseat the one that's live" {
+  with_server(() => {
+    set_up_resort()
+    set_demand([(faro, 900), (faro_gym_pool, 500), (faro_pool, 100)])
+    _ = release()
+    expect live_addresses() == "{faro} {faro_gym_pool} {faro_spa} {faro_pets}"
+    expect in_faro("searches") == "900 500 0 100 0 0"
+    expect folded_into(3) == faro_gym_pool and visit(faro_pool) == "404"
+
+    set_demand([(faro, 900), (faro_gym_pool, 500), (faro_pool, 5_000)])
+    expect has_no_changes()
+  })
+}
+
+fn folded_into(combination: Int) -> Text {
+  editor().get("/preview/faro").text_at("combinations.{combination}.folded.into")
+}
+
+test "demand decides which live pages a budget keeps, and which page gets any new room" {
+  with_server(() => {
+    set_up_resort()
+    _ = release()
+    set_demand([(faro, 900), (faro_pets, 300), (faro_spa, 50)])
+    set_budget(2)
+    expect retirements() == [faro_pool, faro_spa].map(it => "{it} over_budget broader {faro}")
+    expect in_faro("decision") == "selected over_budget folded over_budget over_budget selected"
+    _ = release()
+
+    set_demand([(faro, 900), (faro_pets, 300), (faro_spa, 5_000)])
+    expect has_no_changes()
+    set_budget(3)
+    expect additions() == faro_spa and retirements().is_empty()
+  })
+}
+
 fn choices_of(pinned: [Str] = [], blocked: [Str] = []) -> Text {
   json.object().put("pinned", pinned).put("blocked", blocked).finish()
 }

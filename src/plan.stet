@@ -5,6 +5,7 @@
 import error
 import ./changes { Changes }
 import ./edition { Edition }
+import ./guidance { Guidance }
 import ./hotel { Hotel }
 import ./hotel_set { Finder, HotelSet }
 import ./policy { Policy }
@@ -58,7 +59,7 @@ pub fn Plan.save(self, edit state: State, publisher: Str, at: Moment) -> Release
   row
 }
 
-pub data CityPlan { current: Edition, candidates: List<Page>, next: Edition }
+pub data CityPlan { current: Edition, candidates: List<Page>, guidance: Guidance, next: Edition }
 
 pub fn for_site(state: State, address_quota: Int = max_addresses) -> Plan {
   claim if succeeds {
@@ -94,7 +95,7 @@ pub fn for_site(state: State, address_quota: Int = max_addresses) -> Plan {
   combinations = drafted(state)
   var editions = Map<Text, Edition>(), changes = Changes {}, addresses = 0
   for city in cities(state) {
-    CityPlan { current, candidates, next } = for_city(state, combinations, city)
+    CityPlan { current, candidates, guidance: _, next } = for_city(state, combinations, city)
     if next.address_count() == 0 { continue }
     addresses += next.address_count()
     if addresses > address_quota {
@@ -221,8 +222,9 @@ pub fn for_city(state: State, combinations: [Combination], city: Str) -> CityPla
   }
 
   current = state.edition_of(city)
-  next = current.next(hotel_ids, edit finder, candidates, state.policy)
-  CityPlan { current, candidates, next }
+  guidance = state.guidance_in(city)
+  next = current.next(hotel_ids, edit finder, candidates, guidance, state.policy)
+  CityPlan { current, candidates, guidance, next }
 }
 
 fn candidates_in(city_name: Str, edit finder: Finder, combinations: [Combination]) -> List<Page> {

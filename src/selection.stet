@@ -1,4 +1,5 @@
 // Chooses which of one city's candidate pages are worth having.
+import ./guidance { Guidance }
 import ./hotel_set { HotelSet }
 import ./policy { Policy, Thresholds }
 import ./search { Search }
@@ -27,7 +28,12 @@ pub spec fn is_full(pages: [Page], policy: Policy) -> Bool {
 }
 
 // `live` has the searches that have a page now.
-pub fn select(candidates: [Page], live: Set<Search>, policy: Policy) -> List<Page> {
+pub fn select(
+  candidates: [Page],
+  live: Set<Search>,
+  guidance: Guidance,
+  policy: Policy,
+) -> List<Page> {
   claim are_distinct(result, policy.exit.max_overlap)
   claim policy.allows_pages(result.size)
 
@@ -42,13 +48,15 @@ pub fn select(candidates: [Page], live: Set<Search>, policy: Policy) -> List<Pag
   }
 
   claim every j in 0..result.size {
-    every i in 0..j { not outranks(result[j], result[i], live) }
+    every i in 0..j { not outranks(result[j], result[i], live, guidance) }
   }
 
-  claim every page in candidates { result.has(page) or is_beaten(page, result, live, policy) }
+  claim every page in candidates {
+    result.has(page) or is_beaten(page, result, live, guidance, policy)
+  }
 
   var chosen = List<Page>()
-  for candidate in ranked(candidates, live) {
+  for candidate in ranked(candidates, live, guidance) {
     if policy.max_pages is some(most) and chosen.size == most { break }
     thresholds = policy.thresholds(live.has(candidate.search))
     if candidate.hotels.size < thresholds.min_hotels { continue }
@@ -58,17 +66,25 @@ pub fn select(candidates: [Page], live: Set<Search>, policy: Policy) -> List<Pag
   chosen
 }
 
-// Live pages go first, so that a newcomer never takes the place of one. After that, the page with
-// more hotels is the more useful, and then the simpler one.
-fn ranked(candidates: [Page], live: Set<Search>) -> List<Page> {
+// Live pages go first, so that demand never lets a newcomer take the place of one. Where demand is
+// the same, the page with more hotels is the more useful, and then the simpler one.
+fn ranked(candidates: [Page], live: Set<Search>, guidance: Guidance) -> List<Page> {
   candidates.sorted_by(
-    page => (not live.has(page.search), -page.hotels.size, page.search.conditions.size)
+    page => (
+      not live.has(page.search),
+      -guidance.demand.searches_for(page.search),
+      -page.hotels.size,
+      page.search.conditions.size,
+    )
   )
 }
 
-spec fn outranks(page: Page, other: Page, live: Set<Search>) -> Bool {
+spec fn outranks(page: Page, other: Page, live: Set<Search>, guidance: Guidance) -> Bool {
+  searches = guidance.demand.searches
   if live.has(page.search) != live.has(other.search) {
     live.has(page.search)
+  } else if (searches.get(page.search) else 0) != (searches.get(other.search) else 0) {
+    (searches.get(page.search) else 0) > (searches.get(other.search) else 0)
   } else if page.hotels.size != other.hotels.size {
     page.hotels.size > other.hotels.size
   } else {
@@ -77,14 +93,21 @@ spec fn outranks(page: Page, other: Page, live: Set<Search>) -> Bool {
 }
 
 // The page is too thin, or else pages that it doesn't outrank have its hotels or all of the room.
-spec fn is_beaten(page: Page, chosen: [Page], live: Set<Search>, policy: Policy) -> Bool {
+spec fn is_beaten(
+  page: Page,
+  chosen: [Page],
+  live: Set<Search>,
+  guidance: Guidance,
+  policy: Policy,
+) -> Bool {
   thresholds = if live.has(page.search) { policy.exit } else { policy.entry }
   page.hotels.size < thresholds.min_hotels
     or (any rival in chosen {
-      not outranks(page, rival, live)
+      not outranks(page, rival, live, guidance)
         and rival.hotels.overlaps_over(page.hotels, thresholds.max_overlap)
     })
-    or (is_full(chosen, policy) and every rival in chosen { not outranks(page, rival, live) })
+    or (is_full(chosen, policy)
+      and every rival in chosen { not outranks(page, rival, live, guidance) })
 }
 
 fn is_near_duplicate(hotels: HotelSet, pages: [Page], thresholds: Thresholds) -> Bool {

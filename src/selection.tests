@@ -1,3 +1,4 @@
+import ./guidance { Demand, MonthlySearches }
 import ./hotel_set { span }
 import ./policy { MaxPages, default_policy }
 
@@ -6,9 +7,15 @@ fn page(title: Str, start: Size, end: Size) -> Page {
 }
 
 // The default policy asks for 8 hotels and 70% at entry, and 5 hotels and 80% at exit.
-fn titles(incumbents: [Page], newcomers: [Page], max_pages: MaxPages? = none) -> List<Text> {
+fn titles(
+  incumbents: [Page],
+  newcomers: [Page],
+  max_pages: MaxPages? = none,
+  guidance: Guidance = Guidance {},
+) -> List<Text> {
   live = Set.of(incumbents.map(it => it.search))
-  select(newcomers + incumbents, live, Policy { ..default_policy, max_pages }).map(it => it.title)
+  select(newcomers + incumbents, live, guidance, Policy { ..default_policy, max_pages })
+    .map(it => it.title)
 }
 
 test "a page needs more hotels to enter than to stay" {
@@ -42,4 +49,18 @@ test "the budget goes to live pages first, and none of it to a thin or a folded 
   expect titles(incumbents, newcomers, max_pages: 1) == ["live"]
   expect titles(incumbents, newcomers, max_pages: 2) == ["live", "large"]
   expect titles(incumbents, newcomers, max_pages: each(3, 4)) == ["live", "large", "small"]
+}
+
+fn in_demand(page: Page, searches: MonthlySearches) -> Guidance {
+  Guidance { demand: Demand { searches: Map.of_pairs([(page.search, searches)]) } }
+}
+
+test "demand outranks size, but never lets a newcomer in before a live page" {
+  (small, large) = (page("small", 0, 9), page("large", 0, 10))
+  guidance = in_demand(small, each(1, 1_000_000_000))
+  expect titles([], [large, small], guidance: guidance) == ["small"]
+  expect titles([large, small], [], guidance: guidance) == ["small"]
+  expect titles([large], [small], guidance: guidance) == ["large"]
+  expect titles([page("other", 20, 25)], [small], 1, guidance) == ["other"]
+  expect titles([], [small, large], guidance: in_demand(small, 0)) == ["large"]
 }

@@ -3,7 +3,7 @@ import server/saved_state { Tx }
 import server/store
 import ./access
 import ./edition { Edition }
-import ./guidance { Choices, Demand }
+import ./guidance { Choices, Demand, Guidance }
 import ./hotel { Hotel }
 import ./names { CityName, is_visible }
 import ./policy { Policy, default_policy }
@@ -45,6 +45,10 @@ pub fn State.edition_of(self, city: Str) -> Edition { @editions.get(city) else E
 
 pub fn State.demand_in(self, city: Str) -> Demand { @demand.get(city) else Demand {} }
 pub fn State.choices_in(self, city: Str) -> Choices { @choices.get(city) else Choices {} }
+
+pub fn State.guidance_in(self, city: Str) -> Guidance {
+  Guidance { demand: @demand_in(city), choices: @choices_in(city) }
+}
 
 pub data HotelIndexes { pub city: store.Index<Text> }
 

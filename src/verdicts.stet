@@ -14,6 +14,7 @@ pub data Verdict is Json {
   address: Text,
   title: Text,
   hotels: Int,
+  searches: Int,
   is_live: Bool,
   decision: Decision,
   folded: Fold?,
@@ -30,6 +31,7 @@ pub fn explain(planned: CityPlan, city: Str, policy: Policy) -> List<Verdict> {
       address: candidate.search.address(city),
       title: candidate.title,
       hotels: candidate.hotels.size,
+      searches: planned.guidance.demand.searches_for(candidate.search),
       is_live,
       decision: :selected,
       folded: none,
