@@ -1,6 +1,6 @@
 // One city's part of a release: its live pages, and where each of its retired addresses leads.
 import server/store
-import ./guidance { Guidance }
+import ./guidance { Choices, Guidance }
 import ./hotel { Hotel }
 import ./hotel_set { Finder, HotelSet, Percent }
 import ./links { is_narrower }
@@ -88,8 +88,8 @@ pub fn Edition.next(
   policy: Policy,
 ) -> Edition {
   claim selection.are_distinct(result.pages, policy.exit.max_overlap)
-  claim @meets_thresholds(result.pages, candidates, policy)
-  claim @keeps_incumbents(result.pages, candidates, policy)
+  claim @meets_thresholds(result.pages, candidates, guidance.choices, policy)
+  claim @keeps_incumbents(result.pages, candidates, guidance.choices, policy)
   claim misses_none(result.pages, candidates, policy)
   claim policy.allows_pages(result.pages.size)
   claim result.hotel_ids == old hotel_ids
@@ -109,11 +109,13 @@ pub fn Edition.next(
 }
 
 // A page that's live now meets the exit threshold for size, and any other both entry thresholds.
-// The live pages come first, so a new one is measured against them all.
+// The live pages come first, so a new one is measured against them all, except that a pinned one
+// goes before those that aren't pinned.
 pub spec fn Edition.meets_thresholds(
   self,
   pages: [Page],
   candidates: [Page],
+  choices: Choices,
   policy: Policy,
 ) -> Bool {
   every at, page in pages {
@@ -121,29 +123,42 @@ pub spec fn Edition.meets_thresholds(
       and if @is_live(page.search) {
         page.hotels.size >= policy.exit.min_hotels
       } else {
-        selection.qualifies(page, pages[..at], policy.entry)
-          and every later in at..pages.size { not @is_live(pages[later].search) }
+        selection.qualifies(page, pages[..at], policy.entry) and every later in at..pages.size {
+          not @is_live(pages[later].search)
+            or (choices.pinned.has(page.search) and not choices.pinned.has(pages[later].search))
+        }
       }
   }
 }
 
-// A live page with enough hotels makes way only for pages that are live too: for a near duplicate,
-// or for those that fill the budget.
+// A live page with enough hotels makes way only for a near duplicate, or for pages that fill the
+// budget, and only if they may displace it.
 pub spec fn Edition.keeps_incumbents(
   self,
   pages: [Page],
   candidates: [Page],
+  choices: Choices,
   policy: Policy,
 ) -> Bool {
   every page in candidates {
     if @is_live(page.search) and page.hotels.size >= policy.exit.min_hotels {
       pages.has(page)
         or (any rival in pages {
-          @is_live(rival.search)
+          @may_displace(rival.search, page.search, choices)
             and rival.hotels.overlaps_over(page.hotels, policy.exit.max_overlap)
         })
-        or (selection.is_full(pages, policy) and every rival in pages { @is_live(rival.search) })
+        or (selection.is_full(pages, policy)
+          and every rival in pages { @may_displace(rival.search, page.search, choices) })
     }
+  }
+}
+
+// A rival has to be live or pinned, and both if the live page is pinned too.
+spec fn Edition.may_displace(self, rival: Search, incumbent: Search, choices: Choices) -> Bool {
+  if choices.pinned.has(incumbent) {
+    @is_live(rival) and choices.pinned.has(rival)
+  } else {
+    @is_live(rival) or choices.pinned.has(rival)
   }
 }
 
@@ -156,8 +171,8 @@ pub spec fn misses_none(pages: [Page], candidates: [Page], policy: Policy) -> Bo
 
 fn Edition.next_pages(self, candidates: [Page], guidance: Guidance, policy: Policy) -> List<Page> {
   claim selection.are_distinct(result, policy.exit.max_overlap)
-  claim @meets_thresholds(result, candidates, policy)
-  claim @keeps_incumbents(result, candidates, policy)
+  claim @meets_thresholds(result, candidates, guidance.choices, policy)
+  claim @keeps_incumbents(result, candidates, guidance.choices, policy)
   claim misses_none(result, candidates, policy)
   claim policy.allows_pages(result.size)
 

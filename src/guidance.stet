@@ -9,6 +9,8 @@ pub fn Demand.searches_for(self, search: Search) -> MonthlySearches { @searches.
 
 pub data Choices { pinned: Set<Search> = Set(), blocked: List<Search> = [] }
 
+pub fn Choices.is_pinned(self, search: Search) -> Bool { @pinned.has(search) }
+
 pub fn Choices.is_empty(self) -> Bool { @pinned.is_empty() and @blocked.is_empty() }
 
 pub data Guidance { demand: Demand = Demand {}, choices: Choices = Choices {} }

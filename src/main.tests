@@ -1031,6 +1031,40 @@ test "when a city is deleted just as it gets a pin, only one of the two happens"
   })
 }
 
+test "a pin gets a folded page published, and it stays once the pin is removed" {
+  with_server(() => {
+    set_up_resort()
+    _ = release()
+    choose([faro_gym_pool])
+    expect visit(faro_gym_pool) == "404" and additions() == faro_gym_pool
+    expect retirements() == ["{faro_pool} near_duplicate equivalent {faro_gym_pool}"]
+    expect in_faro("is_pinned") == "false true false false false false"
+    _ = release()
+    expect visit(faro_pool) == "-> {faro_gym_pool}"
+
+    choose()
+    expect has_no_changes()
+  })
+}
+
+test "a live page stays beside a pinned newcomer by the exit threshold, if there's room" {
+  with_server(() => {
+    set_up_resort()
+    expect editor().delete("/templates/all").status() == 204
+    _ = release()
+    expect live_addresses() == "{faro_wifi} {faro_pool} {faro_spa} {faro_pets}"
+    put_template("all", `{"pattern":"Hotels in {city}"}`)
+    expect folded_into(0) == faro_wifi
+
+    choose([faro])
+    expect additions() == faro and retirements().is_empty()
+    set_budget(4)
+    expect additions() == faro and retirements() == ["{faro_pets} over_budget broader {faro}"]
+    _ = release()
+    expect has_no_changes()
+  })
+}
+
 test "pages and redirects outlast a power failure" {
   with_server(() => {
     set_up_lisbon()

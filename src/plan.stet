@@ -209,8 +209,18 @@ pub fn for_city(state: State, combinations: [Combination], city: Str) -> CityPla
       and finds(page.search, page.hotels, result.next.hotel_ids, state)
   }
 
-  claim result.current.meets_thresholds(result.next.pages, result.candidates, state.policy)
-  claim result.current.keeps_incumbents(result.next.pages, result.candidates, state.policy)
+  claim result.current.meets_thresholds(
+    result.next.pages,
+    result.candidates,
+    state.choices_in(city),
+    state.policy,
+  )
+  claim result.current.keeps_incumbents(
+    result.next.pages,
+    result.candidates,
+    state.choices_in(city),
+    state.policy,
+  )
   claim edition.misses_none(result.next.pages, result.candidates, state.policy)
 
   (hotel_ids, hotels) = hotels_in(state, city)

@@ -1,5 +1,5 @@
 // Chooses which of one city's candidate pages are worth having.
-import ./guidance { Guidance }
+import ./guidance { Choices, Guidance }
 import ./hotel_set { HotelSet }
 import ./policy { Policy, Thresholds }
 import ./search { Search }
@@ -66,11 +66,13 @@ pub fn select(
   chosen
 }
 
-// Live pages go first, so that demand never lets a newcomer take the place of one. Where demand is
-// the same, the page with more hotels is the more useful, and then the simpler one.
+// Pins go first, and then live pages, so that demand alone never lets a newcomer take the place of
+// one. Where demand is the same, the page with more hotels is the more useful, and then the
+// simpler.
 fn ranked(candidates: [Page], live: Set<Search>, guidance: Guidance) -> List<Page> {
   candidates.sorted_by(
     page => (
+      not guidance.choices.is_pinned(page.search),
       not live.has(page.search),
       -guidance.demand.searches_for(page.search),
       -page.hotels.size,
@@ -79,10 +81,19 @@ fn ranked(candidates: [Page], live: Set<Search>, guidance: Guidance) -> List<Pag
   )
 }
 
+spec fn group(search: Search, live: Set<Search>, choices: Choices) -> Int {
+  match (choices.pinned.has(search), live.has(search)) {
+    (true, true) => 1
+    (true, false) => 2
+    (false, true) => 3
+    (false, false) => 4
+  }
+}
+
 spec fn outranks(page: Page, other: Page, live: Set<Search>, guidance: Guidance) -> Bool {
   searches = guidance.demand.searches
-  if live.has(page.search) != live.has(other.search) {
-    live.has(page.search)
+  if group(page.search, live, guidance.choices) != group(other.search, live, guidance.choices) {
+    group(page.search, live, guidance.choices) < group(other.search, live, guidance.choices)
   } else if (searches.get(page.search) else 0) != (searches.get(other.search) else 0) {
     (searches.get(page.search) else 0) > (searches.get(other.search) else 0)
   } else if page.hotels.size != other.hotels.size {

@@ -64,3 +64,24 @@ test "demand outranks size, but never lets a newcomer in before a live page" {
   expect titles([page("other", 20, 25)], [small], 1, guidance) == ["other"]
   expect titles([], [small, large], guidance: in_demand(small, 0)) == ["large"]
 }
+
+fn pins(pages: [Page]) -> Guidance {
+  Guidance { choices: Choices { pinned: Set.of(pages.map(it => it.search)) } }
+}
+
+test "a pinned newcomer pushes out a live page, unless that's pinned too" {
+  (live, twin, other) = (page("live", 0, 10), page("twin", 0, 9), page("other", 20, 40))
+  expect titles([live], [twin], guidance: pins([twin])) == ["twin"]
+  expect titles([live], [twin], guidance: pins([live, twin])) == ["live"]
+  expect titles([live], [other], 1, pins([other])) == ["other"]
+  expect titles([live], [other], 1, pins([live, other])) == ["live"]
+}
+
+test "a pin doesn't loosen a page's thresholds" {
+  (thin, all, most) = (page("thin", 0, 7), page("all", 0, 100), page("most", 0, 71))
+  expect titles([], [thin], guidance: pins([thin])) == []
+  expect titles([page("thin", 0, 4)], [], guidance: pins([thin])) == []
+  expect titles([all], [most], guidance: pins([all, most])) == ["all"]
+  expect titles([all, most], [], guidance: pins([all, most])) == ["all", "most"]
+  expect titles([all, page("most", 0, 81)], [], guidance: pins([all, most])) == ["all"]
+}

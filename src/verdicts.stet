@@ -16,6 +16,7 @@ pub data Verdict is Json {
   hotels: Int,
   searches: Int,
   is_live: Bool,
+  is_pinned: Bool,
   decision: Decision,
   folded: Fold?,
 }
@@ -33,6 +34,7 @@ pub fn explain(planned: CityPlan, city: Str, policy: Policy) -> List<Verdict> {
       hotels: candidate.hotels.size,
       searches: planned.guidance.demand.searches_for(candidate.search),
       is_live,
+      is_pinned: planned.guidance.choices.is_pinned(candidate.search),
       decision: :selected,
       folded: none,
     }
