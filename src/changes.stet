@@ -3,6 +3,7 @@ import codec
 import json { Json }
 import sha256
 import ./edition { Edition, Retired }
+import ./guidance { Choices }
 import ./policy { Policy }
 import ./selection { Page, Reason }
 
@@ -71,6 +72,7 @@ pub fn Changes.add_city(
   current: Edition,
   next: Edition,
   candidates: [Page],
+  choices: Choices,
   policy: Policy,
 ) {
   claim @cover(city, current, next)
@@ -95,7 +97,8 @@ pub fn Changes.add_city(
     leads_to = next.address_of(retired.destination, city)
     outcome = outcome_of(retired)
     if titles.get(retired.search) is some(title) {
-      reason = selection.reason_left_out(found.get(retired.search), policy.exit, next.pages)
+      hotels = found.get(retired.search)
+      reason = selection.reason_left_out(retired.search, hotels, policy.exit, next.pages, choices)
       @retired.push(Retirement { address, title, reason, outcome, leads_to })
     } else if targets[retired.search] != leads_to {
       @redirected.push(Redirection { address, outcome, leads_to })

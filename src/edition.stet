@@ -90,7 +90,8 @@ pub fn Edition.next(
   claim selection.are_distinct(result.pages, policy.exit.max_overlap)
   claim @meets_thresholds(result.pages, candidates, guidance.choices, policy)
   claim @keeps_incumbents(result.pages, candidates, guidance.choices, policy)
-  claim misses_none(result.pages, candidates, policy)
+  claim misses_none(result.pages, candidates, guidance.choices, policy)
+  claim selection.are_unblocked(result.pages, guidance.choices)
   claim policy.allows_pages(result.pages.size)
   claim result.hotel_ids == old hotel_ids
 
@@ -131,8 +132,8 @@ pub spec fn Edition.meets_thresholds(
   }
 }
 
-// A live page with enough hotels makes way only for a near duplicate, or for pages that fill the
-// budget, and only if they may displace it.
+// Unless it's blocked, a live page with enough hotels makes way only for a near duplicate, or for
+// pages that fill the budget, and only if they may displace it.
 pub spec fn Edition.keeps_incumbents(
   self,
   pages: [Page],
@@ -143,6 +144,7 @@ pub spec fn Edition.keeps_incumbents(
   every page in candidates {
     if @is_live(page.search) and page.hotels.size >= policy.exit.min_hotels {
       pages.has(page)
+        or choices.rule_out(page.search)
         or (any rival in pages {
           @may_displace(rival.search, page.search, choices)
             and rival.hotels.overlaps_over(page.hotels, policy.exit.max_overlap)
@@ -163,9 +165,16 @@ spec fn Edition.may_displace(self, rival: Search, incumbent: Search, choices: Ch
 }
 
 // No candidate that's left out could be added.
-pub spec fn misses_none(pages: [Page], candidates: [Page], policy: Policy) -> Bool {
+pub spec fn misses_none(
+  pages: [Page],
+  candidates: [Page],
+  choices: Choices,
+  policy: Policy,
+) -> Bool {
   selection.is_full(pages, policy) or every page in candidates {
-    pages.has(page) or not selection.qualifies(page, pages, policy.entry)
+    pages.has(page)
+      or choices.rule_out(page.search)
+      or not selection.qualifies(page, pages, policy.entry)
   }
 }
 
@@ -173,7 +182,8 @@ fn Edition.next_pages(self, candidates: [Page], guidance: Guidance, policy: Poli
   claim selection.are_distinct(result, policy.exit.max_overlap)
   claim @meets_thresholds(result, candidates, guidance.choices, policy)
   claim @keeps_incumbents(result, candidates, guidance.choices, policy)
-  claim misses_none(result, candidates, policy)
+  claim misses_none(result, candidates, guidance.choices, policy)
+  claim selection.are_unblocked(result, guidance.choices)
   claim policy.allows_pages(result.size)
 
   selection.select(candidates, searches_of(@pages), guidance, policy)

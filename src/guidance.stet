@@ -11,6 +11,17 @@ pub data Choices { pinned: Set<Search> = Set(), blocked: List<Search> = [] }
 
 pub fn Choices.is_pinned(self, search: Search) -> Bool { @pinned.has(search) }
 
+// A block covers the narrower searches too, so that a near copy can't take the page's place.
+pub fn Choices.is_blocked(self, search: Search) -> Bool {
+  claim result == @rule_out(search)
+
+  @blocked.any(it => search.is_within(it)) and not @is_pinned(search)
+}
+
+pub spec fn Choices.rule_out(self, search: Search) -> Bool {
+  not @pinned.has(search) and any it in @blocked { it == search or search.is_within(it) }
+}
+
 pub fn Choices.is_empty(self) -> Bool { @pinned.is_empty() and @blocked.is_empty() }
 
 pub data Guidance { demand: Demand = Demand {}, choices: Choices = Choices {} }

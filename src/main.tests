@@ -1065,6 +1065,44 @@ test "a live page stays beside a pinned newcomer by the exit threshold, if there
   })
 }
 
+test "a block retires its page and the narrower ones, unless they're pinned" {
+  with_server(() => {
+    set_up_resort()
+    _ = release()
+    choose(blocked: [faro_pool])
+    expect retirements() == ["{faro_pool} blocked broader {faro}"] and additions() == ""
+    expect in_faro("decision") == "selected blocked folded blocked selected selected"
+    expect anonymous().get(faro_pool).status() == 200
+    _ = release()
+    expect visit(faro_pool) == "-> {faro}"
+
+    choose([faro_spa], [faro])
+    expect preview().json_at("retired")
+      == `[{"address":"/pages/faro","title":"Hotels in Faro","reason":"blocked","outcome":"gone"},`
+        + `{"address":"/pages/faro/pets","title":"Hotels with pets in Faro","reason":"blocked",`
+        + `"outcome":"gone"}]`
+    expect preview().json_at("redirected") == `[{"address":"/pages/faro/pool","outcome":"gone"}]`
+    _ = release()
+    expect live_addresses() == faro_spa
+    expect [faro, faro_pets, faro_pool].all(address => visit(address) == "410")
+  })
+}
+
+test "a block that races with a release holds from that release or from the next" {
+  with_server(() => {
+    set_up_resort()
+    approval = approval_of(preview())
+    statuses = simulate(only: [], () => tasks.map_index(2, task => {
+      if task == 0 { return publisher().post("/releases", approval).status() }
+      editor().put("/choices/faro", choices_of(blocked: [faro_spa])).status()
+    }))
+
+    expect statuses is [201, 200] | [409, 200]
+    _ = release()
+    expect visit(faro_spa) == if statuses[0] == 201 { "-> {faro}" } else { "404" }
+  })
+}
+
 test "pages and redirects outlast a power failure" {
   with_server(() => {
     set_up_lisbon()

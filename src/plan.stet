@@ -95,7 +95,7 @@ pub fn for_site(state: State, address_quota: Int = max_addresses) -> Plan {
   combinations = drafted(state)
   var editions = Map<Text, Edition>(), changes = Changes {}, addresses = 0
   for city in cities(state) {
-    CityPlan { current, candidates, guidance: _, next } = for_city(state, combinations, city)
+    CityPlan { current, candidates, guidance, next } = for_city(state, combinations, city)
     if next.address_count() == 0 { continue }
     addresses += next.address_count()
     if addresses > address_quota {
@@ -105,7 +105,7 @@ pub fn for_site(state: State, address_quota: Int = max_addresses) -> Plan {
       )
     }
 
-    changes.add_city(city, current, next, candidates, state.policy)
+    changes.add_city(city, current, next, candidates, guidance.choices, state.policy)
     editions[city] = next
   }
 
@@ -221,7 +221,14 @@ pub fn for_city(state: State, combinations: [Combination], city: Str) -> CityPla
     state.choices_in(city),
     state.policy,
   )
-  claim edition.misses_none(result.next.pages, result.candidates, state.policy)
+  claim edition.misses_none(
+    result.next.pages,
+    result.candidates,
+    state.choices_in(city),
+    state.policy,
+  )
+  claim selection.are_unblocked(result.next.pages, state.choices_in(city))
+  claim state.policy.allows_pages(result.next.pages.size)
 
   (hotel_ids, hotels) = hotels_in(state, city)
   var finder = Finder(hotels)

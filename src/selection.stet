@@ -23,6 +23,10 @@ pub spec fn qualifies(page: Page, others: [Page], thresholds: Thresholds) -> Boo
   }
 }
 
+pub spec fn are_unblocked(pages: [Page], choices: Choices) -> Bool {
+  every page in pages { not choices.rule_out(page.search) }
+}
+
 pub spec fn is_full(pages: [Page], policy: Policy) -> Bool {
   policy.max_pages is some(most) and pages.size == most
 }
@@ -36,6 +40,7 @@ pub fn select(
 ) -> List<Page> {
   claim are_distinct(result, policy.exit.max_overlap)
   claim policy.allows_pages(result.size)
+  claim are_unblocked(result, guidance.choices)
 
   // Each page meets its thresholds against those before it: exit if it's live, and entry if not.
   claim every at, page in result {
@@ -52,7 +57,9 @@ pub fn select(
   }
 
   claim every page in candidates {
-    result.has(page) or is_beaten(page, result, live, guidance, policy)
+    result.has(page)
+      or guidance.choices.rule_out(page.search)
+      or is_beaten(page, result, live, guidance, policy)
   }
 
   var chosen = List<Page>()
@@ -60,6 +67,7 @@ pub fn select(
     if policy.max_pages is some(most) and chosen.size == most { break }
     thresholds = policy.thresholds(live.has(candidate.search))
     if candidate.hotels.size < thresholds.min_hotels { continue }
+    if guidance.choices.is_blocked(candidate.search) { continue }
     if not is_near_duplicate(candidate.hotels, chosen, thresholds) { chosen.push(candidate) }
   }
 
@@ -126,11 +134,18 @@ fn is_near_duplicate(hotels: HotelSet, pages: [Page], thresholds: Thresholds) ->
 }
 
 // A page that's `withdrawn` isn't allowed by any template, or its city has been deleted.
-pub type Reason = withdrawn | too_thin | near_duplicate | over_budget
+pub type Reason = withdrawn | blocked | too_thin | near_duplicate | over_budget
 
 // Says why a search has none of the selected pages. `hotels` is none if it wasn't a candidate.
-pub fn reason_left_out(hotels: HotelSet?, thresholds: Thresholds, selected: [Page]) -> Reason {
+pub fn reason_left_out(
+  search: Search,
+  hotels: HotelSet?,
+  thresholds: Thresholds,
+  selected: [Page],
+  choices: Choices,
+) -> Reason {
   found = hotels else return :withdrawn
+  if choices.is_blocked(search) { return :blocked }
   if found.size < thresholds.min_hotels { return :too_thin }
   if is_near_duplicate(found, selected, thresholds) { :near_duplicate } else { :over_budget }
 }

@@ -85,3 +85,10 @@ test "a pin doesn't loosen a page's thresholds" {
   expect titles([all, most], [], guidance: pins([all, most])) == ["all", "most"]
   expect titles([all, page("most", 0, 81)], [], guidance: pins([all, most])) == ["all"]
 }
+
+test "a blocked page folds nothing, and takes no room" {
+  (large, twin) = (page("large", 0, 10), page("twin", 0, 9))
+  guidance = Guidance { choices: Choices { blocked: [large.search] } }
+  expect titles([large], [twin], 1, guidance) == ["twin"]
+  expect titles([], [large, twin], 1, guidance) == ["twin"]
+}

@@ -1,11 +1,12 @@
 // Tells editors what would become of each combination in one city, and why.
 import json { Json }
 import ./edition
+import ./guidance { Guidance }
 import ./plan { CityPlan }
 import ./policy { Policy, Thresholds }
 import ./selection { Page }
 
-pub type Decision = selected | too_thin | folded | over_budget
+pub type Decision = selected | blocked | too_thin | folded | over_budget
 
 // `shared_hotels` is how many it has in common with the page that it's folded into.
 pub data Fold { into: Text, shared_hotels: Int }
@@ -23,6 +24,7 @@ pub data Verdict is Json {
 
 pub fn explain(planned: CityPlan, city: Str, policy: Policy) -> List<Verdict> {
   pages = planned.next.pages
+  Guidance { demand, choices } = planned.guidance
   live = edition.searches_of(planned.current.pages)
   selected = edition.searches_of(pages)
   planned.candidates.map(candidate => {
@@ -32,16 +34,19 @@ pub fn explain(planned: CityPlan, city: Str, policy: Policy) -> List<Verdict> {
       address: candidate.search.address(city),
       title: candidate.title,
       hotels: candidate.hotels.size,
-      searches: planned.guidance.demand.searches_for(candidate.search),
+      searches: demand.searches_for(candidate.search),
       is_live,
-      is_pinned: planned.guidance.choices.is_pinned(candidate.search),
+      is_pinned: choices.is_pinned(candidate.search),
       decision: :selected,
       folded: none,
     }
 
     if selected.has(candidate.search) { return verdict }
-    match selection.reason_left_out(candidate.hotels, thresholds, pages) {
+    match selection.reason_left_out(
+      candidate.search, candidate.hotels, thresholds, pages, choices,
+    ) {
       :withdrawn => panic("a template gives each candidate")
+      :blocked => Verdict { ..verdict, decision: :blocked }
       :too_thin => Verdict { ..verdict, decision: :too_thin }
       :near_duplicate => Verdict {
         ..verdict,
