@@ -1065,6 +1065,41 @@ test "a live page stays beside a pinned newcomer by the exit threshold, if there
   })
 }
 
+fn unmet_pins() -> List<Text> {
+  reply = preview()
+  List.filled_by(reply.int_at("unmet_pins.size"), n => {
+    reply.text_at("unmet_pins.{n}.address") + " " + reply.text_at("unmet_pins.{n}.reason")
+  })
+}
+
+test "a preview says why each unmet pin would have no page" {
+  with_server(() => {
+    set_up_resort(first_with_pets: 34)
+    expect preview().json_at("unmet_pins") == "[]"
+    choose([faro_pool, faro_gym_pool, faro_pets, "{faro}/sauna", faro_spa])
+    set_budget(1)
+    expect additions() == faro_pool
+    expect unmet_pins() == [
+      "{faro_gym_pool} near_duplicate",
+      "{faro_pets} too_thin",
+      "{faro}/sauna withdrawn",
+      "{faro_spa} over_budget",
+    ]
+  })
+}
+
+test "unmet pins are sorted across cities, and include those of a city with no pages" {
+  with_server(() => {
+    set_up_resort()
+    choose(["{faro}/sauna"])
+    expect feed().put("/cities/faro-2", `{"name":"Empty"}`).status() == 200
+    expect editor().put("/choices/faro-2", choices_of(["/pages/faro-2"])).status() == 200
+    expect preview().json_at("unmet_pins")
+      == `[{"address":"/pages/faro-2","reason":"too_thin"},`
+        + `{"address":"/pages/faro/sauna","reason":"withdrawn"}]`
+  })
+}
+
 test "a block retires its page and the narrower ones, unless they're pinned" {
   with_server(() => {
     set_up_resort()

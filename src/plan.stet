@@ -10,7 +10,7 @@ import ./hotel { Hotel }
 import ./hotel_set { Finder, HotelSet }
 import ./policy { Policy }
 import ./search { Search }
-import ./selection { Page }
+import ./selection { Page, Reason }
 import ./state { Release, State }
 import ./template { Combination, Filter }
 import ./title
@@ -19,12 +19,16 @@ import ./title
 // Retired addresses count too, so a release that only retires pages always fits.
 const max_addresses = 75_000
 
+// A pinned address that would have no page.
+pub data UnmetPin { address: Text, reason: Reason }
+
 // `number` is the one that the release would get. The editions are by city.
 pub type Plan {
   pub readonly number: Int,
   pub readonly policy: Policy,
   pub readonly editions: Map<Text, Edition>,
   pub readonly changes: Changes,
+  pub readonly unmet_pins: List<UnmetPin>,
 }
   claim every _, edition in @editions {
     selection.are_distinct(edition.pages, @policy.exit.max_overlap)
@@ -61,6 +65,20 @@ pub fn Plan.save(self, edit state: State, publisher: Str, at: Moment) -> Release
 
 pub data CityPlan { current: Edition, candidates: List<Page>, guidance: Guidance, next: Edition }
 
+fn CityPlan.unmet_pins(self, city: Str, policy: Policy) -> List<UnmetPin> {
+  choices = @guidance.choices
+  if choices.pinned.is_empty() { return [] }
+  live = edition.searches_of(@current.pages)
+  selected = edition.searches_of(@next.pages)
+  pinned = @candidates.filter(page => choices.is_pinned(page.search))
+  found = Map.of(pinned, page => (page.search, page.hotels))
+  choices.pinned.filter(pin => not selected.has(pin)).map(pin => {
+    thresholds = policy.thresholds(live.has(pin))
+    reason = selection.reason_left_out(pin, found.get(pin), thresholds, @next.pages, choices)
+    UnmetPin { address: pin.address(city), reason }
+  })
+}
+
 pub fn for_site(state: State, address_quota: Int = max_addresses) -> Plan {
   claim if succeeds {
     result.number == state.next_release() and result.policy == state.policy
@@ -94,8 +112,11 @@ pub fn for_site(state: State, address_quota: Int = max_addresses) -> Plan {
 
   combinations = drafted(state)
   var editions = Map<Text, Edition>(), changes = Changes {}, addresses = 0
+  var unmet_pins = List<UnmetPin>()
   for city in cities(state) {
-    CityPlan { current, candidates, guidance, next } = for_city(state, combinations, city)
+    planned = for_city(state, combinations, city)
+    unmet_pins.append(planned.unmet_pins(city, state.policy))
+    CityPlan { current, candidates, guidance, next } = take planned
     if next.address_count() == 0 { continue }
     addresses += next.address_count()
     if addresses > address_quota {
@@ -109,7 +130,8 @@ pub fn for_site(state: State, address_quota: Int = max_addresses) -> Plan {
     editions[city] = next
   }
 
-  Plan { number: state.next_release(), policy: state.policy, editions, changes }
+  unmet_pins.sort_by(it => it.address[..])
+  Plan { number: state.next_release(), policy: state.policy, editions, changes, unmet_pins }
 }
 
 // A city that has been deleted still has its addresses.

@@ -8,7 +8,7 @@ import ./access { Editor, Publisher }
 import ./changes { Changes }
 import ./names { Slug }
 import ./paging { Batch, Wanted }
-import ./plan { Plan }
+import ./plan { Plan, UnmetPin }
 import ./policy { Policy }
 import ./state { database, Release, State }
 import ./verdicts { Verdict }
@@ -41,7 +41,13 @@ fn put_policy(publisher: Publisher, request: Request, policy: Policy) -> Respons
   })
 }
 
-data Preview is Json { fingerprint: Text, release: Int, live_pages: Int, changes: Flat<Changes> }
+data Preview is Json {
+  fingerprint: Text,
+  release: Int,
+  live_pages: Int,
+  unmet_pins: List<UnmetPin>,
+  changes: Flat<Changes>,
+}
 
 fn preview(_: Editor, request: Request) -> Response {
   database.read(request, state => {
@@ -50,6 +56,7 @@ fn preview(_: Editor, request: Request) -> Response {
       fingerprint: planned.fingerprint(),
       release: planned.number,
       live_pages: planned.live_pages(),
+      unmet_pins: planned.unmet_pins,
       changes: Flat(planned.changes),
     })
   })
