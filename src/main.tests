@@ -1138,6 +1138,48 @@ test "a block that races with a release holds from that release or from the next
   })
 }
 
+// The program wrote these before it knew of demand, choices and budgets. They have what
+// `set_up_resort` sends, and one release.
+const plain_journal_start: [u8] = embed "old_data/plain/state.0"
+const plain_journal: [u8] = embed "old_data/plain/state.1"
+const plain_journal_end: [u8] = embed "old_data/plain/state.end"
+
+test "old data previews no changes, and guidance spoils a preview only by altering its changes" {
+  files: List<(Str, [u8])> = [
+    ("data/state.0", plain_journal_start),
+    ("data/state.1", plain_journal),
+    ("data/state.end", plain_journal_end),
+  ]
+
+  with_server_on(files, () => {
+    policy = policy_with_overlaps(70, 80)
+    expect editor().get("/policy").body == policy
+    expect editor().get("/releases").json_at("items")
+      == `[{"number":1,"at":"2027-01-09T13:50:05.229Z","publisher":"publisher","policy":`
+        + policy
+        + `,"live_pages":4}]`
+    expect live_addresses() == "{faro} {faro_pool} {faro_spa} {faro_pets}" and has_no_changes()
+
+    // That program gave this one too.
+    expect preview().text_at("fingerprint")
+      == "75cb5822cfb1d331893aab8d0ef27ea36dcdaaa59ef9233bbfe40caf015cb150"
+
+    stale = approval_of(preview())
+    set_budget(10)
+    expect publisher().post("/releases", stale).status() == 409
+
+    fresh = approval_of(preview())
+    set_demand([(faro_spa, 50)])
+    choose(["{faro}/sauna"])
+    expect publisher().post("/releases", fresh).status() == 201
+
+    expect_spoils_preview(() => choose([faro_gym_pool]))
+    expect_spoils_preview(() => choose(blocked: [faro_pets]))
+    set_budget(1)
+    expect_spoils_preview(() => set_demand([(faro, 60)]))
+  })
+}
+
 test "pages and redirects outlast a power failure" {
   with_server(() => {
     set_up_lisbon()
