@@ -2,11 +2,13 @@ import random
 import server/saved_state
 import ./access
 import ./changes { Outcome }
+import ./guidance { Demand }
 import ./hotel { Hotel }
 import ./policy { Thresholds }
 import ./search { Condition }
 import ./state { City }
 import ./template { Choices, Template }
+import ./verdicts
 
 fn add_city_of_eight(edit state: State, city: Str) {
   state.cities.put(city, City { name: city })
@@ -196,6 +198,8 @@ fn edit_filter_or_city(edit state: State, edit rng: random.Rng) {
     else => {
       for id in hotels_at("/pages/{city}", state) { state.hotels.remove(id) }
       state.cities.remove(city)
+      state.demand.remove(city)
+      state.choices.remove(city)
     }
   }
 }
@@ -232,8 +236,50 @@ fn edit_policy(edit state: State, edit rng: random.Rng) {
     max_overlap: exit.max_overlap - 10 * rng.below(3),
   }
 
-  state.policy = Policy { entry, exit }
+  state.policy = Policy { entry, exit, max_pages: state.policy.max_pages }
 }
+
+fn random_search(edit rng: random.Rng) -> Search {
+  count = [0, 1, 1, 1, 1, 2, 2, 2][rng.below(8)]
+  Search.of(List.filled_by(count, _ => conditions[rng.below(conditions.size)]))
+    else random_search(edit rng)
+}
+
+// Replaces the budget, or a city's demand or choices.
+fn edit_guidance(edit state: State, edit rng: random.Rng) {
+  city = city_ids[rng.below(2)]
+  if not state.cities.has(city) { return }
+  searches = Set.of(List.filled_by(rng.below(10), _ => random_search(edit rng))).keys()
+  match rng.below(5) {
+    0 => state.policy.max_pages = if rng.below(3) == 0 { none } else { 1 + rng.below(5) }
+    1 | 2 => state.demand.put(city, Demand { searches: Map.of(searches, it => (it, rng.below(3))) })
+    else => {
+      blocks = min(rng.below(3), searches.size)
+      state.choices.put(city, guidance.Choices {
+        pinned: Set.of(searches[blocks..]),
+        blocked: searches[..blocks],
+      })
+    }
+  }
+}
+
+fn pins(state: State) -> List<Text> {
+  city_ids.flat_map(city => state.choices_in(city).pinned.map(it => it.address(city)))
+}
+
+fn is_blocked(address: Str, state: State) -> Bool {
+  blocks = city_ids.flat_map(city => state.choices_in(city).blocked.map(it => it.address(city)))
+  blocks.any(it => is_broader(it, address)) and not pins(state).has(address)
+}
+
+fn searches_at(address: Str, state: State) -> Int {
+  city = city_of(address)
+  state.demand_in(city).searches
+    .map((it, count) => if it.address(city) == address { Int(count) } else { 0 })
+    .sum()
+}
+
+fn city_of(address: Str) -> Text { address.split('/').list()[2] }
 
 fn site_of(state: State) -> Site {
   var site = Site {}
@@ -260,10 +306,50 @@ fn expect_right_pages(was: Site, now: Site, state: State) {
     expect allowed.get(address) == now.titles[address] and hotels == hotels_at(address, state)
   }
 
-  for address, _ in allowed {
+  expect Set.of(now.live.keys()) == Set.of(plain_selection(was, state).keys())
+}
+
+fn limits_at(address: Str, was: Site, state: State) -> Thresholds {
+  if was.live.has(address) { state.policy.exit } else { state.policy.entry }
+}
+
+// The first reason that applies against these pages, or none if the address may join them.
+fn objection(address: Str, pages: Map<Text, List<Text>>, was: Site, state: State) -> Reason? {
+  (hotels, limits) = (hotels_at(address, state), limits_at(address, was, state))
+  if is_blocked(address, state) { return :blocked }
+  if hotels.size < limits.min_hotels { return :too_thin }
+  if pages.any((_, theirs) => overlap_is_over(limits.max_overlap, hotels, theirs)) {
+    return :near_duplicate
+  }
+
+  neighbors = pages.count((other, _) => city_of(other) == city_of(address))
+  if state.policy.max_pages is some(most) and neighbors >= most { :over_budget } else { none }
+}
+
+fn plain_selection(was: Site, state: State) -> Map<Text, List<Text>> {
+  var selected = Map<Text, List<Text>>()
+  (allowed, pinned) = (allowed_pages(state).keys(), pins(state))
+  for wanted in [(true, true), (true, false), (false, true), (false, false)] {
+    group = allowed
+      .filter(it => (pinned.has(it), was.live.has(it)) == wanted)
+      .sorted_by(it => (-searches_at(it, state), -hotels_at(it, state).size, it.count("/")))
+
+    for address in group {
+      if objection(address, selected, was, state) is none {
+        selected[address] = hotels_at(address, state)
+      }
+    }
+  }
+
+  selected
+}
+
+// With no demand, choices or budget, the pages can be checked without regard to their order.
+fn expect_right_unguided_pages(was: Site, now: Site, state: State) {
+  for address, _ in allowed_pages(state) {
     hotels = hotels_at(address, state)
     was_live = was.live.has(address)
-    limits = if was_live { state.policy.exit } else { state.policy.entry }
+    limits = limits_at(address, was, state)
     has_rival = now.live.any((other, theirs) => {
       other != address
         and (was.live.has(other) or not was_live)
@@ -320,18 +406,36 @@ fn expect_right_preview(was: Site, now: Site, state: State, changes: Changes) {
     expect it.outcome == right_destination(it.address, now, state).0
   }
 
-  allowed = allowed_pages(state)
   for it in changes.retired {
     expect it.outcome == right_destination(it.address, now, state).0
-    is_thin = hotels_at(it.address, state).size < state.policy.exit.min_hotels
-    expect it.reason
-      == if not allowed.has(it.address) {
-        :withdrawn
-      } else if is_thin {
-        :too_thin
-      } else {
-        :near_duplicate
-      }
+    expect it.reason == right_reason(it.address, was, now, state)
+  }
+}
+
+fn right_reason(address: Str, was: Site, now: Site, state: State) -> Reason {
+  if not allowed_pages(state).has(address) { return :withdrawn }
+  objection(address, now.live, was, state) else panic("the page is left out for no reason")
+}
+
+fn expect_right_unmet_pins(was: Site, now: Site, state: State, unmet: [UnmetPin]) {
+  expect unmet.map(it => (it.address, it.reason))
+    == pins(state)
+      .sorted()
+      .filter(it => not now.live.has(it))
+      .map(it => (it, right_reason(it, was, now, state)))
+}
+
+fn expect_right_verdicts(was: Site, now: Site, state: State, city: Str) {
+  explained = verdicts.explain(for_city(state, drafted(state), city), city, state.policy)
+  expect explained.map(it => it.address)
+    == allowed_pages(state).keys().filter(it => city_of(it) == city)
+  for it in explained {
+    expect it.searches == searches_at(it.address, state)
+      and it.is_pinned == pins(state).has(it.address)
+    expect now.live.has(it.address) == (it.decision is :selected)
+    if it.decision is :selected { continue }
+    expect objection(it.address, now.live, was, state)?.name
+      == it.decision.name.replace("folded", "near_duplicate")
   }
 }
 
@@ -347,11 +451,18 @@ fn released(state: State, planned: Plan) -> State {
 
 // After one more edit, the preview's fingerprint has to match just if the outcome would be the
 // same.
-fn expect_right_fingerprint(state: State, previewed: Plan, shown: Site, edit rng: random.Rng) {
+fn expect_right_fingerprint(
+  state: State,
+  previewed: Plan,
+  shown: Site,
+  is_guided: Bool,
+  edit rng: random.Rng,
+) {
   var edited = copy state
-  match rng.below(6) {
+  match rng.below(if is_guided { 12 } else { 6 }) {
     0 => edit_policy(edit edited, edit rng)
     1 | 2 => edit_filter_or_city(edit edited, edit rng)
+    6..=11 => edit_guidance(edit edited, edit rng)
     else => edit_hotel(edit edited, edit rng)
   }
 
@@ -367,16 +478,32 @@ test "every release in a random history keeps the rules, and releasing again cha
   seed: u32,
 ) {
   set_time_limit(120s)
+  check_history(seed, is_guided: false)
+}
+
+test "so does every release in one with demand, pins, blocks and budgets" (seed: u32) {
+  set_time_limit(120s)
+  check_history(seed, is_guided: true)
+}
+
+fn check_history(seed: u32, is_guided: Bool) {
   var state = new_state(), rng = random.new(seed), was = Site {}
   for _ in 0..15 {
     edit_at_random(edit state, edit rng)
+    if is_guided {
+      for _ in 0..rng.below(4) { edit_guidance(edit state, edit rng) }
+    }
+
     planned = for_site(state)
     after = released(state, planned)
     now = site_of(after)
     expect_right_pages(was, now, state)
+    if not is_guided { expect_right_unguided_pages(was, now, state) }
     expect_right_redirects(was, now, state)
     expect_right_preview(was, now, state, planned.changes)
-    expect_right_fingerprint(state, planned, now, edit rng)
+    expect_right_unmet_pins(was, now, state, planned.unmet_pins)
+    for city in city_ids { expect_right_verdicts(was, now, state, city) }
+    expect_right_fingerprint(state, planned, now, is_guided, edit rng)
     expect planned.live_pages() == now.live.size
 
     state = after
