@@ -1,5 +1,6 @@
 // Runs the built server at its quotas: 1,000 cities, 100,000 hotels with the longest names and
-// lists of features, 1,000 combinations and 75,000 addresses. It logs how long each stage takes.
+// lists of features, 1,000 combinations, 75,000 addresses, demand for 100,000, and 100 choices in
+// each city. It logs how long each stage takes.
 import exec
 import json { Json }
 import random
@@ -63,6 +64,23 @@ fn put_broader_template(api: web.Client) {
     "/templates/broader",
     json.object().put("pattern", pattern).object("slots", slots).finish(),
   )
+}
+
+// The first 495 are those of pages that the template gives with one choice in its last slot.
+fn numbered_address(city: Str, number: Int) -> Text {
+  features = [number % 11, 11 + number / 11 % 9, 20 + number / 99 % 5, 25 + 100 * (number / 495)]
+  "/pages/{city}/" + features.map(it => long_id("f", it)).join("/")
+}
+
+// The blocks cover no page, so each is compared with every candidate.
+fn add_guidance(api: web.Client, number: Int) {
+  city = long_id("c", number)
+  addresses = List.filled_by(1_000, n => numbered_address(city, n))
+  choices = json.object().put("pinned", addresses[445..495]).put("blocked", addresses[495..545])
+  put(api, "/choices/{city}", choices.finish())
+  if number >= 100 { return }
+  searches = Map.of(addresses, address => (address, 1_000_000_000))
+  put(api, "/demand/{city}", json.object().put("searches", searches).finish())
 }
 
 fn timed<E>(stage: Literal, work: fn() fails E) {
@@ -154,6 +172,14 @@ fn main() {
   )
   put_template(api, 1)
   _ = preview_and_release(api, 37_875)
+
+  timed("demand and choices", () => for city in 0..1_000 { add_guidance(api, city) })
+  put(
+    api,
+    "/policy",
+    `{"entry":{"min_hotels":2,"max_overlap":50},"exit":{"min_hotels":1,"max_overlap":100},"max_pages":500}`,
+  )
+  _ = preview_and_release(api, 37_500)
 
   _ = exec.stop(server, :kill, 0s)
   timed("restart", () => server = start())
