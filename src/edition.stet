@@ -93,6 +93,7 @@ pub fn Edition.next(
   claim misses_none(result.pages, candidates, guidance.choices, policy)
   claim selection.are_unblocked(result.pages, guidance.choices)
   claim policy.allows_pages(result.pages.size)
+  claim selection.goes_by_rank(result.pages, candidates, searches_of(@pages), guidance, policy)
   claim result.hotel_ids == old hotel_ids
 
   // No address is forgotten, and none is both live and retired.
@@ -185,6 +186,7 @@ fn Edition.next_pages(self, candidates: [Page], guidance: Guidance, policy: Poli
   claim misses_none(result, candidates, guidance.choices, policy)
   claim selection.are_unblocked(result, guidance.choices)
   claim policy.allows_pages(result.size)
+  claim selection.goes_by_rank(result, candidates, searches_of(@pages), guidance, policy)
 
   selection.select(candidates, searches_of(@pages), guidance, policy)
 }

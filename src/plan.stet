@@ -32,6 +32,7 @@ pub type Plan {
 }
   claim every _, edition in @editions {
     selection.are_distinct(edition.pages, @policy.exit.max_overlap)
+      and @policy.allows_pages(edition.pages.size)
       and edition.redirects_stay_on_topic()
   }
 
@@ -98,6 +99,12 @@ pub fn for_site(state: State, address_quota: Int = max_addresses) -> Plan {
         state.cities.row(city) is some(known)
           and is_drafted(page.title, page.search, known.name, state)
       }
+    }
+  }
+
+  claim if succeeds {
+    every city, edition in result.editions {
+      selection.are_unblocked(edition.pages, state.choices_in(city))
     }
   }
 
@@ -251,6 +258,13 @@ pub fn for_city(state: State, combinations: [Combination], city: Str) -> CityPla
   )
   claim selection.are_unblocked(result.next.pages, state.choices_in(city))
   claim state.policy.allows_pages(result.next.pages.size)
+  claim selection.goes_by_rank(
+    result.next.pages,
+    result.candidates,
+    edition.searches_of(result.current.pages),
+    state.guidance_in(city),
+    state.policy,
+  )
 
   (hotel_ids, hotels) = hotels_in(state, city)
   var finder = Finder(hotels)

@@ -52,18 +52,22 @@ pub fn select(
       )
   }
 
-  claim every j in 0..result.size {
-    every i in 0..j { not outranks(result[j], result[i], live, guidance) }
-  }
-
-  claim every page in candidates {
-    result.has(page)
-      or guidance.choices.rule_out(page.search)
-      or is_beaten(page, result, live, guidance, policy)
-  }
+  claim goes_by_rank(result, candidates, live, guidance, policy)
 
   var chosen = List<Page>()
-  for candidate in ranked(candidates, live, guidance) {
+  queue = ranked(candidates, live, guidance)
+  for done, candidate in queue {
+    invariant are_in_order(chosen, live, guidance)
+    invariant every page in chosen {
+      every later in done..queue.size { not outranks(queue[later], page, live, guidance) }
+    }
+
+    invariant every page in queue[..done] {
+      chosen.has(page)
+        or guidance.choices.rule_out(page.search)
+        or is_unfit(page, chosen, live, guidance, policy)
+    }
+
     if policy.max_pages is some(most) and chosen.size == most { break }
     thresholds = policy.thresholds(live.has(candidate.search))
     if candidate.hotels.size < thresholds.min_hotels { continue }
@@ -78,6 +82,10 @@ pub fn select(
 // one. Where demand is the same, the page with more hotels is the more useful, and then the
 // simpler.
 fn ranked(candidates: [Page], live: Set<Search>, guidance: Guidance) -> List<Page> {
+  claim are_in_order(result, live, guidance)
+  claim every page in result { page.is_one_of(candidates) }
+  claim every page in candidates { page.is_one_of(result) }
+
   candidates.sorted_by(
     page => (
       not guidance.choices.is_pinned(page.search),
@@ -111,8 +119,14 @@ spec fn outranks(page: Page, other: Page, live: Set<Search>, guidance: Guidance)
   }
 }
 
-// The page is too thin, or else pages that it doesn't outrank have its hotels or all of the room.
-spec fn is_beaten(
+spec fn are_in_order(pages: [Page], live: Set<Search>, guidance: Guidance) -> Bool {
+  every j in 0..pages.size {
+    every i in 0..j { not outranks(pages[j], pages[i], live, guidance) }
+  }
+}
+
+// The page is too thin, or is a near duplicate of a chosen one that it doesn't outrank.
+spec fn is_unfit(
   page: Page,
   chosen: [Page],
   live: Set<Search>,
@@ -120,13 +134,27 @@ spec fn is_beaten(
   policy: Policy,
 ) -> Bool {
   thresholds = if live.has(page.search) { policy.exit } else { policy.entry }
-  page.hotels.size < thresholds.min_hotels
-    or (any rival in chosen {
-      not outranks(page, rival, live, guidance)
-        and rival.hotels.overlaps_over(page.hotels, thresholds.max_overlap)
-    })
-    or (is_full(chosen, policy)
-      and every rival in chosen { not outranks(page, rival, live, guidance) })
+  page.hotels.size < thresholds.min_hotels or any rival in chosen {
+    not outranks(page, rival, live, guidance)
+      and rival.hotels.overlaps_over(page.hotels, thresholds.max_overlap)
+  }
+}
+
+// The chosen pages are in order of rank, and no candidate has lost its place to one of lower rank.
+pub spec fn goes_by_rank(
+  chosen: [Page],
+  candidates: [Page],
+  live: Set<Search>,
+  guidance: Guidance,
+  policy: Policy,
+) -> Bool {
+  are_in_order(chosen, live, guidance) and every page in candidates {
+    chosen.has(page)
+      or guidance.choices.rule_out(page.search)
+      or is_unfit(page, chosen, live, guidance, policy)
+      or (is_full(chosen, policy)
+        and every rival in chosen { not outranks(page, rival, live, guidance) })
+  }
 }
 
 fn is_near_duplicate(hotels: HotelSet, pages: [Page], thresholds: Thresholds) -> Bool {

@@ -83,7 +83,7 @@ pub State is saved_state.Stored {
     // These are only proved, since going through a release's pages would keep other writers
     // waiting.
     if not tx.skips_proof {
-      proved require saves_distinct_pages(before, after)
+      proved require saves_pages_by_policy(before, after)
       proved require saves_redirects_on_topic(before, after)
     }
   }
@@ -221,13 +221,15 @@ fn guard_publishing(before: State, after: State, edit tx: Tx) {
   proved require kept_history_is_fixed
 }
 
-// An edition that's saved keeps to the overlap limit that's recorded with its release.
-spec fn saves_distinct_pages(before: State, after: State) -> Bool {
+// An edition that's saved keeps to the overlap limit and the budget that are recorded with its
+// release.
+spec fn saves_pages_by_policy(before: State, after: State) -> Bool {
   every city: Text {
     identical(after.editions.row(city), before.editions.row(city))
       or (after.editions.row(city) is some(edition)
         and after.releases.row(before.releases.size() + 1) is some(release)
-        and selection.are_distinct(edition.pages, release.policy.exit.max_overlap))
+        and selection.are_distinct(edition.pages, release.policy.exit.max_overlap)
+        and release.policy.allows_pages(edition.pages.size))
   }
 }
 
