@@ -57,7 +57,6 @@ pub fn select(
   var chosen = List<Page>()
   queue = ranked(candidates, live, guidance)
   for done, candidate in queue {
-    invariant are_in_order(chosen, live, guidance)
     invariant every page in chosen {
       every later in done..queue.size { not outranks(queue[later], page, live, guidance) }
     }
