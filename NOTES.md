@@ -60,5 +60,5 @@
 - Of two releases that were planned at the same time, the later to be saved gets 409.
 - A city with hotels, pins or blocks, or a filter that a template uses, can't be deleted (409).
 - Addresses are never forgotten, so retired ones count toward the quota for good. Over it, a preview
-  or a whole release gets 409, until stricter entry thresholds or fewer templates bring the additions
-  within it.
+  or a whole release gets 409, until stricter entry thresholds, fewer templates, blocks or a budget
+  bring the additions within it.

@@ -3,7 +3,8 @@
 An HTTP service that decides which hotel searches, such as "Quiet hotels with pools in Lisbon",
 deserve a published page. Editors draft filters and templates. The service tries each combination in
 each city, drops the thin ones, folds near duplicates together and links broader pages to narrower
-ones. A publisher previews the changes and releases them. Retired addresses redirect, or answer 410.
+ones. Editors can steer that with demand, pins and blocks. A publisher previews the changes and
+releases them. Retired addresses redirect, or answer 410.
 
 ## Running it
 
@@ -35,6 +36,36 @@ last is required, since each role may do all that the ones before it may. In ano
     api POST /releases '{}'
     curl -si 127.0.0.1:8080/pages/lisbon/pool/quiet    # 301 to /pages/lisbon
 
+## Getting a folded page published
+Going on from there, publish a page for pools and then bring the quiet one back. It has the same hotels,
+so it's folded. Pin it, check what that retires, and have a publisher release:
+
+    api PUT /templates/amenity '{"pattern":"Hotels with {amenity} in {city}","slots":{"amenity":["pool"]}}'
+    api POST /releases '{}'
+    api PUT /templates/mood '{"pattern":"{mood} hotels with {amenity} in {city}","slots":{"mood":["quiet"],"amenity":["pool"]}}'
+    api GET /preview/lisbon    # pool/quiet is folded into pool
+
+    api GET /choices/lisbon    # The PUT replaces these, so send any that should stay.
+    api PUT /choices/lisbon '{"pinned":["/pages/lisbon/pool/quiet"],"blocked":[]}'
+    api GET /preview           # adds pool/quiet, and retires pool as a near_duplicate
+    api POST /releases '{}'
+    curl -si 127.0.0.1:8080/pages/lisbon/pool    # 301 to /pages/lisbon/pool/quiet
+
+The other page stays too if the two are within the exit overlap and the budget has room. Demand is
+enough only while neither page is live, since it never pushes a live page out:
+
+    api PUT /demand/lisbon '{"searches":{"/pages/lisbon/pool/quiet":500,"/pages/lisbon/pool":100}}'
+
+If a pin would get no page, the preview's `unmet_pins` has the first of these reasons that applies. A
+retirement has the same ones, or `blocked`, which comes second.
+
+| Reason | What to do |
+|-|-|
+| `withdrawn` | Add a template that gives the address |
+| `too_thin` | Wait for more hotels, or ask for a lower threshold. No pin lets a thin page in |
+| `near_duplicate` | Unpin the page that it overlaps |
+| `over_budget` | Unpin another page, or ask for a larger `max_pages` |
+
 ## Routes
 
 | Who | Route | What it does |
@@ -47,10 +78,12 @@ last is required, since each role may do all that the ones before it may. In ano
 | Feed | `POST /hotels` | Saves `{"hotels":[…]}`, each with an `id`: all of them or none |
 | Editor | `GET /filters`, `PUT` or `DELETE /filters/:id` | Keeps the permitted filters |
 | Editor | `GET /templates`, `PUT` or `DELETE /templates/:id` | Keeps the templates |
-| Editor | `GET /preview` | What a release would add, retitle, retire and redirect, with a `fingerprint` |
-| Editor | `GET /preview/:city` | Each combination there: `selected`, `too_thin`, or `folded` into which page |
-| Editor | `GET /policy`, `GET /releases` | The thresholds, and the past releases |
-| Publisher | `PUT /policy` | Sets the thresholds |
+| Editor | `GET` or `PUT /demand/:city` | Keeps a city's monthly `searches`, by address |
+| Editor | `GET` or `PUT /choices/:city` | Keeps a city's `pinned` and `blocked` addresses |
+| Editor | `GET /preview` | What a release would add, retitle, retire and redirect, with `unmet_pins` and a `fingerprint` |
+| Editor | `GET /preview/:city` | Each combination there, with its `searches` and `is_pinned`: `selected`, `blocked`, `too_thin`, `folded` into which page, or `over_budget` |
+| Editor | `GET /policy`, `GET /releases` | The thresholds and the budget, and the past releases |
+| Publisher | `PUT /policy` | Sets the thresholds, and any budget |
 | Publisher | `POST /releases` | Releases the selection |
 
 - A condition is `{"feature":"pool"}`, `{"min_stars":4}` or `{"max_price":100}`. Prices are whole
@@ -68,13 +101,22 @@ last is required, since each role may do all that the ones before it may. In ano
   400. Both overlaps may be 100, which folds nothing. **A narrow gap still lets a small page flicker.**
   With 70 and 71, a page that has 14 and 15 by turns of another page's 20 hotels comes and goes with
   each release.
+- A policy may have `max_pages`, from 1 to 1,000, which is the most live pages in any one city.
+- A block covers its address and every narrower one that isn't pinned. The other combinations go in
+  four groups: pinned and live, pinned and new, other live pages, and the rest. Within each, the most
+  searches go first. One is selected if the budget has room and it meets its thresholds against those
+  selected before it: exit if it's live, and entry if not.
+- A city may list demand for 1,000 addresses, each from 0 to 1,000,000,000, and 100 pins and blocks in
+  all, with none twice. An address has to be one that a page of that city could have, spelled as the
+  service spells it: up to four conditions in alphabetical order, of which none implies another. No
+  template need give it yet. Deleting a city drops its demand, and gets 409 while it has choices.
 - Release with `{"fingerprint":"…"}` to get 409 if the changes are no longer those of that preview.
   `{}` releases whatever the selection is now. A write may have an `idempotency-key` header.
 - Lists, and a page's hotels, take `limit` (up to 200) and `from`, which is the last reply's `next`.
 - The quotas are 1,000 cities, 100,000 hotels (10,000 in a city, 1,000 in an import, 50 features
-  each), 200 filters, 1,000 combinations and 75,000 addresses, live or retired. At those sizes a
-  preview or a release takes about 4 seconds, and the server about 750 MB. It can take 20 seconds if
-  nearly all of the addresses are retired ones in the largest cities.
+  each), 200 filters, 1,000 combinations, demand for 100,000 addresses, and 75,000 addresses that are
+  live or retired. At those sizes a preview or a release takes about 4 seconds, and the server about
+  750 MB. It can take 20 seconds if nearly all of the addresses are retired ones in the largest cities.
 - Addresses are never forgotten, and a release that would go over their quota gets 409, even if it also
   retires pages. To let the retirements through, raise `entry.min_hotels` until the new pages that
   still qualify fit, or none does. Live pages are judged by `exit`, so that doesn't remove any.
@@ -93,15 +135,21 @@ read, and how a reply is sent, which are only tested.
 - A page's hotels are exactly the city's stored hotels that meet its conditions.
 - No two of a city's pages overlap by more than the exit threshold. Counting the hotels in a set, and
   in two sets, is only tested. Pages of different cities share none, since a hotel has one city.
-- A new page meets the entry threshold for size, and for overlap with every page that stays live and
-  every new one chosen before it. A live page meets the exit threshold for size. If it does, and it's
-  still a candidate, it's dropped only for a near duplicate that was live too. No candidate is left
-  out that could have entered. Which of two near duplicates wins is only tested.
+- No page is covered by a block that was stored when the release was planned, and no city has more
+  pages than the budget.
+- A new page, pinned or not, meets the entry threshold for size, and for overlap with every page chosen
+  before it. Those include all that stay live, or for a pinned page, all the pinned ones that do.
+- A live page meets the exit threshold for size. If it does, and it's still a candidate and not
+  blocked, it's dropped only for a near duplicate that's live or pinned, or because such pages fill the
+  budget. While there's room, no unblocked candidate is left out that could have entered.
+- No candidate loses its place to one that ranks lower by group, then searches, then hotels, and then
+  simplicity. Which of two that tie on all of those wins is only tested.
 - Each address that was live or retired is still live or retired, and not both. A retired one points
   at an equivalent live page, which is narrower or broader and has most of the same hotels, or at one
   that's just broader. It's gone only if there's neither. Which of several it picks is only tested.
 - The changes for its preview list every page that's added, retitled or retired, and every redirect
-  that moves. That they list nothing else, and their counts, reasons and outcomes, are only tested.
+  that moves. That they list nothing else, their counts, reasons and outcomes, and the unmet pins are
+  only tested.
 - The fingerprint is the SHA-256 of a text that spells out each of those changes, the policy and the
   release's number. A plan is never approved under another fingerprint. That the route saves only an
   approved plan is only tested.
@@ -115,29 +163,32 @@ read, and how a reply is sent, which are only tested.
   and the reverse for a broader one. That no link is missing is only tested.
 
 **Every route, including any that's added later**
-- A city's pages change only along with a new release, and as released never overlap by more than the
-  policy that's recorded with it. Hotels that leave them afterward can raise that until the next one.
+- A city's pages change only along with a new release, and as released keep to the budget and the
+  overlap of the policy that's recorded with it. Hotels that leave them afterward can raise the overlap
+  until the next one.
 - A release redirects an address only to a live page whose conditions imply the address's own, or are
   implied by them.
 - The policy changes only to one with a gap between entry and exit for size, and for overlap unless
   both are 100.
 - A name or a wording that's added or changed has a visible character. Which characters those are is
   only tested, though on all of Unicode.
-- A past release never changes, and a hotel is saved only in a city that exists.
+- A past release never changes. A hotel, demand or choices are saved only for a city that exists, and a
+  city's demand is deleted with it.
 
 ## What's checked as it runs
 A change is refused if it forgets a published address, goes over a quota, names a filter that doesn't
-exist, or deletes a city or a filter that's in use. So is a release or a new policy that doesn't come
-from a publisher. The quota of addresses is checked when a release is planned. A template's words are
-checked when it's read, and its one `{city}` again whenever it's filled in.
+exist, or deletes a filter that's in use or a city that has hotels or choices. So is a release or a new
+policy that doesn't come from a publisher. The quota of addresses is checked when a release is planned.
+A template's words are checked when it's read, and its one `{city}` again whenever it's filled in. An
+address in demand or choices is checked against the service's own spelling when it's read.
 
 ## What's only tested
-Besides the above: who may call each route, the lists, a city's preview, and that a release is saved
-whole and once through crashes, a bad disk and races. Random histories edit the hotels, cities,
-filters, templates and policy, and compare each release's pages, titles, redirects, preview and
-fingerprint with a plain reading of the rules. test/largest.stet runs the built server at its quotas,
-and test/history.stet times its releases as retired addresses pile up. src/old_data is what an
-earlier build stored, which the tests open.
+Besides the above: who may call each route, the lists, a city's preview, that a release straight after
+another changes nothing, and that a release is saved whole and once through crashes, a bad disk and
+races. Random histories edit the hotels, cities, filters, templates, demand, choices and policy, and
+compare each release's pages, titles, redirects, previews and fingerprint with a plain reading of the
+rules. test/largest.stet runs the built server at its quotas, and test/history.stet times its releases
+as retired addresses pile up. src/old_data is what two earlier builds stored, which the tests open.
 
 Nothing checks that a filter's wording describes its condition, or that the words which a pattern may
 use are neutral.
