@@ -1125,16 +1125,16 @@ test "a block retires its page and the narrower ones, unless they're pinned" {
 
 test "a block that races with a release holds from that release or from the next" {
   with_server(() => {
-    set_up_resort()
+    set_up_lisbon()
     approval = approval_of(preview())
     statuses = simulate(only: [], () => tasks.map_index(2, task => {
       if task == 0 { return publisher().post("/releases", approval).status() }
-      editor().put("/choices/faro", choices_of(blocked: [faro_spa])).status()
+      editor().put("/choices/lisbon", choices_of(blocked: [pools])).status()
     }))
 
     expect statuses is [201, 200] | [409, 200]
     _ = release()
-    expect visit(faro_spa) == if statuses[0] == 201 { "-> {faro}" } else { "404" }
+    expect visit(pools) == if statuses[0] == 201 { "-> {all_hotels}" } else { "404" }
   })
 }
 
