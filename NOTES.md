@@ -15,6 +15,9 @@
 7. No release has a blocked page, or more pages in a city than its budget.
 8. No pin lets a thin page in, or lets two pages overlap by more than the exit threshold.
 9. A release straight after another, with nothing edited, changes nothing.
+10. While a city's featured list stays the same, following `next` through a page never repeats a hotel,
+    and misses none that stays on the page.
+11. Featuring never changes which pages are live.
 
 ## Other rules
 - An address is the city and the conditions, in alphabetical order. Rewording keeps it. Changing a
@@ -49,7 +52,12 @@
 - A redirect is a 301 that mustn't be cached, since its page may come back.
 - A combination that was never published gets 404, even if it was folded into a live page.
 - Links skip no live page that lies between their ends.
-- A page lists its hotels in order of id.
+- A page lists its featured hotels first, in the editors' order, and then the others in order of id.
+  Featuring puts no hotel on a page: one that doesn't meet the title's conditions stays off (rule 1).
+- A featured list keeps the id of a hotel that's deleted or moved to another city, and features it again
+  if it comes back. Meanwhile, sending that same list gets 422. An id that no hotel could have gets 400.
+- A page's `next` is the last id that was sent, and leads on from where that id now stands in the order.
+  So a visitor who is partway through when the featured list changes may see a hotel twice, or miss some.
 - A stored policy, name or wording that would now be refused stays in use until it's replaced. Sending
   it again gets 400, so a hotel with an invisible name needs a new one before its price can change.
 - A fingerprint covers the changed addresses, titles and redirects, the policy and the release's
