@@ -50,6 +50,7 @@ fn delete_city(feed: Feed, request: Request, id: Slug) -> Response {
     if not state.cities.has(id) { fail error.not_found() }
     state.cities.remove(id)
     state.demand.remove(id)
+    state.featured.remove(id)
     http.empty(204)
   })
 }

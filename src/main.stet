@@ -9,6 +9,7 @@ import server/http
 import server/saved_state
 import ./access
 import ./drafts
+import ./featuring
 import ./listings
 import ./publishing
 import ./site
@@ -19,6 +20,7 @@ fn add_routes(edit router: http.Router<Text>) {
   listings.add_routes(edit router)
   drafts.add_routes(edit router)
   steering.add_routes(edit router)
+  featuring.add_routes(edit router)
   publishing.add_routes(edit router)
   site.add_routes(edit router)
   router.health("/healthz", () => true)

@@ -1180,6 +1180,103 @@ test "old data previews no changes, and guidance spoils a preview only by alteri
   })
 }
 
+// Publishes the pages for Faro (h01 to h20), its pools (h01 to h10) and Porto (p01 to p08).
+fn publish_faro_and_porto() {
+  set_up_faro()
+  put_faro_hotels([("pool", 1, 10)], count: 20)
+  expect feed().put("/cities/porto", `{"name":"Porto"}`).status() == 200
+  for n in 1..=8 { put_hotel("p0{n}", [], city: "porto") }
+  put_template("all", `{"pattern":"Hotels in {city}"}`)
+  put_with_template(["pool"])
+  expect release().int_at("live_pages") == 3
+}
+
+fn list_of(ids: [Str]) -> Text { json.object().put("hotels", ids).finish() }
+
+fn feature(ids: [Str], city: Str = "faro") {
+  reply = editor().put("/featured/{city}", list_of(ids))
+  expect reply.status() == 200 and reply.body == list_of(ids)
+}
+
+fn featured_list(city: Str = "faro") -> Text { editor().get("/featured/{city}").body }
+
+test "a city's featured list starts empty, is replaced whole, and keeps its order" {
+  with_server(() => {
+    publish_faro_and_porto()
+    expect featured_list() == `{"hotels":[]}`
+    feature(["h09", "h03"])
+    expect featured_list() == `{"hotels":["h09","h03"]}`
+    expect featured_list("porto") == `{"hotels":[]}`
+
+    ten = ["h20", "h01", "h19", "h02", "h18", "h04", "h17", "h05", "h16", "h06"]
+    feature(ten)
+    expect featured_list() == list_of(ten)
+  })
+}
+
+test "a list that's too long, repeats a hotel or has one from elsewhere saves nothing" {
+  with_server(() => {
+    publish_faro_and_porto()
+    feature(["h09"])
+    eleven = "h01 h02 h03 h04 h05 h06 h07 h08 h09 h10 h11".words().list()
+    refusals: List<(Text, Int)> = [
+      (list_of(eleven), 400),
+      (list_of(["h03", "h01", "h03"]), 400),
+      (list_of(["H03"]), 400),
+      (list_of([""]), 400),
+      (`{}`, 400),
+      (`{"hotels":null}`, 400),
+      (list_of(["h99"]), 422),
+      (list_of(["p01"]), 422),
+    ]
+
+    for (body, status) in refusals {
+      expect editor().put("/featured/faro", body).status() == status
+      expect featured_list() == list_of(["h09"])
+    }
+
+    expect editor().put("/featured/faro", list_of(["h03", "p01"])).text_at("field") == "hotels[1]"
+    expect feed().put("/featured/faro", list_of(["h03"])).status() == 403
+    expect editor().get("/featured/braga").status() == 404
+    expect editor().put("/featured/braga", list_of(["h03"])).status() == 404
+    expect featured_list() == list_of(["h09"])
+  })
+}
+
+test "a featured list outlasts its hotels, and goes with its city" {
+  with_server(() => {
+    publish_faro_and_porto()
+    feature(["p02"], city: "porto")
+    expect feed().delete("/cities/porto").status() == 409
+    for n in 1..=8 { expect feed().delete("/hotels/p0{n}").status() == 204 }
+    expect featured_list("porto") == list_of(["p02"])
+    expect editor().put("/featured/porto", list_of(["p02"])).status() == 422
+
+    expect feed().delete("/cities/porto").status() == 204
+    expect feed().put("/cities/porto", `{"name":"Porto"}`).status() == 200
+    expect featured_list("porto") == `{"hotels":[]}`
+  })
+}
+
+test "when a city is deleted just as it gets a featured list, no list is left" {
+  with_server(() => {
+    set_up_faro()
+    put_hotel("inn", [], city: "faro")
+    statuses = simulate(only: [], () => tasks.map_index(2, task => {
+      if task == 0 {
+        return editor().put("/featured/faro", list_of(["inn"])).status()
+      }
+
+      expect feed().delete("/hotels/inn").status() == 204
+      feed().delete("/cities/faro").status()
+    }))
+
+    expect statuses is [200 | 404 | 422, 204]
+    set_up_faro()
+    expect featured_list() == `{"hotels":[]}`
+  })
+}
+
 test "pages and redirects outlast a power failure" {
   with_server(() => {
     set_up_lisbon()
@@ -1253,6 +1350,7 @@ test "the retry of any write gets its first reply, even if the write would now b
       ("PUT", "/choices/faro", choices_of()),
       ("PUT", "/hotels/inn", inn),
       ("POST", "/hotels", `{"hotels":[{"id":"inn",` + inn[1..] + "]}"),
+      ("PUT", "/featured/faro", list_of(["inn"])),
       ("PUT", "/filters/bar", `{"wording":"bars","condition":{"feature":"bar"}}`),
       ("PUT", "/templates/bar", `{"pattern":"{a} in {city}","slots":{"a":["bar"]}}`),
       ("DELETE", "/templates/bar", ""),
@@ -1336,6 +1434,8 @@ test "each route is closed to strangers and to lower roles" {
       "PUT /demand/x",
       "GET /choices/x",
       "PUT /choices/x",
+      "GET /featured/x",
+      "PUT /featured/x",
       "GET /policy",
       "GET /preview",
       "GET /preview/x",
@@ -1363,6 +1463,7 @@ fn set_up_team(_name: Str) -> Customer {
   expect editor().put("/demand/lisbon", demand_of([(pools, 50)])).status() == 200
   choices = choices_of(["/pages/lisbon/spa"], [quiet_pools])
   expect editor().put("/choices/lisbon", choices).status() == 200
+  feature(["d", "b"], city: "lisbon")
   Customer { people: [publisher(), editor(), feed()] }
 }
 

@@ -3,6 +3,7 @@ import server/saved_state { Tx }
 import server/store
 import ./access
 import ./edition { Edition }
+import ./featured { Featured }
 import ./guidance { Choices, Demand, Guidance }
 import ./hotel { Hotel }
 import ./names { CityName, is_visible }
@@ -31,6 +32,7 @@ pub type State {
   // By city.
   pub demand: store.Table<Text, Demand> = store.Table(),
   pub choices: store.Table<Text, Choices> = store.Table(),
+  pub featured: store.Table<Text, Featured> = store.Table(),
 
   // Releases are numbered from 1. The editions are those of the latest, by city.
   pub releases: store.Table<Int, Release> = store.Table(),
@@ -48,6 +50,14 @@ pub fn State.choices_in(self, city: Str) -> Choices { @choices.get(city) else Ch
 
 pub fn State.guidance_in(self, city: Str) -> Guidance {
   Guidance { demand: @demand_in(city), choices: @choices_in(city) }
+}
+
+pub fn State.featured_in(self, city: Str) -> Featured {
+  @featured.get(city) else Featured { hotels: [] }
+}
+
+pub fn State.is_hotel_in(self, id: Str, city: Str) -> Bool {
+  @hotels.get(id) is some(hotel) and hotel.city == city
 }
 
 pub data HotelIndexes { pub city: store.Index<Text> }
@@ -70,6 +80,7 @@ pub State is saved_state.Stored {
       policy: _,
       demand: _,
       choices: _,
+      featured: _,
       releases: _,
       editions: _,
     } = after
@@ -77,6 +88,7 @@ pub State is saved_state.Stored {
     guard_listings(before, after, edit tx)
     guard_drafts(before, after, edit tx)
     guard_guidance(before, after, edit tx)
+    guard_featured(before, after, edit tx)
     guard_names(before, after, edit tx)
     guard_publishing(before, after, edit tx)
 
@@ -181,6 +193,27 @@ fn guard_guidance(before: State, after: State, edit tx: Tx) {
     demand_fits,
     message: "Demand is listed for too many addresses.",
   )
+}
+
+fn guard_featured(before: State, after: State, edit tx: Tx) {
+  has_city = after.featured.all_changes(
+    before.featured,
+    (city, _, now) => now is none or after.cities.has(city),
+  )
+    and after.cities.all_changes(
+      before.cities,
+      (city, _, now) => now is not none or not after.featured.has(city),
+    )
+
+  kept_has_city = tx.keeps_rule("only a city that exists has featured hotels", has_city)
+  proved require kept_has_city
+
+  are_local = after.featured.all_changes(before.featured, (city, _, now) => {
+    now is not some(list) or list.hotels.all(id => after.is_hotel_in(id, city))
+  })
+
+  kept_are_local = tx.keeps_rule("a new featured list has only its city's hotels", are_local)
+  proved require kept_are_local
 }
 
 fn guard_names(before: State, after: State, edit tx: Tx) {

@@ -88,6 +88,17 @@ test "demand and choices are always those of a known city" {
   expect is_allowed(state => state.choices.put(city, choices)) == (city == "lisbon")
 }
 
+test "a featured list is that of a known city, and is saved with only that city's hotels" {
+  (empty, inn) = (Featured { hotels: [] }, Featured { hotels: ["lisbon-0"] })
+  expect is_allowed(state => state.featured.put("lisbon", inn))
+  expect not is_allowed(state => state.featured.put("lisbon", Featured { hotels: ["lisbon-1"] }))
+  expect not is_allowed(state => state.featured.put("porto", empty))
+  expect not is_allowed(state => {
+    add_hotels(edit state, "porto", 0)
+    state.featured.put("porto", inn)
+  })
+}
+
 test "the site's demand has a quota" {
   extra = each(0, 1)
   expect is_allowed(state => {
