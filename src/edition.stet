@@ -44,6 +44,11 @@ pub spec fn Edition.has_ids_in_order(self) -> Bool {
   }
 }
 
+pub fn Edition.position_of(self, id: Str) -> Size? {
+  at = @hotel_ids.partition_point(it => it < id)
+  if at < @hotel_ids.size and @hotel_ids[at] == id { at } else { none }
+}
+
 // Whatever the hotels and the policy are, no visitor is sent to a page about something else.
 pub spec fn Edition.redirects_stay_on_topic(self) -> Bool {
   every it in @retired {

@@ -7,3 +7,28 @@ pub type FeaturedIds = List<Slug>
 
 // The feed may have moved or deleted any of these since they were chosen.
 pub data Featured is Json { hotels: FeaturedIds }
+
+pub fn Featured.has(self, id: Str) -> Bool { @hotels.any(it => it == id) }
+
+// The order of a page's hotels. "" stands for the start, and an id has its place whether or not
+// there's such a hotel.
+pub spec fn Featured.puts_before(self, earlier: Str, later: Str) -> Bool {
+  @rank(earlier) < @rank(later) or (@rank(earlier) == @rank(later) and earlier < later)
+}
+
+spec fn Featured.rank(self, id: Str) -> Int {
+  if id == "" { -1 } else { @hotels.find_where(it => it == id) else @hotels.size }
+}
+
+// What a page has yet to list: these featured hotels, and then the others whose ids are greater
+// than `others_after`.
+pub data Remaining { featured: List<Slug>, others_after: Text }
+
+// The cursor is the last id that was sent, or "" at the start.
+pub fn Featured.after(self, cursor: Str) -> Remaining {
+  if cursor == "" { return Remaining { featured: @hotels, others_after: "" } }
+  match @hotels.find_where(it => it == cursor) {
+    some(at) => Remaining { featured: copy @hotels[at + 1..], others_after: "" }
+    none => Remaining { featured: [], others_after: cursor }
+  }
+}

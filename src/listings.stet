@@ -55,7 +55,7 @@ fn delete_city(feed: Feed, request: Request, id: Slug) -> Response {
   })
 }
 
-pub data Listing is Json { id: Slug, hotel: Flat<Hotel> }
+data Listing is Json { id: Slug, hotel: Flat<Hotel> }
 
 fn list_hotels(_: Feed, request: Request, id: Slug, wanted: Wanted) -> Batch<Listing> {
   database.read(request, state => {

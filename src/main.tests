@@ -353,7 +353,7 @@ test "a page's reply has its title, its conditions, the latest release, its link
         + `"narrower":[{"address":"/pages/lisbon/pool/quiet",`
         + `"title":"Quiet hotels with pools in Lisbon"}],`
         + `"hotels":{"items":[{"id":"d","name":"Hotel d","city":"lisbon","stars":3,"price":90,`
-        + `"features":["pool","spa"]}],"next":"d"}}`
+        + `"features":["pool","spa"],"is_featured":false}],"next":"d"}}`
   })
 }
 
@@ -1274,6 +1274,128 @@ test "when a city is deleted just as it gets a featured list, no list is left" {
     expect statuses is [200 | 404 | 422, 204]
     set_up_faro()
     expect featured_list() == `{"hotels":[]}`
+  })
+}
+
+// A reply's hotels, with a star after each that's featured.
+fn starred(reply: Reply) -> Text {
+  List
+    .filled_by(reply.int_at("hotels.items.size"), n => {
+      star = match reply.json_at("hotels.items.{n}.is_featured") {
+        "true" => "*"
+        "false" => ""
+        else => panic("is_featured is true or false")
+      }
+
+      reply.text_at("hotels.items.{n}.id") + star
+    })
+    .join(" ")
+}
+
+fn shown_at(address: Str) -> Text { starred(anonymous().get(address)) }
+
+// Follows `next` until it's null.
+fn batches(address: Str, limit: Int, from: Str = "") -> List<Text> {
+  reply = anonymous().get("{address}?limit={limit}&from={from}")
+  if reply.json_at("hotels.next") == "null" { return [starred(reply)] }
+  [starred(reply)] + batches(address, limit, reply.text_at("hotels.next"))
+}
+
+const with_pools = "h01 h02 h03 h04 h05 h06 h07 h08 h09 h10"
+const without_pools = "h11 h12 h13 h14 h15 h16 h17 h18 h19 h20"
+const in_porto = "p01 p02 p03 p04 p05 p06 p07 p08"
+
+test "a city's pages open with its featured hotels at once, and go on by id" {
+  with_server(() => {
+    publish_faro_and_porto()
+    feature(["h09", "h03"])
+    expect shown_at(faro_pool) == "h09* h03* h01 h02 h04 h05 h06 h07 h08 h10"
+    expect shown_at(faro) == "{shown_at(faro_pool)} {without_pools}"
+    expect shown_at("/pages/porto") == in_porto
+    for path in ["/hotels/h09", "/cities/faro/hotels"] {
+      expect not feed().get(path).contains("is_featured")
+    }
+
+    feature([])
+    expect shown_at(faro_pool) == with_pools and shown_at(faro) == "{with_pools} {without_pools}"
+  })
+}
+
+test "featured hotels count toward the limit, and `next` leads on from them" {
+  with_server(() => {
+    publish_faro_and_porto()
+    feature(["h10", "h02", "h07"])
+    expect batches(faro_pool, 2) == ["h10* h02*", "h07* h01", "h03 h04", "h05 h06", "h08 h09"]
+    expect batches(faro_pool, 3) == ["h10* h02* h07*", "h01 h03 h04", "h05 h06 h08", "h09"]
+
+    feature("h10 h09 h08 h07 h06 h05 h04 h03 h02 h01".words().list())
+    expect batches(faro_pool, 5) == ["h10* h09* h08* h07* h06*", "h05* h04* h03* h02* h01*"]
+  })
+}
+
+test "`next` still leads on from a featured hotel that's deleted" {
+  with_server(() => {
+    publish_faro_and_porto()
+    feature(["h10", "h02", "h07"])
+    next = anonymous().get("{faro_pool}?limit=2").text_at("hotels.next")
+    expect feed().delete("/hotels/h02").status() == 204
+
+    // A release forgets the hotel, but the list doesn't.
+    for _ in 0..2 {
+      expect batches(faro_pool, 2, next) == ["h07* h01", "h03 h04", "h05 h06", "h08 h09"]
+      expect shown_at("{faro_pool}?limit=2") == "h10* h07*"
+      expect featured_list() == list_of(["h10", "h02", "h07"])
+      _ = release()
+    }
+  })
+}
+
+test "featuring changes no preview, and outlasts a release and a restart" {
+  with_server(() => {
+    publish_faro_and_porto()
+    before = preview()
+    feature(["h09"])
+    expect preview().body == before.body and has_no_changes()
+    expect publisher().post("/releases", approval_of(before)).status() == 201
+    expect shown_at("{faro_pool}?limit=2") == "h09* h01"
+
+    power_loss()
+    start([])
+    expect shown_at("{faro_pool}?limit=2") == "h09* h01"
+  })
+}
+
+test "a featured hotel joins a page only with a release" {
+  with_server(() => {
+    publish_faro_and_porto()
+    put_hotel("h00", ["pool"], city: "faro")
+    feature(["h00", "h05"])
+    expect shown_at(faro_pool) == "h05* h01 h02 h03 h04 h06 h07 h08 h09 h10"
+    _ = release()
+    expect shown_at("{faro_pool}?limit=3") == "h00* h05* h01"
+
+    put_hotel("h15", ["pool"], city: "faro")
+    feature(["h15"])
+    expect shown_at(faro_pool) == "h00 {with_pools}"
+    _ = release()
+    expect shown_at(faro_pool) == "h15* h00 {with_pools}"
+  })
+}
+
+test "a featured hotel is only on the pages whose titles it fits" {
+  with_server(() => {
+    publish_faro_and_porto()
+    feature(["h15", "h09", "h08", "h07"])
+    put_hotel("h09", [], city: "faro")
+    put_hotel("h08", ["pool"], city: "porto")
+    expect shown_at(faro_pool) == "h07* h01 h02 h03 h04 h05 h06 h10"
+    expect shown_at("{faro}?limit=4") == "h15* h09* h07* h01"
+
+    _ = release()
+    expect shown_at("/pages/porto") == "h08 {in_porto}"
+    put_hotel("h08", ["pool"], city: "faro")
+    _ = release()
+    expect shown_at("{faro_pool}?limit=3") == "h08* h07* h01"
   })
 }
 

@@ -5,8 +5,8 @@ import json { Json }
 import server/http { Anyone, Request, Response }
 import server/verbs { Verbs }
 import ./edition { Edition }
+import ./hotel { Hotel }
 import ./links
-import ./listings { Listing }
 import ./names { Slug }
 import ./paging { Batch, Wanted }
 import ./search { Condition, Search }
@@ -42,6 +42,8 @@ fn list_pages(_: Anyone, request: Request, wanted: Wanted) -> Batch<CityPages> {
   })
 }
 
+data PageHotel is Json { id: Slug, hotel: Flat<Hotel>, is_featured: Bool }
+
 data PageReply is Json {
   address: Text,
   title: Text,
@@ -49,7 +51,7 @@ data PageReply is Json {
   conditions: List<Condition>,
   broader: List<Link>,
   narrower: List<Link>,
-  hotels: Batch<Listing>,
+  hotels: Batch<PageHotel>,
 }
 
 type Answer = live(PageReply) | moved(Text) | gone
@@ -156,14 +158,14 @@ fn answer(state: State, city: Str, edition: Edition, search: Search, wanted: Wan
 }
 
 // The page's hotels as they're listed now, without any that have stopped fitting its title since
-// the release. They go in order of id, and the cursor is the last id that was sent.
+// the release. The featured ones go first, and the cursor is the last id that was sent.
 fn hotels_on(
   state: State,
   city: Str,
   edition: Edition,
   page: Page,
   wanted: Wanted,
-) -> Batch<Listing> {
+) -> Batch<PageHotel> {
   claim every listing in result.items {
     state.hotels.row(listing.id) is some(hotel)
       and identical(hotel, listing.hotel.value)
@@ -173,33 +175,43 @@ fn hotels_on(
 
   // No hotel joins between releases.
   claim every listing in result.items {
-    listing.id > wanted.from
+    state.featured_in(city).puts_before(wanted.from, listing.id)
       and any at, id in edition.hotel_ids { id == listing.id and page.hotels.has(at) }
   }
 
   // A hotel that still fits is in this batch, or else after the cursor of a full one.
   claim if edition.has_ids_in_order() {
     every at, id in edition.hotel_ids {
-      if page.hotels.has(at) and id > wanted.from and still_fits(state, id, city, page.search) {
+      if page.hotels.has(at)
+          and state.featured_in(city).puts_before(wanted.from, id)
+          and still_fits(state, id, city, page.search) {
         (any listing in result.items { listing.id == id })
-          or (result.items.size == wanted.limit and result.next is some(last) and id > last)
+          or (result.items.size == wanted.limit
+            and result.next is some(last)
+            and state.featured_in(city).puts_before(last, id))
       }
     }
   }
 
-  var items = List<Listing>()
-  positions = page.hotels.list()
+  featured = state.featured_in(city)
+  remaining = featured.after(wanted.from)
+  leading =
+    remaining.featured.filter_map(id => edition.position_of(id)).filter(at => page.hotels.has(at))
+
+  var items = List<PageHotel>()
+  positions = leading + page.hotels.list()
   for done, position in positions {
     invariant every listing in items {
       any at in positions[..done] { edition.hotel_ids[at] == listing.id }
     }
 
     id = edition.hotel_ids[position]
-    if id <= wanted.from { continue }
+    is_featured = done < leading.size
+    if not is_featured and (id <= remaining.others_after or featured.has(id)) { continue }
     hotel = state.hotels.get(id) else continue
     if hotel.city != city or not page.search.matches(hotel) { continue }
     if items.size == wanted.limit { return Batch { next: items[items.size - 1].id, items } }
-    items.push(Listing { id, hotel: Flat(hotel) })
+    items.push(PageHotel { id, hotel: Flat(hotel), is_featured })
   }
 
   Batch { items, next: none }
