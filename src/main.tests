@@ -1399,6 +1399,22 @@ test "a featured hotel is only on the pages whose titles it fits" {
   })
 }
 
+test "a list that races with a release is kept, and a visitor sees all of it or none" {
+  with_server(() => {
+    set_up_lisbon()
+    _ = release()
+    approval = approval_of(preview())
+    outcomes = simulate(only: [], () => tasks.map_index(3, task => match task {
+      0 => "{publisher().post("/releases", approval).status()}"
+      1 => "{editor().put("/featured/lisbon", list_of(["d", "b"])).status()}"
+      else => shown_at(pools)
+    }))
+
+    expect outcomes is ["201", "200", "a b c d e" | "d* b* a c e"]
+    expect shown_at(pools) == "d* b* a c e"
+  })
+}
+
 test "pages and redirects outlast a power failure" {
   with_server(() => {
     set_up_lisbon()

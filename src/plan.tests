@@ -2,6 +2,7 @@ import random
 import server/saved_state
 import ./access
 import ./changes { Outcome }
+import ./featured { Featured }
 import ./guidance { Demand }
 import ./hotel { Hotel }
 import ./policy { Thresholds }
@@ -200,6 +201,7 @@ fn edit_filter_or_city(edit state: State, edit rng: random.Rng) {
       state.cities.remove(city)
       state.demand.remove(city)
       state.choices.remove(city)
+      state.featured.remove(city)
     }
   }
 }
@@ -261,6 +263,15 @@ fn edit_guidance(edit state: State, edit rng: random.Rng) {
       })
     }
   }
+}
+
+// The checks here never read these lists, so no release may depend on them.
+fn edit_featured(edit state: State, edit rng: random.Rng) {
+  city = city_ids[rng.below(2)]
+  if not state.cities.has(city) { return }
+  var ids = hotels_at("/pages/{city}", state)
+  rng.shuffle(edit ids)
+  state.featured.put(city, Featured { hotels: ids.first_items(rng.below(11)).map(it => it) })
 }
 
 fn pins(state: State) -> List<Text> {
@@ -459,6 +470,7 @@ fn expect_right_fingerprint(
   edit rng: random.Rng,
 ) {
   var edited = copy state
+  if is_guided { edit_featured(edit edited, edit rng) }
   match rng.below(if is_guided { 12 } else { 6 }) {
     0 => edit_policy(edit edited, edit rng)
     1 | 2 => edit_filter_or_city(edit edited, edit rng)
@@ -481,7 +493,9 @@ test "every release in a random history keeps the rules, and releasing again cha
   check_history(seed, is_guided: false)
 }
 
-test "so does every release in one with demand, pins, blocks and budgets" (seed: u32) {
+test "so does every release in one with demand, pins, blocks, budgets and featured hotels" (
+  seed: u32,
+) {
   set_time_limit(120s)
   check_history(seed, is_guided: true)
 }
@@ -492,6 +506,7 @@ fn check_history(seed: u32, is_guided: Bool) {
     edit_at_random(edit state, edit rng)
     if is_guided {
       for _ in 0..rng.below(4) { edit_guidance(edit state, edit rng) }
+      edit_featured(edit state, edit rng)
     }
 
     planned = for_site(state)
