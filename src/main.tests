@@ -1415,6 +1415,32 @@ test "a list that races with a release is kept, and a visitor sees all of it or 
   })
 }
 
+// The program wrote these before it knew of featured hotels. They have what
+// `publish_faro_and_porto` sends, and some demand and a block that change no page.
+const guided_journal_start: [u8] = embed "old_data/guided/state.0"
+const guided_journal: [u8] = embed "old_data/guided/state.1"
+const guided_journal_end: [u8] = embed "old_data/guided/state.end"
+
+test "old data lists its hotels as before, and one can be featured with no release" {
+  files: List<(Str, [u8])> = [
+    ("data/state.0", guided_journal_start),
+    ("data/state.1", guided_journal),
+    ("data/state.end", guided_journal_end),
+  ]
+
+  with_server_on(files, () => {
+    expect has_no_changes() and featured_list() == `{"hotels":[]}`
+    expect editor().get("/demand/faro").body == demand_of([(faro, 900)])
+    expect editor().get("/choices/faro").body == choices_of(blocked: [faro_spa])
+    expect shown_at(faro_pool) == with_pools and shown_at(faro) == "{with_pools} {without_pools}"
+    expect shown_at("/pages/porto") == in_porto
+
+    feature(["h09"])
+    expect shown_at(faro_pool) == "h09* h01 h02 h03 h04 h05 h06 h07 h08 h10"
+    expect shown_at(faro) == "{shown_at(faro_pool)} {without_pools}"
+  })
+}
+
 test "pages and redirects outlast a power failure" {
   with_server(() => {
     set_up_lisbon()
