@@ -1,6 +1,6 @@
 // Runs the built server at its quotas: 1,000 cities, 100,000 hotels with the longest names and
-// lists of features, 1,000 combinations, 75,000 addresses, demand for 100,000, and 100 choices in
-// each city. It logs how long each stage takes.
+// lists of features, 1,000 combinations, 75,000 addresses, demand for 100,000, 100 choices in each
+// city, and 10 featured hotels in one of the largest. It logs how long each stage takes.
 import exec
 import json { Json }
 import random
@@ -142,6 +142,29 @@ fn visit(api: web.Client, last_feature: Int) -> Text {
   json.parse(reply.body).at("address").text()
 }
 
+// Follows `next` through one of the largest pages, and returns its hotels' ids.
+fn page_through(api: web.Client) -> List<Text> {
+  (a, b, c) = (long_id("f", 0), long_id("f", 11), long_id("f", 20))
+  var ids = List<Text>(), from = ""
+  loop {
+    reply = api.get("/pages/{long_id("c", 0)}/{a}/{b}/{c}?limit=200&from={from}")
+    page = json.parse(reply.body)
+    for hotel in page.at("hotels").at("items").items() { ids.push(hotel.at("id").text()) }
+    from = page.at("hotels").at("next").opt_text() else return ids
+  }
+}
+
+// The page's last ten hotels are the furthest from where they'd otherwise be.
+fn feature_the_last(api: web.Client) {
+  var by_id = List<Text>()
+  timed("all of a page", () => by_id = page_through(api))
+  (others, featured) = (by_id[..by_id.size - 10], by_id.last_items(10).reversed())
+  put(api, "/featured/{long_id("c", 0)}", json.object().put("hotels", featured).finish())
+  timed("all of a page with featured hotels", () => {
+    if page_through(api) != featured + others { panic("the page is in the wrong order") }
+  })
+}
+
 fn main() {
   var server = start(), rng = random.new(1)
   api = publisher()
@@ -161,6 +184,7 @@ fn main() {
   timed("a city's preview", () => { _ = api.get("/preview/{long_id("c", 0)}") })
   timed("a page", () => if not visit(api, 26).ends_with("26") { panic("the page isn't live") })
   timed("the list of pages", () => { _ = api.get("/pages?limit=200") })
+  feature_the_last(api)
   expect_no_room(api, fingerprint)
 
   // Nearly half of the pages retire. Each overlaps some live ones by about 60%, which is now enough
