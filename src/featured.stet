@@ -3,7 +3,8 @@ import json { Json }
 import ./names { Slug }
 
 pub type FeaturedIds = List<Slug>
-  where it.size <= 10 and Set.of(it).size == it.size, "may list at most 10 hotels, and none twice"
+  where it.size <= 10 and it.all(id => it.count(other => other == id) == 1),
+    "may list at most 10 hotels, and none twice"
 
 // The feed may have moved or deleted any of these since they were chosen.
 pub data Featured is Json { hotels: FeaturedIds }
@@ -26,6 +27,19 @@ pub data Remaining { featured: List<Slug>, others_after: Text }
 
 // The cursor is the last id that was sent, or "" at the start.
 pub fn Featured.after(self, cursor: Str) -> Remaining {
+  claim every id in result.featured { @has(id) and @puts_before(cursor, id) }
+  claim every id in @hotels {
+    if @puts_before(cursor, id) { result.featured.has(id) }
+  }
+
+  claim every j in 0..result.featured.size {
+    every i in 0..j { @puts_before(result.featured[i], result.featured[j]) }
+  }
+
+  claim every id: Text {
+    if not @has(id) { @puts_before(cursor, id) == (id > result.others_after) }
+  }
+
   if cursor == "" { return Remaining { featured: @hotels, others_after: "" } }
   match @hotels.find_where(it => it == cursor) {
     some(at) => Remaining { featured: copy @hotels[at + 1..], others_after: "" }

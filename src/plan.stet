@@ -54,6 +54,8 @@ pub fn Plan.save(self, edit state: State, publisher: Str, at: Moment) -> Release
     state.releases.row(@number) == some(result) and result.policy == @policy
   }
 
+  claim identical(state.featured, (old state).featured)
+
   if state.next_release() != @number {
     fail error.conflict("another release was made meanwhile", code: "superseded")
   }
@@ -314,4 +316,11 @@ fn hotels_in(state: State, city: Str) -> (List<Text>, List<Hotel>) {
   ids = state.hotels.all_with_key(it => it.city, city).keys()
   hotels = ids.map(id => state.hotels.get(id) else panic("an index has only ids that exist"))
   (ids, hotels)
+}
+
+// Whatever is featured, a preview or a release has the same pages and changes, or is refused alike.
+pub proof fn featuring_changes_no_plan(before: State, after: State) {
+  require identical(after, State { ..before, featured: after.featured })
+
+  claim identical(some(for_site(after)) catch _ { none }, some(for_site(before)) catch _ { none })
 }
