@@ -4,7 +4,8 @@ An HTTP service that decides which hotel searches, such as "Quiet hotels with po
 deserve a published page. Editors draft filters and templates. The service tries each combination in
 each city, drops the thin ones, folds near duplicates together and links broader pages to narrower
 ones. Editors can steer that with demand, pins and blocks. A publisher previews the changes and
-releases them. Retired addresses redirect, or answer 410.
+releases them. Retired addresses redirect, or answer 410. Editors can also feature hotels at the top of
+a city's pages.
 
 ## Running it
 
@@ -66,6 +67,18 @@ retirement has the same ones, or `blocked`, which comes second.
 | `near_duplicate` | Unpin the page that it overlaps |
 | `over_budget` | Unpin another page, or ask for a larger `max_pages` |
 
+## Featuring a hotel
+Going on from there, put Belém first on Lisbon's pages. It shows at once, with no release:
+
+    api GET /featured/lisbon    # The PUT replaces the list, so send any that should stay.
+    api PUT /featured/lisbon '{"hotels":["belem"]}'
+    curl -s 127.0.0.1:8080/pages/lisbon    # belem, with "is_featured":true, then alfama and chiado
+
+    api PUT /featured/lisbon '{"hotels":[]}'    # ends the campaign
+
+Featuring moves a hotel up only on the pages that already list it. So one with no pool stays off the
+page for pools, and one that was added since the last release waits for the next.
+
 ## Routes
 
 | Who | Route | What it does |
@@ -80,6 +93,7 @@ retirement has the same ones, or `blocked`, which comes second.
 | Editor | `GET /templates`, `PUT` or `DELETE /templates/:id` | Keeps the templates |
 | Editor | `GET` or `PUT /demand/:city` | Keeps a city's monthly `searches`, by address |
 | Editor | `GET` or `PUT /choices/:city` | Keeps a city's `pinned` and `blocked` addresses |
+| Editor | `GET` or `PUT /featured/:city` | Keeps the `hotels` that a city's pages open with, in order |
 | Editor | `GET /preview` | What a release would add, retitle, retire and redirect, with `unmet_pins` and a `fingerprint` |
 | Editor | `GET /preview/:city` | Each combination there, with its `searches` and `is_pinned`: `selected`, `blocked`, `too_thin`, `folded` into which page, or `over_budget` |
 | Editor | `GET /policy`, `GET /releases` | The thresholds and the budget, and the past releases |
@@ -110,6 +124,9 @@ retirement has the same ones, or `blocked`, which comes second.
   all, with none twice. An address has to be one that a page of that city could have, spelled as the
   service spells it: up to four conditions in alphabetical order, of which none implies another. No
   template need give it yet. Deleting a city drops its demand, and gets 409 while it has choices.
+- A city may feature 10 hotels, with none twice (else 400), and each has to be in that city (else 422).
+  Its pages list those first and the others by id, and say of each whether it `is_featured`. The list
+  stays as it is if the feed changes or deletes one of them, and is dropped with the city.
 - Release with `{"fingerprint":"…"}` to get 409 if the changes are no longer those of that preview.
   `{}` releases whatever the selection is now. A write may have an `idempotency-key` header.
 - Lists, and a page's hotels, take `limit` (up to 200) and `from`, which is the last reply's `next`.
@@ -153,12 +170,16 @@ read, and how a reply is sent, which are only tested.
 - The fingerprint is the SHA-256 of a text that spells out each of those changes, the policy and the
   release's number. A plan is never approved under another fingerprint. That the route saves only an
   approved plan is only tested.
+- It's the same whatever is featured, and saving it leaves the featured lists as they are.
 
 **A page's reply**
 - A live address gets its own title and conditions, and the latest release's number. A retired one
   gets the destination that the release gave it. Turning that into a 301 or a 410 is only tested.
 - Each hotel in it was released with the page and is, by its current listing, in the page's city and
-  meets all of its conditions. Every such hotel after `from` is in the batch, or after its `next`.
+  meets all of its conditions. The featured ones come first, in the editors' order, and then the others
+  by id. Just those on the city's list have `is_featured`, and they count toward `limit`.
+- In that order, every such hotel after `from` is in the batch, or after its `next`. While the featured
+  list stays the same, no later batch repeats a hotel, whatever is edited or released in between.
 - A link to a narrower page leads to a live page whose conditions imply this page's and ask for more,
   and the reverse for a broader one. That no link is missing is only tested.
 
@@ -172,23 +193,27 @@ read, and how a reply is sent, which are only tested.
   both are 100.
 - A name or a wording that's added or changed has a visible character. Which characters those are is
   only tested, though on all of Unicode.
-- A past release never changes. A hotel, demand or choices are saved only for a city that exists, and a
-  city's demand is deleted with it.
+- A past release never changes. A hotel, demand, choices or a featured list are saved only for a city
+  that exists, and a city's demand and featured list are deleted with it.
+- A featured list is saved only if each of its hotels is then in that city.
 
 ## What's checked as it runs
 A change is refused if it forgets a published address, goes over a quota, names a filter that doesn't
 exist, or deletes a filter that's in use or a city that has hotels or choices. So is a release or a new
 policy that doesn't come from a publisher. The quota of addresses is checked when a release is planned.
 A template's words are checked when it's read, and its one `{city}` again whenever it's filled in. An
-address in demand or choices is checked against the service's own spelling when it's read.
+address in demand or choices is checked against the service's own spelling when it's read, and so
+is a featured list against its limit of 10, with none twice.
 
 ## What's only tested
 Besides the above: who may call each route, the lists, a city's preview, that a release straight after
 another changes nothing, and that a release is saved whole and once through crashes, a bad disk and
-races. Random histories edit the hotels, cities, filters, templates, demand, choices and policy, and
-compare each release's pages, titles, redirects, previews and fingerprint with a plain reading of the
-rules. test/largest.stet runs the built server at its quotas, and test/history.stet times its releases
-as retired addresses pile up. src/old_data is what two earlier builds stored, which the tests open.
+races. So is that a page goes by the featured list that was last sent, and that editing a hotel leaves
+the list alone. Random histories edit the hotels, cities, filters, templates, demand, choices, featured
+lists and policy, and compare each release's pages, titles, redirects, previews and fingerprint with a
+plain reading of the rules. Others follow `next` through a page while hotels change and releases are
+made. test/largest.stet runs the built server at its quotas, and test/history.stet times its releases
+as retired addresses pile up. src/old_data is what three earlier builds stored, which the tests open.
 
 Nothing checks that a filter's wording describes its condition, or that the words which a pattern may
 use are neutral.
