@@ -1,0 +1,54 @@
+# Reviews
+
+## 2027-01-09, at b1f362c
+Two bugs, of which the second is slight. Neither loses data. Both inputs start from the featuring
+ticket's data: Faro has h01 to h20, of which h01 to h10 have `pool`, and one release has published
+`/pages/faro`, `/pages/faro/pool` and `/pages/porto`.
+
+### Bugs
+**1. Following `next` at a redirected address repeats hotels, and may never end.**
+- Input: add h21 to h60 in Faro with no features, and release. Read `/pages/faro/pool?limit=2`, which
+  gives h01, h02 and a `next` of h02. Delete the template for pools, and release. Go on with
+  `curl -L '…/pages/faro/pool?limit=2&from=h02'`, and then with each reply's `next`.
+- Right answer: no hotel twice, at most 2 in a batch, and an end. The featured list hasn't changed, and
+  rule 10 in NOTES.md says that `next` then never repeats a hotel. README.md said that this holds
+  "whatever is edited or released in between".
+- What it did: each request got a 301 to plain `/pages/faro`, and so h01 to h50 with a `next` of h50.
+  `from=h50` got that same batch every time, so h51 to h60 were never reached. It needs no release
+  partway through: a client that starts at an already retired address, and keeps to it, loops too.
+  One that changes to the reply's `address` would get to the end.
+
+**2. A title that starts with the city isn't given a capital.**
+- Input: name Porto "el Porto", change "Hotels in {city}" to "{city} hotels", and release.
+- Right answer: "El Porto hotels". NOTES.md says "A title's first character is made a capital", with no
+  exception for a city. If the owner wants cities kept as they're spelled, it's the note that's wrong.
+- What it did: `/pages/porto` has the title "el Porto hotels".
+
+### For the owner to decide
+README.md or NOTES.md allows each of these. I saw each happen, and each could hurt a user.
+- **A title can promise what no condition checks.** A feed's token renamed Faro to "Faro with free
+  parking", and a release with `{}` published "Hotels in Faro with free parking". A filter on `pool`
+  that's worded "free parking" does the like. Should a new title need a release with a fingerprint?
+- **Changing the featured list can hide most of a page from a visitor.** With h09 featured, read
+  `/pages/faro/pool?limit=1`, and then empty the list. `next` leads to h10 alone, and skips h01 to h08.
+- **A reused id inherits the old hotel's place.** Delete the featured h09, and add another hotel with a
+  pool as h09. It opens both of Faro's pages at once, as featured, with no release or editor.
+- **A live page can be empty.** Once h01 to h10 are deleted, `/pages/faro/pool` answers 200 with no
+  hotels until someone releases.
+- **A narrow gap still flickers.** With overlaps of 70 and 71, and 14 and 15 pools by turns among the
+  20 hotels, `/pages/faro/pool` answered 200, 301, 200, 301 after four releases.
+- **The quota of addresses never frees up.** With 37,500 live and 37,500 retired, changing one filter's
+  price made both the preview and the release get 409. No route forgets an old address.
+
+### What else I tried, and found right
+- 1,000 releases of random histories through the built server, against a model written afresh. It had
+  features, stars, prices, moved hotels, demand, pins, blocks, budgets, featured lists and kills. Pages,
+  links, batches, the preview's additions and retirements and 21,661 retired addresses all agreed, and
+  the preview after each release showed no change.
+- Odd paths, cursors, patterns and Unicode names, misspelled and repeated JSON fields, strangers and
+  lower roles, and one idempotency key with two bodies and with two callers.
+- 99,900 hotels and 75,000 pages with long names. A preview or a release took under 2 seconds, a page
+  with 999 links 30 ms, and `next` through `GET /pages` listed as many pages as were live. Pages answered
+  within 12 ms during four previews at once. Of three releases at once, one was saved.
+- Six kills during a release of that size. Each left the earlier release whole, and the retry made just
+  one. A journal that's cut short is refused at startup. All three sets of old data open.
