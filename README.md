@@ -139,63 +139,72 @@ page for pools, and one that was added since the last release waits for the next
   still qualify fit, or none does. Live pages are judged by `exit`, so that doesn't remove any.
 
 ## What's proved
-The proofs take the store's word for what its tables do. They leave out how an address is spelled and
-read, and how a reply is sent, which are only tested.
+The proofs start from the stored data, and take the store's word for what its tables do. These steps
+around them are only tested:
+- That a valid request is accepted, and is stored as it was sent.
+- Looking up the right city's pages, demand, pins, blocks and featured list.
+- Spelling and reading an address, and sending a reply, which includes a 301 or a 410.
 
-**A planned release**
-- It covers every city that has an address, live or retired, or would get one. Saving it stores just
-  those pages, and is refused if another release came first.
-- A page's title is a stored template with the city's name and stored filters' wordings in its slots,
-  and the page's conditions are exactly those filters'. The proof leaves out the title's first letter,
-  which may be made a capital. That every allowed combination is tried, with only its slots' own
-  filters, is only tested.
+**Which pages a release has**
+- A page's title is a stored template, filled in with the city's name and stored filters' wordings. Its
+  conditions are exactly those filters'. Only tested: the title's first letter, and that a template is
+  filled in every way that its slots allow, and no other.
 - A page's hotels are exactly the city's stored hotels that meet its conditions.
-- No two of a city's pages overlap by more than the exit threshold. Counting the hotels in a set, and
-  in two sets, is only tested. Pages of different cities share none, since a hotel has one city.
+- No two of a city's pages overlap by more than the exit threshold. Counting their hotels is only
+  tested. Pages of different cities share none, since a hotel has one city.
 - No page is covered by a block that was stored when the release was planned, and no city has more
   pages than the budget.
-- A new page, pinned or not, meets the entry threshold for size, and for overlap with every page chosen
-  before it. Those include all that stay live, or for a pinned page, all the pinned ones that do.
-- A live page meets the exit threshold for size. If it does, and it's still a candidate and not
-  blocked, it's dropped only for a near duplicate that's live or pinned, or because such pages fill the
-  budget. While there's room, no unblocked candidate is left out that could have entered.
-- No candidate loses its place to one that ranks lower by group, then searches, then hotels, and then
-  simplicity. Which of two that tie on all of those wins is only tested.
-- Each address that was live or retired is still live or retired, and not both. A retired one points
-  at an equivalent live page, which is narrower or broader and has most of the same hotels, or at one
-  that's just broader. It's gone only if there's neither. Which of several it picks is only tested.
-- The changes for its preview list every page that's added, retitled or retired, and every redirect
-  that moves. That they list nothing else, their counts, reasons and outcomes, and the unmet pins are
-  only tested.
-- The fingerprint is the SHA-256 of a text that spells out each of those changes, the policy and the
-  release's number. A plan is never approved under another fingerprint. That the route saves only an
-  approved plan is only tested.
-- It's the same whatever is featured, and saving it leaves the featured lists as they are.
+- A new page, pinned or not, meets the entry threshold for size, and for overlap with each page chosen
+  before it. Every page that stays live is chosen before it, except that a pinned page goes ahead of
+  those that aren't pinned.
+- A live page stays only if it meets the exit threshold for size. Apart from that, it's retired only if
+  no template gives it, its city is deleted, it's blocked, or live or pinned pages overlap it too much
+  or fill the budget.
+- While the budget has room, no unblocked combination that meets the entry thresholds is left out.
+- No combination loses its place to one that ranks lower. Rank goes by the four groups above, then by
+  more searches, more hotels and fewer conditions. Which of two wins a tie is only tested.
+- Each address that was live or retired is still one or the other, and not both.
+- A retired address leads to a live page that's broader or equivalent, and is gone only if there's
+  neither. An equivalent page is a narrower or broader one that overlaps it by more than the entry
+  threshold, taken as at least 50% and at most 99%. Which of several pages it gets is only tested.
+
+**Previewing and saving a release**
+- A release covers every city that has an address or would get one. Saving it stores just the planned
+  pages, and is refused if another release came first.
+- The preview lists every page that's added, retitled or retired, and every redirect that moves. Only
+  tested: that it lists nothing else, its counts, reasons and outcomes, and the unmet pins.
+- The fingerprint is a SHA-256 of those changes, the policy and the release's number. It doesn't cover
+  which hotels a page has. A plan is approved only if any fingerprint that was sent matches. That
+  `POST /releases` saves only an approved plan is only tested.
+- Featured lists make no difference to a preview or a release, and a release leaves them as they are.
 
 **A page's reply**
 - A live address gets its own title and conditions, and the latest release's number. A retired one
-  gets the destination that the release gave it. Turning that into a 301 or a 410 is only tested.
-- Each hotel in it was released with the page and is, by its current listing, in the page's city and
-  meets all of its conditions. The featured ones come first, in the editors' order, and then the others
-  by id. Just those on the city's list have `is_featured`, and they count toward `limit`.
-- In that order, every such hotel after `from` is in the batch, or after its `next`. While the featured
-  list stays the same, no later batch repeats a hotel, whatever is edited or released in between.
-- A link to a narrower page leads to a live page whose conditions imply this page's and ask for more,
-  and the reverse for a broader one. That no link is missing is only tested.
+  gets the destination that the release gave it.
+- Each hotel's id was released with the page. By its current listing, the hotel is in the page's city
+  and meets all of its conditions.
+- The featured hotels come first, in the editors' order, and then the others by id. Just those on the
+  city's list have `is_featured`, and they count toward `limit`.
+- While the page stays live and the featured list stays the same, following `next` repeats no hotel,
+  and misses none that stays on the page, through any edits and releases. **This doesn't hold across a
+  redirect,** which drops `from` and `limit`. So ask for the next batch at the reply's `address`, or you
+  may get the first one forever.
+- A link to a narrower page leads to a live page that asks for all that this one does, and more. A link
+  to a broader one is the reverse. That no link is missing is only tested.
 
 **Every route, including any that's added later**
-- A city's pages change only along with a new release, and as released keep to the budget and the
-  overlap of the policy that's recorded with it. Hotels that leave them afterward can raise the overlap
-  until the next one.
-- A release redirects an address only to a live page whose conditions imply the address's own, or are
-  implied by them.
-- The policy changes only to one with a gap between entry and exit for size, and for overlap unless
-  both are 100.
+- Only a new release changes which pages are live, their titles or the redirects. As released, the
+  pages keep to the budget and the exit overlap that are recorded with it. Hotels that leave them
+  afterward can raise the overlap until the next one.
+- A release redirects an address only to a live page that's narrower or broader.
+- A new policy has a gap between entry and exit for size, and for overlap unless both are 100.
 - A name or a wording that's added or changed has a visible character. Which characters those are is
   only tested, though on all of Unicode.
-- A past release never changes. A hotel, demand, choices or a featured list are saved only for a city
-  that exists, and a city's demand and featured list are deleted with it.
-- A featured list is saved only if each of its hotels is then in that city.
+- The record of a past release never changes.
+- A hotel, demand, choices or a featured list are saved only for a city that exists, and a city's
+  demand and featured list are deleted with it.
+- A featured list is saved only if each of its hotels is then in that city. Looking up a hotel's city
+  for this is only tested.
 
 ## What's checked as it runs
 A change is refused if it forgets a published address, goes over a quota, names a filter that doesn't
