@@ -52,3 +52,52 @@ README.md or NOTES.md allows each of these. I saw each happen, and each could hu
   within 12 ms during four previews at once. Of three releases at once, one was saved.
 - Six kills during a release of that size. Each left the earlier release whole, and the retry made just
   one. A journal that's cut short is refused at startup. All three sets of old data open.
+
+## 2027-01-09, second review, at 1a0e4bd
+No new bug. The code is as it was for the review above, so its two bugs and six questions are still
+open. I looked where it didn't.
+
+### For the owner to decide
+Nothing in SPEC.md, README.md or NOTES.md rules these out. I saw each happen, and each could hurt a
+user. Faro's data is as above, unless it's given.
+- **A release can go out with a page that was just blocked.** With 75,000 pages, I started a release
+  with a fingerprint, and blocked a live page 0.7 seconds later. The block got 200, the release got 201
+  three seconds after that, and the page still answered 200. Neither reply warned of it.
+- **Setting the thresholds drops the budget.** With `max_pages` 1, send a policy that has just `entry`
+  and `exit`. It gets 200, and the next release brings `/pages/faro/pool` back.
+- **One editor can undo another's block unawares.** One blocks `/pages/faro/pool`. Another, who goes by
+  the earlier choices, sends a pin and `"blocked":[]`. Both get 200, and the block is gone. An
+  `If-Match` header is ignored, so a client can't guard against it.
+- **A city's preview can point to the wrong page to unpin.** Of 22 hotels, h01 to h20 have `spa`, h06 to
+  h20 `gym`, and h06 to h22 `pool`. Release "Hotels with {a} in {city}" for those three, and then pin
+  `spa` and `gym`. `gym` is shown as folded into `pool`, which isn't pinned, and blocking `pool` doesn't
+  help. It's the pin on `spa` that keeps it out, and neither preview says so.
+- **A fingerprint lets a page lose most of its hotels.** After a preview with no changes, the feed cut
+  Faro from 19 hotels to 7. A release with that fingerprint got 201.
+- **A wording can still look blank.** U+3164, the Hangul filler, is accepted, and was published in a
+  title that reads "Hotels with  in Faro".
+- **A deleted hotel stops an editor from adding to the featured list.** Feature h09 and h03, and delete
+  h09. Sending what `GET` gives, plus h01, gets 422 until h09 is taken out.
+- **README.md's figures for the largest site leave no margin.** It says 750 MB, but I saw 990 MB with
+  four releases at once. With `STET_MEMORY=800M` a release got 500, and with `1G` it got 201. It says 20
+  seconds, but with 72,000 retired addresses in a city of 10,000 hotels, and overlaps of 50 and 100, a
+  release took 26 to 28.
+
+### What I tried, and found right
+- 2,400 releases of random histories, for what previews say. Each city's decisions, folds, titles and
+  counts, the reasons and the unmet pins agreed with a model written afresh. The listed changes were
+  just those that a visitor then saw, and the fingerprint changed just when they or the policy did.
+  Filters, templates and cities' names changed along the way, and cities were deleted and made again.
+- 25 releases in a row of 75,000 pages, in which memory leveled off and the journal was compacted. Then
+  previews and releases beside 48 visitors, imports and edits to demand, with no request refused.
+- Four overlapping retries of one release, which made just one, and SIGTERM during a release.
+- 76 repricings of a large city's filters, 100 blocks in each of 1,000 cities, and `GET /pages` after
+  5,500 cities had been deleted.
+- A second server on the same data or port, data behind a link, each file missing in turn, a flipped
+  bit, the folder replaced while in use, and a journal that can't grow. The server either kept its data,
+  or refused to start or to write.
+- 2,980 addresses that the first build (c85d63a) wrote answer as before, and its idempotency key still
+  works. That build refuses to start on data with choices, and doesn't drop them.
+- 1,000 new featured lists, each seen at once on 16 other connections.
+- Empty, null and mislabeled bodies for a release, numbers at and past their limits, broken UTF-8,
+  `HEAD`, cache headers, tracking parameters, empty and shared tokens, and README.md's examples in order.
