@@ -1296,7 +1296,7 @@ fn shown_at(address: Str) -> Text { starred(anonymous().get(address)) }
 
 // Follows `next` until it's null.
 fn batches(address: Str, limit: Int, from: Str = "") -> List<Text> {
-  reply = anonymous().get("{address}?limit={limit}&from={from}")
+  reply = followed("{address}?limit={limit}&from={from}")
   if reply.json_at("hotels.next") == "null" { return [starred(reply)] }
   [starred(reply)] + batches(address, limit, reply.text_at("hotels.next"))
 }
@@ -1347,6 +1347,50 @@ test "`next` still leads on from a featured hotel that's deleted" {
       expect featured_list() == list_of(["h10", "h02", "h07"])
       _ = release()
     }
+  })
+}
+
+// What a visitor gets who follows a redirect, if there is one.
+fn followed(target: Str) -> Reply {
+  reply = anonymous().get(target)
+  if reply.status() == 301 { anonymous().get(reply.header("location")) } else { reply }
+}
+
+fn retire_pools() {
+  expect editor().delete("/templates/with").status() == 204
+  _ = release()
+}
+
+fn in_pairs(ids: [Text]) -> List<Text> { ids.chunks(2).map(pair => pair.join(" ")) }
+
+test "paging carries on at an address that has come to redirect" {
+  with_server(() => {
+    publish_faro_and_porto()
+    put_faro_hotels([("pool", 1, 10)], count: 60)
+    _ = release()
+    expect visit("{faro_pool}?limit=2") == "h01 h02"
+
+    retire_pools()
+    ids = List.filled_by(60, n => "h{(n + 1).zero_pad(2)}")
+    expect visit("{faro_pool}?limit=2&from=h02") == "-> {faro}?limit=2&from=h02"
+    expect batches(faro_pool, 2, "h02") == in_pairs(ids[2..])
+
+    feature(["h09", "h03"])
+    expect batches(faro_pool, 2)
+      == ["h09* h03*"] + in_pairs(ids.filter(id => id != "h09" and id != "h03"))
+  })
+}
+
+test "a redirect keeps parameters that the service doesn't use, and is never cached" {
+  with_server(() => {
+    publish_faro_and_porto()
+    retire_pools()
+    for query in ["", "?utm_source=mail&note=a%20b%0D%0A"] {
+      expect visit(faro_pool + query) == "-> {faro}{query}"
+      expect anonymous().get(faro_pool + query).header("cache-control") == "no-store"
+    }
+
+    expect visit("{faro_pool}?limit=0") == "400"
   })
 }
 
