@@ -1,5 +1,6 @@
 // These tests run the real server on a simulated network, disk and clock.
 import json
+import random
 import tasks
 import server/access_test { Customer }
 import server/request_search
@@ -1391,6 +1392,48 @@ test "a redirect keeps parameters that the service doesn't use, and is never cac
     }
 
     expect visit("{faro_pool}?limit=0") == "400"
+  })
+}
+
+// A backslash is escaped, which leaves its meaning as it was.
+test "a redirect keeps any query" {
+  with_server(() => {
+    publish_faro_and_porto()
+    retire_pools()
+    punctuation = `!"$&'()*+,-./:;<=>?@[\]^_{|}~`.char_list().map(it => "a{it}b=c{it}")
+    others: List<Text> = ["a", "a=", "a=1&a=2", "&&", "a=%00%ff%2F", "a=" + "x".repeat(4_000)]
+    for query in punctuation + others {
+      expect visit("{faro_pool}?{query}") == "-> {faro}?" + query.replace("\\", "%5C")
+    }
+  })
+}
+
+// Both pages come to list just h01 to h10, so pinning either one retires the other.
+test "`next` lists each hotel once and ends, while its address retires and comes back" (seed: u32) {
+  with_server(() => {
+    var rng = random.new(seed), seen = List<Text>(), from = ""
+    publish_faro_and_porto()
+    ids = with_pools.words().map(it => Text(it))
+    featured = ids.reversed().filter(_ => rng.below(3) == 0)
+    feature(featured.map(it => it[..]))
+    for n in 11..=20 { expect feed().delete("/hotels/h{n}").status() == 204 }
+
+    loop {
+      is_live = rng.below(2) == 0
+      choose(if is_live { [faro_pool] } else { [faro] })
+      _ = release()
+      expect anonymous().get(faro_pool).status() == if is_live { 200 } else { 301 }
+
+      limit = 1 + rng.below(4)
+      reply = followed("{faro_pool}?from={from}&limit={limit}")
+      expected = (featured + ids.filter(id => not featured.has(id)))[seen.size..].first_items(limit)
+      expect column(reply, "hotels.items", "id") == expected.join(" ")
+      seen.extend(expected)
+      if reply.json_at("hotels.next") == "null" { break }
+      from = reply.text_at("hotels.next")
+    }
+
+    expect seen.size == ids.size
   })
 }
 
