@@ -15,8 +15,8 @@
 7. No release has a blocked page, or more pages in a city than its budget.
 8. No pin lets a thin page in, or lets two pages overlap by more than the exit threshold.
 9. A release straight after another, with nothing edited, changes nothing.
-10. While a city's featured list stays the same, following `next` through a page never repeats a hotel,
-    and misses none that stays on the page.
+10. While a city's featured list stays the same, following `next` at one address never repeats a hotel
+    and comes to an end, whether that address is live or redirected. It misses none that stays on the page.
 11. Featuring never changes which pages are live.
 
 ## Other rules
@@ -49,7 +49,8 @@
   stays in its city. Ties go by address. Each release works this out again, and may revive the page.
 - A redirect that was released under an earlier rule stays until the next release, whose preview
   lists it if it moves.
-- A redirect is a 301 that mustn't be cached, since its page may come back.
+- A redirect is a 301 that mustn't be cached, since its page may come back. If it starts partway
+  through paging, the visitor gets just those of the other page's hotels that come after the cursor.
 - A combination that was never published gets 404, even if it was folded into a live page.
 - Links skip no live page that lies between their ends.
 - A page lists its featured hotels first, in the editors' order, and then the others in order of id.

@@ -130,6 +130,7 @@ page for pools, and one that was added since the last release waits for the next
 - Release with `{"fingerprint":"…"}` to get 409 if the changes are no longer those of that preview.
   `{}` releases whatever the selection is now. A write may have an `idempotency-key` header.
 - Lists, and a page's hotels, take `limit` (up to 200) and `from`, which is the last reply's `next`.
+  A redirect keeps the request's whole query, so paging carries on at the page that it leads to.
 - The quotas are 1,000 cities, 100,000 hotels (10,000 in a city, 1,000 in an import, 50 features
   each), 200 filters, 1,000 combinations, demand for 100,000 addresses, and 75,000 addresses that are
   live or retired. At those sizes a preview or a release takes about 4 seconds, and the server about
@@ -185,10 +186,9 @@ around them are only tested:
   and meets all of its conditions.
 - The featured hotels come first, in the editors' order, and then the others by id. Just those on the
   city's list have `is_featured`, and they count toward `limit`.
-- While the page stays live and the featured list stays the same, following `next` repeats no hotel,
-  and misses none that stays on the page, through any edits and releases. **This doesn't hold across a
-  redirect,** which drops `from` and `limit`. So ask for the next batch at the reply's `address`, or you
-  may get the first one forever.
+- While the featured list stays the same, following `next` repeats no hotel, and misses none that stays
+  on the page, through any edits and releases. All of a city's pages have one order, so none is repeated
+  if a redirect leads to another. That a redirect passes on `from` and `limit` is only tested.
 - A link to a narrower page leads to a live page that asks for all that this one does, and more. A link
   to a broader one is the reverse. That no link is missing is only tested.
 

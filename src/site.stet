@@ -83,7 +83,7 @@ fn show(request: Request, city: Str, search: Search, wanted: Wanted) -> Response
 
       // A retired page can come back. A browser that remembered this could then go round in
       // circles.
-      http.redirect(target, 301).header("cache-control", "no-store")
+      http.redirect_with_query(target, request, 301).header("cache-control", "no-store")
     }
     :gone => fail error.new(410, "this page has been retired", code: "gone")
   }
