@@ -1502,6 +1502,61 @@ test "a list that races with a release is kept, and a visitor sees all of it or 
   })
 }
 
+fn tag_of(path: Str) -> Text { editor().get(path).header("etag") }
+
+fn put_if(tag: Str, path: Str, body: Str, client: TestClient = editor()) -> Int {
+  client.with_header("if-match", tag).put(path, body).status()
+}
+
+const faro_choices = "/choices/faro"
+const faro_featured = "/featured/faro"
+
+test "choices that are sent with a tag that matches nothing don't undo a block" {
+  with_server(() => {
+    publish_faro_and_porto()
+    choose(blocked: [faro_pool])
+    expect put_if(`"nothing"`, faro_choices, choices_of([faro])) == 412
+    _ = release()
+    expect visit(faro_pool) == "-> {faro}"
+  })
+}
+
+test "of two editors who read the same choices, the second has to read them again" {
+  with_server(() => {
+    publish_faro_and_porto()
+    (first, block) = (tag_of(faro_choices), choices_of(blocked: [faro_pool]))
+    expect put_if(first, faro_choices, block) == 200
+    expect put_if(first, faro_choices, choices_of([faro])) == 412
+    expect editor().get(faro_choices).body == block
+
+    second = tag_of(faro_choices)
+    expect second != first
+    _ = release()
+    expect editor().put("/choices/porto", choices_of(["/pages/porto"])).status() == 200
+    power_loss()
+    start([])
+    expect tag_of(faro_choices) == second
+
+    expect put_if(second, faro_choices, choices_of([faro], [faro_pool])) == 200
+    expect put_if("*", faro_choices, block) == 200
+    choose()
+  })
+}
+
+test "of ten featured lists that are sent at once with one tag, one is saved and can be retried" {
+  with_server(() => {
+    publish_faro_and_porto()
+    (tag, lists) = (tag_of(faro_featured), with_pools.words().map(id => list_of([id])))
+    clients = List.filled_by(10, n => editor().with_header("idempotency-key", "k{n}"))
+    statuses = tasks.map_index(10, n => put_if(tag, faro_featured, lists[n], clients[n]))
+    expect statuses.sorted() == [200] + List.filled(9, 412)
+
+    winner = statuses.find(200) else panic("one was saved")
+    expect featured_list() == lists[winner]
+    expect put_if(tag, faro_featured, lists[winner], clients[winner]) == 200
+  })
+}
+
 // The program wrote these before it knew of featured hotels. They have what
 // `publish_faro_and_porto` sends, and some demand and a block that change no page.
 const guided_journal_start: [u8] = embed "old_data/guided/state.0"
