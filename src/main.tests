@@ -1557,6 +1557,103 @@ test "of ten featured lists that are sent at once with one tag, one is saved and
   })
 }
 
+// Some of these differ only in their order, or in whether an address is pinned or blocked.
+fn contents_for(path: Str) -> List<Text> {
+  if path == faro_featured {
+    return [list_of([]), list_of(["h01"]), list_of(["h01", "h02"]), list_of(["h02", "h01"])]
+  }
+
+  [choices_of(), choices_of([faro]), choices_of([], [faro]), choices_of([faro], [faro_pool])]
+}
+
+fn edit_something_else(edit rng: random.Rng) {
+  match rng.below(6) {
+    0 => _ = release()
+    1 => set_demand([(faro, rng.below(9))])
+    2 => put_hotel("h01", [], city: "faro", price: 1 + rng.below(99))
+    3 => feature(["p0{1 + rng.below(8)}"], city: "porto")
+    4 => expect feed().put("/cities/faro", `{"name":"Faro Old Town"}`).status() == 200
+    else => {
+      power_loss()
+      start([])
+    }
+  }
+}
+
+test "a write with a tag replaces just the contents that were read with it" (seed: u32) {
+  with_server(() => {
+    publish_faro_and_porto()
+    paths = [faro_choices, faro_featured]
+    var rng = random.new(seed), saved = paths.map(path => contents_for(path)[0])
+    var reads = paths.map(path => List.filled(1, editor().get(path)))
+    for _ in 0..30 {
+      at = rng.below(2)
+      (earlier, sent) =
+        (reads[at][rng.below(reads[at].size)], contents_for(paths[at])[rng.below(4)])
+      is_current = earlier.body == saved[at]
+      expect put_if(earlier.header("etag"), paths[at], sent) == if is_current { 200 } else { 412 }
+      if is_current { saved[at] = sent }
+      if rng.below(3) == 0 { edit_something_else(edit rng) }
+
+      now = editor().get(paths[at])
+      expect now.body == saved[at]
+      expect reads[at].all(it => (it.header("etag") == now.header("etag")) == (it.body == now.body))
+      reads[at].push(now)
+    }
+  })
+}
+
+// Adds an item to one of the reply's lists as README.md says to, and starts again on a 412.
+fn add_to_list(path: Str, list: Str, item: Str) {
+  read = editor().get(path)
+  items = json.decode<List<Text>>(read.json_at(list)) + [item]
+  body = read.body.replace(
+    `"` + list + `":` + read.json_at(list),
+    `"` + list + `":` + json.encode(items),
+  )
+  status = put_if(read.header("etag"), path, body)
+  if status == 412 { add_to_list(path, list, item) } else { expect status == 200 }
+}
+
+test "when editors add to the same list at once with its tag, no addition is lost" {
+  with_server(() => {
+    set_up_lisbon()
+    (path, list, items) = each(
+      ("/choices/lisbon", "blocked", [all_hotels, pools, quiet_pools]),
+      ("/featured/lisbon", "hotels", ["a", "b", "c"]),
+    )
+
+    simulate(only: [], () => {
+      _ = tasks.map_index(3, n => add_to_list(path, list, items[n]))
+    })
+
+    expect json.decode<List<Text>>(editor().get(path).json_at(list)).sorted()
+      == items.map(it => Text(it))
+  })
+}
+
+test "If-Match has to name the whole current tag, and no other condition stops a write" {
+  with_server(() => {
+    publish_faro_and_porto()
+    for path in [faro_choices, faro_featured] {
+      (tag, empty, other) = (tag_of(path), contents_for(path)[0], contents_for(path)[1])
+      for wrong in [" ", `""`, `"*"`, "W/{tag}", tag.replace(`"`, ""), tag[..9] + `"`, `"a", "b"`] {
+        expect put_if(wrong, path, other) == 412 and editor().get(path).body == empty
+      }
+
+      expect put_if(`"a", ` + tag, path, empty) == 200
+      for (name, value) in [("if-none-match", "*"), ("if-unmodified-since", "never")] {
+        expect editor().with_header(name, value).put(path, other).status() == 200
+      }
+
+      expect put_if(tag, path.replace("faro", "braga"), empty) == 404
+    }
+
+    expect put_if(`"stale"`, faro_featured, list_of(["p01"])) == 412
+    expect put_if(`"stale"`, "/demand/faro", no_demand) == 200
+  })
+}
+
 // The program wrote these before it knew of featured hotels. They have what
 // `publish_faro_and_porto` sends, and some demand and a block that change no page.
 const guided_journal_start: [u8] = embed "old_data/guided/state.0"
