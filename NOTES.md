@@ -18,6 +18,7 @@
 10. While a city's featured list stays the same, following `next` at one address never repeats a hotel
     and comes to an end, whether that address is live or redirected. It misses none that stays on the page.
 11. Featuring never changes which pages are live.
+12. Choices or a featured list that are sent with a tag never replace contents that their sender hadn't read.
 
 ## Other rules
 - An address is the city and the conditions, in alphabetical order. Rewording keeps it. Changing a
@@ -59,6 +60,10 @@
   if it comes back. Meanwhile, sending that same list gets 422. An id that no hotel could have gets 400.
 - A page's `next` is the last id that was sent, and leads on from where that id now stands in the order.
   So a visitor who is partway through when the featured list changes may see a hotel twice, or miss some.
+- A tag goes by the contents alone, so an old one is good again if they're changed back. A `PUT`'s reply
+  has none. `If-Match` may list up to 2 KB of tags, and a weak or unquoted one matches nothing.
+- An unknown city (404) or a body of the wrong shape (400) is refused before a stale tag (412), and an
+  address or a hotel that doesn't belong to the city after it.
 - A stored policy, name or wording that would now be refused stays in use until it's replaced. Sending
   it again gets 400, so a hotel with an invisible name needs a new one before its price can change.
 - A fingerprint covers the changed addresses, titles and redirects, the policy and the release's

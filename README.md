@@ -79,6 +79,26 @@ Going on from there, put Belém first on Lisbon's pages. It shows at once, with 
 Featuring moves a hotel up only on the pages that already list it. So one with no pool stays off the
 page for pools, and one that was added since the last release waits for the next.
 
+## Keeping another editor's changes
+A `PUT` replaces all of a city's choices, or its whole featured list. So that it doesn't undo what
+someone else has saved since you read them, send back the `ETag` that came with them, quotes and all:
+
+    as_editor() { curl -s -H 'Authorization: Bearer [REDACTED]' "$@"; echo; }
+
+    as_editor -D headers.txt 127.0.0.1:8080/choices/lisbon
+    tag=$(grep -i '^etag:' headers.txt | grep -o '".*"')
+    as_editor -X PUT 127.0.0.1:8080/choices/lisbon -H "If-Match: $tag" \
+      --json '{"pinned":["/pages/lisbon/pool/quiet"],"blocked":["/pages/lisbon/spa"]}'    # 200
+    as_editor -X PUT 127.0.0.1:8080/choices/lisbon -H "If-Match: $tag" \
+      --json '{"pinned":[],"blocked":[]}'    # 412, and the block stays
+
+After a 412, read them again, and make your change to what's there now. The tag changes when the
+contents do, and at no other time. A `PUT` with `If-Match: *`, or with no such header, replaces whatever
+is there. A retry with the same `idempotency-key` gets its first reply, though its tag is old by then.
+
+Only `/choices/:city` and `/featured/:city` offer this. **Other routes have no `ETag` and ignore
+`If-Match`,** so there the last write wins.
+
 ## Routes
 
 | Who | Route | What it does |
@@ -218,7 +238,8 @@ is a featured list against its limit of 10, with none twice.
 Besides the above: who may call each route, the lists, a city's preview, that a release straight after
 another changes nothing, and that a release is saved whole and once through crashes, a bad disk and
 races. So is that a page goes by the featured list that was last sent, and that editing a hotel leaves
-the list alone. Random histories edit the hotels, cities, filters, templates, demand, choices, featured
+the list alone. So is all that an `ETag` and `If-Match` do, with random writes and with editors who race.
+Random histories edit the hotels, cities, filters, templates, demand, choices, featured
 lists and policy, and compare each release's pages, titles, redirects, previews and fingerprint with a
 plain reading of the rules. Others follow `next` through a page while hotels change and releases are
 made. test/largest.stet runs the built server at its quotas, and test/history.stet times its releases

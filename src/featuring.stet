@@ -3,6 +3,7 @@ import error
 import server/http { Request, Response }
 import server/verbs { Verbs }
 import ./access { Editor }
+import ./etags
 import ./featured { Featured }
 import ./names { Slug }
 import ./state { database }
@@ -14,16 +15,17 @@ pub fn add_routes(edit router: http.Router<Text>) {
   router.write("PUT /featured/:id", put_featured)
 }
 
-fn show_featured(_: Editor, request: Request, id: Slug) -> Featured {
+fn show_featured(_: Editor, request: Request, id: Slug) -> Response {
   database.read(request, state => {
     if not state.cities.has(id) { fail error.not_found() }
-    state.featured_in(id)
+    etags.tagged_reply(state.featured_in(id))
   })
 }
 
 fn put_featured(editor: Editor, request: Request, id: Slug, featured: Featured) -> Response {
   database.write(request, editor.caller, (state, _) => {
     if not state.cities.has(id) { fail error.not_found() }
+    etags.check_if_match(request, state.featured_in(id))
     if featured.hotels.find_where(hotel_id => not state.is_hotel_in(hotel_id, id)) is some(at) {
       unknown = error.new(422, "isn't a hotel in this city", code: "unknown_hotel")
       fail error.with_field(unknown, "hotels[{at}]")

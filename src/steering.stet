@@ -4,6 +4,7 @@ import json { Json }
 import server/http { Request, Response }
 import server/verbs { Verbs }
 import ./access { Editor }
+import ./etags
 import ./guidance { Choices, Demand, MonthlySearches }
 import ./names { Slug }
 import ./search { Search }
@@ -67,16 +68,17 @@ fn ChoicesBody.of(choices: Choices, city: Str) -> ChoicesBody {
   }
 }
 
-fn show_choices(_: Editor, request: Request, id: Slug) -> ChoicesBody {
+fn show_choices(_: Editor, request: Request, id: Slug) -> Response {
   database.read(request, state => {
     if not state.cities.has(id) { fail error.not_found() }
-    ChoicesBody.of(state.choices_in(id), id)
+    etags.tagged_reply(ChoicesBody.of(state.choices_in(id), id))
   })
 }
 
 fn put_choices(editor: Editor, request: Request, id: Slug, body: ChoicesBody) -> Response {
   database.write(request, editor.caller, (state, _) => {
     if not state.cities.has(id) { fail error.not_found() }
+    etags.check_if_match(request, ChoicesBody.of(state.choices_in(id), id))
     choices = Choices {
       pinned: Set.of(body.pinned.map(address => search_at(address, id, "pinned"))),
       blocked: body.blocked.map(address => search_at(address, id, "blocked")),
