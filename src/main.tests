@@ -797,6 +797,27 @@ test "a policy may have a budget of 1 to 1,000 pages, which a release records" {
   })
 }
 
+fn with_max_pages(thresholds: Str, max_pages: Str) -> Text {
+  thresholds.trim_suffix("}") + `,"max_pages":` + max_pages + "}"
+}
+
+test "a policy with just the thresholds keeps the budget, and a null removes it" {
+  with_server(() => {
+    publish_faro_and_porto()
+    set_budget(1)
+    _ = release()
+    expect visit(faro_pool) == "-> {faro}"
+
+    thresholds = policy_with_overlaps(60, 80)
+    expect publisher().put("/policy", thresholds).body == with_max_pages(thresholds, "1")
+    expect editor().get("/policy").body == with_max_pages(thresholds, "1") and additions() == ""
+
+    expect publisher().put("/policy", with_max_pages(thresholds, "null")).body == thresholds
+    _ = release()
+    expect visit(faro_pool) == with_pools
+  })
+}
+
 test "each city has the whole budget, and pages over it retire with the next release" {
   with_server(() => {
     set_up_resort()
