@@ -818,6 +818,46 @@ test "a policy with just the thresholds keeps the budget, and a null removes it"
   })
 }
 
+test "the budget is always the last max_pages that a publisher sent and had accepted" (seed: u32) {
+  with_server(() => {
+    publish_faro_and_porto()
+    var rng = random.new(seed), thresholds = policy_with_overlaps(70, 80), budget = "null"
+    for _ in 0..30 {
+      (entry, is_publisher) = (60 + 10 * rng.below(4), rng.below(5) > 0)
+      max_pages = ["left out", "left out", "null", "0", "1", "1000"][rng.below(6)]
+      sent = policy_with_overlaps(entry, 80)
+      body = if max_pages == "left out" { sent } else { with_max_pages(sent, max_pages) }
+      reply = (if is_publisher { publisher() } else { editor() }).put("/policy", body)
+
+      is_valid = entry < 80 and max_pages != "0"
+      expect reply.status() == if not is_publisher { 403 } else if is_valid { 200 } else { 400 }
+      if reply.status() == 200 {
+        thresholds = sent
+        if max_pages != "left out" { budget = max_pages }
+      }
+
+      policy = if budget == "null" { thresholds } else { with_max_pages(thresholds, budget) }
+      if reply.status() == 200 { expect reply.body == policy }
+      if rng.below(3) == 0 { edit_something_else(edit rng) }
+      expect editor().get("/policy").body == policy
+    }
+  })
+}
+
+test "thresholds that race with a new budget neither remove it nor bring back the old one" {
+  with_server(() => {
+    set_budget(5)
+    simulate(only: [], () => {
+      _ = tasks.map_index(2, task => {
+        if task == 0 { return set_budget(1) }
+        expect publisher().put("/policy", policy_with_overlaps(60, 80)).status() == 200
+      })
+    })
+
+    expect editor().get("/policy").int_at("max_pages") == 1
+  })
+}
+
 test "each city has the whole budget, and pages over it retire with the next release" {
   with_server(() => {
     set_up_resort()
