@@ -19,6 +19,7 @@
     and comes to an end, whether that address is live or redirected. It misses none that stays on the page.
 11. Featuring never changes which pages are live.
 12. Choices or a featured list that are sent with a tag never replace contents that their sender hadn't read.
+13. A budget changes only when a publisher sends `max_pages`.
 
 ## Other rules
 - An address is the city and the conditions, in alphabetical order. Rewording keeps it. Changing a
@@ -39,7 +40,7 @@
 - A page that's left out is `too_thin` or a `near_duplicate` by its own thresholds: exit if it's live,
   and entry if not. A live page that's pinned and retiring is in both `retired` and `unmet_pins`.
 - A request has to give both `pinned` and `blocked`, or `searches`, even if empty (400). An address
-  that's listed with 0 searches is kept, and counts toward the limits. A null `max_pages` is no limit.
+  that's listed with 0 searches is kept, and counts toward the limits.
 - If several templates give the same search, the one whose id comes first gives the title.
 - A title's first character is made a capital, so one that starts with a direction mark keeps its case.
 - A combination is skipped if one of its conditions implies another, as in "pools and pools".

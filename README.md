@@ -135,7 +135,9 @@ Only `/choices/:city` and `/featured/:city` offer this. **Other routes have no `
   400. Both overlaps may be 100, which folds nothing. **A narrow gap still lets a small page flicker.**
   With 70 and 71, a page that has 14 and 15 by turns of another page's 20 hotels comes and goes with
   each release.
-- A policy may have `max_pages`, from 1 to 1,000, which is the most live pages in any one city.
+- A policy may have `max_pages`, from 1 to 1,000, which is the most live pages in any one city. One
+  that leaves it out keeps the budget that's in force, and `"max_pages":null` removes it. A reply has
+  `max_pages` only while there's a budget.
 - A block covers its address and every narrower one that isn't pinned. The other combinations go in
   four groups: pinned and live, pinned and new, other live pages, and the rest. Within each, the most
   searches go first. One is selected if the budget has room and it meets its thresholds against those
@@ -239,7 +241,7 @@ Besides the above: who may call each route, the lists, a city's preview, that a 
 another changes nothing, and that a release is saved whole and once through crashes, a bad disk and
 races. So is that a page goes by the featured list that was last sent, and that editing a hotel leaves
 the list alone. So is all that an `ETag` and `If-Match` do, with random writes and with editors who race.
-Random histories edit the hotels, cities, filters, templates, demand, choices, featured
+So is that the budget changes only when a publisher sends `max_pages`. Random histories edit the hotels, cities, filters, templates, demand, choices, featured
 lists and policy, and compare each release's pages, titles, redirects, previews and fingerprint with a
 plain reading of the rules. Others follow `next` through a page while hotels change and releases are
 made. test/largest.stet runs the built server at its quotas, and test/history.stet times its releases

@@ -747,8 +747,12 @@ const faro_pool = "/pages/faro/pool"
 const faro_gym_pool = "/pages/faro/gym/pool"
 const faro_spa = "/pages/faro/spa"
 
+fn with_max_pages(thresholds: Str, max_pages: Str) -> Text {
+  thresholds.trim_suffix("}") + `,"max_pages":` + max_pages + "}"
+}
+
 fn policy_with_budget(max_pages: Int) -> Text {
-  policy_with_overlaps(70, 80).trim_suffix("}") + `,"max_pages":` + "{max_pages}}"
+  with_max_pages(policy_with_overlaps(70, 80), "{max_pages}")
 }
 
 fn set_budget(max_pages: Int) {
@@ -791,14 +795,12 @@ test "a policy may have a budget of 1 to 1,000 pages, which a release records" {
     unlimited = policy_with_overlaps(70, 80)
     expect publisher().put("/policy", policy_with_budget(7).replace("7}", "null}")).body
       == unlimited
-    set_budget(7)
     expect publisher().put("/policy", unlimited).body == unlimited
     expect release().json_at("policy") == unlimited
+    set_budget(7)
+    expect publisher().put("/policy", unlimited).body == policy_with_budget(7)
+    expect release().json_at("policy") == policy_with_budget(7)
   })
-}
-
-fn with_max_pages(thresholds: Str, max_pages: Str) -> Text {
-  thresholds.trim_suffix("}") + `,"max_pages":` + max_pages + "}"
 }
 
 test "a policy with just the thresholds keeps the budget, and a null removes it" {

@@ -9,14 +9,12 @@ import ./changes { Changes }
 import ./names { Slug }
 import ./paging { Batch, Wanted }
 import ./plan { Plan, UnmetPin }
-import ./policy { Policy }
+import ./policy { Policy, PolicyBody }
 import ./state { database, Release, State }
 import ./verdicts { Verdict }
 
 pub fn add_routes(edit router: http.Router<Text>) {
   router.read("GET /policy", show_policy)
-
-  // allow(mass-assignment): a publisher sets all of the policy.
   router.write("PUT /policy", put_policy)
   router.read("GET /releases", list_releases)
 
@@ -30,8 +28,9 @@ pub fn add_routes(edit router: http.Router<Text>) {
 
 fn show_policy(_: Editor) -> Policy { database.state().policy }
 
-fn put_policy(publisher: Publisher, request: Request, policy: Policy) -> Response {
+fn put_policy(publisher: Publisher, request: Request, body: PolicyBody) -> Response {
   database.write(request, publisher.caller, (state, _) => {
+    policy = body.applied_to(state.policy)
     if not policy.has_gaps() {
       fail error.bad_request("must allow less overlap at entry than at exit, unless both are 100")
     }
