@@ -1152,6 +1152,40 @@ test "a preview says why each unmet pin would have no page" {
   })
 }
 
+const faro_gym = "/pages/faro/gym"
+
+// Of the pages for spa, gym and pool, gym overlaps spa by 75% and pool by 88%.
+fn set_up_gym_between_spa_and_pool() {
+  set_up_faro()
+  put_filter("gym", "gyms", `{"feature":"gym"}`)
+  put_faro_hotels([("spa", 1, 20), ("gym", 6, 20), ("pool", 6, 22)], count: 22)
+  put_with_template(["spa", "gym", "pool"])
+}
+
+test "a pinned combination is folded into the pin that keeps it out, and unpinning that helps" {
+  with_server(() => {
+    set_up_gym_between_spa_and_pool()
+    _ = release()
+    expect live_addresses() == "{faro_spa} {faro_pool}" and folded_into(1) == faro_pool
+
+    choose([faro_spa, faro_gym])
+    expect editor().get("/preview/faro").json_at("combinations.1.folded")
+      == `{"into":"/pages/faro/spa","shared_hotels":15}`
+    expect unmet_pins() == ["{faro_gym} near_duplicate"]
+
+    choose([faro_gym])
+    expect in_faro("decision") == "selected selected folded" and folded_into(2) == faro_gym
+  })
+}
+
+test "a combination isn't folded into a closer page that was selected after it" {
+  with_server(() => {
+    set_up_gym_between_spa_and_pool()
+    set_demand([(faro_spa, 900), (faro_gym, 500)])
+    expect in_faro("decision") == "selected folded selected" and folded_into(1) == faro_spa
+  })
+}
+
 test "unmet pins are sorted across cities, and include those of a city with no pages" {
   with_server(() => {
     set_up_resort()
