@@ -337,7 +337,8 @@ fn objection(address: Str, pages: Map<Text, List<Text>>, was: Site, state: State
   if state.policy.max_pages is some(most) and neighbors >= most { :over_budget } else { none }
 }
 
-fn plain_selection(was: Site, state: State) -> Map<Text, List<Text>> {
+// With `until`, it returns just the pages that were selected ahead of that address.
+fn plain_selection(was: Site, state: State, until: Str? = none) -> Map<Text, List<Text>> {
   var selected = Map<Text, List<Text>>()
   (allowed, pinned) = (allowed_pages(state).keys(), pins(state))
   for wanted in [(true, true), (true, false), (false, true), (false, false)] {
@@ -346,6 +347,7 @@ fn plain_selection(was: Site, state: State) -> Map<Text, List<Text>> {
       .sorted_by(it => (-searches_at(it, state), -hotels_at(it, state).size, it.count("/")))
 
     for address in group {
+      if until == address { return selected }
       if objection(address, selected, was, state) is none {
         selected[address] = hotels_at(address, state)
       }
@@ -371,6 +373,15 @@ fn expect_right_unguided_pages(was: Site, now: Site, state: State) {
   }
 }
 
+// Of these live addresses, the one that overlaps the hotels most. A tie goes by address.
+fn closest(addresses: [Text], hotels: [Text], now: Site) -> Text? {
+  addresses.max_by(it => {
+    both = hotels.count(id => now.live[it].has(id))
+    either = hotels.size + now.live[it].size - both
+    (1_000_000 * both / either, -addresses.count(other => other < it))
+  })
+}
+
 // Of the equivalent pages, it's the closest. Of the broader ones, it's the smallest.
 fn right_destination(address: Str, now: Site, state: State) -> (Outcome, Text?) {
   (hotels, limit) = (hotels_at(address, state), min(max(state.policy.entry.max_overlap, 50), 99))
@@ -379,12 +390,7 @@ fn right_destination(address: Str, now: Site, state: State) -> (Outcome, Text?) 
     .filter(it => is_broader(it, address) or is_broader(address, it))
     .filter(it => overlap_is_over(limit, hotels, now.live[it]))
 
-  closest = equivalents.max_by(it => {
-    both = hotels.count(id => now.live[it].has(id))
-    (1_000_000 * both / (hotels.size + now.live[it].size - both), -live.count(other => other < it))
-  })
-
-  if closest is some(found) { return (:equivalent, found) }
+  if closest(equivalents, hotels, now) is some(found) { return (:equivalent, found) }
   broader = live.filter(it => is_broader(it, address))
   (:broader, broader.min_by(it => (now.live[it].size, it[..])) else return (:gone, none))
 }
@@ -444,10 +450,23 @@ fn expect_right_verdicts(was: Site, now: Site, state: State, city: Str) {
     expect it.searches == searches_at(it.address, state)
       and it.is_pinned == pins(state).has(it.address)
     expect now.live.has(it.address) == (it.decision is :selected)
+    expect (it.folded is not none) == (it.decision is :folded)
+    if it.folded is some(fold) { expect_right_fold(it.address, fold, was, now, state) }
     if it.decision is :selected { continue }
     expect objection(it.address, now.live, was, state)?.name
       == it.decision.name.replace("folded", "near_duplicate")
   }
+}
+
+fn expect_right_fold(address: Str, fold: verdicts.Fold, was: Site, now: Site, state: State) {
+  // README.md tells an editor to unpin that page, so there has to be a pin to remove.
+  if pins(state).has(address) { expect pins(state).has(fold.into) }
+
+  (hotels, limit) = (hotels_at(address, state), limits_at(address, was, state).max_overlap)
+  ahead = plain_selection(was, state, until: address).keys()
+  rivals = ahead.filter(it => overlap_is_over(limit, hotels, now.live[it]))
+  expect closest(rivals, hotels, now) == fold.into
+  expect fold.shared_hotels == hotels.count(id => now.live[fold.into].has(id))
 }
 
 // Returns the state after a release, which the rules for stored data have to accept.
