@@ -64,7 +64,7 @@ retirement has the same ones, or `blocked`, which comes second.
 |-|-|
 | `withdrawn` | Add a template that gives the address |
 | `too_thin` | Wait for more hotels, or ask for a lower threshold. No pin lets a thin page in |
-| `near_duplicate` | Unpin the page that it overlaps |
+| `near_duplicate` | Unpin the page that the city's preview has it `folded` into, and look again |
 | `over_budget` | Unpin another page, or ask for a larger `max_pages` |
 
 ## Featuring a hotel
@@ -142,6 +142,8 @@ Only `/choices/:city` and `/featured/:city` offer this. **Other routes have no `
   four groups: pinned and live, pinned and new, other live pages, and the rest. Within each, the most
   searches go first. One is selected if the budget has room and it meets its thresholds against those
   selected before it: exit if it's live, and entry if not.
+- A combination is `folded` into a page that was selected before it, and overlaps it by more than its
+  threshold. Of several, that's the closest, and a tie goes by address.
 - A city may list demand for 1,000 addresses, each from 0 to 1,000,000,000, and 100 pins and blocks in
   all, with none twice. An address has to be one that a page of that city could have, spelled as the
   service spells it: up to four conditions in alphabetical order, of which none implies another. No

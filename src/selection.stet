@@ -80,7 +80,7 @@ pub fn select(
 // Pins go first, and then live pages, so that demand alone never lets a newcomer take the place of
 // one. Where demand is the same, the page with more hotels is the more useful, and then the
 // simpler.
-fn ranked(candidates: [Page], live: Set<Search>, guidance: Guidance) -> List<Page> {
+pub fn ranked(candidates: [Page], live: Set<Search>, guidance: Guidance) -> List<Page> {
   claim are_in_order(result, live, guidance)
   claim every page in result { page.is_one_of(candidates) }
   claim every page in candidates { page.is_one_of(result) }

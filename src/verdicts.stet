@@ -4,6 +4,7 @@ import ./edition
 import ./guidance { Guidance }
 import ./plan { CityPlan }
 import ./policy { Policy, Thresholds }
+import ./search { Search }
 import ./selection { Page }
 
 pub type Decision = selected | blocked | too_thin | folded | over_budget
@@ -27,6 +28,7 @@ pub fn explain(planned: CityPlan, city: Str, policy: Policy) -> List<Verdict> {
   Guidance { demand, choices } = planned.guidance
   live = edition.searches_of(planned.current.pages)
   selected = edition.searches_of(pages)
+  ahead = counts_ahead(selection.ranked(planned.candidates, live, planned.guidance), selected)
   planned.candidates.map(candidate => {
     is_live = live.has(candidate.search)
     thresholds = policy.thresholds(is_live)
@@ -51,17 +53,29 @@ pub fn explain(planned: CityPlan, city: Str, policy: Policy) -> List<Verdict> {
       :near_duplicate => Verdict {
         ..verdict,
         decision: :folded,
-        folded: fold(candidate, thresholds, pages, city),
+        folded: fold(candidate, thresholds, pages[..ahead[candidate.search]], city),
       }
       :over_budget => Verdict { ..verdict, decision: :over_budget }
     }
   })
 }
 
+// For each candidate in the queue, how many pages had been selected when its turn came.
+fn counts_ahead(queue: [Page], selected: Set<Search>) -> Map<Search, Size> {
+  var counts = Map<Search, Size>(), count = 0
+  for candidate in queue {
+    counts[candidate.search] = count
+    if selected.has(candidate.search) { count += 1 }
+  }
+
+  counts
+}
+
+// `pages` are those that were selected ahead of it, since a later one can't have kept it out.
 // Unlike a redirect, a fold goes by the hotels alone.
 fn fold(duplicate: Page, thresholds: Thresholds, pages: [Page], city: Str) -> Fold {
   at = edition.closest_beyond(thresholds.max_overlap, duplicate.hotels, pages, _ => true)
-    else panic("a near duplicate overlaps a selected page")
+    else panic("a near duplicate overlaps a page that was selected ahead of it")
 
   Fold {
     into: pages[at].search.address(city),
