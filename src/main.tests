@@ -1777,6 +1777,40 @@ test "old data lists its hotels as before, and one can be featured with no relea
   })
 }
 
+// The program wrote these while a title that starts with the city got no capital. They have what
+// `publish_faro_and_porto` sends, and a block, a featured hotel and a budget that change no page.
+// The cities were then named "évora" and "el Porto", and "{city} hotels" was released.
+const featured_journal_start: [u8] = embed "old_data/featured/state.0"
+const featured_journal: [u8] = embed "old_data/featured/state.1"
+const featured_journal_end: [u8] = embed "old_data/featured/state.end"
+
+fn live_titles() -> List<Text> {
+  [faro, faro_pool, "/pages/porto"].map(address => anonymous().get(address).text_at("title"))
+}
+
+test "an old title that starts with its city gets a capital with the next release" {
+  files: List<(Str, [u8])> = [
+    ("data/state.0", featured_journal_start),
+    ("data/state.1", featured_journal),
+    ("data/state.end", featured_journal_end),
+  ]
+
+  with_server_on(files, () => {
+    expect live_titles() == ["évora hotels", "Hotels with pools in évora", "el Porto hotels"]
+    expect editor().get("/policy").body == policy_with_budget(5)
+    expect put_if(tag_of(faro_choices), faro_choices, choices_of(blocked: [faro_spa])) == 200
+    expect featured_list() == list_of(["h09"])
+
+    expect preview().json_at("retitled")
+      == `[{"address":"/pages/faro","title":"Évora hotels","was":"évora hotels"},`
+        + `{"address":"/pages/porto","title":"El Porto hotels","was":"el Porto hotels"}]`
+    for list in ["added", "retired", "redirected"] { expect preview().json_at(list) == "[]" }
+
+    _ = release()
+    expect live_titles() == ["Évora hotels", "Hotels with pools in évora", "El Porto hotels"]
+  })
+}
+
 test "pages and redirects outlast a power failure" {
   with_server(() => {
     set_up_lisbon()
