@@ -121,7 +121,7 @@ fn allowed_pages(state: State) -> Map<Text, Text> {
   var pages = Map<Text, Text>()
   for (city, known) in state.cities.all().to_list() {
     (root, name) = ("/pages/{city}", known.name)
-    if state.templates.has("all") { pages[root] = "{name} hotels" }
+    if state.templates.has("all") { pages[root] = with_ascii_capital("{name} hotels") }
     if state.templates.has("one") {
       for id in mood_ids + class_ids {
         (segment, wording) = drafted_filter(state, id)
@@ -136,7 +136,7 @@ fn allowed_pages(state: State) -> Map<Text, Text> {
         (b, class) = drafted_filter(state, class_id)
         if implies(a, b) or implies(b, a) { continue }
         address = if a < b { "{root}/{a}/{b}" } else { "{root}/{b}/{a}" }
-        title = "{class[..1].upper_ascii()}{class[1..]} hotels in {name}, with {mood}"
+        title = with_ascii_capital("{class} hotels in {name}, with {mood}")
         _ = pages.get_or_insert(address, title)
       }
     }
@@ -144,6 +144,8 @@ fn allowed_pages(state: State) -> Map<Text, Text> {
 
   pages
 }
+
+fn with_ascii_capital(text: Str) -> Text { text[..1].upper_ascii() + text[1..] }
 
 // Returns the filter's part of an address, and its wording.
 fn drafted_filter(state: State, id: Str) -> (Text, Text) {

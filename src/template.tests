@@ -22,6 +22,24 @@ test "each slot takes each of its filters, and the title names just those" {
   ]
 }
 
+test "a title gets the same capital from a city as from a wording, and no other" {
+  (name, capital) = each(
+    ("el Porto", "El Porto"),
+    ("évora", "Évora"),
+    ("ǆep", "ǅep"),
+    ("ırmak", "Irmak"),
+    ("'s-Hertogenbosch", "'s-Hertogenbosch"),
+    ("\u{200F}jaffa", "\u{200F}jaffa"),
+    ("東京", "東京"),
+  )
+
+  filters = Map<Text, Filter>.of_pairs([("f", Filter { wording: name, condition: :feature("f") })])
+  slots = Map<Text, Choices>.of_pairs([("a", ["f"])])
+  pattern: Pattern = each(`{city}, {a}`, `{a}, {city}`)
+  expect combinations([Template { pattern, slots }], filters).map(it => it.title(name))
+    == ["{capital}, {name}"]
+}
+
 test "a search comes once, under its first title, and never repeats a condition" {
   pair = `{"pattern":"{a}, {b} hotels in {city}","slots":{"a":["quiet","eco"],"b":["quiet","eco"]}}`
   expect pages_of([pair, `{"pattern":"{city} hotels"}`, `{"pattern":"Hotels in {city}"}`])

@@ -1,5 +1,6 @@
 // What it means for a title to name just the conditions of a search. Only claims use this, and it
 // shares no code with the filling of templates, which it checks.
+import unicode
 import ./search { Search }
 import ./template { Filter }
 
@@ -16,10 +17,14 @@ pub spec fn are_permitted(chosen: [Filter], filters: Map<Text, Filter>) -> Bool 
   }
 }
 
-// This doesn't compare the first letter, which may have been made a capital.
 pub spec fn spells(title: [u8], words: [[u8]], chosen: [Filter], city: Str) -> Bool {
-  chosen.size == slot_count(words)
-    and after_first_letter(title) == after_first_letter(filled_in(words, chosen, city))
+  chosen.size == slot_count(words) and title == with_capital(filled_in(words, chosen, city))
+}
+
+// The first character is a capital, if it has one, and the rest is as it was.
+pub spec fn with_capital(text: [u8]) -> [u8] {
+  if text.is_empty() or not utf8_whole(text, 0) { return text }
+  utf8_of(unicode.title_char_spec(utf8_point(text, 0))) + text[utf8_width(text[0])..]
 }
 
 pub spec fn filled_in(words: [[u8]], chosen: [Filter], city: Str) -> [u8] {
