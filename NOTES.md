@@ -42,7 +42,9 @@
 - A request has to give both `pinned` and `blocked`, or `searches`, even if empty (400). An address
   that's listed with 0 searches is kept, and counts toward the limits.
 - If several templates give the same search, the one whose id comes first gives the title.
-- A title's first character is made a capital, so one that starts with a direction mark keeps its case.
+- A title's first character is made a capital, even if it's a city's. The rest keeps its spelling, so a
+  title that starts with a direction mark or an apostrophe keeps its case. A title that was released
+  without its capital gets it in the next release, whose preview lists it as retitled.
 - A combination is skipped if one of its conditions implies another, as in "pools and pools".
 - A live page is equivalent to a retired search if it's narrower or broader, as for a link, and the
   two overlap by more than `entry.max_overlap`. Whatever the policy, that takes over 50%, and over 99%

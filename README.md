@@ -171,9 +171,9 @@ around them are only tested:
 - Spelling and reading an address, and sending a reply, which includes a 301 or a 410.
 
 **Which pages a release has**
-- A page's title is a stored template, filled in with the city's name and stored filters' wordings. Its
-  conditions are exactly those filters'. Only tested: the title's first letter, and that a template is
-  filled in every way that its slots allow, and no other.
+- A page's title is a stored template, filled in with the city's name and stored filters' wordings,
+  with its first character made a capital. Its conditions are exactly those filters'. Only tested: that
+  a template is filled in every way that its slots allow, and no other.
 - A page's hotels are exactly the city's stored hotels that meet its conditions.
 - No two of a city's pages overlap by more than the exit threshold. Counting their hotels is only
   tested. Pages of different cities share none, since a hotel has one city.

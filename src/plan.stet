@@ -175,7 +175,7 @@ spec fn are_stored(filters: [Filter], state: State) -> Bool {
 pub fn drafted(state: State) -> List<Combination> {
   claim every it in result {
     every city_name: Text {
-      is_drafted(it.before_city + city_name + it.after_city, it.search, city_name, state)
+      is_drafted(it.spelling(city_name), it.search, city_name, state)
     }
   }
 
@@ -219,7 +219,7 @@ pub fn for_city(state: State, combinations: [Combination], city: Str) -> CityPla
   claim has_right_hotels(result.next, state, city)
   claim every page in result.next.pages {
     state.cities.row(city) is some(known) and any it in combinations {
-      page.search == it.search and page.title == it.before_city + known.name + it.after_city
+      page.search == it.search and page.title == it.spelling(known.name)
     }
   }
 
@@ -286,7 +286,7 @@ fn candidates_in(city_name: Str, edit finder: Finder, combinations: [Combination
   claim identical(finder.hotels, old finder.hotels)
   claim result.size == combinations.size and every at, page in result {
     page.search == combinations[at].search
-      and page.title == combinations[at].before_city + city_name + combinations[at].after_city
+      and page.title == combinations[at].spelling(city_name)
       and page.hotels.is_found_by(page.search, finder.hotels)
   }
 

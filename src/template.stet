@@ -78,13 +78,7 @@ pub fn combinations(templates: [Template], filters: Map<Text, Filter>) -> List<C
     any template in templates {
       any chosen: List<Filter> {
         title.are_permitted(chosen, filters) and every city: Text {
-          title.names(
-            it.before_city + city + it.after_city,
-            it.search,
-            city,
-            template.pattern,
-            chosen,
-          )
+          title.names(it.spelling(city), it.search, city, template.pattern, chosen)
         }
       }
     }
@@ -130,7 +124,7 @@ fn fill(pattern: Str, chosen: [Filter], take search: Search) -> Combination {
   proved require chosen.size == title.slot_count(pattern.parts(' '))
   claim result.search == old search
   claim every city: Text {
-    title.spells(result.before_city + city + result.after_city, pattern.parts(' '), chosen, city)
+    title.spells(result.spelling(city), pattern.parts(' '), chosen, city)
   }
 
   spec words = pattern.parts(' ')
@@ -165,25 +159,25 @@ fn fill(pattern: Str, chosen: [Filter], take search: Search) -> Combination {
     before_city + city + text == title.filled_in(words, chosen, city)
   }
 
-  start = capitalized(before_city)
-  prove every city: Text {
-    title.after_first_letter(start + city + text)
-      == title.after_first_letter(before_city + city + text)
-  }
+  Combination { search, before_city, after_city: text }
+}
 
-  Combination { search, before_city: start, after_city: text }
+pub spec fn Combination.spelling(self, city_name: Str) -> [u8] {
+  title.with_capital(@before_city + city_name + @after_city)
+}
+
+pub fn Combination.title(self, city_name: Str) -> Text {
+  claim result == @spelling(city_name)
+
+  capitalized("{@before_city}{city_name}{@after_city}")
 }
 
 fn capitalized(text: Str) -> Text {
-  claim result.is_empty() == text.is_empty()
-  claim if not text.is_empty() {
-    utf8_width(result[0]) <= result.size
-      and utf8_width(text[0]) <= text.size
-      and title.after_first_letter(result) == title.after_first_letter(text)
-  }
+  claim result == title.with_capital(text)
 
   (first, size) = text.decode_char(0) else return ""
-  "{unicode.title_char(first)}{text[size..]}"
+  prove Int(first) == utf8_point(text, 0)
+  capital = "{unicode.title_char(first)}"
+  prove capital == utf8_of(unicode.title_char_spec(Int(first)))
+  "{capital}{text[size..]}"
 }
-
-pub fn Combination.title(self, city_name: Str) -> Text { "{@before_city}{city_name}{@after_city}" }

@@ -57,7 +57,3 @@ pub spec fn is_filter_slot(word: [u8]) -> Bool {
 spec fn without_comma(word: [u8]) -> [u8] {
   if word.ends_with(",") { word[..word.size - 1] } else { word }
 }
-
-pub spec fn after_first_letter(text: [u8]) -> [u8] {
-  if text.is_empty() { [] } else { text[min(utf8_width(text[0]), text.size)..] }
-}
