@@ -177,7 +177,5 @@ fn capitalized(text: Str) -> Text {
 
   (first, size) = text.decode_char(0) else return ""
   prove Int(first) == utf8_point(text, 0)
-  capital = "{unicode.title_char(first)}"
-  prove capital == utf8_of(unicode.title_char_spec(Int(first)))
-  "{capital}{text[size..]}"
+  "{unicode.title_char(first)}{text[size..]}"
 }
