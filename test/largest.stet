@@ -83,6 +83,31 @@ fn add_guidance(api: web.Client, number: Int) {
   put(api, "/demand/{city}", json.object().put("searches", searches).finish())
 }
 
+// Sends back what the path shows, with its tag and then with another.
+fn expect_tag_is_checked(api: web.Client, path: Url) {
+  shown = api.request(path, web.Request {})
+  tag = shown.header("etag") else panic("there's no tag")
+  for (sent, status) in [(tag, 200), (`"another"`, 412)] {
+    call = web.Request {
+      method: "PUT",
+      headers: [("if-match", sent)],
+      body: :bytes("application/json", shown.body),
+    }
+
+    :response(reply) = api.send(path, call) else panic("the write got no reply")
+    if reply.status != status { panic("a write got {reply.status} in place of {status}") }
+  }
+}
+
+// Before any page is live, most combinations overlap another by more than half.
+fn expect_folds(api: web.Client) {
+  policy = api.get("/policy").lossy_text()
+  put(api, "/policy", policy.replace(`2,"max_overlap":100`, `2,"max_overlap":50`))
+  folds = api.get("/preview/{long_id("c", 0)}").lossy_text().count(`"into"`)
+  if folds < 500 { panic("only {folds} combinations are folded") }
+  put(api, "/policy", policy)
+}
+
 fn timed<E>(stage: Literal, work: fn() fails E) {
   began = Clock.monotonic()
   work()
@@ -139,7 +164,9 @@ fn visit(api: web.Client, last_feature: Int) -> Text {
     max_redirects: 1,
   })
 
-  json.parse(reply.body).at("address").text()
+  page = json.parse(reply.body)
+  if page.at("hotels").at("items").items().count() != 200 { panic("the limit is lost") }
+  page.at("address").text()
 }
 
 // Follows `next` through one of the largest pages, and returns its hotels' ids.
@@ -180,6 +207,7 @@ fn main() {
   add_drafts(api)
   put_template(api, 2)
   put_broader_template(api)
+  timed("a city's preview with folds", () => expect_folds(api))
   fingerprint = preview_and_release(api, 75_000)
   timed("a city's preview", () => { _ = api.get("/preview/{long_id("c", 0)}") })
   timed("a page", () => if not visit(api, 26).ends_with("26") { panic("the page isn't live") })
@@ -198,6 +226,8 @@ fn main() {
   _ = preview_and_release(api, 37_875)
 
   timed("demand and choices", () => for city in 0..1_000 { add_guidance(api, city) })
+  expect_tag_is_checked(api, "/choices/{long_id("c", 0)}")
+  expect_tag_is_checked(api, "/featured/{long_id("c", 0)}")
   put(
     api,
     "/policy",
