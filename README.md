@@ -112,8 +112,8 @@ Only `/choices/:city` and `/featured/:city` offer this. **Other routes have no `
 | Editor | `GET /filters`, `PUT` or `DELETE /filters/:id` | Keeps the permitted filters |
 | Editor | `GET /templates`, `PUT` or `DELETE /templates/:id` | Keeps the templates |
 | Editor | `GET` or `PUT /demand/:city` | Keeps a city's monthly `searches`, by address |
-| Editor | `GET` or `PUT /choices/:city` | Keeps a city's `pinned` and `blocked` addresses |
-| Editor | `GET` or `PUT /featured/:city` | Keeps the `hotels` that a city's pages open with, in order |
+| Editor | `GET` or `PUT /choices/:city` | Keeps a city's `pinned` and `blocked` addresses, with an `ETag` |
+| Editor | `GET` or `PUT /featured/:city` | Keeps the `hotels` that a city's pages open with, in order, with an `ETag` |
 | Editor | `GET /preview` | What a release would add, retitle, retire and redirect, with `unmet_pins` and a `fingerprint` |
 | Editor | `GET /preview/:city` | Each combination there, with its `searches` and `is_pinned`: `selected`, `blocked`, `too_thin`, `folded` into which page, or `over_budget` |
 | Editor | `GET /policy`, `GET /releases` | The thresholds and the budget, and the past releases |
@@ -157,11 +157,23 @@ Only `/choices/:city` and `/featured/:city` offer this. **Other routes have no `
   A redirect keeps the request's whole query, so paging carries on at the page that it leads to.
 - The quotas are 1,000 cities, 100,000 hotels (10,000 in a city, 1,000 in an import, 50 features
   each), 200 filters, 1,000 combinations, demand for 100,000 addresses, and 75,000 addresses that are
-  live or retired. At those sizes a preview or a release takes about 4 seconds, and the server about
-  750 MB. It can take 20 seconds if nearly all of the addresses are retired ones in the largest cities.
+  live or retired. "Room for the largest site", below, says what those sizes take.
 - Addresses are never forgotten, and a release that would go over their quota gets 409, even if it also
   retires pages. To let the retirements through, raise `entry.min_hotels` until the new pages that
   still qualify fit, or none does. Live pages are judged by `exit`, so that doesn't remove any.
+
+## Room for the largest site
+These were measured at the quotas, on four cores. Memory peaks when every page is retitled at once.
+
+| | Allow | Most that was seen |
+|-|-|-|
+| Memory, with one preview or release at a time | 1.5 GB | 1.03 GB |
+| Memory, with four at once | 3 GB | 2.02 GB |
+| A preview or a release, with up to four at once | 15 seconds | 6 seconds |
+| The same, if nearly all addresses are retired ones in the largest cities | 60 seconds | 32 seconds |
+
+More at once take more memory and more time. If you limit the server's memory, as with `STET_MEMORY=3G`,
+go by what the table allows. With too little, previews and releases take turns, or get 500 or 503.
 
 ## What's proved
 The proofs start from the stored data, and take the store's word for what its tables do. These steps
@@ -239,15 +251,20 @@ address in demand or choices is checked against the service's own spelling when 
 is a featured list against its limit of 10, with none twice.
 
 ## What's only tested
-Besides the above: who may call each route, the lists, a city's preview, that a release straight after
-another changes nothing, and that a release is saved whole and once through crashes, a bad disk and
-races. So is that a page goes by the featured list that was last sent, and that editing a hotel leaves
-the list alone. So is all that an `ETag` and `If-Match` do, with random writes and with editors who race.
-So is that the budget changes only when a publisher sends `max_pages`. Random histories edit the hotels, cities, filters, templates, demand, choices, featured
-lists and policy, and compare each release's pages, titles, redirects, previews and fingerprint with a
-plain reading of the rules. Others follow `next` through a page while hotels change and releases are
-made. test/largest.stet runs the built server at its quotas, and test/history.stet times its releases
-as retired addresses pile up. src/old_data is what three earlier builds stored, which the tests open.
+Besides the above:
+- Who may call each route, the lists, and a city's preview, including which page a fold names.
+- That a release straight after another changes nothing, and that a release is saved whole and once
+  through crashes, a bad disk and races.
+- That a page goes by the featured list that was last sent, and that editing a hotel leaves the list alone.
+- That a write with a tag replaces only the contents that were read with it, and that the budget changes
+  only when a publisher sends `max_pages`. Both are tried with random writes and with races.
+
+Random histories edit the hotels, cities, filters, templates, demand, choices, featured lists and policy,
+and compare each release's pages, titles, redirects, previews, folds and fingerprint with a plain reading
+of the rules. Others follow `next` through a page while hotels change and releases are made, or while its
+address retires and comes back. test/largest.stet runs the built server at its quotas, and
+test/history.stet times its releases as retired addresses pile up. src/old_data is what four earlier
+builds stored, which the tests open.
 
 Nothing checks that a filter's wording describes its condition, or that the words which a pattern may
 use are neutral.
