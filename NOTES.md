@@ -30,7 +30,8 @@
   soon as it stops meeting a condition, and none joins until the next release. Meanwhile a live page
   stays up, even if it's empty or lists the very same hotels as another.
 - Overlap is the hotels on both pages, as a share of those on either.
-- Wordings and cities' names are trusted, since the preview shows each new title.
+- Wordings and cities' names are trusted, since the preview shows each new title. A release with no
+  fingerprint publishes new titles all the same.
 - Of two combinations in the same group and with the same demand, the one with more hotels goes first,
   then the one with fewer conditions, and then the one from the template whose id comes first.
 - A city's pages and links are listed in the order of their selection. A release that changes no page
@@ -60,7 +61,8 @@
 - A page lists its featured hotels first, in the editors' order, and then the others in order of id.
   Featuring puts no hotel on a page: one that doesn't meet the title's conditions stays off (rule 1).
 - A featured list keeps the id of a hotel that's deleted or moved to another city, and features it again
-  if it comes back. Meanwhile, sending that same list gets 422. An id that no hotel could have gets 400.
+  if it comes back, or another hotel takes that id. Meanwhile, sending that same list gets 422. An id
+  that no hotel could have gets 400.
 - A page's `next` is the last id that was sent, and leads on from where that id now stands in the order.
   So a visitor who is partway through when the featured list changes may see a hotel twice, or miss some.
 - A tag goes by the contents alone, so an old one is good again if they're changed back. A `PUT`'s reply

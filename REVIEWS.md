@@ -1,4 +1,7 @@
 # Reviews
+Nothing below is still open. Both bugs are mended, as are the lost budget, the lost block, the misleading
+fold and README.md's figures. The owner settled the other questions as the program stands, and NOTES.md
+and README.md have those rules.
 
 ## 2027-01-09, at b1f362c
 Two bugs, of which the second is slight. Neither loses data. Both inputs start from the featuring
