@@ -20,6 +20,12 @@ fn with_server_on(files: [(Str, [u8])], scene: fn()) {
   scenarios.run(main, settings: tokens, files: files, scene)
 }
 
+// Starts the server on the files of one of the folders in old_data/.
+fn with_old_data(folder: [(Str, [u8])], scene: fn()) {
+  paths = folder.map(((name, _)) => "data/{name}")
+  with_server_on(List.filled_by(folder.size, at => (paths[at][..], folder[at].1)), scene)
+}
+
 fn signed_in(name: Str) -> TestClient {
   as_user(name).with_header("authorization", "Bearer token-of-the-{name}")
 }
@@ -598,22 +604,10 @@ test "a narrower page is the equivalent, though one about something else is clos
 // The program wrote these when its only saved types were those of saved/0001. It folded Faro's page
 // for pets into the one for pools. It then stored overlaps of 70 and 70, an invisible wording for
 // "spa", and a city and a hotel with invisible names, both "blank", and made a third release.
-const old_journal_start: [u8] = embed "old_data/state.0"
-const old_journal: [u8] = embed "old_data/state.1"
-const old_journal_end: [u8] = embed "old_data/state.end"
-
-fn with_old_data(scene: fn()) {
-  files: List<(Str, [u8])> = [
-    ("data/state.0", old_journal_start),
-    ("data/state.1", old_journal),
-    ("data/state.end", old_journal_end),
-  ]
-
-  with_server_on(files, scene)
-}
+const earliest_data = embed "old_data/earliest/"
 
 test "old data opens with its releases, and keeps its redirects until the next one" {
-  with_old_data(() => {
+  with_old_data(earliest_data, () => {
     history = editor().get("/releases")
     expect column(history, "items", "number") == "3 2 1"
     expect history.json_at("items.0.policy") == policy_with_overlaps(70, 70)
@@ -628,7 +622,7 @@ test "old data opens with its releases, and keeps its redirects until the next o
 }
 
 test "an old policy, name or wording that would now be refused is used until it's replaced" {
-  with_old_data(() => {
+  with_old_data(earliest_data, () => {
     expect publisher().put("/policy", policy_with_overlaps(70, 70)).status() == 400
     unchanged = feed().get("/hotels/blank").body.replace(`"id":"blank",`, "")
     expect feed().put("/hotels/blank", unchanged).text_at("field") == "name"
@@ -1238,18 +1232,10 @@ test "a block that races with a release holds from that release or from the next
 
 // The program wrote these before it knew of demand, choices and budgets. They have what
 // `set_up_resort` sends, and one release.
-const plain_journal_start: [u8] = embed "old_data/plain/state.0"
-const plain_journal: [u8] = embed "old_data/plain/state.1"
-const plain_journal_end: [u8] = embed "old_data/plain/state.end"
+const plain_data = embed "old_data/plain/"
 
 test "old data previews no changes, and guidance spoils a preview only by altering its changes" {
-  files: List<(Str, [u8])> = [
-    ("data/state.0", plain_journal_start),
-    ("data/state.1", plain_journal),
-    ("data/state.end", plain_journal_end),
-  ]
-
-  with_server_on(files, () => {
+  with_old_data(plain_data, () => {
     policy = policy_with_overlaps(70, 80)
     expect editor().get("/policy").body == policy
     expect editor().get("/releases").json_at("items")
@@ -1753,18 +1739,10 @@ test "If-Match has to name the whole current tag, and no other condition stops a
 
 // The program wrote these before it knew of featured hotels. They have what
 // `publish_faro_and_porto` sends, and some demand and a block that change no page.
-const guided_journal_start: [u8] = embed "old_data/guided/state.0"
-const guided_journal: [u8] = embed "old_data/guided/state.1"
-const guided_journal_end: [u8] = embed "old_data/guided/state.end"
+const guided_data = embed "old_data/guided/"
 
 test "old data lists its hotels as before, and one can be featured with no release" {
-  files: List<(Str, [u8])> = [
-    ("data/state.0", guided_journal_start),
-    ("data/state.1", guided_journal),
-    ("data/state.end", guided_journal_end),
-  ]
-
-  with_server_on(files, () => {
+  with_old_data(guided_data, () => {
     expect has_no_changes() and featured_list() == `{"hotels":[]}`
     expect editor().get("/demand/faro").body == demand_of([(faro, 900)])
     expect editor().get("/choices/faro").body == choices_of(blocked: [faro_spa])
@@ -1780,22 +1758,14 @@ test "old data lists its hotels as before, and one can be featured with no relea
 // The program wrote these while a title that starts with the city got no capital. They have what
 // `publish_faro_and_porto` sends, and a block, a featured hotel and a budget that change no page.
 // The cities were then named "évora" and "el Porto", and "{city} hotels" was released.
-const featured_journal_start: [u8] = embed "old_data/featured/state.0"
-const featured_journal: [u8] = embed "old_data/featured/state.1"
-const featured_journal_end: [u8] = embed "old_data/featured/state.end"
+const featured_data = embed "old_data/featured/"
 
 fn live_titles() -> List<Text> {
   [faro, faro_pool, "/pages/porto"].map(address => anonymous().get(address).text_at("title"))
 }
 
 test "an old title that starts with its city gets a capital with the next release" {
-  files: List<(Str, [u8])> = [
-    ("data/state.0", featured_journal_start),
-    ("data/state.1", featured_journal),
-    ("data/state.end", featured_journal_end),
-  ]
-
-  with_server_on(files, () => {
+  with_old_data(featured_data, () => {
     expect live_titles() == ["évora hotels", "Hotels with pools in évora", "el Porto hotels"]
     expect editor().get("/policy").body == policy_with_budget(5)
     expect put_if(tag_of(faro_choices), faro_choices, choices_of(blocked: [faro_spa])) == 200
