@@ -311,16 +311,21 @@ const all_hotels = "/pages/lisbon"
 const pools = "/pages/lisbon/pool"
 const quiet_pools = "/pages/lisbon/pool/quiet"
 
-// Returns one field of each item of a list, with spaces between.
-fn column(reply: Reply, list: Str, field: Str) -> Text {
-  List.filled_by(reply.int_at("{list}.size"), n => reply.text_at("{list}.{n}.{field}")).join(" ")
+// Returns a row for each item of one of the reply's lists: these fields, with spaces between.
+fn rows(reply: Reply, list: Str, fields: [Str]) -> List<Text> {
+  List.filled_by(reply.int_at("{list}.size"), n => {
+    fields.map(field => reply.text_at("{list}.{n}.{field}")).join(" ")
+  })
 }
+
+// Returns one field of each item of a list, with spaces between.
+fn column(reply: Reply, list: Str, field: Str) -> Text { rows(reply, list, [field]).join(" ") }
 
 // What a visitor gets: the page's hotels, a redirect, or another status.
 fn visit(address: Str) -> Text {
   reply = anonymous().get(address)
   match reply.status() {
-    200 => column(reply, "hotels.items", "id")
+    200 => hotels_of(reply)
     301 => "-> {reply.header("location")}"
     else => "{reply.status()}"
   }
@@ -497,12 +502,7 @@ test "a preview shows additions, new titles, retirements and redirects, and chan
 }
 
 fn retirements() -> List<Text> {
-  reply = preview()
-  List.filled_by(reply.int_at("retired.size"), n => {
-    ["address", "reason", "outcome", "leads_to"]
-      .map(field => reply.text_at("retired.{n}.{field}"))
-      .join(" ")
-  })
+  rows(preview(), "retired", ["address", "reason", "outcome", "leads_to"])
 }
 
 test "a preview can be released only while it shows the same changes" {
@@ -705,8 +705,8 @@ test "a city's preview says why each combination gets no page" {
     put_hotel("a", ["pool", "spa", "gym"])
     later = editor().get("/preview/lisbon")
     expect column(later, "combinations", "hotels") == "8 5 4 2 2"
-    expect List.filled_by(5, n => later.json_at("combinations.{n}.is_live")).join(" ")
-      == "true true false false true"
+    expect column(later, "combinations", "is_live") == "true true false false true"
+    expect later.json_at("combinations.0.is_live") == "true"
     expect column(later, "combinations", "decision") == "selected selected folded too_thin selected"
   })
 }
@@ -764,13 +764,9 @@ fn has_no_changes() -> Bool {
   preview().body.ends_with(`"added":[],"retitled":[],"retired":[],"redirected":[]}`)
 }
 
-// One field of each of Faro's combinations: its own page, gym/pool, wifi, pool, spa and pets.
-fn in_faro(field: Str) -> Text {
-  reply = editor().get("/preview/faro")
-  List
-    .filled_by(reply.int_at("combinations.size"), n => reply.json_at("combinations.{n}.{field}"))
-    .join(" ")
-    .replace(`"`, "")
+// One field of each combination in a city's preview.
+fn combinations(city: Str, field: Str) -> Text {
+  column(editor().get("/preview/{city}"), "combinations", field)
 }
 
 test "a policy may have a budget of 1 to 1,000 pages, which a release records" {
@@ -865,7 +861,8 @@ test "each city has the whole budget, and pages over it retire with the next rel
     expect live_addresses() == "{faro} {faro_pool} {faro_spa} {faro_pets}"
     expect retirements()
       == ["{faro_spa} over_budget broader {faro}", "{faro_pets} over_budget broader {faro}"]
-    expect in_faro("decision") == "selected folded folded selected over_budget over_budget"
+    expect combinations("faro", "decision")
+      == "selected folded folded selected over_budget over_budget"
     expect release().int_at("live_pages") == 3
     expect visit(faro_spa) == "-> {faro}" and has_no_changes()
   })
@@ -980,7 +977,7 @@ test "demand picks between new near duplicates, and doesn't unseat the one that'
     set_demand([(faro, 900), (faro_gym_pool, 500), (faro_pool, 100)])
     _ = release()
     expect live_addresses() == "{faro} {faro_gym_pool} {faro_spa} {faro_pets}"
-    expect in_faro("searches") == "900 500 0 100 0 0"
+    expect combinations("faro", "searches") == "900 500 0 100 0 0"
     expect folded_into(3) == faro_gym_pool and visit(faro_pool) == "404"
 
     set_demand([(faro, 900), (faro_gym_pool, 500), (faro_pool, 5_000)])
@@ -999,7 +996,8 @@ test "demand decides which live pages a budget keeps, and which page gets any ne
     set_demand([(faro, 900), (faro_pets, 300), (faro_spa, 50)])
     set_budget(2)
     expect retirements() == [faro_pool, faro_spa].map(it => "{it} over_budget broader {faro}")
-    expect in_faro("decision") == "selected over_budget folded over_budget over_budget selected"
+    expect combinations("faro", "decision")
+      == "selected over_budget folded over_budget over_budget selected"
     _ = release()
 
     set_demand([(faro, 900), (faro_pets, 300), (faro_spa, 5_000)])
@@ -1096,7 +1094,7 @@ test "a pin gets a folded page published, and it stays once the pin is removed" 
     choose([faro_gym_pool])
     expect visit(faro_gym_pool) == "404" and additions() == faro_gym_pool
     expect retirements() == ["{faro_pool} near_duplicate equivalent {faro_gym_pool}"]
-    expect in_faro("is_pinned") == "false true false false false false"
+    expect combinations("faro", "is_pinned") == "false true false false false false"
     _ = release()
     expect visit(faro_pool) == "-> {faro_gym_pool}"
 
@@ -1123,12 +1121,7 @@ test "a live page stays beside a pinned newcomer by the exit threshold, if there
   })
 }
 
-fn unmet_pins() -> List<Text> {
-  reply = preview()
-  List.filled_by(reply.int_at("unmet_pins.size"), n => {
-    reply.text_at("unmet_pins.{n}.address") + " " + reply.text_at("unmet_pins.{n}.reason")
-  })
-}
+fn unmet_pins() -> List<Text> { rows(preview(), "unmet_pins", ["address", "reason"]) }
 
 test "a preview says why each unmet pin would have no page" {
   with_server(() => {
@@ -1168,7 +1161,8 @@ test "a pinned combination is folded into the pin that keeps it out, and unpinni
     expect unmet_pins() == ["{faro_gym} near_duplicate"]
 
     choose([faro_gym])
-    expect in_faro("decision") == "selected selected folded" and folded_into(2) == faro_gym
+    expect combinations("faro", "decision") == "selected selected folded"
+      and folded_into(2) == faro_gym
   })
 }
 
@@ -1176,7 +1170,8 @@ test "a combination isn't folded into a closer page that was selected after it" 
   with_server(() => {
     set_up_gym_between_spa_and_pool()
     set_demand([(faro_spa, 900), (faro_gym, 500)])
-    expect in_faro("decision") == "selected folded selected" and folded_into(1) == faro_spa
+    expect combinations("faro", "decision") == "selected folded selected"
+      and folded_into(1) == faro_spa
   })
 }
 
@@ -1198,7 +1193,7 @@ test "a block retires its page and the narrower ones, unless they're pinned" {
     _ = release()
     choose(blocked: [faro_pool])
     expect retirements() == ["{faro_pool} blocked broader {faro}"] and additions() == ""
-    expect in_faro("decision") == "selected blocked folded blocked selected selected"
+    expect combinations("faro", "decision") == "selected blocked folded blocked selected selected"
     expect anonymous().get(faro_pool).status() == 200
     _ = release()
     expect visit(faro_pool) == "-> {faro}"
@@ -1361,28 +1356,18 @@ test "when a city is deleted just as it gets a featured list, no list is left" {
   })
 }
 
-// A reply's hotels, with a star after each that's featured.
-fn starred(reply: Reply) -> Text {
-  List
-    .filled_by(reply.int_at("hotels.items.size"), n => {
-      star = match reply.json_at("hotels.items.{n}.is_featured") {
-        "true" => "*"
-        "false" => ""
-        else => panic("is_featured is true or false")
-      }
-
-      reply.text_at("hotels.items.{n}.id") + star
-    })
+// A page's hotels, with a star after each that's featured.
+fn hotels_of(page: Reply) -> Text {
+  rows(page, "hotels.items", ["id", "is_featured"])
+    .map(row => row.replace(" true", "*").replace(" false", ""))
     .join(" ")
 }
-
-fn shown_at(address: Str) -> Text { starred(anonymous().get(address)) }
 
 // Follows `next` until it's null.
 fn batches(address: Str, limit: Int, from: Str = "") -> List<Text> {
   reply = followed("{address}?limit={limit}&from={from}")
-  if reply.json_at("hotels.next") == "null" { return [starred(reply)] }
-  [starred(reply)] + batches(address, limit, reply.text_at("hotels.next"))
+  if reply.json_at("hotels.next") == "null" { return [hotels_of(reply)] }
+  [hotels_of(reply)] + batches(address, limit, reply.text_at("hotels.next"))
 }
 
 const with_pools = "h01 h02 h03 h04 h05 h06 h07 h08 h09 h10"
@@ -1393,15 +1378,16 @@ test "a city's pages open with its featured hotels at once, and go on by id" {
   with_server(() => {
     publish_faro_and_porto()
     feature(["h09", "h03"])
-    expect shown_at(faro_pool) == "h09* h03* h01 h02 h04 h05 h06 h07 h08 h10"
-    expect shown_at(faro) == "{shown_at(faro_pool)} {without_pools}"
-    expect shown_at("/pages/porto") == in_porto
+    expect visit(faro_pool) == "h09* h03* h01 h02 h04 h05 h06 h07 h08 h10"
+    expect visit(faro) == "{visit(faro_pool)} {without_pools}"
+    expect visit("/pages/porto") == in_porto
+    expect anonymous().get(faro_pool).json_at("hotels.items.0.is_featured") == "true"
     for path in ["/hotels/h09", "/cities/faro/hotels"] {
       expect not feed().get(path).contains("is_featured")
     }
 
     feature([])
-    expect shown_at(faro_pool) == with_pools and shown_at(faro) == "{with_pools} {without_pools}"
+    expect visit(faro_pool) == with_pools and visit(faro) == "{with_pools} {without_pools}"
   })
 }
 
@@ -1427,7 +1413,7 @@ test "`next` still leads on from a featured hotel that's deleted" {
     // A release forgets the hotel, but the list doesn't.
     for _ in 0..2 {
       expect batches(faro_pool, 2, next) == ["h07* h01", "h03 h04", "h05 h06", "h08 h09"]
-      expect shown_at("{faro_pool}?limit=2") == "h10* h07*"
+      expect visit("{faro_pool}?limit=2") == "h10* h07*"
       expect featured_list() == list_of(["h10", "h02", "h07"])
       _ = release()
     }
@@ -1527,11 +1513,11 @@ test "featuring changes no preview, and outlasts a release and a restart" {
     feature(["h09"])
     expect preview().body == before.body and has_no_changes()
     expect publisher().post("/releases", approval_of(before)).status() == 201
-    expect shown_at("{faro_pool}?limit=2") == "h09* h01"
+    expect visit("{faro_pool}?limit=2") == "h09* h01"
 
     power_loss()
     start([])
-    expect shown_at("{faro_pool}?limit=2") == "h09* h01"
+    expect visit("{faro_pool}?limit=2") == "h09* h01"
   })
 }
 
@@ -1540,15 +1526,15 @@ test "a featured hotel joins a page only with a release" {
     publish_faro_and_porto()
     put_hotel("h00", ["pool"], city: "faro")
     feature(["h00", "h05"])
-    expect shown_at(faro_pool) == "h05* h01 h02 h03 h04 h06 h07 h08 h09 h10"
+    expect visit(faro_pool) == "h05* h01 h02 h03 h04 h06 h07 h08 h09 h10"
     _ = release()
-    expect shown_at("{faro_pool}?limit=3") == "h00* h05* h01"
+    expect visit("{faro_pool}?limit=3") == "h00* h05* h01"
 
     put_hotel("h15", ["pool"], city: "faro")
     feature(["h15"])
-    expect shown_at(faro_pool) == "h00 {with_pools}"
+    expect visit(faro_pool) == "h00 {with_pools}"
     _ = release()
-    expect shown_at(faro_pool) == "h15* h00 {with_pools}"
+    expect visit(faro_pool) == "h15* h00 {with_pools}"
   })
 }
 
@@ -1558,14 +1544,14 @@ test "a featured hotel is only on the pages whose titles it fits" {
     feature(["h15", "h09", "h08", "h07"])
     put_hotel("h09", [], city: "faro")
     put_hotel("h08", ["pool"], city: "porto")
-    expect shown_at(faro_pool) == "h07* h01 h02 h03 h04 h05 h06 h10"
-    expect shown_at("{faro}?limit=4") == "h15* h09* h07* h01"
+    expect visit(faro_pool) == "h07* h01 h02 h03 h04 h05 h06 h10"
+    expect visit("{faro}?limit=4") == "h15* h09* h07* h01"
 
     _ = release()
-    expect shown_at("/pages/porto") == "h08 {in_porto}"
+    expect visit("/pages/porto") == "h08 {in_porto}"
     put_hotel("h08", ["pool"], city: "faro")
     _ = release()
-    expect shown_at("{faro_pool}?limit=3") == "h08* h07* h01"
+    expect visit("{faro_pool}?limit=3") == "h08* h07* h01"
   })
 }
 
@@ -1577,11 +1563,11 @@ test "a list that races with a release is kept, and a visitor sees all of it or 
     outcomes = simulate(only: [], () => tasks.map_index(3, task => match task {
       0 => "{publisher().post("/releases", approval).status()}"
       1 => "{editor().put("/featured/lisbon", list_of(["d", "b"])).status()}"
-      else => shown_at(pools)
+      else => visit(pools)
     }))
 
     expect outcomes is ["201", "200", "a b c d e" | "d* b* a c e"]
-    expect shown_at(pools) == "d* b* a c e"
+    expect visit(pools) == "d* b* a c e"
   })
 }
 
@@ -1746,12 +1732,12 @@ test "old data lists its hotels as before, and one can be featured with no relea
     expect has_no_changes() and featured_list() == `{"hotels":[]}`
     expect editor().get("/demand/faro").body == demand_of([(faro, 900)])
     expect editor().get("/choices/faro").body == choices_of(blocked: [faro_spa])
-    expect shown_at(faro_pool) == with_pools and shown_at(faro) == "{with_pools} {without_pools}"
-    expect shown_at("/pages/porto") == in_porto
+    expect visit(faro_pool) == with_pools and visit(faro) == "{with_pools} {without_pools}"
+    expect visit("/pages/porto") == in_porto
 
     feature(["h09"])
-    expect shown_at(faro_pool) == "h09* h01 h02 h03 h04 h05 h06 h07 h08 h10"
-    expect shown_at(faro) == "{shown_at(faro_pool)} {without_pools}"
+    expect visit(faro_pool) == "h09* h01 h02 h03 h04 h05 h06 h07 h08 h10"
+    expect visit(faro) == "{visit(faro_pool)} {without_pools}"
   })
 }
 
