@@ -4,7 +4,16 @@ import random
 import tasks
 import server/access_test { Customer }
 import server/request_search
-import server/scenarios { Reply, TestClient, anonymous, as_user, power_loss, start }
+import server/scenarios { Reply, TestClient, anonymous, power_loss, start }
+import ./scenes/helpers/replies {
+  additions, column, combinations, featured_list, folded_into, followed, has_no_changes, hotels_of,
+  live_addresses, preview, retirements, tag_of, unmet_pins, visit,
+}
+import ./scenes/helpers/requests {
+  approval_of, choices_of, choose, demand_of, editor, feature, feed, list_of, no_demand,
+  policy_with_budget, policy_with_overlaps, publisher, put_filter, put_hotel, put_if, put_template,
+  put_with_template, release, set_budget, set_demand, signed_in, with_max_pages,
+}
 
 with scenarios
 
@@ -25,14 +34,6 @@ fn with_old_data(folder: [(Str, [u8])], scene: fn()) {
   paths = folder.map(((name, _)) => "data/{name}")
   with_server_on(List.filled_by(folder.size, at => (paths[at][..], folder[at].1)), scene)
 }
-
-fn signed_in(name: Str) -> TestClient {
-  as_user(name).with_header("authorization", "Bearer token-of-the-{name}")
-}
-
-fn feed() -> TestClient { signed_in("feed") }
-fn editor() -> TestClient { signed_in("editor") }
-fn publisher() -> TestClient { signed_in("publisher") }
 
 test "a city needs a known token, a plain id and a name" {
   with_server(() => {
@@ -224,14 +225,6 @@ test "the publisher sets thresholds that are looser at exit than at entry" {
   })
 }
 
-fn policy_with_overlaps(entry: Int, exit: Int) -> Text {
-  json
-    .object()
-    .object("entry", json.object().put("min_hotels", 8).put("max_overlap", entry))
-    .object("exit", json.object().put("min_hotels", 5).put("max_overlap", exit))
-    .finish()
-}
-
 test "a new policy needs a gap between its overlaps, unless it folds nothing" {
   with_server(() => {
     for both in [70, 0, 99] {
@@ -245,19 +238,6 @@ test "a new policy needs a gap between its overlaps, unless it folds nothing" {
     }
   })
 }
-
-fn put_hotel(id: Str, features: [Str], city: Str = "lisbon", price: Int = 90) {
-  hotel =
-    json.object().put("name", "Hotel {id}").put("city", city).put("stars", 3).put("price", price)
-  expect feed().put("/hotels/{id}", hotel.put("features", features).finish()).status() == 200
-}
-
-fn put_filter(id: Str, wording: Str, condition: Str) {
-  body = `{"wording":` + json.quote(wording) + `,"condition":` + condition + "}"
-  expect editor().put("/filters/{id}", body).status() == 200
-}
-
-fn put_template(id: Str, body: Str) { expect editor().put("/templates/{id}", body).status() == 200 }
 
 // Lisbon has eight hotels, a to h. Five have pools, of which three are quiet. Four of the five have
 // spas, which makes that page a near duplicate. Only one has a gym.
@@ -286,12 +266,6 @@ fn set_up_lisbon() {
   )
 }
 
-fn release() -> Reply {
-  reply = publisher().post("/releases", `{}`)
-  expect reply.status() == 201
-  reply
-}
-
 test "only a publisher releases, and each release is recorded" {
   with_server(() => {
     expect release().int_at("live_pages") == 0
@@ -310,26 +284,6 @@ test "only a publisher releases, and each release is recorded" {
 const all_hotels = "/pages/lisbon"
 const pools = "/pages/lisbon/pool"
 const quiet_pools = "/pages/lisbon/pool/quiet"
-
-// Returns a row for each item of one of the reply's lists: these fields, with spaces between.
-fn rows(reply: Reply, list: Str, fields: [Str]) -> List<Text> {
-  List.filled_by(reply.int_at("{list}.size"), n => {
-    fields.map(field => reply.text_at("{list}.{n}.{field}")).join(" ")
-  })
-}
-
-// Returns one field of each item of a list, with spaces between.
-fn column(reply: Reply, list: Str, field: Str) -> Text { rows(reply, list, [field]).join(" ") }
-
-// What a visitor gets: the page's hotels, a redirect, or another status.
-fn visit(address: Str) -> Text {
-  reply = anonymous().get(address)
-  match reply.status() {
-    200 => hotels_of(reply)
-    301 => "-> {reply.header("location")}"
-    else => "{reply.status()}"
-  }
-}
 
 test "the chosen pages appear with the release, and the thin and folded ones never do" {
   with_server(() => {
@@ -469,12 +423,6 @@ test "broader and narrower pages link to each other, around one that has retired
   })
 }
 
-fn preview() -> Reply { editor().get("/preview") }
-
-fn approval_of(previewed: Reply) -> Text {
-  json.object().put("fingerprint", previewed.text_at("fingerprint")).finish()
-}
-
 test "a preview shows additions, new titles, retirements and redirects, and changes nothing" {
   with_server(() => {
     set_up_lisbon()
@@ -499,10 +447,6 @@ test "a preview shows additions, new titles, retirements and redirects, and chan
     expect editor().delete("/templates/all").status() == 204
     expect retirements() == ["{all_hotels} withdrawn equivalent {pools}"]
   })
-}
-
-fn retirements() -> List<Text> {
-  rows(preview(), "retired", ["address", "reason", "outcome", "leads_to"])
 }
 
 test "a preview can be released only while it shows the same changes" {
@@ -535,12 +479,6 @@ fn set_up_faro() {
   for (id, wording) in [("pets", "pets"), ("pool", "pools"), ("spa", "spas")] {
     put_filter(id, wording, json.object().put("feature", id).finish())
   }
-}
-
-fn put_with_template(filter_ids: [Str]) {
-  slots = json.object().put("a", filter_ids)
-  template = json.object().put("pattern", `Hotels with {a} in {city}`).object("slots", slots)
-  put_template("with", template.finish())
 }
 
 const faro_pets = "/pages/faro/pets"
@@ -741,34 +679,6 @@ const faro_pool = "/pages/faro/pool"
 const faro_gym_pool = "/pages/faro/gym/pool"
 const faro_spa = "/pages/faro/spa"
 
-fn with_max_pages(thresholds: Str, max_pages: Str) -> Text {
-  thresholds.trim_suffix("}") + `,"max_pages":` + max_pages + "}"
-}
-
-fn policy_with_budget(max_pages: Int) -> Text {
-  with_max_pages(policy_with_overlaps(70, 80), "{max_pages}")
-}
-
-fn set_budget(max_pages: Int) {
-  expect publisher().put("/policy", policy_with_budget(max_pages)).body
-    == policy_with_budget(max_pages)
-}
-
-fn live_addresses() -> Text {
-  column(anonymous().get("/pages"), "items.0.pages", "address")
-}
-
-fn additions() -> Text { column(preview(), "added", "address") }
-
-fn has_no_changes() -> Bool {
-  preview().body.ends_with(`"added":[],"retitled":[],"retired":[],"redirected":[]}`)
-}
-
-// One field of each combination in a city's preview.
-fn combinations(city: Str, field: Str) -> Text {
-  column(editor().get("/preview/{city}"), "combinations", field)
-}
-
 test "a policy may have a budget of 1 to 1,000 pages, which a release records" {
   with_server(() => {
     for bad in [0, -1, 1_001] {
@@ -867,18 +777,6 @@ test "each city has the whole budget, and pages over it retire with the next rel
     expect visit(faro_spa) == "-> {faro}" and has_no_changes()
   })
 }
-
-fn demand_of(searches: [(Str, Int)]) -> Text {
-  json.object()
-    .put("searches", Map.of(searches, ((address, count)) => (Text(address), count)))
-    .finish()
-}
-
-fn set_demand(searches: [(Str, Int)]) {
-  expect editor().put("/demand/faro", demand_of(searches)).status() == 200
-}
-
-const no_demand = `{"searches":{}}`
 
 test "a city's demand is replaced whole, comes back sorted, and goes with the city" {
   with_server(() => {
@@ -985,10 +883,6 @@ test "demand picks between new near duplicates, and doesn't unseat the one that'
   })
 }
 
-fn folded_into(combination: Int) -> Text {
-  editor().get("/preview/faro").text_at("combinations.{combination}.folded.into")
-}
-
 test "demand decides which live pages a budget keeps, and which page gets any new room" {
   with_server(() => {
     set_up_resort()
@@ -1005,14 +899,6 @@ test "demand decides which live pages a budget keeps, and which page gets any ne
     set_budget(3)
     expect additions() == faro_spa and retirements().is_empty()
   })
-}
-
-fn choices_of(pinned: [Str] = [], blocked: [Str] = []) -> Text {
-  json.object().put("pinned", pinned).put("blocked", blocked).finish()
-}
-
-fn choose(pinned: [Str] = [], blocked: [Str] = []) {
-  expect editor().put("/choices/faro", choices_of(pinned, blocked)).status() == 200
 }
 
 test "a city's choices are replaced whole, and come back sorted" {
@@ -1120,8 +1006,6 @@ test "a live page stays beside a pinned newcomer by the exit threshold, if there
     expect has_no_changes()
   })
 }
-
-fn unmet_pins() -> List<Text> { rows(preview(), "unmet_pins", ["address", "reason"]) }
 
 test "a preview says why each unmet pin would have no page" {
   with_server(() => {
@@ -1270,15 +1154,6 @@ fn publish_faro_and_porto() {
   expect release().int_at("live_pages") == 3
 }
 
-fn list_of(ids: [Str]) -> Text { json.object().put("hotels", ids).finish() }
-
-fn feature(ids: [Str], city: Str = "faro") {
-  reply = editor().put("/featured/{city}", list_of(ids))
-  expect reply.status() == 200 and reply.body == list_of(ids)
-}
-
-fn featured_list(city: Str = "faro") -> Text { editor().get("/featured/{city}").body }
-
 test "a city's featured list starts empty, is replaced whole, and keeps its order" {
   with_server(() => {
     publish_faro_and_porto()
@@ -1356,13 +1231,6 @@ test "when a city is deleted just as it gets a featured list, no list is left" {
   })
 }
 
-// A page's hotels, with a star after each that's featured.
-fn hotels_of(page: Reply) -> Text {
-  rows(page, "hotels.items", ["id", "is_featured"])
-    .map(row => row.replace(" true", "*").replace(" false", ""))
-    .join(" ")
-}
-
 // Follows `next` until it's null.
 fn batches(address: Str, limit: Int, from: Str = "") -> List<Text> {
   reply = followed("{address}?limit={limit}&from={from}")
@@ -1418,12 +1286,6 @@ test "`next` still leads on from a featured hotel that's deleted" {
       _ = release()
     }
   })
-}
-
-// What a visitor gets who follows a redirect, if there is one.
-fn followed(target: Str) -> Reply {
-  reply = anonymous().get(target)
-  if reply.status() == 301 { anonymous().get(reply.header("location")) } else { reply }
 }
 
 fn retire_pools() {
@@ -1569,12 +1431,6 @@ test "a list that races with a release is kept, and a visitor sees all of it or 
     expect outcomes is ["201", "200", "a b c d e" | "d* b* a c e"]
     expect visit(pools) == "d* b* a c e"
   })
-}
-
-fn tag_of(path: Str) -> Text { editor().get(path).header("etag") }
-
-fn put_if(tag: Str, path: Str, body: Str, client: TestClient = editor()) -> Int {
-  client.with_header("if-match", tag).put(path, body).status()
 }
 
 const faro_choices = "/choices/faro"

@@ -1,0 +1,97 @@
+// Who calls the server in a scene, and what they send. A helper that sends a write expects it to be
+// accepted, unless it returns the status.
+import json
+import server/scenarios { Reply, TestClient, as_user }
+
+pub fn signed_in(name: Str) -> TestClient {
+  as_user(name).with_header("authorization", "Bearer token-of-the-{name}")
+}
+
+pub fn feed() -> TestClient { signed_in("feed") }
+
+pub fn editor() -> TestClient { signed_in("editor") }
+
+pub fn publisher() -> TestClient { signed_in("publisher") }
+
+pub fn put_hotel(id: Str, features: [Str], city: Str = "lisbon", price: Int = 90) {
+  hotel =
+    json.object().put("name", "Hotel {id}").put("city", city).put("stars", 3).put("price", price)
+  expect feed().put("/hotels/{id}", hotel.put("features", features).finish()).status() == 200
+}
+
+pub fn put_filter(id: Str, wording: Str, condition: Str) {
+  body = `{"wording":` + json.quote(wording) + `,"condition":` + condition + "}"
+  expect editor().put("/filters/{id}", body).status() == 200
+}
+
+pub fn put_template(id: Str, body: Str) {
+  expect editor().put("/templates/{id}", body).status() == 200
+}
+
+pub fn put_with_template(filter_ids: [Str]) {
+  slots = json.object().put("a", filter_ids)
+  template = json.object().put("pattern", `Hotels with {a} in {city}`).object("slots", slots)
+  put_template("with", template.finish())
+}
+
+pub fn policy_with_overlaps(entry: Int, exit: Int) -> Text {
+  json
+    .object()
+    .object("entry", json.object().put("min_hotels", 8).put("max_overlap", entry))
+    .object("exit", json.object().put("min_hotels", 5).put("max_overlap", exit))
+    .finish()
+}
+
+pub fn with_max_pages(thresholds: Str, max_pages: Str) -> Text {
+  thresholds.trim_suffix("}") + `,"max_pages":` + max_pages + "}"
+}
+
+pub fn policy_with_budget(max_pages: Int) -> Text {
+  with_max_pages(policy_with_overlaps(70, 80), "{max_pages}")
+}
+
+pub fn set_budget(max_pages: Int) {
+  expect publisher().put("/policy", policy_with_budget(max_pages)).body
+    == policy_with_budget(max_pages)
+}
+
+pub const no_demand = `{"searches":{}}`
+
+pub fn demand_of(searches: [(Str, Int)]) -> Text {
+  json.object()
+    .put("searches", Map.of(searches, ((address, count)) => (Text(address), count)))
+    .finish()
+}
+
+pub fn set_demand(searches: [(Str, Int)]) {
+  expect editor().put("/demand/faro", demand_of(searches)).status() == 200
+}
+
+pub fn choices_of(pinned: [Str] = [], blocked: [Str] = []) -> Text {
+  json.object().put("pinned", pinned).put("blocked", blocked).finish()
+}
+
+pub fn choose(pinned: [Str] = [], blocked: [Str] = []) {
+  expect editor().put("/choices/faro", choices_of(pinned, blocked)).status() == 200
+}
+
+pub fn list_of(ids: [Str]) -> Text { json.object().put("hotels", ids).finish() }
+
+pub fn feature(ids: [Str], city: Str = "faro") {
+  reply = editor().put("/featured/{city}", list_of(ids))
+  expect reply.status() == 200 and reply.body == list_of(ids)
+}
+
+pub fn put_if(tag: Str, path: Str, body: Str, client: TestClient = editor()) -> Int {
+  client.with_header("if-match", tag).put(path, body).status()
+}
+
+pub fn approval_of(previewed: Reply) -> Text {
+  json.object().put("fingerprint", previewed.text_at("fingerprint")).finish()
+}
+
+pub fn release() -> Reply {
+  reply = publisher().post("/releases", `{}`)
+  expect reply.status() == 201
+  reply
+}
