@@ -11,8 +11,9 @@ import ./scenes/helpers/replies {
 }
 import ./scenes/helpers/requests {
   approval_of, choices_of, choose, demand_of, editor, feature, feed, list_of, no_demand,
-  policy_with_budget, policy_with_overlaps, publisher, put_filter, put_hotel, put_if, put_template,
-  put_with_template, release, set_budget, set_demand, signed_in, with_max_pages,
+  policy_with_budget, policy_with_overlaps, publisher, put_city, put_feature_filter, put_filter,
+  put_hotel, put_hotels, put_if, put_template, put_with_template, release, set_budget, set_demand,
+  signed_in, with_max_pages,
 }
 
 with scenarios
@@ -50,7 +51,7 @@ test "hotels are saved, listed by city and removed" {
   with_server(() => {
     ritz = `{"name":"Ritz","city":"lisbon","stars":5,"price":400,"features":["pool"]}`
     expect feed().put("/hotels/ritz", ritz).text_at("error") == "unknown_city"
-    expect feed().put("/cities/lisbon", `{"name":"Lisbon"}`).status() == 200
+    put_city("lisbon", "Lisbon")
     expect feed().put("/hotels/ritz", ritz.replace("5", "6")).status() == 400
     for id in ["ritz", "annex"] { expect feed().put("/hotels/{id}", ritz).status() == 200 }
     expect feed().get("/hotels/ritz").body == `{"id":"ritz",` + ritz[1..]
@@ -71,7 +72,7 @@ test "hotels are saved, listed by city and removed" {
 
 test "an import with one bad hotel saves none" {
   with_server(() => {
-    _ = feed().put("/cities/lisbon", `{"name":"Lisbon"}`)
+    put_city("lisbon", "Lisbon")
     both = `
       {"hotels":[
       {"id":"a","name":"A","city":"lisbon","stars":3,"price":90,"features":[]},
@@ -80,7 +81,7 @@ test "an import with one bad hotel saves none" {
 
     expect feed().post("/hotels", both).text_at("field") == "hotels[1].city"
     expect feed().get("/hotels/a").status() == 404
-    _ = feed().put("/cities/porto", `{"name":"Porto"}`)
+    put_city("porto", "Porto")
     expect feed().post("/hotels", both).status() == 204
     expect feed().get("/hotels/b").text_at("city") == "porto"
   })
@@ -88,7 +89,7 @@ test "an import with one bad hotel saves none" {
 
 // Imports the hotel "first", which is in order, and the hotel "second" with this name.
 fn import_with_name(name: Str) -> Reply {
-  expect feed().put("/cities/haifa", `{"name":"Haifa"}`).status() == 200
+  put_city("haifa", "Haifa")
   rest = `,"city":"haifa","stars":3,"price":90,"features":[]}`
   (first, second) = (`{"id":"first","name":"Inn"`, `{"id":"second","name":` + json.quote(name))
   feed().post("/hotels", `{"hotels":[` + first + rest + "," + second + rest + "]}")
@@ -110,7 +111,7 @@ fn send_city_name(name: Str) -> Reply {
 }
 
 fn send_hotel_name(name: Str) -> Reply {
-  expect feed().put("/cities/haifa", `{"name":"Haifa"}`).status() == 200
+  put_city("haifa", "Haifa")
   hotel = `{"name":` + json.quote(name) + `,"city":"haifa","stars":3,"price":90,"features":[]}`
   feed().put("/hotels/named", hotel)
 }
@@ -173,7 +174,7 @@ test "a name or a wording has to show something" {
 
 test "an import has at most 1,000 hotels" {
   with_server(() => {
-    _ = feed().put("/cities/lisbon", `{"name":"Lisbon"}`)
+    put_city("lisbon", "Lisbon")
     hotel = `{"id":"a","name":"A","city":"lisbon","stars":3,"price":90,"features":[]}`
     for (count, status) in [(1_001, 400), (1_000, 204)] {
       body = `{"hotels":[` + List.filled(count, hotel).join(",") + "]}"
@@ -244,17 +245,15 @@ test "a new policy needs a gap between its overlaps, unless it folds nothing" {
 fn set_up_lisbon() {
   policy = `{"entry":{"min_hotels":3,"max_overlap":70},"exit":{"min_hotels":2,"max_overlap":80}}`
   expect publisher().put("/policy", policy).status() == 200
-  expect feed().put("/cities/lisbon", `{"name":"Lisbon"}`).status() == 200
-  for id in ["a", "b", "c"] { put_hotel(id, ["pool", "spa", "quiet"]) }
-  put_hotel("d", ["pool", "spa"])
-  put_hotel("e", ["pool", "gym"])
-  for id in ["f", "g", "h"] { put_hotel(id, []) }
+  put_city("lisbon", "Lisbon")
+  for id in ["a", "b", "c"] { put_hotel("lisbon", id, ["pool", "spa", "quiet"]) }
+  put_hotel("lisbon", "d", ["pool", "spa"])
+  put_hotel("lisbon", "e", ["pool", "gym"])
+  for id in ["f", "g", "h"] { put_hotel("lisbon", id, []) }
 
-  for id in ["pool", "spa", "gym"] {
-    put_filter(id, "{id}s", json.object().put("feature", id).finish())
-  }
+  for id in ["pool", "spa", "gym"] { put_feature_filter(id, "{id}s") }
 
-  put_filter("quiet", "quiet", `{"feature":"quiet"}`)
+  put_feature_filter("quiet", "quiet")
   put_template("all", `{"pattern":"Hotels in {city}"}`)
   put_template(
     "amenity",
@@ -337,8 +336,8 @@ test "the list of pages and the list of releases come in batches" {
   with_server(() => {
     set_up_lisbon()
     _ = release()
-    _ = feed().put("/cities/porto", `{"name":"Porto"}`)
-    for id in ["x", "y", "z"] { put_hotel(id, [], city: "porto") }
+    put_city("porto", "Porto")
+    for id in ["x", "y", "z"] { put_hotel("porto", id, []) }
     _ = release()
 
     first = anonymous().get("/pages?limit=1")
@@ -357,11 +356,11 @@ test "a hotel leaves a page as soon as it stops fitting the title, and joins onl
   with_server(() => {
     set_up_lisbon()
     _ = release()
-    _ = feed().put("/cities/porto", `{"name":"Porto"}`)
-    put_hotel("a", ["quiet"])
-    put_hotel("b", ["pool"], city: "porto")
+    put_city("porto", "Porto")
+    put_hotel("lisbon", "a", ["quiet"])
+    put_hotel("porto", "b", ["pool"])
     expect feed().delete("/hotels/c").status() == 204
-    put_hotel("f", ["pool"])
+    put_hotel("lisbon", "f", ["pool"])
     expect visit(pools) == "d e"
     _ = release()
     expect visit(pools) == "d e f"
@@ -371,10 +370,10 @@ test "a hotel leaves a page as soon as it stops fitting the title, and joins onl
 test "editing a filter changes no live page, and the release gives it a new address" {
   with_server(() => {
     set_up_lisbon()
-    put_hotel("c", ["pool", "quiet"], price: 120)
-    put_hotel("d", ["pool"], price: 120)
-    put_hotel("e", ["pool"], price: 200)
-    for id in ["f", "g"] { put_hotel(id, [], price: 200) }
+    put_hotel("lisbon", "c", ["pool", "quiet"], price: 120)
+    put_hotel("lisbon", "d", ["pool"], price: 120)
+    put_hotel("lisbon", "e", ["pool"], price: 200)
+    for id in ["f", "g"] { put_hotel("lisbon", id, [], price: 200) }
     put_filter("budget", "rooms up to €100", `{"max_price":100}`)
     put_template("price", `{"pattern":"Hotels with {p} in {city}","slots":{"p":["budget"]}}`)
     _ = release()
@@ -392,7 +391,7 @@ test "a retired address leads straight to a live page, and is gone with its city
   with_server(() => {
     set_up_lisbon()
     _ = release()
-    for id in ["a", "b"] { put_hotel(id, ["pool"]) }
+    for id in ["a", "b"] { put_hotel("lisbon", id, ["pool"]) }
     _ = release()
     expect visit(quiet_pools) == "-> {pools}"
     expect anonymous().get(quiet_pools).header("cache-control") == "no-store"
@@ -433,13 +432,13 @@ test "a preview shows additions, new titles, retirements and redirects, and chan
     expect preview().int_at("release") == 2 and preview().int_at("live_pages") == 3
     expect preview().body.ends_with(`"added":[],"retitled":[],"retired":[],"redirected":[]}`)
 
-    for id in ["a", "b"] { put_hotel(id, ["pool"]) }
-    put_filter("pool", "swimming pools", `{"feature":"pool"}`)
+    for id in ["a", "b"] { put_hotel("lisbon", id, ["pool"]) }
+    put_feature_filter("pool", "swimming pools")
     expect column(preview(), "retitled", "title") == "Hotels with swimming pools in Lisbon"
     expect retirements() == ["{quiet_pools} too_thin broader {pools}"]
     _ = release()
 
-    for id in ["f", "g"] { put_hotel(id, ["pool"]) }
+    for id in ["f", "g"] { put_hotel("lisbon", id, ["pool"]) }
     expect retirements() == ["{pools} near_duplicate equivalent {all_hotels}"]
     expect column(preview(), "redirected", "address") == quiet_pools
     expect column(preview(), "redirected", "leads_to") == all_hotels
@@ -453,31 +452,23 @@ test "a preview can be released only while it shows the same changes" {
   with_server(() => {
     set_up_lisbon()
     stale = approval_of(preview())
-    put_filter("quiet", "noisy", `{"feature":"quiet"}`)
+    put_feature_filter("quiet", "noisy")
     expect publisher().post("/releases", stale).text_at("error") == "stale_preview"
     expect publisher().post("/releases", `{"fingerprint":null}`).status() == 400
     expect visit(pools) == "404"
 
     fresh = approval_of(preview())
-    put_hotel("i", [])
+    put_hotel("lisbon", "i", [])
     expect publisher().post("/releases", fresh).status() == 201
     expect visit(all_hotels) == "a b c d e f g h i"
     expect publisher().post("/releases", fresh).text_at("error") == "stale_preview"
   })
 }
 
-// Faro's hotels start at h01. Each feature comes with the first and last of those that have it.
-fn put_faro_hotels(spans: [(Str, Int, Int)], count: Int = 30) {
-  for n in 1..=count {
-    features = spans.filter(((_, first, last)) => first <= n <= last).map(it => it.0)
-    put_hotel("h{n.zero_pad(2)}", features, city: "faro")
-  }
-}
-
 fn set_up_faro() {
-  expect feed().put("/cities/faro", `{"name":"Faro"}`).status() == 200
+  put_city("faro", "Faro")
   for (id, wording) in [("pets", "pets"), ("pool", "pools"), ("spa", "spas")] {
-    put_filter(id, wording, json.object().put("feature", id).finish())
+    put_feature_filter(id, wording)
   }
 }
 
@@ -487,9 +478,9 @@ const faro_pets = "/pages/faro/pets"
 // Returns how many pages went live.
 fn fold_pets_into_pools() -> Int {
   put_with_template(["pets", "pool"])
-  put_faro_hotels([("pets", 1, 10), ("pool", 3, 14)])
+  put_hotels("faro", 30, [("pets", 1, 10), ("pool", 3, 14)])
   live_pages = release().int_at("live_pages")
-  put_faro_hotels([("pets", 3, 12), ("pool", 3, 14)])
+  put_hotels("faro", 30, [("pets", 3, 12), ("pool", 3, 14)])
   live_pages
 }
 
@@ -524,7 +515,7 @@ test "a narrower page is the equivalent, though one about something else is clos
   with_server(() => {
     set_up_faro()
     put_template("all", `{"pattern":"Hotels in {city}"}`)
-    put_faro_hotels([("pets", 1, 12), ("pool", 3, 13), ("spa", 1, 9)])
+    put_hotels("faro", 30, [("pets", 1, 12), ("pool", 3, 13), ("spa", 1, 9)])
     put_with_template(["pets"])
     _ = release()
 
@@ -564,8 +555,8 @@ test "an old policy, name or wording that would now be refused is used until it'
     expect publisher().put("/policy", policy_with_overlaps(70, 70)).status() == 400
     unchanged = feed().get("/hotels/blank").body.replace(`"id":"blank",`, "")
     expect feed().put("/hotels/blank", unchanged).text_at("field") == "name"
-    for n in 1..8 { put_hotel("x{n}", ["spa"], city: "blank") }
-    put_faro_hotels([("spa", 1, 9)])
+    for n in 1..8 { put_hotel("blank", "x{n}", ["spa"]) }
+    put_hotels("faro", 30, [("spa", 1, 9)])
     put_with_template(["spa"])
     _ = release()
 
@@ -577,9 +568,9 @@ test "an old policy, name or wording that would now be refused is used until it'
     expect blank.text_at("hotels.items.0.name") == "\u{200B}"
 
     expect publisher().put("/policy", policy_with_overlaps(70, 80)).status() == 200
-    expect feed().put("/cities/blank", `{"name":"Beja"}`).status() == 200
-    put_hotel("blank", [], city: "blank")
-    put_filter("spa", "spas", `{"feature":"spa"}`)
+    put_city("blank", "Beja")
+    put_hotel("blank", "blank", [])
+    put_feature_filter("spa", "spas")
     expect column(preview(), "retitled", "title") == "Hotels in Beja Hotels with spas in Faro"
   })
 }
@@ -597,10 +588,10 @@ test "a new title, a retirement, a new policy or another release is enough to sp
   with_server(() => {
     set_up_lisbon()
     _ = release()
-    expect_spoils_preview(() => put_filter("quiet", "calm", `{"feature":"quiet"}`))
+    expect_spoils_preview(() => put_feature_filter("quiet", "calm"))
 
-    put_filter("quiet", "peaceful", `{"feature":"quiet"}`)
-    expect_spoils_preview(() => put_filter("quiet", "noisy", `{"feature":"quiet"}`))
+    put_feature_filter("quiet", "peaceful")
+    expect_spoils_preview(() => put_feature_filter("quiet", "noisy"))
     expect_spoils_preview(() => { expect editor().delete("/templates/mood").status() == 204 })
     expect_spoils_preview(() => { _ = release() })
     expect_spoils_preview(() => {
@@ -614,14 +605,14 @@ test "a preview is spoiled when an address that's retiring, or retired, would le
   with_server(() => {
     set_up_lisbon()
     _ = release()
-    put_hotel("f", ["quiet"])
+    put_hotel("lisbon", "f", ["quiet"])
     put_template("mood", `{"pattern":"{m} hotels in {city}","slots":{"m":["quiet"]}}`)
     expect retirements() == ["{quiet_pools} withdrawn equivalent /pages/lisbon/quiet"]
 
-    expect_spoils_preview(() => for id in ["g", "i"] { put_hotel(id, ["quiet"]) })
+    expect_spoils_preview(() => for id in ["g", "i"] { put_hotel("lisbon", id, ["quiet"]) })
     expect visit(quiet_pools) == "-> {pools}"
 
-    expect_spoils_preview(() => for id in ["g", "i"] { put_hotel(id, []) })
+    expect_spoils_preview(() => for id in ["g", "i"] { put_hotel("lisbon", id, []) })
     expect visit(quiet_pools) == "-> /pages/lisbon/quiet"
   })
 }
@@ -640,7 +631,7 @@ test "a city's preview says why each combination gets no page" {
 
     // Two hotels are enough for the page that's live, but not for the one that isn't.
     _ = release()
-    put_hotel("a", ["pool", "spa", "gym"])
+    put_hotel("lisbon", "a", ["pool", "spa", "gym"])
     later = editor().get("/preview/lisbon")
     expect column(later, "combinations", "hotels") == "8 5 4 2 2"
     expect column(later, "combinations", "is_live") == "true true false false true"
@@ -652,7 +643,7 @@ test "a city's preview says why each combination gets no page" {
 // Faro has 40 hotels, h01 to h40. Left to itself, it gets its own page and those for pool, spa and
 // pets. Its own page has wifi folded into it (30 of 40), and pool has gym/pool (10 of 12).
 fn set_up_resort(first_with_pets: Int = 32) {
-  expect feed().put("/cities/faro", `{"name":"Faro"}`).status() == 200
+  put_city("faro", "Faro")
   spans: List<(Str, Int, Int)> = [
     ("wifi", 1, 30),
     ("pool", 1, 12),
@@ -660,10 +651,8 @@ fn set_up_resort(first_with_pets: Int = 32) {
     ("spa", 21, 30),
     ("pets", first_with_pets, 40),
   ]
-  put_faro_hotels(spans, count: 40)
-  for (id, _, _) in spans {
-    put_filter(id, id, json.object().put("feature", id).finish())
-  }
+  put_hotels("faro", 40, spans)
+  for (id, _, _) in spans { put_feature_filter(id, id) }
 
   put_template("all", `{"pattern":"Hotels in {city}"}`)
   put_with_template(["wifi", "pool", "spa", "pets"])
@@ -763,8 +752,8 @@ test "thresholds that race with a new budget neither remove it nor bring back th
 test "each city has the whole budget, and pages over it retire with the next release" {
   with_server(() => {
     set_up_resort()
-    _ = feed().put("/cities/porto", `{"name":"Porto"}`)
-    for n in 0..8 { put_hotel("p{n}", [], city: "porto") }
+    put_city("porto", "Porto")
+    for n in 0..8 { put_hotel("porto", "p{n}", []) }
     _ = release()
 
     set_budget(2)
@@ -792,7 +781,7 @@ test "a city's demand is replaced whole, comes back sorted, and goes with the ci
     start([])
     expect editor().get("/demand/faro").body == sorted
 
-    set_demand([(faro_spa, 5)])
+    set_demand("faro", [(faro_spa, 5)])
     expect editor().get("/demand/faro").body == `{"searches":{"/pages/faro/spa":5}}`
     expect feed().delete("/cities/faro").status() == 204
     set_up_faro()
@@ -811,7 +800,7 @@ const not_in_faro: List<Str> = [
 test "demand with a bad address or count saves nothing" {
   with_server(() => {
     set_up_faro()
-    set_demand([(faro_spa, 5)])
+    set_demand("faro", [(faro_spa, 5)])
     bodies = not_in_faro.map(address => demand_of([(faro, 1), (address, 1)]))
       + ["-1", "1000000001", "1.5", `"1"`, "null", `1,"/pages/faro":2`].map(
         count => `{"searches":{"/pages/faro":` + count + "}}"
@@ -836,7 +825,7 @@ fn demand_for(addresses: [Text]) -> Text { demand_of(addresses.map(it => (it[..]
 test "a city may list demand for 1,000 of the longest addresses, and a retry gets the same reply" {
   with_server(() => {
     city = "c".repeat(40)
-    expect feed().put("/cities/{city}", `{"name":"Somewhere"}`).status() == 200
+    put_city("{city}", "Somewhere")
     expect editor().put("/demand/{city}", demand_for(long_addresses(city, 1_001))).status() == 400
     (client, most) =
       (editor().with_header("idempotency-key", "k"), demand_for(long_addresses(city, 1_000)))
@@ -852,9 +841,7 @@ fn list_demand(city: Str, count: Int) -> Int {
 test "the site may list demand for 100,000 addresses, even if editors race for the last" {
   set_time_limit(120s)
   with_server(() => {
-    for n in 0..102 {
-      expect feed().put("/cities/c{n}", `{"name":"Somewhere"}`).status() == 200
-    }
+    for n in 0..102 { put_city("c{n}", "Somewhere") }
 
     for n in 0..100 {
       expect list_demand("c{n}", if n == 0 { 999 } else { 1_000 }) == 200
@@ -872,13 +859,13 @@ test "the site may list demand for 100,000 addresses, even if editors race for t
 test "demand picks between new near duplicates, and doesn't unseat the one that's live" {
   with_server(() => {
     set_up_resort()
-    set_demand([(faro, 900), (faro_gym_pool, 500), (faro_pool, 100)])
+    set_demand("faro", [(faro, 900), (faro_gym_pool, 500), (faro_pool, 100)])
     _ = release()
     expect live_addresses() == "{faro} {faro_gym_pool} {faro_spa} {faro_pets}"
     expect combinations("faro", "searches") == "900 500 0 100 0 0"
-    expect folded_into(3) == faro_gym_pool and visit(faro_pool) == "404"
+    expect folded_into("faro", 3) == faro_gym_pool and visit(faro_pool) == "404"
 
-    set_demand([(faro, 900), (faro_gym_pool, 500), (faro_pool, 5_000)])
+    set_demand("faro", [(faro, 900), (faro_gym_pool, 500), (faro_pool, 5_000)])
     expect has_no_changes()
   })
 }
@@ -887,14 +874,14 @@ test "demand decides which live pages a budget keeps, and which page gets any ne
   with_server(() => {
     set_up_resort()
     _ = release()
-    set_demand([(faro, 900), (faro_pets, 300), (faro_spa, 50)])
+    set_demand("faro", [(faro, 900), (faro_pets, 300), (faro_spa, 50)])
     set_budget(2)
     expect retirements() == [faro_pool, faro_spa].map(it => "{it} over_budget broader {faro}")
     expect combinations("faro", "decision")
       == "selected over_budget folded over_budget over_budget selected"
     _ = release()
 
-    set_demand([(faro, 900), (faro_pets, 300), (faro_spa, 5_000)])
+    set_demand("faro", [(faro, 900), (faro_pets, 300), (faro_spa, 5_000)])
     expect has_no_changes()
     set_budget(3)
     expect additions() == faro_spa and retirements().is_empty()
@@ -912,7 +899,7 @@ test "a city's choices are replaced whole, and come back sorted" {
     start([])
     expect editor().get("/choices/faro").body == sorted
 
-    choose(blocked: [faro_spa])
+    choose("faro", blocked: [faro_spa])
     expect editor().get("/choices/faro").body == `{"pinned":[],"blocked":["/pages/faro/spa"]}`
   })
 }
@@ -922,7 +909,7 @@ test "choices with a bad address, one that comes twice or more than 100 save not
     set_up_faro()
     addresses = long_addresses("faro", 101)
     many = addresses.map(it => it[..])
-    choose(many[..60], many[60..100])
+    choose("faro", many[..60], many[60..100])
     bodies = not_in_faro.flat_map(it => [choices_of([faro, it]), choices_of([faro], [it])]) + [
       choices_of([faro_spa], [faro_spa]),
       choices_of([faro_spa, faro_spa]),
@@ -943,7 +930,7 @@ test "a city can't be deleted while it has choices" {
   with_server(() => {
     expect editor().get("/choices/porto").status() == 404
     expect editor().put("/choices/porto", choices_of()).status() == 404
-    expect feed().put("/cities/porto", `{"name":"Porto"}`).status() == 200
+    put_city("porto", "Porto")
     demand = demand_of([("/pages/porto", 9)])
     expect editor().put("/demand/porto", demand).status() == 200
     for choices in [choices_of(blocked: ["/pages/porto/spa"]), choices_of(["/pages/porto"])] {
@@ -954,7 +941,7 @@ test "a city can't be deleted while it has choices" {
 
     expect editor().put("/choices/porto", choices_of()).status() == 200
     expect feed().delete("/cities/porto").status() == 204
-    expect feed().put("/cities/porto", `{"name":"Porto"}`).status() == 200
+    put_city("porto", "Porto")
     expect editor().get("/demand/porto").body == no_demand
   })
 }
@@ -977,14 +964,14 @@ test "a pin gets a folded page published, and it stays once the pin is removed" 
   with_server(() => {
     set_up_resort()
     _ = release()
-    choose([faro_gym_pool])
+    choose("faro", [faro_gym_pool])
     expect visit(faro_gym_pool) == "404" and additions() == faro_gym_pool
     expect retirements() == ["{faro_pool} near_duplicate equivalent {faro_gym_pool}"]
     expect combinations("faro", "is_pinned") == "false true false false false false"
     _ = release()
     expect visit(faro_pool) == "-> {faro_gym_pool}"
 
-    choose()
+    choose("faro")
     expect has_no_changes()
   })
 }
@@ -996,9 +983,9 @@ test "a live page stays beside a pinned newcomer by the exit threshold, if there
     _ = release()
     expect live_addresses() == "{faro_wifi} {faro_pool} {faro_spa} {faro_pets}"
     put_template("all", `{"pattern":"Hotels in {city}"}`)
-    expect folded_into(0) == faro_wifi
+    expect folded_into("faro", 0) == faro_wifi
 
-    choose([faro])
+    choose("faro", [faro])
     expect additions() == faro and retirements().is_empty()
     set_budget(4)
     expect additions() == faro and retirements() == ["{faro_pets} over_budget broader {faro}"]
@@ -1011,7 +998,7 @@ test "a preview says why each unmet pin would have no page" {
   with_server(() => {
     set_up_resort(first_with_pets: 34)
     expect preview().json_at("unmet_pins") == "[]"
-    choose([faro_pool, faro_gym_pool, faro_pets, "{faro}/sauna", faro_spa])
+    choose("faro", [faro_pool, faro_gym_pool, faro_pets, "{faro}/sauna", faro_spa])
     set_budget(1)
     expect additions() == faro_pool
     expect unmet_pins() == [
@@ -1028,8 +1015,8 @@ const faro_gym = "/pages/faro/gym"
 // Of the pages for spa, gym and pool, gym overlaps spa by 75% and pool by 88%.
 fn set_up_gym_between_spa_and_pool() {
   set_up_faro()
-  put_filter("gym", "gyms", `{"feature":"gym"}`)
-  put_faro_hotels([("spa", 1, 20), ("gym", 6, 20), ("pool", 6, 22)], count: 22)
+  put_feature_filter("gym", "gyms")
+  put_hotels("faro", 22, [("spa", 1, 20), ("gym", 6, 20), ("pool", 6, 22)])
   put_with_template(["spa", "gym", "pool"])
 }
 
@@ -1037,33 +1024,33 @@ test "a pinned combination is folded into the pin that keeps it out, and unpinni
   with_server(() => {
     set_up_gym_between_spa_and_pool()
     _ = release()
-    expect live_addresses() == "{faro_spa} {faro_pool}" and folded_into(1) == faro_pool
+    expect live_addresses() == "{faro_spa} {faro_pool}" and folded_into("faro", 1) == faro_pool
 
-    choose([faro_spa, faro_gym])
+    choose("faro", [faro_spa, faro_gym])
     expect editor().get("/preview/faro").json_at("combinations.1.folded")
       == `{"into":"/pages/faro/spa","shared_hotels":15}`
     expect unmet_pins() == ["{faro_gym} near_duplicate"]
 
-    choose([faro_gym])
+    choose("faro", [faro_gym])
     expect combinations("faro", "decision") == "selected selected folded"
-      and folded_into(2) == faro_gym
+      and folded_into("faro", 2) == faro_gym
   })
 }
 
 test "a combination isn't folded into a closer page that was selected after it" {
   with_server(() => {
     set_up_gym_between_spa_and_pool()
-    set_demand([(faro_spa, 900), (faro_gym, 500)])
+    set_demand("faro", [(faro_spa, 900), (faro_gym, 500)])
     expect combinations("faro", "decision") == "selected folded selected"
-      and folded_into(1) == faro_spa
+      and folded_into("faro", 1) == faro_spa
   })
 }
 
 test "unmet pins are sorted across cities, and include those of a city with no pages" {
   with_server(() => {
     set_up_resort()
-    choose(["{faro}/sauna"])
-    expect feed().put("/cities/faro-2", `{"name":"Empty"}`).status() == 200
+    choose("faro", ["{faro}/sauna"])
+    put_city("faro-2", "Empty")
     expect editor().put("/choices/faro-2", choices_of(["/pages/faro-2"])).status() == 200
     expect preview().json_at("unmet_pins")
       == `[{"address":"/pages/faro-2","reason":"too_thin"},`
@@ -1075,14 +1062,14 @@ test "a block retires its page and the narrower ones, unless they're pinned" {
   with_server(() => {
     set_up_resort()
     _ = release()
-    choose(blocked: [faro_pool])
+    choose("faro", blocked: [faro_pool])
     expect retirements() == ["{faro_pool} blocked broader {faro}"] and additions() == ""
     expect combinations("faro", "decision") == "selected blocked folded blocked selected selected"
     expect anonymous().get(faro_pool).status() == 200
     _ = release()
     expect visit(faro_pool) == "-> {faro}"
 
-    choose([faro_spa], [faro])
+    choose("faro", [faro_spa], [faro])
     expect preview().json_at("retired")
       == `[{"address":"/pages/faro","title":"Hotels in Faro","reason":"blocked","outcome":"gone"},`
         + `{"address":"/pages/faro/pets","title":"Hotels with pets in Faro","reason":"blocked",`
@@ -1132,23 +1119,23 @@ test "old data previews no changes, and guidance spoils a preview only by alteri
     expect publisher().post("/releases", stale).status() == 409
 
     fresh = approval_of(preview())
-    set_demand([(faro_spa, 50)])
-    choose(["{faro}/sauna"])
+    set_demand("faro", [(faro_spa, 50)])
+    choose("faro", ["{faro}/sauna"])
     expect publisher().post("/releases", fresh).status() == 201
 
-    expect_spoils_preview(() => choose([faro_gym_pool]))
-    expect_spoils_preview(() => choose(blocked: [faro_pets]))
+    expect_spoils_preview(() => choose("faro", [faro_gym_pool]))
+    expect_spoils_preview(() => choose("faro", blocked: [faro_pets]))
     set_budget(1)
-    expect_spoils_preview(() => set_demand([(faro, 60)]))
+    expect_spoils_preview(() => set_demand("faro", [(faro, 60)]))
   })
 }
 
 // Publishes the pages for Faro (h01 to h20), its pools (h01 to h10) and Porto (p01 to p08).
 fn publish_faro_and_porto() {
   set_up_faro()
-  put_faro_hotels([("pool", 1, 10)], count: 20)
-  expect feed().put("/cities/porto", `{"name":"Porto"}`).status() == 200
-  for n in 1..=8 { put_hotel("p0{n}", [], city: "porto") }
+  put_hotels("faro", 20, [("pool", 1, 10)])
+  put_city("porto", "Porto")
+  for n in 1..=8 { put_hotel("porto", "p0{n}", []) }
   put_template("all", `{"pattern":"Hotels in {city}"}`)
   put_with_template(["pool"])
   expect release().int_at("live_pages") == 3
@@ -1157,21 +1144,21 @@ fn publish_faro_and_porto() {
 test "a city's featured list starts empty, is replaced whole, and keeps its order" {
   with_server(() => {
     publish_faro_and_porto()
-    expect featured_list() == `{"hotels":[]}`
-    feature(["h09", "h03"])
-    expect featured_list() == `{"hotels":["h09","h03"]}`
+    expect featured_list("faro") == `{"hotels":[]}`
+    feature("faro", ["h09", "h03"])
+    expect featured_list("faro") == `{"hotels":["h09","h03"]}`
     expect featured_list("porto") == `{"hotels":[]}`
 
     ten = ["h20", "h01", "h19", "h02", "h18", "h04", "h17", "h05", "h16", "h06"]
-    feature(ten)
-    expect featured_list() == list_of(ten)
+    feature("faro", ten)
+    expect featured_list("faro") == list_of(ten)
   })
 }
 
 test "a list that's too long, repeats a hotel or has one from elsewhere saves nothing" {
   with_server(() => {
     publish_faro_and_porto()
-    feature(["h09"])
+    feature("faro", ["h09"])
     eleven = "h01 h02 h03 h04 h05 h06 h07 h08 h09 h10 h11".words().list()
     refusals: List<(Text, Int)> = [
       (list_of(eleven), 400),
@@ -1186,28 +1173,28 @@ test "a list that's too long, repeats a hotel or has one from elsewhere saves no
 
     for (body, status) in refusals {
       expect editor().put("/featured/faro", body).status() == status
-      expect featured_list() == list_of(["h09"])
+      expect featured_list("faro") == list_of(["h09"])
     }
 
     expect editor().put("/featured/faro", list_of(["h03", "p01"])).text_at("field") == "hotels[1]"
     expect feed().put("/featured/faro", list_of(["h03"])).status() == 403
     expect editor().get("/featured/braga").status() == 404
     expect editor().put("/featured/braga", list_of(["h03"])).status() == 404
-    expect featured_list() == list_of(["h09"])
+    expect featured_list("faro") == list_of(["h09"])
   })
 }
 
 test "a featured list outlasts its hotels, and goes with its city" {
   with_server(() => {
     publish_faro_and_porto()
-    feature(["p02"], city: "porto")
+    feature("porto", ["p02"])
     expect feed().delete("/cities/porto").status() == 409
     for n in 1..=8 { expect feed().delete("/hotels/p0{n}").status() == 204 }
     expect featured_list("porto") == list_of(["p02"])
     expect editor().put("/featured/porto", list_of(["p02"])).status() == 422
 
     expect feed().delete("/cities/porto").status() == 204
-    expect feed().put("/cities/porto", `{"name":"Porto"}`).status() == 200
+    put_city("porto", "Porto")
     expect featured_list("porto") == `{"hotels":[]}`
   })
 }
@@ -1215,7 +1202,7 @@ test "a featured list outlasts its hotels, and goes with its city" {
 test "when a city is deleted just as it gets a featured list, no list is left" {
   with_server(() => {
     set_up_faro()
-    put_hotel("inn", [], city: "faro")
+    put_hotel("faro", "inn", [])
     statuses = simulate(only: [], () => tasks.map_index(2, task => {
       if task == 0 {
         return editor().put("/featured/faro", list_of(["inn"])).status()
@@ -1227,7 +1214,7 @@ test "when a city is deleted just as it gets a featured list, no list is left" {
 
     expect statuses is [200 | 404 | 422, 204]
     set_up_faro()
-    expect featured_list() == `{"hotels":[]}`
+    expect featured_list("faro") == `{"hotels":[]}`
   })
 }
 
@@ -1245,7 +1232,7 @@ const in_porto = "p01 p02 p03 p04 p05 p06 p07 p08"
 test "a city's pages open with its featured hotels at once, and go on by id" {
   with_server(() => {
     publish_faro_and_porto()
-    feature(["h09", "h03"])
+    feature("faro", ["h09", "h03"])
     expect visit(faro_pool) == "h09* h03* h01 h02 h04 h05 h06 h07 h08 h10"
     expect visit(faro) == "{visit(faro_pool)} {without_pools}"
     expect visit("/pages/porto") == in_porto
@@ -1254,7 +1241,7 @@ test "a city's pages open with its featured hotels at once, and go on by id" {
       expect not feed().get(path).contains("is_featured")
     }
 
-    feature([])
+    feature("faro", [])
     expect visit(faro_pool) == with_pools and visit(faro) == "{with_pools} {without_pools}"
   })
 }
@@ -1262,11 +1249,11 @@ test "a city's pages open with its featured hotels at once, and go on by id" {
 test "featured hotels count toward the limit, and `next` leads on from them" {
   with_server(() => {
     publish_faro_and_porto()
-    feature(["h10", "h02", "h07"])
+    feature("faro", ["h10", "h02", "h07"])
     expect batches(faro_pool, 2) == ["h10* h02*", "h07* h01", "h03 h04", "h05 h06", "h08 h09"]
     expect batches(faro_pool, 3) == ["h10* h02* h07*", "h01 h03 h04", "h05 h06 h08", "h09"]
 
-    feature("h10 h09 h08 h07 h06 h05 h04 h03 h02 h01".words().list())
+    feature("faro", "h10 h09 h08 h07 h06 h05 h04 h03 h02 h01".words().list())
     expect batches(faro_pool, 5) == ["h10* h09* h08* h07* h06*", "h05* h04* h03* h02* h01*"]
   })
 }
@@ -1274,7 +1261,7 @@ test "featured hotels count toward the limit, and `next` leads on from them" {
 test "`next` still leads on from a featured hotel that's deleted" {
   with_server(() => {
     publish_faro_and_porto()
-    feature(["h10", "h02", "h07"])
+    feature("faro", ["h10", "h02", "h07"])
     next = anonymous().get("{faro_pool}?limit=2").text_at("hotels.next")
     expect feed().delete("/hotels/h02").status() == 204
 
@@ -1282,7 +1269,7 @@ test "`next` still leads on from a featured hotel that's deleted" {
     for _ in 0..2 {
       expect batches(faro_pool, 2, next) == ["h07* h01", "h03 h04", "h05 h06", "h08 h09"]
       expect visit("{faro_pool}?limit=2") == "h10* h07*"
-      expect featured_list() == list_of(["h10", "h02", "h07"])
+      expect featured_list("faro") == list_of(["h10", "h02", "h07"])
       _ = release()
     }
   })
@@ -1298,7 +1285,7 @@ fn in_pairs(ids: [Text]) -> List<Text> { ids.chunks(2).map(pair => pair.join(" "
 test "paging carries on at an address that has come to redirect" {
   with_server(() => {
     publish_faro_and_porto()
-    put_faro_hotels([("pool", 1, 10)], count: 60)
+    put_hotels("faro", 60, [("pool", 1, 10)])
     _ = release()
     expect visit("{faro_pool}?limit=2") == "h01 h02"
 
@@ -1307,7 +1294,7 @@ test "paging carries on at an address that has come to redirect" {
     expect visit("{faro_pool}?limit=2&from=h02") == "-> {faro}?limit=2&from=h02"
     expect batches(faro_pool, 2, "h02") == in_pairs(ids[2..])
 
-    feature(["h09", "h03"])
+    feature("faro", ["h09", "h03"])
     expect batches(faro_pool, 2)
       == ["h09* h03*"] + in_pairs(ids.filter(id => id != "h09" and id != "h03"))
   })
@@ -1346,12 +1333,12 @@ test "`next` lists each hotel once and ends, while its address retires and comes
     publish_faro_and_porto()
     ids = with_pools.words().map(it => Text(it))
     featured = ids.reversed().filter(_ => rng.below(3) == 0)
-    feature(featured.map(it => it[..]))
+    feature("faro", featured.map(it => it[..]))
     for n in 11..=20 { expect feed().delete("/hotels/h{n}").status() == 204 }
 
     loop {
       is_live = rng.below(2) == 0
-      choose(if is_live { [faro_pool] } else { [faro] })
+      choose("faro", if is_live { [faro_pool] } else { [faro] })
       _ = release()
       expect anonymous().get(faro_pool).status() == if is_live { 200 } else { 301 }
 
@@ -1372,7 +1359,7 @@ test "featuring changes no preview, and outlasts a release and a restart" {
   with_server(() => {
     publish_faro_and_porto()
     before = preview()
-    feature(["h09"])
+    feature("faro", ["h09"])
     expect preview().body == before.body and has_no_changes()
     expect publisher().post("/releases", approval_of(before)).status() == 201
     expect visit("{faro_pool}?limit=2") == "h09* h01"
@@ -1386,14 +1373,14 @@ test "featuring changes no preview, and outlasts a release and a restart" {
 test "a featured hotel joins a page only with a release" {
   with_server(() => {
     publish_faro_and_porto()
-    put_hotel("h00", ["pool"], city: "faro")
-    feature(["h00", "h05"])
+    put_hotel("faro", "h00", ["pool"])
+    feature("faro", ["h00", "h05"])
     expect visit(faro_pool) == "h05* h01 h02 h03 h04 h06 h07 h08 h09 h10"
     _ = release()
     expect visit("{faro_pool}?limit=3") == "h00* h05* h01"
 
-    put_hotel("h15", ["pool"], city: "faro")
-    feature(["h15"])
+    put_hotel("faro", "h15", ["pool"])
+    feature("faro", ["h15"])
     expect visit(faro_pool) == "h00 {with_pools}"
     _ = release()
     expect visit(faro_pool) == "h15* h00 {with_pools}"
@@ -1403,15 +1390,15 @@ test "a featured hotel joins a page only with a release" {
 test "a featured hotel is only on the pages whose titles it fits" {
   with_server(() => {
     publish_faro_and_porto()
-    feature(["h15", "h09", "h08", "h07"])
-    put_hotel("h09", [], city: "faro")
-    put_hotel("h08", ["pool"], city: "porto")
+    feature("faro", ["h15", "h09", "h08", "h07"])
+    put_hotel("faro", "h09", [])
+    put_hotel("porto", "h08", ["pool"])
     expect visit(faro_pool) == "h07* h01 h02 h03 h04 h05 h06 h10"
     expect visit("{faro}?limit=4") == "h15* h09* h07* h01"
 
     _ = release()
     expect visit("/pages/porto") == "h08 {in_porto}"
-    put_hotel("h08", ["pool"], city: "faro")
+    put_hotel("faro", "h08", ["pool"])
     _ = release()
     expect visit("{faro_pool}?limit=3") == "h08* h07* h01"
   })
@@ -1439,7 +1426,7 @@ const faro_featured = "/featured/faro"
 test "choices that are sent with a tag that matches nothing don't undo a block" {
   with_server(() => {
     publish_faro_and_porto()
-    choose(blocked: [faro_pool])
+    choose("faro", blocked: [faro_pool])
     expect put_if(`"nothing"`, faro_choices, choices_of([faro])) == 412
     _ = release()
     expect visit(faro_pool) == "-> {faro}"
@@ -1464,7 +1451,7 @@ test "of two editors who read the same choices, the second has to read them agai
 
     expect put_if(second, faro_choices, choices_of([faro], [faro_pool])) == 200
     expect put_if("*", faro_choices, block) == 200
-    choose()
+    choose("faro")
   })
 }
 
@@ -1477,7 +1464,7 @@ test "of ten featured lists that are sent at once with one tag, one is saved and
     expect statuses.sorted() == [200] + List.filled(9, 412)
 
     winner = statuses.find(200) else panic("one was saved")
-    expect featured_list() == lists[winner]
+    expect featured_list("faro") == lists[winner]
     expect put_if(tag, faro_featured, lists[winner], clients[winner]) == 200
   })
 }
@@ -1494,10 +1481,10 @@ fn contents_for(path: Str) -> List<Text> {
 fn edit_something_else(edit rng: random.Rng) {
   match rng.below(6) {
     0 => _ = release()
-    1 => set_demand([(faro, rng.below(9))])
-    2 => put_hotel("h01", [], city: "faro", price: 1 + rng.below(99))
-    3 => feature(["p0{1 + rng.below(8)}"], city: "porto")
-    4 => expect feed().put("/cities/faro", `{"name":"Faro Old Town"}`).status() == 200
+    1 => set_demand("faro", [(faro, rng.below(9))])
+    2 => put_hotel("faro", "h01", [], price: 1 + rng.below(99))
+    3 => feature("porto", ["p0{1 + rng.below(8)}"])
+    4 => put_city("faro", "Faro Old Town")
     else => {
       power_loss()
       start([])
@@ -1585,13 +1572,13 @@ const guided_data = embed "old_data/guided/"
 
 test "old data lists its hotels as before, and one can be featured with no release" {
   with_old_data(guided_data, () => {
-    expect has_no_changes() and featured_list() == `{"hotels":[]}`
+    expect has_no_changes() and featured_list("faro") == `{"hotels":[]}`
     expect editor().get("/demand/faro").body == demand_of([(faro, 900)])
     expect editor().get("/choices/faro").body == choices_of(blocked: [faro_spa])
     expect visit(faro_pool) == with_pools and visit(faro) == "{with_pools} {without_pools}"
     expect visit("/pages/porto") == in_porto
 
-    feature(["h09"])
+    feature("faro", ["h09"])
     expect visit(faro_pool) == "h09* h01 h02 h03 h04 h05 h06 h07 h08 h10"
     expect visit(faro) == "{visit(faro_pool)} {without_pools}"
   })
@@ -1611,7 +1598,7 @@ test "an old title that starts with its city gets a capital with the next releas
     expect live_titles() == ["évora hotels", "Hotels with pools in évora", "el Porto hotels"]
     expect editor().get("/policy").body == policy_with_budget(5)
     expect put_if(tag_of(faro_choices), faro_choices, choices_of(blocked: [faro_spa])) == 200
-    expect featured_list() == list_of(["h09"])
+    expect featured_list("faro") == list_of(["h09"])
 
     expect preview().json_at("retitled")
       == `[{"address":"/pages/faro","title":"Évora hotels","was":"évora hotels"},`
@@ -1627,7 +1614,7 @@ test "pages and redirects outlast a power failure" {
   with_server(() => {
     set_up_lisbon()
     _ = release()
-    for id in ["a", "b"] { put_hotel(id, ["pool"]) }
+    for id in ["a", "b"] { put_hotel("lisbon", id, ["pool"]) }
     _ = release()
     before = preview().body
 
@@ -1642,8 +1629,8 @@ test "whatever fails, a release is whole or absent, and a retry doesn't make a s
   set_time_limit(120s)
   with_server(() => {
     set_up_lisbon()
-    _ = feed().put("/cities/porto", `{"name":"Porto"}`)
-    for id in ["x", "y", "z"] { put_hotel(id, [], city: "porto") }
+    put_city("porto", "Porto")
+    for id in ["x", "y", "z"] { put_hotel("porto", id, []) }
     (client, approval) = (publisher().with_header("idempotency-key", "k"), approval_of(preview()))
 
     reply = simulate(() => client.post("/releases", approval))
@@ -1663,9 +1650,7 @@ fn overflow_the_site() {
   expect publisher().put("/policy", policy).status() == 200
 
   features = List.filled_by(20, n => "f{n}")
-  for id in features {
-    put_filter(id, id, json.object().put("feature", id).finish())
-  }
+  for id in features { put_feature_filter(id, id) }
 
   slots = json.object().put("a", features[..10]).put("b", features[10..])
   put_template(
@@ -1674,8 +1659,8 @@ fn overflow_the_site() {
   )
 
   for n in 0..751 {
-    expect feed().put("/cities/c{n}", `{"name":"Somewhere"}`).status() == 200
-    for id in ["x{n}", "y{n}"] { put_hotel(id, features.map(it => it[..]), city: "c{n}") }
+    put_city("c{n}", "Somewhere")
+    for id in ["x{n}", "y{n}"] { put_hotel("c{n}", id, features.map(it => it[..])) }
   }
 }
 
@@ -1742,7 +1727,7 @@ test "releases that race with each other and with the feed lose no address and b
   with_server(() => {
     set_up_lisbon()
     statuses = simulate(only: [], () => tasks.map_index(2, task => {
-      if task == 1 { put_hotel("a", []) }
+      if task == 1 { put_hotel("lisbon", "a", []) }
       publisher().post("/releases", `{}`).status()
     }))
 
@@ -1809,7 +1794,7 @@ fn set_up_team(_name: Str) -> Customer {
   expect editor().put("/demand/lisbon", demand_of([(pools, 50)])).status() == 200
   choices = choices_of(["/pages/lisbon/spa"], [quiet_pools])
   expect editor().put("/choices/lisbon", choices).status() == 200
-  feature(["d", "b"], city: "lisbon")
+  feature("lisbon", ["d", "b"])
   Customer { people: [publisher(), editor(), feed()] }
 }
 

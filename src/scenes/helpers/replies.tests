@@ -58,10 +58,10 @@ pub fn combinations(city: Str, field: Str) -> Text {
   column(editor().get("/preview/{city}"), "combinations", field)
 }
 
-pub fn folded_into(combination: Int) -> Text {
-  editor().get("/preview/faro").text_at("combinations.{combination}.folded.into")
+pub fn folded_into(city: Str, combination: Int) -> Text {
+  editor().get("/preview/{city}").text_at("combinations.{combination}.folded.into")
 }
 
-pub fn featured_list(city: Str = "faro") -> Text { editor().get("/featured/{city}").body }
+pub fn featured_list(city: Str) -> Text { editor().get("/featured/{city}").body }
 
 pub fn tag_of(path: Str) -> Text { editor().get(path).header("etag") }

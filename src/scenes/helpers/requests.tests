@@ -13,15 +13,32 @@ pub fn editor() -> TestClient { signed_in("editor") }
 
 pub fn publisher() -> TestClient { signed_in("publisher") }
 
-pub fn put_hotel(id: Str, features: [Str], city: Str = "lisbon", price: Int = 90) {
+pub fn put_city(id: Str, name: Str) {
+  expect feed().put("/cities/{id}", json.object().put("name", name).finish()).status() == 200
+}
+
+pub fn put_hotel(city: Str, id: Str, features: [Str], price: Int = 90) {
   hotel =
     json.object().put("name", "Hotel {id}").put("city", city).put("stars", 3).put("price", price)
   expect feed().put("/hotels/{id}", hotel.put("features", features).finish()).status() == 200
 }
 
+// Puts hotels h01 and on. Each feature comes with the first and last of those that have it.
+pub fn put_hotels(city: Str, count: Int, spans: [(Str, Int, Int)]) {
+  for n in 1..=count {
+    features = spans.filter(((_, first, last)) => first <= n <= last).map(it => it.0)
+    put_hotel(city, "h{n.zero_pad(2)}", features)
+  }
+}
+
 pub fn put_filter(id: Str, wording: Str, condition: Str) {
   body = `{"wording":` + json.quote(wording) + `,"condition":` + condition + "}"
   expect editor().put("/filters/{id}", body).status() == 200
+}
+
+// The filter's id is the feature that it asks for.
+pub fn put_feature_filter(id: Str, wording: Str) {
+  put_filter(id, wording, json.object().put("feature", id).finish())
 }
 
 pub fn put_template(id: Str, body: Str) {
@@ -63,21 +80,21 @@ pub fn demand_of(searches: [(Str, Int)]) -> Text {
     .finish()
 }
 
-pub fn set_demand(searches: [(Str, Int)]) {
-  expect editor().put("/demand/faro", demand_of(searches)).status() == 200
+pub fn set_demand(city: Str, searches: [(Str, Int)]) {
+  expect editor().put("/demand/{city}", demand_of(searches)).status() == 200
 }
 
 pub fn choices_of(pinned: [Str] = [], blocked: [Str] = []) -> Text {
   json.object().put("pinned", pinned).put("blocked", blocked).finish()
 }
 
-pub fn choose(pinned: [Str] = [], blocked: [Str] = []) {
-  expect editor().put("/choices/faro", choices_of(pinned, blocked)).status() == 200
+pub fn choose(city: Str, pinned: [Str] = [], blocked: [Str] = []) {
+  expect editor().put("/choices/{city}", choices_of(pinned, blocked)).status() == 200
 }
 
 pub fn list_of(ids: [Str]) -> Text { json.object().put("hotels", ids).finish() }
 
-pub fn feature(ids: [Str], city: Str = "faro") {
+pub fn feature(city: Str, ids: [Str]) {
   reply = editor().put("/featured/{city}", list_of(ids))
   expect reply.status() == 200 and reply.body == list_of(ids)
 }
