@@ -15,6 +15,10 @@ import ./scenes/helpers/requests {
   put_hotel, put_hotels, put_if, put_template, put_with_template, release, set_budget, set_demand,
   signed_in, with_max_pages,
 }
+import ./scenes/sites/faro
+import ./scenes/sites/lagos
+import ./scenes/sites/lisbon
+import ./scenes/sites/tavira
 
 with scenarios
 
@@ -38,12 +42,12 @@ fn with_old_data(folder: [(Str, [u8])], scene: fn()) {
 
 test "a city needs a known token, a plain id and a name" {
   with_server(() => {
-    lisbon = `{"name":"Lisbon"}`
-    expect anonymous().put("/cities/lisbon", lisbon).status() == 401
-    expect signed_in("stranger").put("/cities/lisbon", lisbon).status() == 401
-    expect feed().put("/cities/Lisbon", lisbon).status() == 404
+    body = `{"name":"Lisbon"}`
+    expect anonymous().put("/cities/lisbon", body).status() == 401
+    expect signed_in("stranger").put("/cities/lisbon", body).status() == 401
+    expect feed().put("/cities/Lisbon", body).status() == 404
     expect feed().put("/cities/lisbon", `{"name":""}`).status() == 400
-    expect feed().put("/cities/lisbon", lisbon).body == `{"id":"lisbon","name":"Lisbon"}`
+    expect feed().put("/cities/lisbon", body).body == `{"id":"lisbon","name":"Lisbon"}`
   })
 }
 
@@ -240,35 +244,10 @@ test "a new policy needs a gap between its overlaps, unless it folds nothing" {
   })
 }
 
-// Lisbon has eight hotels, a to h. Five have pools, of which three are quiet. Four of the five have
-// spas, which makes that page a near duplicate. Only one has a gym.
-fn set_up_lisbon() {
-  policy = `{"entry":{"min_hotels":3,"max_overlap":70},"exit":{"min_hotels":2,"max_overlap":80}}`
-  expect publisher().put("/policy", policy).status() == 200
-  put_city("lisbon", "Lisbon")
-  for id in ["a", "b", "c"] { put_hotel("lisbon", id, ["pool", "spa", "quiet"]) }
-  put_hotel("lisbon", "d", ["pool", "spa"])
-  put_hotel("lisbon", "e", ["pool", "gym"])
-  for id in ["f", "g", "h"] { put_hotel("lisbon", id, []) }
-
-  for id in ["pool", "spa", "gym"] { put_feature_filter(id, "{id}s") }
-
-  put_feature_filter("quiet", "quiet")
-  put_template("all", `{"pattern":"Hotels in {city}"}`)
-  put_template(
-    "amenity",
-    `{"pattern":"Hotels with {a} in {city}","slots":{"a":["pool","spa","gym"]}}`,
-  )
-  put_template(
-    "mood",
-    `{"pattern":"{m} hotels with {a} in {city}","slots":{"m":["quiet"],"a":["pool"]}}`,
-  )
-}
-
 test "only a publisher releases, and each release is recorded" {
   with_server(() => {
     expect release().int_at("live_pages") == 0
-    set_up_lisbon()
+    lisbon.set_up()
     expect each(feed(), editor()).post("/releases", `{}`).status() == 403
     expect release().int_at("live_pages") == 3
 
@@ -280,19 +259,16 @@ test "only a publisher releases, and each release is recorded" {
   })
 }
 
-const all_hotels = "/pages/lisbon"
-const pools = "/pages/lisbon/pool"
-const quiet_pools = "/pages/lisbon/pool/quiet"
-
 test "the chosen pages appear with the release, and the thin and folded ones never do" {
   with_server(() => {
-    set_up_lisbon()
-    expect visit(pools) == "404"
+    lisbon.set_up()
+    expect visit(lisbon.pool_page) == "404"
     _ = release()
     expect column(anonymous().get("/pages"), "items.0.pages", "address")
-      == "{all_hotels} {pools} {quiet_pools}"
-    expect visit(all_hotels) == "a b c d e f g h" and visit(quiet_pools) == "a b c"
-    expect anonymous().get(quiet_pools).text_at("title") == "Quiet hotels with pools in Lisbon"
+      == "{lisbon.city_page} {lisbon.pool_page} {lisbon.quiet_pool_page}"
+    expect visit(lisbon.city_page) == "a b c d e f g h" and visit(lisbon.quiet_pool_page) == "a b c"
+    expect anonymous().get(lisbon.quiet_pool_page).text_at("title")
+      == "Quiet hotels with pools in Lisbon"
     for path in ["lisbon/spa", "lisbon/gym", "lisbon/quiet/pool", "lisbon/", "porto/pool"] {
       expect visit("/pages/{path}") == "404"
     }
@@ -301,17 +277,17 @@ test "the chosen pages appear with the release, and the thin and folded ones nev
 
 test "a page's reply has its title, its conditions, the latest release, its links and its hotels" {
   with_server(() => {
-    set_up_lisbon()
+    lisbon.set_up()
     for number in 1..=2 {
       _ = release()
-      expect anonymous().get(pools).int_at("release") == number
+      expect anonymous().get(lisbon.pool_page).int_at("release") == number
     }
 
-    expect anonymous().get(all_hotels).json_at("conditions") == "[]"
-    expect anonymous().get(quiet_pools).json_at("conditions")
+    expect anonymous().get(lisbon.city_page).json_at("conditions") == "[]"
+    expect anonymous().get(lisbon.quiet_pool_page).json_at("conditions")
       == `[{"feature":"pool"},{"feature":"quiet"}]`
 
-    expect anonymous().get("{pools}?from=c&limit=1").body
+    expect anonymous().get("{lisbon.pool_page}?from=c&limit=1").body
       == `{"address":"/pages/lisbon/pool","title":"Hotels with pools in Lisbon","release":2,`
         + `"conditions":[{"feature":"pool"}],`
         + `"broader":[{"address":"/pages/lisbon","title":"Hotels in Lisbon"}],`
@@ -324,17 +300,18 @@ test "a page's reply has its title, its conditions, the latest release, its link
 
 test "a page's hotels come in batches" {
   with_server(() => {
-    set_up_lisbon()
+    lisbon.set_up()
     _ = release()
-    expect visit("{pools}?limit=2") == "a b" and visit("{pools}?from=b&limit=2") == "c d"
-    expect anonymous().get("{pools}?limit=2").text_at("hotels.next") == "b"
-    expect anonymous().get("{pools}?from=b&limit=3").json_at("hotels.next") == "null"
+    expect visit("{lisbon.pool_page}?limit=2") == "a b"
+      and visit("{lisbon.pool_page}?from=b&limit=2") == "c d"
+    expect anonymous().get("{lisbon.pool_page}?limit=2").text_at("hotels.next") == "b"
+    expect anonymous().get("{lisbon.pool_page}?from=b&limit=3").json_at("hotels.next") == "null"
   })
 }
 
 test "the list of pages and the list of releases come in batches" {
   with_server(() => {
-    set_up_lisbon()
+    lisbon.set_up()
     _ = release()
     put_city("porto", "Porto")
     for id in ["x", "y", "z"] { put_hotel("porto", id, []) }
@@ -354,22 +331,22 @@ test "the list of pages and the list of releases come in batches" {
 
 test "a hotel leaves a page as soon as it stops fitting the title, and joins only with a release" {
   with_server(() => {
-    set_up_lisbon()
+    lisbon.set_up()
     _ = release()
     put_city("porto", "Porto")
     put_hotel("lisbon", "a", ["quiet"])
     put_hotel("porto", "b", ["pool"])
     expect feed().delete("/hotels/c").status() == 204
     put_hotel("lisbon", "f", ["pool"])
-    expect visit(pools) == "d e"
+    expect visit(lisbon.pool_page) == "d e"
     _ = release()
-    expect visit(pools) == "d e f"
+    expect visit(lisbon.pool_page) == "d e f"
   })
 }
 
 test "editing a filter changes no live page, and the release gives it a new address" {
   with_server(() => {
-    set_up_lisbon()
+    lisbon.set_up()
     put_hotel("lisbon", "c", ["pool", "quiet"], price: 120)
     put_hotel("lisbon", "d", ["pool"], price: 120)
     put_hotel("lisbon", "e", ["pool"], price: 200)
@@ -389,45 +366,52 @@ test "editing a filter changes no live page, and the release gives it a new addr
 
 test "a retired address leads straight to a live page, and is gone with its city" {
   with_server(() => {
-    set_up_lisbon()
+    lisbon.set_up()
     _ = release()
     for id in ["a", "b"] { put_hotel("lisbon", id, ["pool"]) }
     _ = release()
-    expect visit(quiet_pools) == "-> {pools}"
-    expect anonymous().get(quiet_pools).header("cache-control") == "no-store"
+    expect visit(lisbon.quiet_pool_page) == "-> {lisbon.pool_page}"
+    expect anonymous().get(lisbon.quiet_pool_page).header("cache-control") == "no-store"
 
     expect editor().delete("/templates/amenity").status() == 204
     _ = release()
-    expect visit(quiet_pools) == "-> {all_hotels}" and visit(pools) == "-> {all_hotels}"
+    expect visit(lisbon.quiet_pool_page) == "-> {lisbon.city_page}"
+      and visit(lisbon.pool_page) == "-> {lisbon.city_page}"
 
     for id in "a b c d e f g h".words() { expect feed().delete("/hotels/{id}").status() == 204 }
     expect feed().delete("/cities/lisbon").status() == 204
     _ = release()
-    expect [all_hotels, pools, quiet_pools].all(address => visit(address) == "410")
+    expect [lisbon.city_page, lisbon.pool_page, lisbon.quiet_pool_page].all(
+      address => visit(address) == "410"
+    )
     expect anonymous().get("/pages").int_at("items.size") == 0
   })
 }
 
 test "broader and narrower pages link to each other, around one that has retired" {
   with_server(() => {
-    set_up_lisbon()
+    lisbon.set_up()
     _ = release()
-    expect column(anonymous().get(all_hotels), "narrower", "title") == "Hotels with pools in Lisbon"
-    expect column(anonymous().get(pools), "narrower", "address") == quiet_pools
-    expect column(anonymous().get(pools), "broader", "address") == all_hotels
+    expect column(anonymous().get(lisbon.city_page), "narrower", "title")
+      == "Hotels with pools in Lisbon"
+    expect column(anonymous().get(lisbon.pool_page), "narrower", "address")
+      == lisbon.quiet_pool_page
+    expect column(anonymous().get(lisbon.pool_page), "broader", "address") == lisbon.city_page
 
     expect editor().delete("/templates/amenity").status() == 204
     _ = release()
-    expect column(anonymous().get(all_hotels), "narrower", "address") == quiet_pools
+    expect column(anonymous().get(lisbon.city_page), "narrower", "address")
+      == lisbon.quiet_pool_page
   })
 }
 
 test "a preview shows additions, new titles, retirements and redirects, and changes nothing" {
   with_server(() => {
-    set_up_lisbon()
+    lisbon.set_up()
     expect feed().get("/preview").status() == 403
-    expect column(preview(), "added", "address") == "{all_hotels} {pools} {quiet_pools}"
-    expect column(preview(), "added", "hotels") == "8 5 3" and visit(pools) == "404"
+    expect column(preview(), "added", "address")
+      == "{lisbon.city_page} {lisbon.pool_page} {lisbon.quiet_pool_page}"
+    expect column(preview(), "added", "hotels") == "8 5 3" and visit(lisbon.pool_page) == "404"
     _ = release()
     expect preview().int_at("release") == 2 and preview().int_at("live_pages") == 3
     expect preview().body.ends_with(`"added":[],"retitled":[],"retired":[],"redirected":[]}`)
@@ -435,87 +419,78 @@ test "a preview shows additions, new titles, retirements and redirects, and chan
     for id in ["a", "b"] { put_hotel("lisbon", id, ["pool"]) }
     put_feature_filter("pool", "swimming pools")
     expect column(preview(), "retitled", "title") == "Hotels with swimming pools in Lisbon"
-    expect retirements() == ["{quiet_pools} too_thin broader {pools}"]
+    expect retirements() == ["{lisbon.quiet_pool_page} too_thin broader {lisbon.pool_page}"]
     _ = release()
 
     for id in ["f", "g"] { put_hotel("lisbon", id, ["pool"]) }
-    expect retirements() == ["{pools} near_duplicate equivalent {all_hotels}"]
-    expect column(preview(), "redirected", "address") == quiet_pools
-    expect column(preview(), "redirected", "leads_to") == all_hotels
+    expect retirements() == ["{lisbon.pool_page} near_duplicate equivalent {lisbon.city_page}"]
+    expect column(preview(), "redirected", "address") == lisbon.quiet_pool_page
+    expect column(preview(), "redirected", "leads_to") == lisbon.city_page
 
     expect editor().delete("/templates/all").status() == 204
-    expect retirements() == ["{all_hotels} withdrawn equivalent {pools}"]
+    expect retirements() == ["{lisbon.city_page} withdrawn equivalent {lisbon.pool_page}"]
   })
 }
 
 test "a preview can be released only while it shows the same changes" {
   with_server(() => {
-    set_up_lisbon()
+    lisbon.set_up()
     stale = approval_of(preview())
     put_feature_filter("quiet", "noisy")
     expect publisher().post("/releases", stale).text_at("error") == "stale_preview"
     expect publisher().post("/releases", `{"fingerprint":null}`).status() == 400
-    expect visit(pools) == "404"
+    expect visit(lisbon.pool_page) == "404"
 
     fresh = approval_of(preview())
     put_hotel("lisbon", "i", [])
     expect publisher().post("/releases", fresh).status() == 201
-    expect visit(all_hotels) == "a b c d e f g h i"
+    expect visit(lisbon.city_page) == "a b c d e f g h i"
     expect publisher().post("/releases", fresh).text_at("error") == "stale_preview"
   })
 }
-
-fn set_up_faro() {
-  put_city("faro", "Faro")
-  for (id, wording) in [("pets", "pets"), ("pool", "pools"), ("spa", "spas")] {
-    put_feature_filter(id, wording)
-  }
-}
-
-const faro_pets = "/pages/faro/pets"
 
 // Releases the pages for pets and pools, and then makes the first a near duplicate of the second.
 // Returns how many pages went live.
 fn fold_pets_into_pools() -> Int {
   put_with_template(["pets", "pool"])
-  put_hotels("faro", 30, [("pets", 1, 10), ("pool", 3, 14)])
+  put_hotels("tavira", 30, [("pets", 1, 10), ("pool", 3, 14)])
   live_pages = release().int_at("live_pages")
-  put_hotels("faro", 30, [("pets", 3, 12), ("pool", 3, 14)])
+  put_hotels("tavira", 30, [("pets", 3, 12), ("pool", 3, 14)])
   live_pages
 }
 
 test "a page that's folded into one about something else leads to a broader page" {
   with_server(() => {
-    set_up_faro()
+    tavira.set_up()
     put_template("all", `{"pattern":"Hotels in {city}"}`)
     expect fold_pets_into_pools() == 3
-    expect retirements() == ["{faro_pets} near_duplicate broader /pages/faro"]
+    expect retirements() == ["{tavira.pets_page} near_duplicate broader /pages/tavira"]
 
-    verdicts = editor().get("/preview/faro")
-    expect verdicts.text_at("combinations.1.address") == faro_pets
+    verdicts = editor().get("/preview/tavira")
+    expect verdicts.text_at("combinations.1.address") == tavira.pets_page
     expect verdicts.json_at("combinations.1.folded")
-      == `{"into":"/pages/faro/pool","shared_hotels":10}`
+      == `{"into":"/pages/tavira/pool","shared_hotels":10}`
 
     _ = release()
-    expect visit(faro_pets) == "-> /pages/faro"
+    expect visit(tavira.pets_page) == "-> /pages/tavira"
   })
 }
 
 test "a page that's folded into one about something else is gone if none is broader" {
   with_server(() => {
-    set_up_faro()
+    tavira.set_up()
     expect fold_pets_into_pools() == 2
     expect column(preview(), "retired", "outcome") == "gone"
     _ = release()
-    expect visit(faro_pets) == "410"
+    expect visit(tavira.pets_page) == "410"
   })
 }
 
 test "a narrower page is the equivalent, though one about something else is closer" {
   with_server(() => {
-    set_up_faro()
+    tavira.set_up()
     put_template("all", `{"pattern":"Hotels in {city}"}`)
-    put_hotels("faro", 30, [("pets", 1, 12), ("pool", 3, 13), ("spa", 1, 9)])
+    put_hotels("tavira", 30, [("pets", 1, 12), ("pool", 3, 13), ("spa", 1, 9)])
     put_with_template(["pets"])
     _ = release()
 
@@ -524,9 +499,9 @@ test "a narrower page is the equivalent, though one about something else is clos
       "both",
       `{"pattern":"Hotels with {a} and {b} in {city}","slots":{"a":["pets"],"b":["spa"]}}`,
     )
-    expect retirements() == ["{faro_pets} withdrawn equivalent {faro_pets}/spa"]
+    expect retirements() == ["{tavira.pets_page} withdrawn equivalent {tavira.pets_page}/spa"]
     expect release().int_at("live_pages") == 3
-    expect visit(faro_pets) == "-> {faro_pets}/spa"
+    expect visit(tavira.pets_page) == "-> {tavira.pets_page}/spa"
   })
 }
 
@@ -541,12 +516,12 @@ test "old data opens with its releases, and keeps its redirects until the next o
     expect column(history, "items", "number") == "3 2 1"
     expect history.json_at("items.0.policy") == policy_with_overlaps(70, 70)
     expect editor().get("/policy").body == policy_with_overlaps(70, 70)
-    expect visit(faro_pets) == "-> /pages/faro/pool"
+    expect visit("/pages/faro/pets") == "-> /pages/faro/pool"
 
     expect preview().json_at("redirected")
       == `[{"address":"/pages/faro/pets","outcome":"broader","leads_to":"/pages/faro"}]`
     expect release().json_at("policy") == policy_with_overlaps(70, 70)
-    expect visit(faro_pets) == "-> /pages/faro"
+    expect visit("/pages/faro/pets") == "-> /pages/faro"
   })
 }
 
@@ -586,7 +561,7 @@ fn expect_spoils_preview(make_edit: fn()) {
 
 test "a new title, a retirement, a new policy or another release is enough to spoil a preview" {
   with_server(() => {
-    set_up_lisbon()
+    lisbon.set_up()
     _ = release()
     expect_spoils_preview(() => put_feature_filter("quiet", "calm"))
 
@@ -603,23 +578,23 @@ test "a new title, a retirement, a new policy or another release is enough to sp
 
 test "a preview is spoiled when an address that's retiring, or retired, would lead somewhere else" {
   with_server(() => {
-    set_up_lisbon()
+    lisbon.set_up()
     _ = release()
     put_hotel("lisbon", "f", ["quiet"])
     put_template("mood", `{"pattern":"{m} hotels in {city}","slots":{"m":["quiet"]}}`)
-    expect retirements() == ["{quiet_pools} withdrawn equivalent /pages/lisbon/quiet"]
+    expect retirements() == ["{lisbon.quiet_pool_page} withdrawn equivalent /pages/lisbon/quiet"]
 
     expect_spoils_preview(() => for id in ["g", "i"] { put_hotel("lisbon", id, ["quiet"]) })
-    expect visit(quiet_pools) == "-> {pools}"
+    expect visit(lisbon.quiet_pool_page) == "-> {lisbon.pool_page}"
 
     expect_spoils_preview(() => for id in ["g", "i"] { put_hotel("lisbon", id, []) })
-    expect visit(quiet_pools) == "-> /pages/lisbon/quiet"
+    expect visit(lisbon.quiet_pool_page) == "-> /pages/lisbon/quiet"
   })
 }
 
 test "a city's preview says why each combination gets no page" {
   with_server(() => {
-    set_up_lisbon()
+    lisbon.set_up()
     expect editor().get("/preview/porto").status() == 404
     reply = editor().get("/preview/lisbon")
     expect column(reply, "combinations", "decision") == "selected selected folded too_thin selected"
@@ -639,34 +614,6 @@ test "a city's preview says why each combination gets no page" {
     expect column(later, "combinations", "decision") == "selected selected folded too_thin selected"
   })
 }
-
-// Faro has 40 hotels, h01 to h40. Left to itself, it gets its own page and those for pool, spa and
-// pets. Its own page has wifi folded into it (30 of 40), and pool has gym/pool (10 of 12).
-fn set_up_resort(first_with_pets: Int = 32) {
-  put_city("faro", "Faro")
-  spans: List<(Str, Int, Int)> = [
-    ("wifi", 1, 30),
-    ("pool", 1, 12),
-    ("gym", 1, 10),
-    ("spa", 21, 30),
-    ("pets", first_with_pets, 40),
-  ]
-  put_hotels("faro", 40, spans)
-  for (id, _, _) in spans { put_feature_filter(id, id) }
-
-  put_template("all", `{"pattern":"Hotels in {city}"}`)
-  put_with_template(["wifi", "pool", "spa", "pets"])
-  put_template(
-    "both",
-    `{"pattern":"Hotels with {a} and {b} in {city}","slots":{"a":["pool"],"b":["gym"]}}`,
-  )
-}
-
-const faro = "/pages/faro"
-const faro_wifi = "/pages/faro/wifi"
-const faro_pool = "/pages/faro/pool"
-const faro_gym_pool = "/pages/faro/gym/pool"
-const faro_spa = "/pages/faro/spa"
 
 test "a policy may have a budget of 1 to 1,000 pages, which a release records" {
   with_server(() => {
@@ -694,10 +641,10 @@ test "a policy may have a budget of 1 to 1,000 pages, which a release records" {
 
 test "a policy with just the thresholds keeps the budget, and a null removes it" {
   with_server(() => {
-    publish_faro_and_porto()
+    faro.set_up_and_release()
     set_budget(1)
     _ = release()
-    expect visit(faro_pool) == "-> {faro}"
+    expect visit(faro.pool_page) == "-> {faro.city_page}"
 
     thresholds = policy_with_overlaps(60, 80)
     expect publisher().put("/policy", thresholds).body == with_max_pages(thresholds, "1")
@@ -705,13 +652,13 @@ test "a policy with just the thresholds keeps the budget, and a null removes it"
 
     expect publisher().put("/policy", with_max_pages(thresholds, "null")).body == thresholds
     _ = release()
-    expect visit(faro_pool) == with_pools
+    expect visit(faro.pool_page) == faro.hotels_with_pools
   })
 }
 
 test "the budget is always the last max_pages that a publisher sent and had accepted" (seed: u32) {
   with_server(() => {
-    publish_faro_and_porto()
+    faro.set_up_and_release()
     var rng = random.new(seed), thresholds = policy_with_overlaps(70, 80), budget = "null"
     for _ in 0..30 {
       (entry, is_publisher) = (60 + 10 * rng.below(4), rng.below(5) > 0)
@@ -751,65 +698,76 @@ test "thresholds that race with a new budget neither remove it nor bring back th
 
 test "each city has the whole budget, and pages over it retire with the next release" {
   with_server(() => {
-    set_up_resort()
+    lagos.set_up()
     put_city("porto", "Porto")
     for n in 0..8 { put_hotel("porto", "p{n}", []) }
     _ = release()
 
     set_budget(2)
-    expect live_addresses() == "{faro} {faro_pool} {faro_spa} {faro_pets}"
-    expect retirements()
-      == ["{faro_spa} over_budget broader {faro}", "{faro_pets} over_budget broader {faro}"]
-    expect combinations("faro", "decision")
+    expect live_addresses()
+      == "{lagos.city_page} {lagos.pool_page} {lagos.spa_page} {lagos.pets_page}"
+    expect retirements() == [
+      "{lagos.spa_page} over_budget broader {lagos.city_page}",
+      "{lagos.pets_page} over_budget broader {lagos.city_page}",
+    ]
+    expect combinations("lagos", "decision")
       == "selected folded folded selected over_budget over_budget"
     expect release().int_at("live_pages") == 3
-    expect visit(faro_spa) == "-> {faro}" and has_no_changes()
+    expect visit(lagos.spa_page) == "-> {lagos.city_page}" and has_no_changes()
   })
 }
 
 test "a city's demand is replaced whole, comes back sorted, and goes with the city" {
   with_server(() => {
-    expect editor().get("/demand/faro").status() == 404
-    expect editor().put("/demand/faro", demand_of([("/pages/porto", 1)])).status() == 404
-    set_up_faro()
-    expect editor().get("/demand/faro").body == no_demand
+    expect editor().get("/demand/tavira").status() == 404
+    expect editor().put("/demand/tavira", demand_of([("/pages/porto", 1)])).status() == 404
+    tavira.set_up()
+    expect editor().get("/demand/tavira").body == no_demand
 
-    sent = demand_of([("{faro}/a/b", 0), ("{faro}/a-b", 1_000_000_000), (faro, 7)])
-    sorted = demand_of([(faro, 7), ("{faro}/a-b", 1_000_000_000), ("{faro}/a/b", 0)])
-    expect editor().put("/demand/faro", sent).body == sorted
+    sent = demand_of([
+      ("{tavira.city_page}/a/b", 0),
+      ("{tavira.city_page}/a-b", 1_000_000_000),
+      (tavira.city_page, 7),
+    ])
+    sorted = demand_of([
+      (tavira.city_page, 7),
+      ("{tavira.city_page}/a-b", 1_000_000_000),
+      ("{tavira.city_page}/a/b", 0),
+    ])
+    expect editor().put("/demand/tavira", sent).body == sorted
     power_loss()
     start([])
-    expect editor().get("/demand/faro").body == sorted
+    expect editor().get("/demand/tavira").body == sorted
 
-    set_demand("faro", [(faro_spa, 5)])
-    expect editor().get("/demand/faro").body == `{"searches":{"/pages/faro/spa":5}}`
-    expect feed().delete("/cities/faro").status() == 204
-    set_up_faro()
-    expect editor().get("/demand/faro").body == no_demand
+    set_demand("tavira", [(tavira.spa_page, 5)])
+    expect editor().get("/demand/tavira").body == `{"searches":{"/pages/tavira/spa":5}}`
+    expect feed().delete("/cities/tavira").status() == 204
+    tavira.set_up()
+    expect editor().get("/demand/tavira").body == no_demand
   })
 }
 
-const not_in_faro: List<Str> = [
-  "/pages/faro/pool/gym",
+const not_in_tavira: List<Str> = [
+  "/pages/tavira/pool/gym",
   "/pages/porto/pool",
-  "/pages/faro/",
-  "/pages/faro/3-stars-or-more/4-stars-or-more",
-  "/pages/faro/a/b/c/d/e",
+  "/pages/tavira/",
+  "/pages/tavira/3-stars-or-more/4-stars-or-more",
+  "/pages/tavira/a/b/c/d/e",
 ]
 
 test "demand with a bad address or count saves nothing" {
   with_server(() => {
-    set_up_faro()
-    set_demand("faro", [(faro_spa, 5)])
-    bodies = not_in_faro.map(address => demand_of([(faro, 1), (address, 1)]))
-      + ["-1", "1000000001", "1.5", `"1"`, "null", `1,"/pages/faro":2`].map(
-        count => `{"searches":{"/pages/faro":` + count + "}}"
+    tavira.set_up()
+    set_demand("tavira", [(tavira.spa_page, 5)])
+    bodies = not_in_tavira.map(address => demand_of([(tavira.city_page, 1), (address, 1)]))
+      + ["-1", "1000000001", "1.5", `"1"`, "null", `1,"/pages/tavira":2`].map(
+        count => `{"searches":{"/pages/tavira":` + count + "}}"
       )
       + [`{}`]
 
     for body in bodies {
-      expect editor().put("/demand/faro", body).status() == 400
-      expect editor().get("/demand/faro").body == demand_of([(faro_spa, 5)])
+      expect editor().put("/demand/tavira", body).status() == 400
+      expect editor().get("/demand/tavira").body == demand_of([(tavira.spa_page, 5)])
     }
   })
 }
@@ -858,70 +816,88 @@ test "the site may list demand for 100,000 addresses, even if editors race for t
 
 test "demand picks between new near duplicates, and doesn't unseat the one that's live" {
   with_server(() => {
-    set_up_resort()
-    set_demand("faro", [(faro, 900), (faro_gym_pool, 500), (faro_pool, 100)])
+    lagos.set_up()
+    set_demand("lagos", [
+      (lagos.city_page, 900),
+      (lagos.gym_pool_page, 500),
+      (lagos.pool_page, 100),
+    ])
     _ = release()
-    expect live_addresses() == "{faro} {faro_gym_pool} {faro_spa} {faro_pets}"
-    expect combinations("faro", "searches") == "900 500 0 100 0 0"
-    expect folded_into("faro", 3) == faro_gym_pool and visit(faro_pool) == "404"
+    expect live_addresses()
+      == "{lagos.city_page} {lagos.gym_pool_page} {lagos.spa_page} {lagos.pets_page}"
+    expect combinations("lagos", "searches") == "900 500 0 100 0 0"
+    expect folded_into("lagos", 3) == lagos.gym_pool_page and visit(lagos.pool_page) == "404"
 
-    set_demand("faro", [(faro, 900), (faro_gym_pool, 500), (faro_pool, 5_000)])
+    set_demand("lagos", [
+      (lagos.city_page, 900),
+      (lagos.gym_pool_page, 500),
+      (lagos.pool_page, 5_000),
+    ])
     expect has_no_changes()
   })
 }
 
 test "demand decides which live pages a budget keeps, and which page gets any new room" {
   with_server(() => {
-    set_up_resort()
+    lagos.set_up()
     _ = release()
-    set_demand("faro", [(faro, 900), (faro_pets, 300), (faro_spa, 50)])
+    set_demand("lagos", [(lagos.city_page, 900), (lagos.pets_page, 300), (lagos.spa_page, 50)])
     set_budget(2)
-    expect retirements() == [faro_pool, faro_spa].map(it => "{it} over_budget broader {faro}")
-    expect combinations("faro", "decision")
+    expect retirements()
+      == [lagos.pool_page, lagos.spa_page].map(it => "{it} over_budget broader {lagos.city_page}")
+    expect combinations("lagos", "decision")
       == "selected over_budget folded over_budget over_budget selected"
     _ = release()
 
-    set_demand("faro", [(faro, 900), (faro_pets, 300), (faro_spa, 5_000)])
+    set_demand("lagos", [(lagos.city_page, 900), (lagos.pets_page, 300), (lagos.spa_page, 5_000)])
     expect has_no_changes()
     set_budget(3)
-    expect additions() == faro_spa and retirements().is_empty()
+    expect additions() == lagos.spa_page and retirements().is_empty()
   })
 }
 
 test "a city's choices are replaced whole, and come back sorted" {
   with_server(() => {
-    set_up_faro()
-    expect editor().get("/choices/faro").body == `{"pinned":[],"blocked":[]}`
-    sorted = choices_of([faro_pool, faro_spa], [faro, faro_wifi])
-    expect editor().put("/choices/faro", choices_of([faro_spa, faro_pool], [faro_wifi, faro])).body
+    tavira.set_up()
+    expect editor().get("/choices/tavira").body == `{"pinned":[],"blocked":[]}`
+    sorted = choices_of([tavira.pool_page, tavira.spa_page], [tavira.city_page, tavira.wifi_page])
+    expect editor()
+        .put(
+          "/choices/tavira",
+          choices_of([tavira.spa_page, tavira.pool_page], [tavira.wifi_page, tavira.city_page]),
+        ).body
       == sorted
     power_loss()
     start([])
-    expect editor().get("/choices/faro").body == sorted
+    expect editor().get("/choices/tavira").body == sorted
 
-    choose("faro", blocked: [faro_spa])
-    expect editor().get("/choices/faro").body == `{"pinned":[],"blocked":["/pages/faro/spa"]}`
+    choose("tavira", blocked: [tavira.spa_page])
+    expect editor().get("/choices/tavira").body == `{"pinned":[],"blocked":["/pages/tavira/spa"]}`
   })
 }
 
 test "choices with a bad address, one that comes twice or more than 100 save nothing" {
   with_server(() => {
-    set_up_faro()
-    addresses = long_addresses("faro", 101)
+    tavira.set_up()
+    addresses = long_addresses("tavira", 101)
     many = addresses.map(it => it[..])
-    choose("faro", many[..60], many[60..100])
-    bodies = not_in_faro.flat_map(it => [choices_of([faro, it]), choices_of([faro], [it])]) + [
-      choices_of([faro_spa], [faro_spa]),
-      choices_of([faro_spa, faro_spa]),
-      choices_of([], [faro_spa, faro_spa]),
-      choices_of(many[..60], many[60..]),
-      `{"pinned":[]}`,
-      `{"blocked":[]}`,
-    ]
+    choose("tavira", many[..60], many[60..100])
+    bodies = not_in_tavira.flat_map(it => [
+      choices_of([tavira.city_page, it]),
+      choices_of([tavira.city_page], [it]),
+    ])
+      + [
+        choices_of([tavira.spa_page], [tavira.spa_page]),
+        choices_of([tavira.spa_page, tavira.spa_page]),
+        choices_of([], [tavira.spa_page, tavira.spa_page]),
+        choices_of(many[..60], many[60..]),
+        `{"pinned":[]}`,
+        `{"blocked":[]}`,
+      ]
 
     for body in bodies {
-      expect editor().put("/choices/faro", body).status() == 400
-      expect editor().get("/choices/faro").body == choices_of(many[..60], many[60..100])
+      expect editor().put("/choices/tavira", body).status() == 400
+      expect editor().get("/choices/tavira").body == choices_of(many[..60], many[60..100])
     }
   })
 }
@@ -948,47 +924,49 @@ test "a city can't be deleted while it has choices" {
 
 test "when a city is deleted just as it gets a pin, only one of the two happens" {
   with_server(() => {
-    set_up_faro()
+    tavira.set_up()
     statuses = simulate(only: [], () => tasks.map_index(2, task => {
-      if task == 0 { return feed().delete("/cities/faro").status() }
-      editor().put("/choices/faro", choices_of([faro])).status()
+      if task == 0 { return feed().delete("/cities/tavira").status() }
+      editor().put("/choices/tavira", choices_of([tavira.city_page])).status()
     }))
 
     expect statuses is [204, 404] | [409, 200]
-    set_up_faro()
-    expect editor().get("/choices/faro").int_at("pinned.size") == statuses.count(it => it == 200)
+    tavira.set_up()
+    expect editor().get("/choices/tavira").int_at("pinned.size") == statuses.count(it => it == 200)
   })
 }
 
 test "a pin gets a folded page published, and it stays once the pin is removed" {
   with_server(() => {
-    set_up_resort()
+    lagos.set_up()
     _ = release()
-    choose("faro", [faro_gym_pool])
-    expect visit(faro_gym_pool) == "404" and additions() == faro_gym_pool
-    expect retirements() == ["{faro_pool} near_duplicate equivalent {faro_gym_pool}"]
-    expect combinations("faro", "is_pinned") == "false true false false false false"
+    choose("lagos", [lagos.gym_pool_page])
+    expect visit(lagos.gym_pool_page) == "404" and additions() == lagos.gym_pool_page
+    expect retirements() == ["{lagos.pool_page} near_duplicate equivalent {lagos.gym_pool_page}"]
+    expect combinations("lagos", "is_pinned") == "false true false false false false"
     _ = release()
-    expect visit(faro_pool) == "-> {faro_gym_pool}"
+    expect visit(lagos.pool_page) == "-> {lagos.gym_pool_page}"
 
-    choose("faro")
+    choose("lagos")
     expect has_no_changes()
   })
 }
 
 test "a live page stays beside a pinned newcomer by the exit threshold, if there's room" {
   with_server(() => {
-    set_up_resort()
+    lagos.set_up()
     expect editor().delete("/templates/all").status() == 204
     _ = release()
-    expect live_addresses() == "{faro_wifi} {faro_pool} {faro_spa} {faro_pets}"
+    expect live_addresses()
+      == "{lagos.wifi_page} {lagos.pool_page} {lagos.spa_page} {lagos.pets_page}"
     put_template("all", `{"pattern":"Hotels in {city}"}`)
-    expect folded_into("faro", 0) == faro_wifi
+    expect folded_into("lagos", 0) == lagos.wifi_page
 
-    choose("faro", [faro])
-    expect additions() == faro and retirements().is_empty()
+    choose("lagos", [lagos.city_page])
+    expect additions() == lagos.city_page and retirements().is_empty()
     set_budget(4)
-    expect additions() == faro and retirements() == ["{faro_pets} over_budget broader {faro}"]
+    expect additions() == lagos.city_page
+      and retirements() == ["{lagos.pets_page} over_budget broader {lagos.city_page}"]
     _ = release()
     expect has_no_changes()
   })
@@ -996,27 +974,30 @@ test "a live page stays beside a pinned newcomer by the exit threshold, if there
 
 test "a preview says why each unmet pin would have no page" {
   with_server(() => {
-    set_up_resort(first_with_pets: 34)
+    lagos.set_up(first_with_pets: 34)
     expect preview().json_at("unmet_pins") == "[]"
-    choose("faro", [faro_pool, faro_gym_pool, faro_pets, "{faro}/sauna", faro_spa])
+    choose("lagos", [
+      lagos.pool_page,
+      lagos.gym_pool_page,
+      lagos.pets_page,
+      "{lagos.city_page}/sauna",
+      lagos.spa_page,
+    ])
     set_budget(1)
-    expect additions() == faro_pool
+    expect additions() == lagos.pool_page
     expect unmet_pins() == [
-      "{faro_gym_pool} near_duplicate",
-      "{faro_pets} too_thin",
-      "{faro}/sauna withdrawn",
-      "{faro_spa} over_budget",
+      "{lagos.gym_pool_page} near_duplicate",
+      "{lagos.pets_page} too_thin",
+      "{lagos.city_page}/sauna withdrawn",
+      "{lagos.spa_page} over_budget",
     ]
   })
 }
 
-const faro_gym = "/pages/faro/gym"
-
 // Of the pages for spa, gym and pool, gym overlaps spa by 75% and pool by 88%.
 fn set_up_gym_between_spa_and_pool() {
-  set_up_faro()
-  put_feature_filter("gym", "gyms")
-  put_hotels("faro", 22, [("spa", 1, 20), ("gym", 6, 20), ("pool", 6, 22)])
+  tavira.set_up()
+  put_hotels("tavira", 22, [("spa", 1, 20), ("gym", 6, 20), ("pool", 6, 22)])
   put_with_template(["spa", "gym", "pool"])
 }
 
@@ -1024,80 +1005,85 @@ test "a pinned combination is folded into the pin that keeps it out, and unpinni
   with_server(() => {
     set_up_gym_between_spa_and_pool()
     _ = release()
-    expect live_addresses() == "{faro_spa} {faro_pool}" and folded_into("faro", 1) == faro_pool
+    expect live_addresses() == "{tavira.spa_page} {tavira.pool_page}"
+      and folded_into("tavira", 1) == tavira.pool_page
 
-    choose("faro", [faro_spa, faro_gym])
-    expect editor().get("/preview/faro").json_at("combinations.1.folded")
-      == `{"into":"/pages/faro/spa","shared_hotels":15}`
-    expect unmet_pins() == ["{faro_gym} near_duplicate"]
+    choose("tavira", [tavira.spa_page, tavira.gym_page])
+    expect editor().get("/preview/tavira").json_at("combinations.1.folded")
+      == `{"into":"/pages/tavira/spa","shared_hotels":15}`
+    expect unmet_pins() == ["{tavira.gym_page} near_duplicate"]
 
-    choose("faro", [faro_gym])
-    expect combinations("faro", "decision") == "selected selected folded"
-      and folded_into("faro", 2) == faro_gym
+    choose("tavira", [tavira.gym_page])
+    expect combinations("tavira", "decision") == "selected selected folded"
+      and folded_into("tavira", 2) == tavira.gym_page
   })
 }
 
 test "a combination isn't folded into a closer page that was selected after it" {
   with_server(() => {
     set_up_gym_between_spa_and_pool()
-    set_demand("faro", [(faro_spa, 900), (faro_gym, 500)])
-    expect combinations("faro", "decision") == "selected folded selected"
-      and folded_into("faro", 1) == faro_spa
+    set_demand("tavira", [(tavira.spa_page, 900), (tavira.gym_page, 500)])
+    expect combinations("tavira", "decision") == "selected folded selected"
+      and folded_into("tavira", 1) == tavira.spa_page
   })
 }
 
 test "unmet pins are sorted across cities, and include those of a city with no pages" {
   with_server(() => {
-    set_up_resort()
-    choose("faro", ["{faro}/sauna"])
-    put_city("faro-2", "Empty")
-    expect editor().put("/choices/faro-2", choices_of(["/pages/faro-2"])).status() == 200
+    lagos.set_up()
+    choose("lagos", ["{lagos.city_page}/sauna"])
+    put_city("lagos-2", "Empty")
+    expect editor().put("/choices/lagos-2", choices_of(["/pages/lagos-2"])).status() == 200
     expect preview().json_at("unmet_pins")
-      == `[{"address":"/pages/faro-2","reason":"too_thin"},`
-        + `{"address":"/pages/faro/sauna","reason":"withdrawn"}]`
+      == `[{"address":"/pages/lagos-2","reason":"too_thin"},`
+        + `{"address":"/pages/lagos/sauna","reason":"withdrawn"}]`
   })
 }
 
 test "a block retires its page and the narrower ones, unless they're pinned" {
   with_server(() => {
-    set_up_resort()
+    lagos.set_up()
     _ = release()
-    choose("faro", blocked: [faro_pool])
-    expect retirements() == ["{faro_pool} blocked broader {faro}"] and additions() == ""
-    expect combinations("faro", "decision") == "selected blocked folded blocked selected selected"
-    expect anonymous().get(faro_pool).status() == 200
+    choose("lagos", blocked: [lagos.pool_page])
+    expect retirements() == ["{lagos.pool_page} blocked broader {lagos.city_page}"]
+      and additions() == ""
+    expect combinations("lagos", "decision") == "selected blocked folded blocked selected selected"
+    expect anonymous().get(lagos.pool_page).status() == 200
     _ = release()
-    expect visit(faro_pool) == "-> {faro}"
+    expect visit(lagos.pool_page) == "-> {lagos.city_page}"
 
-    choose("faro", [faro_spa], [faro])
+    choose("lagos", [lagos.spa_page], [lagos.city_page])
     expect preview().json_at("retired")
-      == `[{"address":"/pages/faro","title":"Hotels in Faro","reason":"blocked","outcome":"gone"},`
-        + `{"address":"/pages/faro/pets","title":"Hotels with pets in Faro","reason":"blocked",`
+      == `[{"address":"/pages/lagos","title":"Hotels in Lagos","reason":"blocked","outcome":"gone"},`
+        + `{"address":"/pages/lagos/pets","title":"Hotels with pets in Lagos","reason":"blocked",`
         + `"outcome":"gone"}]`
-    expect preview().json_at("redirected") == `[{"address":"/pages/faro/pool","outcome":"gone"}]`
+    expect preview().json_at("redirected") == `[{"address":"/pages/lagos/pool","outcome":"gone"}]`
     _ = release()
-    expect live_addresses() == faro_spa
-    expect [faro, faro_pets, faro_pool].all(address => visit(address) == "410")
+    expect live_addresses() == lagos.spa_page
+    expect [lagos.city_page, lagos.pets_page, lagos.pool_page].all(
+      address => visit(address) == "410"
+    )
   })
 }
 
 test "a block that races with a release holds from that release or from the next" {
   with_server(() => {
-    set_up_lisbon()
+    lisbon.set_up()
     approval = approval_of(preview())
     statuses = simulate(only: [], () => tasks.map_index(2, task => {
       if task == 0 { return publisher().post("/releases", approval).status() }
-      editor().put("/choices/lisbon", choices_of(blocked: [pools])).status()
+      editor().put("/choices/lisbon", choices_of(blocked: [lisbon.pool_page])).status()
     }))
 
     expect statuses is [201, 200] | [409, 200]
     _ = release()
-    expect visit(pools) == if statuses[0] == 201 { "-> {all_hotels}" } else { "404" }
+    expect visit(lisbon.pool_page)
+      == if statuses[0] == 201 { "-> {lisbon.city_page}" } else { "404" }
   })
 }
 
 // The program wrote these before it knew of demand, choices and budgets. They have what
-// `set_up_resort` sends, and one release.
+// `lagos.set_up` sends, though the city is called Faro, and one release.
 const plain_data = embed "old_data/plain/"
 
 test "old data previews no changes, and guidance spoils a preview only by altering its changes" {
@@ -1108,7 +1094,8 @@ test "old data previews no changes, and guidance spoils a preview only by alteri
       == `[{"number":1,"at":"2027-01-09T13:50:05.229Z","publisher":"publisher","policy":`
         + policy
         + `,"live_pages":4}]`
-    expect live_addresses() == "{faro} {faro_pool} {faro_spa} {faro_pets}" and has_no_changes()
+    expect live_addresses() == "/pages/faro /pages/faro/pool /pages/faro/spa /pages/faro/pets"
+      and has_no_changes()
 
     // That program gave this one too.
     expect preview().text_at("fingerprint")
@@ -1119,31 +1106,20 @@ test "old data previews no changes, and guidance spoils a preview only by alteri
     expect publisher().post("/releases", stale).status() == 409
 
     fresh = approval_of(preview())
-    set_demand("faro", [(faro_spa, 50)])
-    choose("faro", ["{faro}/sauna"])
+    set_demand("faro", [("/pages/faro/spa", 50)])
+    choose("faro", ["/pages/faro/sauna"])
     expect publisher().post("/releases", fresh).status() == 201
 
-    expect_spoils_preview(() => choose("faro", [faro_gym_pool]))
-    expect_spoils_preview(() => choose("faro", blocked: [faro_pets]))
+    expect_spoils_preview(() => choose("faro", ["/pages/faro/gym/pool"]))
+    expect_spoils_preview(() => choose("faro", blocked: ["/pages/faro/pets"]))
     set_budget(1)
-    expect_spoils_preview(() => set_demand("faro", [(faro, 60)]))
+    expect_spoils_preview(() => set_demand("faro", [("/pages/faro", 60)]))
   })
-}
-
-// Publishes the pages for Faro (h01 to h20), its pools (h01 to h10) and Porto (p01 to p08).
-fn publish_faro_and_porto() {
-  set_up_faro()
-  put_hotels("faro", 20, [("pool", 1, 10)])
-  put_city("porto", "Porto")
-  for n in 1..=8 { put_hotel("porto", "p0{n}", []) }
-  put_template("all", `{"pattern":"Hotels in {city}"}`)
-  put_with_template(["pool"])
-  expect release().int_at("live_pages") == 3
 }
 
 test "a city's featured list starts empty, is replaced whole, and keeps its order" {
   with_server(() => {
-    publish_faro_and_porto()
+    faro.set_up_and_release()
     expect featured_list("faro") == `{"hotels":[]}`
     feature("faro", ["h09", "h03"])
     expect featured_list("faro") == `{"hotels":["h09","h03"]}`
@@ -1157,7 +1133,7 @@ test "a city's featured list starts empty, is replaced whole, and keeps its orde
 
 test "a list that's too long, repeats a hotel or has one from elsewhere saves nothing" {
   with_server(() => {
-    publish_faro_and_porto()
+    faro.set_up_and_release()
     feature("faro", ["h09"])
     eleven = "h01 h02 h03 h04 h05 h06 h07 h08 h09 h10 h11".words().list()
     refusals: List<(Text, Int)> = [
@@ -1186,7 +1162,7 @@ test "a list that's too long, repeats a hotel or has one from elsewhere saves no
 
 test "a featured list outlasts its hotels, and goes with its city" {
   with_server(() => {
-    publish_faro_and_porto()
+    faro.set_up_and_release()
     feature("porto", ["p02"])
     expect feed().delete("/cities/porto").status() == 409
     for n in 1..=8 { expect feed().delete("/hotels/p0{n}").status() == 204 }
@@ -1201,20 +1177,20 @@ test "a featured list outlasts its hotels, and goes with its city" {
 
 test "when a city is deleted just as it gets a featured list, no list is left" {
   with_server(() => {
-    set_up_faro()
-    put_hotel("faro", "inn", [])
+    tavira.set_up()
+    put_hotel("tavira", "inn", [])
     statuses = simulate(only: [], () => tasks.map_index(2, task => {
       if task == 0 {
-        return editor().put("/featured/faro", list_of(["inn"])).status()
+        return editor().put("/featured/tavira", list_of(["inn"])).status()
       }
 
       expect feed().delete("/hotels/inn").status() == 204
-      feed().delete("/cities/faro").status()
+      feed().delete("/cities/tavira").status()
     }))
 
     expect statuses is [200 | 404 | 422, 204]
-    set_up_faro()
-    expect featured_list("faro") == `{"hotels":[]}`
+    tavira.set_up()
+    expect featured_list("tavira") == `{"hotels":[]}`
   })
 }
 
@@ -1225,50 +1201,47 @@ fn batches(address: Str, limit: Int, from: Str = "") -> List<Text> {
   [hotels_of(reply)] + batches(address, limit, reply.text_at("hotels.next"))
 }
 
-const with_pools = "h01 h02 h03 h04 h05 h06 h07 h08 h09 h10"
-const without_pools = "h11 h12 h13 h14 h15 h16 h17 h18 h19 h20"
-const in_porto = "p01 p02 p03 p04 p05 p06 p07 p08"
-
 test "a city's pages open with its featured hotels at once, and go on by id" {
   with_server(() => {
-    publish_faro_and_porto()
+    faro.set_up_and_release()
     feature("faro", ["h09", "h03"])
-    expect visit(faro_pool) == "h09* h03* h01 h02 h04 h05 h06 h07 h08 h10"
-    expect visit(faro) == "{visit(faro_pool)} {without_pools}"
-    expect visit("/pages/porto") == in_porto
-    expect anonymous().get(faro_pool).json_at("hotels.items.0.is_featured") == "true"
+    expect visit(faro.pool_page) == "h09* h03* h01 h02 h04 h05 h06 h07 h08 h10"
+    expect visit(faro.city_page) == "{visit(faro.pool_page)} {faro.hotels_without_pools}"
+    expect visit(faro.porto_page) == faro.hotels_in_porto
+    expect anonymous().get(faro.pool_page).json_at("hotels.items.0.is_featured") == "true"
     for path in ["/hotels/h09", "/cities/faro/hotels"] {
       expect not feed().get(path).contains("is_featured")
     }
 
     feature("faro", [])
-    expect visit(faro_pool) == with_pools and visit(faro) == "{with_pools} {without_pools}"
+    expect visit(faro.pool_page) == faro.hotels_with_pools
+      and visit(faro.city_page) == "{faro.hotels_with_pools} {faro.hotels_without_pools}"
   })
 }
 
 test "featured hotels count toward the limit, and `next` leads on from them" {
   with_server(() => {
-    publish_faro_and_porto()
+    faro.set_up_and_release()
     feature("faro", ["h10", "h02", "h07"])
-    expect batches(faro_pool, 2) == ["h10* h02*", "h07* h01", "h03 h04", "h05 h06", "h08 h09"]
-    expect batches(faro_pool, 3) == ["h10* h02* h07*", "h01 h03 h04", "h05 h06 h08", "h09"]
+    expect batches(faro.pool_page, 2) == ["h10* h02*", "h07* h01", "h03 h04", "h05 h06", "h08 h09"]
+    expect batches(faro.pool_page, 3) == ["h10* h02* h07*", "h01 h03 h04", "h05 h06 h08", "h09"]
 
     feature("faro", "h10 h09 h08 h07 h06 h05 h04 h03 h02 h01".words().list())
-    expect batches(faro_pool, 5) == ["h10* h09* h08* h07* h06*", "h05* h04* h03* h02* h01*"]
+    expect batches(faro.pool_page, 5) == ["h10* h09* h08* h07* h06*", "h05* h04* h03* h02* h01*"]
   })
 }
 
 test "`next` still leads on from a featured hotel that's deleted" {
   with_server(() => {
-    publish_faro_and_porto()
+    faro.set_up_and_release()
     feature("faro", ["h10", "h02", "h07"])
-    next = anonymous().get("{faro_pool}?limit=2").text_at("hotels.next")
+    next = anonymous().get("{faro.pool_page}?limit=2").text_at("hotels.next")
     expect feed().delete("/hotels/h02").status() == 204
 
     // A release forgets the hotel, but the list doesn't.
     for _ in 0..2 {
-      expect batches(faro_pool, 2, next) == ["h07* h01", "h03 h04", "h05 h06", "h08 h09"]
-      expect visit("{faro_pool}?limit=2") == "h10* h07*"
+      expect batches(faro.pool_page, 2, next) == ["h07* h01", "h03 h04", "h05 h06", "h08 h09"]
+      expect visit("{faro.pool_page}?limit=2") == "h10* h07*"
       expect featured_list("faro") == list_of(["h10", "h02", "h07"])
       _ = release()
     }
@@ -1284,44 +1257,45 @@ fn in_pairs(ids: [Text]) -> List<Text> { ids.chunks(2).map(pair => pair.join(" "
 
 test "paging carries on at an address that has come to redirect" {
   with_server(() => {
-    publish_faro_and_porto()
+    faro.set_up_and_release()
     put_hotels("faro", 60, [("pool", 1, 10)])
     _ = release()
-    expect visit("{faro_pool}?limit=2") == "h01 h02"
+    expect visit("{faro.pool_page}?limit=2") == "h01 h02"
 
     retire_pools()
     ids = List.filled_by(60, n => "h{(n + 1).zero_pad(2)}")
-    expect visit("{faro_pool}?limit=2&from=h02") == "-> {faro}?limit=2&from=h02"
-    expect batches(faro_pool, 2, "h02") == in_pairs(ids[2..])
+    expect visit("{faro.pool_page}?limit=2&from=h02") == "-> {faro.city_page}?limit=2&from=h02"
+    expect batches(faro.pool_page, 2, "h02") == in_pairs(ids[2..])
 
     feature("faro", ["h09", "h03"])
-    expect batches(faro_pool, 2)
+    expect batches(faro.pool_page, 2)
       == ["h09* h03*"] + in_pairs(ids.filter(id => id != "h09" and id != "h03"))
   })
 }
 
 test "a redirect keeps parameters that the service doesn't use, and is never cached" {
   with_server(() => {
-    publish_faro_and_porto()
+    faro.set_up_and_release()
     retire_pools()
     for query in ["", "?utm_source=mail&note=a%20b%0D%0A"] {
-      expect visit(faro_pool + query) == "-> {faro}{query}"
-      expect anonymous().get(faro_pool + query).header("cache-control") == "no-store"
+      expect visit(faro.pool_page + query) == "-> {faro.city_page}{query}"
+      expect anonymous().get(faro.pool_page + query).header("cache-control") == "no-store"
     }
 
-    expect visit("{faro_pool}?limit=0") == "400"
+    expect visit("{faro.pool_page}?limit=0") == "400"
   })
 }
 
 // A backslash is escaped, which leaves its meaning as it was.
 test "a redirect keeps any query" {
   with_server(() => {
-    publish_faro_and_porto()
+    faro.set_up_and_release()
     retire_pools()
     punctuation = `!"$&'()*+,-./:;<=>?@[\]^_{|}~`.char_list().map(it => "a{it}b=c{it}")
     others: List<Text> = ["a", "a=", "a=1&a=2", "&&", "a=%00%ff%2F", "a=" + "x".repeat(4_000)]
     for query in punctuation + others {
-      expect visit("{faro_pool}?{query}") == "-> {faro}?" + query.replace("\\", "%5C")
+      expect visit("{faro.pool_page}?{query}")
+        == "-> {faro.city_page}?" + query.replace("\\", "%5C")
     }
   })
 }
@@ -1330,20 +1304,20 @@ test "a redirect keeps any query" {
 test "`next` lists each hotel once and ends, while its address retires and comes back" (seed: u32) {
   with_server(() => {
     var rng = random.new(seed), seen = List<Text>(), from = ""
-    publish_faro_and_porto()
-    ids = with_pools.words().map(it => Text(it))
+    faro.set_up_and_release()
+    ids = faro.hotels_with_pools.words().map(it => Text(it))
     featured = ids.reversed().filter(_ => rng.below(3) == 0)
     feature("faro", featured.map(it => it[..]))
     for n in 11..=20 { expect feed().delete("/hotels/h{n}").status() == 204 }
 
     loop {
       is_live = rng.below(2) == 0
-      choose("faro", if is_live { [faro_pool] } else { [faro] })
+      choose("faro", if is_live { [faro.pool_page] } else { [faro.city_page] })
       _ = release()
-      expect anonymous().get(faro_pool).status() == if is_live { 200 } else { 301 }
+      expect anonymous().get(faro.pool_page).status() == if is_live { 200 } else { 301 }
 
       limit = 1 + rng.below(4)
-      reply = followed("{faro_pool}?from={from}&limit={limit}")
+      reply = followed("{faro.pool_page}?from={from}&limit={limit}")
       expected = (featured + ids.filter(id => not featured.has(id)))[seen.size..].first_items(limit)
       expect column(reply, "hotels.items", "id") == expected.join(" ")
       seen.extend(expected)
@@ -1357,66 +1331,66 @@ test "`next` lists each hotel once and ends, while its address retires and comes
 
 test "featuring changes no preview, and outlasts a release and a restart" {
   with_server(() => {
-    publish_faro_and_porto()
+    faro.set_up_and_release()
     before = preview()
     feature("faro", ["h09"])
     expect preview().body == before.body and has_no_changes()
     expect publisher().post("/releases", approval_of(before)).status() == 201
-    expect visit("{faro_pool}?limit=2") == "h09* h01"
+    expect visit("{faro.pool_page}?limit=2") == "h09* h01"
 
     power_loss()
     start([])
-    expect visit("{faro_pool}?limit=2") == "h09* h01"
+    expect visit("{faro.pool_page}?limit=2") == "h09* h01"
   })
 }
 
 test "a featured hotel joins a page only with a release" {
   with_server(() => {
-    publish_faro_and_porto()
+    faro.set_up_and_release()
     put_hotel("faro", "h00", ["pool"])
     feature("faro", ["h00", "h05"])
-    expect visit(faro_pool) == "h05* h01 h02 h03 h04 h06 h07 h08 h09 h10"
+    expect visit(faro.pool_page) == "h05* h01 h02 h03 h04 h06 h07 h08 h09 h10"
     _ = release()
-    expect visit("{faro_pool}?limit=3") == "h00* h05* h01"
+    expect visit("{faro.pool_page}?limit=3") == "h00* h05* h01"
 
     put_hotel("faro", "h15", ["pool"])
     feature("faro", ["h15"])
-    expect visit(faro_pool) == "h00 {with_pools}"
+    expect visit(faro.pool_page) == "h00 {faro.hotels_with_pools}"
     _ = release()
-    expect visit(faro_pool) == "h15* h00 {with_pools}"
+    expect visit(faro.pool_page) == "h15* h00 {faro.hotels_with_pools}"
   })
 }
 
 test "a featured hotel is only on the pages whose titles it fits" {
   with_server(() => {
-    publish_faro_and_porto()
+    faro.set_up_and_release()
     feature("faro", ["h15", "h09", "h08", "h07"])
     put_hotel("faro", "h09", [])
     put_hotel("porto", "h08", ["pool"])
-    expect visit(faro_pool) == "h07* h01 h02 h03 h04 h05 h06 h10"
-    expect visit("{faro}?limit=4") == "h15* h09* h07* h01"
+    expect visit(faro.pool_page) == "h07* h01 h02 h03 h04 h05 h06 h10"
+    expect visit("{faro.city_page}?limit=4") == "h15* h09* h07* h01"
 
     _ = release()
-    expect visit("/pages/porto") == "h08 {in_porto}"
+    expect visit(faro.porto_page) == "h08 {faro.hotels_in_porto}"
     put_hotel("faro", "h08", ["pool"])
     _ = release()
-    expect visit("{faro_pool}?limit=3") == "h08* h07* h01"
+    expect visit("{faro.pool_page}?limit=3") == "h08* h07* h01"
   })
 }
 
 test "a list that races with a release is kept, and a visitor sees all of it or none" {
   with_server(() => {
-    set_up_lisbon()
+    lisbon.set_up()
     _ = release()
     approval = approval_of(preview())
     outcomes = simulate(only: [], () => tasks.map_index(3, task => match task {
       0 => "{publisher().post("/releases", approval).status()}"
       1 => "{editor().put("/featured/lisbon", list_of(["d", "b"])).status()}"
-      else => visit(pools)
+      else => visit(lisbon.pool_page)
     }))
 
     expect outcomes is ["201", "200", "a b c d e" | "d* b* a c e"]
-    expect visit(pools) == "d* b* a c e"
+    expect visit(lisbon.pool_page) == "d* b* a c e"
   })
 }
 
@@ -1425,31 +1399,31 @@ const faro_featured = "/featured/faro"
 
 test "choices that are sent with a tag that matches nothing don't undo a block" {
   with_server(() => {
-    publish_faro_and_porto()
-    choose("faro", blocked: [faro_pool])
-    expect put_if(`"nothing"`, faro_choices, choices_of([faro])) == 412
+    faro.set_up_and_release()
+    choose("faro", blocked: [faro.pool_page])
+    expect put_if(`"nothing"`, faro_choices, choices_of([faro.city_page])) == 412
     _ = release()
-    expect visit(faro_pool) == "-> {faro}"
+    expect visit(faro.pool_page) == "-> {faro.city_page}"
   })
 }
 
 test "of two editors who read the same choices, the second has to read them again" {
   with_server(() => {
-    publish_faro_and_porto()
-    (first, block) = (tag_of(faro_choices), choices_of(blocked: [faro_pool]))
+    faro.set_up_and_release()
+    (first, block) = (tag_of(faro_choices), choices_of(blocked: [faro.pool_page]))
     expect put_if(first, faro_choices, block) == 200
-    expect put_if(first, faro_choices, choices_of([faro])) == 412
+    expect put_if(first, faro_choices, choices_of([faro.city_page])) == 412
     expect editor().get(faro_choices).body == block
 
     second = tag_of(faro_choices)
     expect second != first
     _ = release()
-    expect editor().put("/choices/porto", choices_of(["/pages/porto"])).status() == 200
+    expect editor().put("/choices/porto", choices_of([faro.porto_page])).status() == 200
     power_loss()
     start([])
     expect tag_of(faro_choices) == second
 
-    expect put_if(second, faro_choices, choices_of([faro], [faro_pool])) == 200
+    expect put_if(second, faro_choices, choices_of([faro.city_page], [faro.pool_page])) == 200
     expect put_if("*", faro_choices, block) == 200
     choose("faro")
   })
@@ -1457,8 +1431,8 @@ test "of two editors who read the same choices, the second has to read them agai
 
 test "of ten featured lists that are sent at once with one tag, one is saved and can be retried" {
   with_server(() => {
-    publish_faro_and_porto()
-    (tag, lists) = (tag_of(faro_featured), with_pools.words().map(id => list_of([id])))
+    faro.set_up_and_release()
+    (tag, lists) = (tag_of(faro_featured), faro.hotels_with_pools.words().map(id => list_of([id])))
     clients = List.filled_by(10, n => editor().with_header("idempotency-key", "k{n}"))
     statuses = tasks.map_index(10, n => put_if(tag, faro_featured, lists[n], clients[n]))
     expect statuses.sorted() == [200] + List.filled(9, 412)
@@ -1475,13 +1449,18 @@ fn contents_for(path: Str) -> List<Text> {
     return [list_of([]), list_of(["h01"]), list_of(["h01", "h02"]), list_of(["h02", "h01"])]
   }
 
-  [choices_of(), choices_of([faro]), choices_of([], [faro]), choices_of([faro], [faro_pool])]
+  [
+    choices_of(),
+    choices_of([faro.city_page]),
+    choices_of([], [faro.city_page]),
+    choices_of([faro.city_page], [faro.pool_page]),
+  ]
 }
 
 fn edit_something_else(edit rng: random.Rng) {
   match rng.below(6) {
     0 => _ = release()
-    1 => set_demand("faro", [(faro, rng.below(9))])
+    1 => set_demand("faro", [(faro.city_page, rng.below(9))])
     2 => put_hotel("faro", "h01", [], price: 1 + rng.below(99))
     3 => feature("porto", ["p0{1 + rng.below(8)}"])
     4 => put_city("faro", "Faro Old Town")
@@ -1494,7 +1473,7 @@ fn edit_something_else(edit rng: random.Rng) {
 
 test "a write with a tag replaces just the contents that were read with it" (seed: u32) {
   with_server(() => {
-    publish_faro_and_porto()
+    faro.set_up_and_release()
     paths = [faro_choices, faro_featured]
     var rng = random.new(seed), saved = paths.map(path => contents_for(path)[0])
     var reads = paths.map(path => List.filled(1, editor().get(path)))
@@ -1529,9 +1508,9 @@ fn add_to_list(path: Str, list: Str, item: Str) {
 
 test "when editors add to the same list at once with its tag, no addition is lost" {
   with_server(() => {
-    set_up_lisbon()
+    lisbon.set_up()
     (path, list, items) = each(
-      ("/choices/lisbon", "blocked", [all_hotels, pools, quiet_pools]),
+      ("/choices/lisbon", "blocked", [lisbon.city_page, lisbon.pool_page, lisbon.quiet_pool_page]),
       ("/featured/lisbon", "hotels", ["a", "b", "c"]),
     )
 
@@ -1546,7 +1525,7 @@ test "when editors add to the same list at once with its tag, no addition is los
 
 test "If-Match has to name the whole current tag, and no other condition stops a write" {
   with_server(() => {
-    publish_faro_and_porto()
+    faro.set_up_and_release()
     for path in [faro_choices, faro_featured] {
       (tag, empty, other) = (tag_of(path), contents_for(path)[0], contents_for(path)[1])
       for wrong in [" ", `""`, `"*"`, "W/{tag}", tag.replace(`"`, ""), tag[..9] + `"`, `"a", "b"`] {
@@ -1567,37 +1546,41 @@ test "If-Match has to name the whole current tag, and no other condition stops a
 }
 
 // The program wrote these before it knew of featured hotels. They have what
-// `publish_faro_and_porto` sends, and some demand and a block that change no page.
+// `faro.set_up_and_release` sends, and some demand and a block that change no page.
 const guided_data = embed "old_data/guided/"
 
 test "old data lists its hotels as before, and one can be featured with no release" {
   with_old_data(guided_data, () => {
     expect has_no_changes() and featured_list("faro") == `{"hotels":[]}`
-    expect editor().get("/demand/faro").body == demand_of([(faro, 900)])
-    expect editor().get("/choices/faro").body == choices_of(blocked: [faro_spa])
-    expect visit(faro_pool) == with_pools and visit(faro) == "{with_pools} {without_pools}"
-    expect visit("/pages/porto") == in_porto
+    expect editor().get("/demand/faro").body == demand_of([(faro.city_page, 900)])
+    expect editor().get("/choices/faro").body == choices_of(blocked: ["/pages/faro/spa"])
+    expect visit(faro.pool_page) == faro.hotels_with_pools
+      and visit(faro.city_page) == "{faro.hotels_with_pools} {faro.hotels_without_pools}"
+    expect visit(faro.porto_page) == faro.hotels_in_porto
 
     feature("faro", ["h09"])
-    expect visit(faro_pool) == "h09* h01 h02 h03 h04 h05 h06 h07 h08 h10"
-    expect visit(faro) == "{visit(faro_pool)} {without_pools}"
+    expect visit(faro.pool_page) == "h09* h01 h02 h03 h04 h05 h06 h07 h08 h10"
+    expect visit(faro.city_page) == "{visit(faro.pool_page)} {faro.hotels_without_pools}"
   })
 }
 
 // The program wrote these while a title that starts with the city got no capital. They have what
-// `publish_faro_and_porto` sends, and a block, a featured hotel and a budget that change no page.
+// `faro.set_up_and_release` sends, and a block, a featured hotel and a budget that change no page.
 // The cities were then named "évora" and "el Porto", and "{city} hotels" was released.
 const featured_data = embed "old_data/featured/"
 
 fn live_titles() -> List<Text> {
-  [faro, faro_pool, "/pages/porto"].map(address => anonymous().get(address).text_at("title"))
+  [faro.city_page, faro.pool_page, faro.porto_page].map(
+    address => anonymous().get(address).text_at("title")
+  )
 }
 
 test "an old title that starts with its city gets a capital with the next release" {
   with_old_data(featured_data, () => {
     expect live_titles() == ["évora hotels", "Hotels with pools in évora", "el Porto hotels"]
     expect editor().get("/policy").body == policy_with_budget(5)
-    expect put_if(tag_of(faro_choices), faro_choices, choices_of(blocked: [faro_spa])) == 200
+    expect put_if(tag_of(faro_choices), faro_choices, choices_of(blocked: ["/pages/faro/spa"]))
+      == 200
     expect featured_list("faro") == list_of(["h09"])
 
     expect preview().json_at("retitled")
@@ -1612,7 +1595,7 @@ test "an old title that starts with its city gets a capital with the next releas
 
 test "pages and redirects outlast a power failure" {
   with_server(() => {
-    set_up_lisbon()
+    lisbon.set_up()
     _ = release()
     for id in ["a", "b"] { put_hotel("lisbon", id, ["pool"]) }
     _ = release()
@@ -1620,7 +1603,8 @@ test "pages and redirects outlast a power failure" {
 
     power_loss()
     start([])
-    expect visit(pools) == "a b c d e" and visit(quiet_pools) == "-> {pools}"
+    expect visit(lisbon.pool_page) == "a b c d e"
+      and visit(lisbon.quiet_pool_page) == "-> {lisbon.pool_page}"
     expect preview().body == before
   })
 }
@@ -1628,7 +1612,7 @@ test "pages and redirects outlast a power failure" {
 test "whatever fails, a release is whole or absent, and a retry doesn't make a second" {
   set_time_limit(120s)
   with_server(() => {
-    set_up_lisbon()
+    lisbon.set_up()
     put_city("porto", "Porto")
     for id in ["x", "y", "z"] { put_hotel("porto", id, []) }
     (client, approval) = (publisher().with_header("idempotency-key", "k"), approval_of(preview()))
@@ -1636,7 +1620,7 @@ test "whatever fails, a release is whole or absent, and a retry doesn't make a s
     reply = simulate(() => client.post("/releases", approval))
     is_saved = editor().get("/releases").int_at("items.size") == 1
     if reply.end is :status(201) { expect is_saved }
-    expect [visit(quiet_pools), visit("/pages/porto")]
+    expect [visit(lisbon.quiet_pool_page), visit("/pages/porto")]
       == if is_saved { ["a b c", "x y z"] } else { ["404", "404"] }
 
     expect client.post("/releases", approval).int_at("number") == 1
@@ -1667,8 +1651,8 @@ fn overflow_the_site() {
 test "the retry of any write gets its first reply, even if the write would now be refused" {
   set_time_limit(120s)
   with_server(() => {
-    set_up_lisbon()
-    inn = `{"name":"Inn","city":"faro","stars":3,"price":90,"features":[]}`
+    lisbon.set_up()
+    inn = `{"name":"Inn","city":"beja","stars":3,"price":90,"features":[]}`
     policy = editor().get("/policy").body
 
     // The last four remove what the others name, so most of these couldn't be done again.
@@ -1676,18 +1660,18 @@ test "the retry of any write gets its first reply, even if the write would now b
       ("POST", "/releases", approval_of(preview())),
       ("POST", "/releases", `{}`),
       ("PUT", "/policy", policy),
-      ("PUT", "/cities/faro", `{"name":"Faro"}`),
-      ("PUT", "/demand/faro", demand_of([(faro, 1)])),
-      ("PUT", "/choices/faro", choices_of()),
+      ("PUT", "/cities/beja", `{"name":"Beja"}`),
+      ("PUT", "/demand/beja", demand_of([("/pages/beja", 1)])),
+      ("PUT", "/choices/beja", choices_of()),
       ("PUT", "/hotels/inn", inn),
       ("POST", "/hotels", `{"hotels":[{"id":"inn",` + inn[1..] + "]}"),
-      ("PUT", "/featured/faro", list_of(["inn"])),
+      ("PUT", "/featured/beja", list_of(["inn"])),
       ("PUT", "/filters/bar", `{"wording":"bars","condition":{"feature":"bar"}}`),
       ("PUT", "/templates/bar", `{"pattern":"{a} in {city}","slots":{"a":["bar"]}}`),
       ("DELETE", "/templates/bar", ""),
       ("DELETE", "/filters/bar", ""),
       ("DELETE", "/hotels/inn", ""),
-      ("DELETE", "/cities/faro", ""),
+      ("DELETE", "/cities/beja", ""),
     ]
 
     first = send_with_keys(writes)
@@ -1713,7 +1697,7 @@ fn send_with_keys(writes: [(Text, Text, Text)]) -> List<(Int, Text)> {
 
 test "when two publishers release the same preview at once, only one does" {
   with_server(() => {
-    set_up_lisbon()
+    lisbon.set_up()
     approval = approval_of(preview())
     statuses = simulate(
       only: [],
@@ -1725,7 +1709,7 @@ test "when two publishers release the same preview at once, only one does" {
 
 test "releases that race with each other and with the feed lose no address and break no title" {
   with_server(() => {
-    set_up_lisbon()
+    lisbon.set_up()
     statuses = simulate(only: [], () => tasks.map_index(2, task => {
       if task == 1 { put_hotel("lisbon", "a", []) }
       publisher().post("/releases", `{}`).status()
@@ -1734,11 +1718,11 @@ test "releases that race with each other and with the feed lose no address and b
     expect statuses.sorted() is [201, 201] | [201, 409]
     history = editor().get("/releases")
     expect history.int_at("items.size") == statuses.count(status => status == 201)
-    expect visit(pools) == "b c d e"
+    expect visit(lisbon.pool_page) == "b c d e"
 
     // The quiet page can enter only in a release that was planned before the feed's edit.
     had_quiet_page = column(history, "items", "live_pages").contains("3")
-    expect visit(quiet_pools) == if had_quiet_page { "b c" } else { "404" }
+    expect visit(lisbon.quiet_pool_page) == if had_quiet_page { "b c" } else { "404" }
   })
 }
 
@@ -1789,10 +1773,10 @@ fn status_of(client: TestClient, route: Str) -> Int {
 
 // Everyone works on the same site, so each "customer" is the same three people.
 fn set_up_team(_name: Str) -> Customer {
-  set_up_lisbon()
+  lisbon.set_up()
   _ = release()
-  expect editor().put("/demand/lisbon", demand_of([(pools, 50)])).status() == 200
-  choices = choices_of(["/pages/lisbon/spa"], [quiet_pools])
+  expect editor().put("/demand/lisbon", demand_of([(lisbon.pool_page, 50)])).status() == 200
+  choices = choices_of(["/pages/lisbon/spa"], [lisbon.quiet_pool_page])
   expect editor().put("/choices/lisbon", choices).status() == 200
   feature("lisbon", ["d", "b"])
   Customer { people: [publisher(), editor(), feed()] }
