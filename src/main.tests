@@ -4,7 +4,7 @@ import random
 import tasks
 import server/access_test { Customer }
 import server/request_search
-import server/scenarios { Reply, TestClient, anonymous, power_loss, start }
+import server/scenarios { TestClient, anonymous, power_loss, start }
 import ./scenes/helpers/replies {
   additions, column, combinations, featured_list, folded_into, followed, has_no_changes, hotels_of,
   live_addresses, preview, retirements, tag_of, unmet_pins, visit,
@@ -13,7 +13,7 @@ import ./scenes/helpers/requests {
   approval_of, choices_of, choose, demand_of, editor, feature, feed, list_of, no_demand,
   policy_with_budget, policy_with_overlaps, publisher, put_city, put_feature_filter, put_filter,
   put_hotel, put_hotels, put_if, put_template, put_with_template, release, set_budget, set_demand,
-  signed_in, with_max_pages,
+  with_max_pages,
 }
 import ./scenes/sites/faro
 import ./scenes/sites/lagos
@@ -22,7 +22,7 @@ import ./scenes/sites/tavira
 
 with scenarios
 
-fn with_server(scene: fn()) { with_server_on([], scene) }
+pub fn with_server(scene: fn()) { with_server_on([], scene) }
 
 fn with_server_on(files: [(Str, [u8])], scene: fn()) {
   tokens = [
@@ -35,185 +35,9 @@ fn with_server_on(files: [(Str, [u8])], scene: fn()) {
 }
 
 // Starts the server on the files of one of the folders in old_data/.
-fn with_old_data(folder: [(Str, [u8])], scene: fn()) {
+pub fn with_old_data(folder: [(Str, [u8])], scene: fn()) {
   paths = folder.map(((name, _)) => "data/{name}")
   with_server_on(List.filled_by(folder.size, at => (paths[at][..], folder[at].1)), scene)
-}
-
-test "a city needs a known token, a plain id and a name" {
-  with_server(() => {
-    body = `{"name":"Lisbon"}`
-    expect anonymous().put("/cities/lisbon", body).status() == 401
-    expect signed_in("stranger").put("/cities/lisbon", body).status() == 401
-    expect feed().put("/cities/Lisbon", body).status() == 404
-    expect feed().put("/cities/lisbon", `{"name":""}`).status() == 400
-    expect feed().put("/cities/lisbon", body).body == `{"id":"lisbon","name":"Lisbon"}`
-  })
-}
-
-test "hotels are saved, listed by city and removed" {
-  with_server(() => {
-    ritz = `{"name":"Ritz","city":"lisbon","stars":5,"price":400,"features":["pool"]}`
-    expect feed().put("/hotels/ritz", ritz).text_at("error") == "unknown_city"
-    put_city("lisbon", "Lisbon")
-    expect feed().put("/hotels/ritz", ritz.replace("5", "6")).status() == 400
-    for id in ["ritz", "annex"] { expect feed().put("/hotels/{id}", ritz).status() == 200 }
-    expect feed().get("/hotels/ritz").body == `{"id":"ritz",` + ritz[1..]
-    expect feed().get("/cities").text_at("items.0.name") == "Lisbon"
-
-    first = feed().get("/cities/lisbon/hotels?limit=1")
-    expect first.text_at("items.0.id") == "annex"
-    rest = feed().get("/cities/lisbon/hotels?from={first.text_at("next")}")
-    expect rest.text_at("items.0.id") == "ritz" and rest.json_at("next") == "null"
-
-    expect feed().delete("/cities/lisbon").status() == 409
-    for id in ["ritz", "annex"] { expect feed().delete("/hotels/{id}").status() == 204 }
-    expect feed().delete("/hotels/ritz").status() == 404
-    expect feed().delete("/cities/lisbon").status() == 204
-    expect feed().get("/cities/lisbon/hotels").status() == 404
-  })
-}
-
-test "an import with one bad hotel saves none" {
-  with_server(() => {
-    put_city("lisbon", "Lisbon")
-    both = `
-      {"hotels":[
-      {"id":"a","name":"A","city":"lisbon","stars":3,"price":90,"features":[]},
-      {"id":"b","name":"B","city":"porto","stars":3,"price":90,"features":[]}]}
-      `
-
-    expect feed().post("/hotels", both).text_at("field") == "hotels[1].city"
-    expect feed().get("/hotels/a").status() == 404
-    put_city("porto", "Porto")
-    expect feed().post("/hotels", both).status() == 204
-    expect feed().get("/hotels/b").text_at("city") == "porto"
-  })
-}
-
-// Imports the hotel "first", which is in order, and the hotel "second" with this name.
-fn import_with_name(name: Str) -> Reply {
-  put_city("haifa", "Haifa")
-  rest = `,"city":"haifa","stars":3,"price":90,"features":[]}`
-  (first, second) = (`{"id":"first","name":"Inn"`, `{"id":"second","name":` + json.quote(name))
-  feed().post("/hotels", `{"hotels":[` + first + rest + "," + second + rest + "]}")
-}
-
-test "an import may have a name with a direction mark, but not one that overrides direction" {
-  with_server(() => {
-    expect import_with_name("מלון דן\u{202E}").status() == 400
-    for id in ["first", "second"] { expect feed().get("/hotels/{id}").status() == 404 }
-
-    expect import_with_name("מלון דן\u{200F}").status() == 204
-    expect feed().get("/hotels/first").status() == 200
-    expect feed().get("/hotels/second").text_at("name") == "מלון דן\u{200F}"
-  })
-}
-
-fn send_city_name(name: Str) -> Reply {
-  feed().put("/cities/named", json.object().put("name", name).finish())
-}
-
-fn send_hotel_name(name: Str) -> Reply {
-  put_city("haifa", "Haifa")
-  hotel = `{"name":` + json.quote(name) + `,"city":"haifa","stars":3,"price":90,"features":[]}`
-  feed().put("/hotels/named", hotel)
-}
-
-fn send_wording(wording: Str) -> Reply {
-  filter = `{"wording":` + json.quote(wording) + `,"condition":{"min_stars":3}}`
-  editor().put("/filters/named", filter)
-}
-
-// A text of this many bytes, which starts and ends with the mark.
-fn between(mark: Str, size: Int) -> Text { mark + "x".repeat(size - 2 * mark.size) + mark }
-
-test "direction marks count toward the limits, and reach the public as they were sent" {
-  with_server(() => {
-    for mark in ["\u{200E}", "\u{200F}", "\u{61C}"] {
-      (city, hotel, wording) = (between(mark, 60), between(mark, 120), between(mark, 40))
-      expect send_city_name(between(mark, 61)).status() == 400
-      expect send_hotel_name(between(mark, 121)).status() == 400
-      expect send_wording(between(mark, 41)).status() == 400
-      expect send_city_name(city).text_at("name") == city
-      expect send_hotel_name(hotel).text_at("name") == hotel
-      expect send_wording(wording).text_at("wording") == wording
-
-      listing =
-        feed().get("/hotels/named").body.replace(`"id":"named",`, "").replace("haifa", "named")
-      for n in 0..8 { expect feed().put("/hotels/h{n}", listing).status() == 200 }
-      put_with_template(["named"])
-      _ = release()
-      power_loss()
-      start([])
-      page = anonymous().get("/pages/named/3-stars-or-more")
-      expect page.text_at("title") == "Hotels with {wording} in {city}"
-      expect page.text_at("hotels.items.0.name") == hotel
-    }
-  })
-}
-
-test "a name or a wording has to show something" {
-  with_server(() => {
-    for text in ["\u{A0}", "\u{3000}", "\u{200B}\u{200F}"] {
-      replies = [
-        send_city_name(text),
-        send_hotel_name(text),
-        send_wording(text),
-        import_with_name(text),
-      ]
-      expect replies.map(it => it.status()) == [400, 400, 400, 400]
-      expect replies.map(it => it.text_at("field")) == ["name", "name", "wording", "hotels[1].name"]
-      expect feed().get("/hotels/first").status() == 404
-    }
-
-    for text in ["sea\u{A0}view", "★★★★"] {
-      expect send_city_name(text).text_at("name") == text
-      expect send_hotel_name(text).text_at("name") == text
-      expect send_wording(text).text_at("wording") == text
-      expect import_with_name(text).status() == 204
-    }
-  })
-}
-
-test "an import has at most 1,000 hotels" {
-  with_server(() => {
-    put_city("lisbon", "Lisbon")
-    hotel = `{"id":"a","name":"A","city":"lisbon","stars":3,"price":90,"features":[]}`
-    for (count, status) in [(1_001, 400), (1_000, 204)] {
-      body = `{"hotels":[` + List.filled(count, hotel).join(",") + "]}"
-      expect feed().post("/hotels", body).status() == status
-    }
-  })
-}
-
-test "editors keep the permitted filters" {
-  with_server(() => {
-    budget = `{"wording":"budget","condition":{"max_price":80}}`
-    expect feed().put("/filters/budget", budget).status() == 403
-    expect editor().put("/filters/budget", budget.replace("80", "0")).status() == 400
-    expect editor().put("/filters/budget", budget.replace("max_", "min_")).status() == 400
-    expect editor().put("/filters/budget", budget).status() == 200
-    expect editor().get("/filters").json_at("items.0") == `{"id":"budget",` + budget[1..]
-    expect editor().delete("/filters/budget").status() == 204
-    expect editor().delete("/filters/budget").status() == 404
-  })
-}
-
-test "a template uses only permitted filters, which then can't be removed" {
-  with_server(() => {
-    amenity = `{"pattern":"Hotels with {a} in {city}","slots":{"a":["pool"]}}`
-    expect editor().put("/templates/amenity", amenity).text_at("field") == "slots.a[0]"
-    _ = editor().put("/filters/pool", `{"wording":"pools","condition":{"feature":"pool"}}`)
-    expect editor().put("/templates/amenity", amenity.replace("with", "without")).status() == 400
-    expect editor().put("/templates/amenity", amenity.replace(`{a}`, `{b}`)).status() == 400
-    expect editor().put("/templates/amenity", amenity).status() == 200
-    expect editor().get("/templates").json_at("items.0") == `{"id":"amenity",` + amenity[1..]
-
-    expect editor().delete("/filters/pool").status() == 409
-    expect editor().delete("/templates/amenity").status() == 204
-    expect editor().delete("/filters/pool").status() == 204
-  })
 }
 
 test "the publisher sets thresholds that are looser at exit than at entry" {
