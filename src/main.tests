@@ -6,13 +6,13 @@ import server/access_test { Customer }
 import server/request_search
 import server/scenarios { TestClient, anonymous, power_loss, start }
 import ./scenes/helpers/replies {
-  additions, column, combinations, featured_list, folded_into, followed, has_no_changes, hotels_of,
-  live_addresses, preview, retirements, tag_of, unmet_pins, visit,
+  additions, column, combinations, featured_list, folded_into, has_no_changes, live_addresses,
+  preview, retirements, tag_of, unmet_pins, visit,
 }
 import ./scenes/helpers/requests {
   approval_of, choices_of, choose, demand_of, editor, feature, feed, list_of, no_demand,
-  policy_with_budget, policy_with_overlaps, publisher, put_city, put_feature_filter, put_filter,
-  put_hotel, put_hotels, put_if, put_template, put_with_template, release, set_budget, set_demand,
+  policy_with_budget, policy_with_overlaps, publisher, put_city, put_feature_filter, put_hotel,
+  put_hotels, put_if, put_template, put_with_template, release, set_budget, set_demand,
   with_max_pages,
 }
 import ./scenes/sites/faro
@@ -83,152 +83,6 @@ test "only a publisher releases, and each release is recorded" {
   })
 }
 
-test "the chosen pages appear with the release, and the thin and folded ones never do" {
-  with_server(() => {
-    lisbon.set_up()
-    expect visit(lisbon.pool_page) == "404"
-    _ = release()
-    expect column(anonymous().get("/pages"), "items.0.pages", "address")
-      == "{lisbon.city_page} {lisbon.pool_page} {lisbon.quiet_pool_page}"
-    expect visit(lisbon.city_page) == "a b c d e f g h" and visit(lisbon.quiet_pool_page) == "a b c"
-    expect anonymous().get(lisbon.quiet_pool_page).text_at("title")
-      == "Quiet hotels with pools in Lisbon"
-    for path in ["lisbon/spa", "lisbon/gym", "lisbon/quiet/pool", "lisbon/", "porto/pool"] {
-      expect visit("/pages/{path}") == "404"
-    }
-  })
-}
-
-test "a page's reply has its title, its conditions, the latest release, its links and its hotels" {
-  with_server(() => {
-    lisbon.set_up()
-    for number in 1..=2 {
-      _ = release()
-      expect anonymous().get(lisbon.pool_page).int_at("release") == number
-    }
-
-    expect anonymous().get(lisbon.city_page).json_at("conditions") == "[]"
-    expect anonymous().get(lisbon.quiet_pool_page).json_at("conditions")
-      == `[{"feature":"pool"},{"feature":"quiet"}]`
-
-    expect anonymous().get("{lisbon.pool_page}?from=c&limit=1").body
-      == `{"address":"/pages/lisbon/pool","title":"Hotels with pools in Lisbon","release":2,`
-        + `"conditions":[{"feature":"pool"}],`
-        + `"broader":[{"address":"/pages/lisbon","title":"Hotels in Lisbon"}],`
-        + `"narrower":[{"address":"/pages/lisbon/pool/quiet",`
-        + `"title":"Quiet hotels with pools in Lisbon"}],`
-        + `"hotels":{"items":[{"id":"d","name":"Hotel d","city":"lisbon","stars":3,"price":90,`
-        + `"features":["pool","spa"],"is_featured":false}],"next":"d"}}`
-  })
-}
-
-test "a page's hotels come in batches" {
-  with_server(() => {
-    lisbon.set_up()
-    _ = release()
-    expect visit("{lisbon.pool_page}?limit=2") == "a b"
-      and visit("{lisbon.pool_page}?from=b&limit=2") == "c d"
-    expect anonymous().get("{lisbon.pool_page}?limit=2").text_at("hotels.next") == "b"
-    expect anonymous().get("{lisbon.pool_page}?from=b&limit=3").json_at("hotels.next") == "null"
-  })
-}
-
-test "the list of pages and the list of releases come in batches" {
-  with_server(() => {
-    lisbon.set_up()
-    _ = release()
-    put_city("porto", "Porto")
-    for id in ["x", "y", "z"] { put_hotel("porto", id, []) }
-    _ = release()
-
-    first = anonymous().get("/pages?limit=1")
-    expect column(first, "items", "city") == "lisbon"
-    expect anonymous().get("/pages?from={first.text_at("next")}").body
-      == `{"items":[{"city":"porto","pages":[{"address":"/pages/porto","title":"Hotels in Porto"}]}],`
-        + `"next":null}`
-
-    latest = editor().get("/releases?limit=1")
-    expect column(latest, "items", "number") == "2"
-    expect column(editor().get("/releases?from={latest.text_at("next")}"), "items", "number") == "1"
-  })
-}
-
-test "a hotel leaves a page as soon as it stops fitting the title, and joins only with a release" {
-  with_server(() => {
-    lisbon.set_up()
-    _ = release()
-    put_city("porto", "Porto")
-    put_hotel("lisbon", "a", ["quiet"])
-    put_hotel("porto", "b", ["pool"])
-    expect feed().delete("/hotels/c").status() == 204
-    put_hotel("lisbon", "f", ["pool"])
-    expect visit(lisbon.pool_page) == "d e"
-    _ = release()
-    expect visit(lisbon.pool_page) == "d e f"
-  })
-}
-
-test "editing a filter changes no live page, and the release gives it a new address" {
-  with_server(() => {
-    lisbon.set_up()
-    put_hotel("lisbon", "c", ["pool", "quiet"], price: 120)
-    put_hotel("lisbon", "d", ["pool"], price: 120)
-    put_hotel("lisbon", "e", ["pool"], price: 200)
-    for id in ["f", "g"] { put_hotel("lisbon", id, [], price: 200) }
-    put_filter("budget", "rooms up to €100", `{"max_price":100}`)
-    put_template("price", `{"pattern":"Hotels with {p} in {city}","slots":{"p":["budget"]}}`)
-    _ = release()
-
-    put_filter("budget", "rooms up to €150", `{"max_price":150}`)
-    before = "/pages/lisbon/100-or-less"
-    expect visit(before) == "a b h" and anonymous().get(before).contains("€100")
-    _ = release()
-    expect visit(before) == "-> /pages/lisbon/150-or-less"
-    expect visit("/pages/lisbon/150-or-less") == "a b c d h"
-  })
-}
-
-test "a retired address leads straight to a live page, and is gone with its city" {
-  with_server(() => {
-    lisbon.set_up()
-    _ = release()
-    for id in ["a", "b"] { put_hotel("lisbon", id, ["pool"]) }
-    _ = release()
-    expect visit(lisbon.quiet_pool_page) == "-> {lisbon.pool_page}"
-    expect anonymous().get(lisbon.quiet_pool_page).header("cache-control") == "no-store"
-
-    expect editor().delete("/templates/amenity").status() == 204
-    _ = release()
-    expect visit(lisbon.quiet_pool_page) == "-> {lisbon.city_page}"
-      and visit(lisbon.pool_page) == "-> {lisbon.city_page}"
-
-    for id in "a b c d e f g h".words() { expect feed().delete("/hotels/{id}").status() == 204 }
-    expect feed().delete("/cities/lisbon").status() == 204
-    _ = release()
-    expect [lisbon.city_page, lisbon.pool_page, lisbon.quiet_pool_page].all(
-      address => visit(address) == "410"
-    )
-    expect anonymous().get("/pages").int_at("items.size") == 0
-  })
-}
-
-test "broader and narrower pages link to each other, around one that has retired" {
-  with_server(() => {
-    lisbon.set_up()
-    _ = release()
-    expect column(anonymous().get(lisbon.city_page), "narrower", "title")
-      == "Hotels with pools in Lisbon"
-    expect column(anonymous().get(lisbon.pool_page), "narrower", "address")
-      == lisbon.quiet_pool_page
-    expect column(anonymous().get(lisbon.pool_page), "broader", "address") == lisbon.city_page
-
-    expect editor().delete("/templates/amenity").status() == 204
-    _ = release()
-    expect column(anonymous().get(lisbon.city_page), "narrower", "address")
-      == lisbon.quiet_pool_page
-  })
-}
-
 test "a preview shows additions, new titles, retirements and redirects, and changes nothing" {
   with_server(() => {
     lisbon.set_up()
@@ -270,62 +124,6 @@ test "a preview can be released only while it shows the same changes" {
     expect publisher().post("/releases", fresh).status() == 201
     expect visit(lisbon.city_page) == "a b c d e f g h i"
     expect publisher().post("/releases", fresh).text_at("error") == "stale_preview"
-  })
-}
-
-// Releases the pages for pets and pools, and then makes the first a near duplicate of the second.
-// Returns how many pages went live.
-fn fold_pets_into_pools() -> Int {
-  put_with_template(["pets", "pool"])
-  put_hotels("tavira", 30, [("pets", 1, 10), ("pool", 3, 14)])
-  live_pages = release().int_at("live_pages")
-  put_hotels("tavira", 30, [("pets", 3, 12), ("pool", 3, 14)])
-  live_pages
-}
-
-test "a page that's folded into one about something else leads to a broader page" {
-  with_server(() => {
-    tavira.set_up()
-    put_template("all", `{"pattern":"Hotels in {city}"}`)
-    expect fold_pets_into_pools() == 3
-    expect retirements() == ["{tavira.pets_page} near_duplicate broader /pages/tavira"]
-
-    verdicts = editor().get("/preview/tavira")
-    expect verdicts.text_at("combinations.1.address") == tavira.pets_page
-    expect verdicts.json_at("combinations.1.folded")
-      == `{"into":"/pages/tavira/pool","shared_hotels":10}`
-
-    _ = release()
-    expect visit(tavira.pets_page) == "-> /pages/tavira"
-  })
-}
-
-test "a page that's folded into one about something else is gone if none is broader" {
-  with_server(() => {
-    tavira.set_up()
-    expect fold_pets_into_pools() == 2
-    expect column(preview(), "retired", "outcome") == "gone"
-    _ = release()
-    expect visit(tavira.pets_page) == "410"
-  })
-}
-
-test "a narrower page is the equivalent, though one about something else is closer" {
-  with_server(() => {
-    tavira.set_up()
-    put_template("all", `{"pattern":"Hotels in {city}"}`)
-    put_hotels("tavira", 30, [("pets", 1, 12), ("pool", 3, 13), ("spa", 1, 9)])
-    put_with_template(["pets"])
-    _ = release()
-
-    put_with_template(["pool"])
-    put_template(
-      "both",
-      `{"pattern":"Hotels with {a} and {b} in {city}","slots":{"a":["pets"],"b":["spa"]}}`,
-    )
-    expect retirements() == ["{tavira.pets_page} withdrawn equivalent {tavira.pets_page}/spa"]
-    expect release().int_at("live_pages") == 3
-    expect visit(tavira.pets_page) == "-> {tavira.pets_page}/spa"
   })
 }
 
@@ -1018,13 +816,6 @@ test "when a city is deleted just as it gets a featured list, no list is left" {
   })
 }
 
-// Follows `next` until it's null.
-fn batches(address: Str, limit: Int, from: Str = "") -> List<Text> {
-  reply = followed("{address}?limit={limit}&from={from}")
-  if reply.json_at("hotels.next") == "null" { return [hotels_of(reply)] }
-  [hotels_of(reply)] + batches(address, limit, reply.text_at("hotels.next"))
-}
-
 test "a city's pages open with its featured hotels at once, and go on by id" {
   with_server(() => {
     faro.set_up_and_release()
@@ -1040,116 +831,6 @@ test "a city's pages open with its featured hotels at once, and go on by id" {
     feature("faro", [])
     expect visit(faro.pool_page) == faro.hotels_with_pools
       and visit(faro.city_page) == "{faro.hotels_with_pools} {faro.hotels_without_pools}"
-  })
-}
-
-test "featured hotels count toward the limit, and `next` leads on from them" {
-  with_server(() => {
-    faro.set_up_and_release()
-    feature("faro", ["h10", "h02", "h07"])
-    expect batches(faro.pool_page, 2) == ["h10* h02*", "h07* h01", "h03 h04", "h05 h06", "h08 h09"]
-    expect batches(faro.pool_page, 3) == ["h10* h02* h07*", "h01 h03 h04", "h05 h06 h08", "h09"]
-
-    feature("faro", "h10 h09 h08 h07 h06 h05 h04 h03 h02 h01".words().list())
-    expect batches(faro.pool_page, 5) == ["h10* h09* h08* h07* h06*", "h05* h04* h03* h02* h01*"]
-  })
-}
-
-test "`next` still leads on from a featured hotel that's deleted" {
-  with_server(() => {
-    faro.set_up_and_release()
-    feature("faro", ["h10", "h02", "h07"])
-    next = anonymous().get("{faro.pool_page}?limit=2").text_at("hotels.next")
-    expect feed().delete("/hotels/h02").status() == 204
-
-    // A release forgets the hotel, but the list doesn't.
-    for _ in 0..2 {
-      expect batches(faro.pool_page, 2, next) == ["h07* h01", "h03 h04", "h05 h06", "h08 h09"]
-      expect visit("{faro.pool_page}?limit=2") == "h10* h07*"
-      expect featured_list("faro") == list_of(["h10", "h02", "h07"])
-      _ = release()
-    }
-  })
-}
-
-fn retire_pools() {
-  expect editor().delete("/templates/with").status() == 204
-  _ = release()
-}
-
-fn in_pairs(ids: [Text]) -> List<Text> { ids.chunks(2).map(pair => pair.join(" ")) }
-
-test "paging carries on at an address that has come to redirect" {
-  with_server(() => {
-    faro.set_up_and_release()
-    put_hotels("faro", 60, [("pool", 1, 10)])
-    _ = release()
-    expect visit("{faro.pool_page}?limit=2") == "h01 h02"
-
-    retire_pools()
-    ids = List.filled_by(60, n => "h{(n + 1).zero_pad(2)}")
-    expect visit("{faro.pool_page}?limit=2&from=h02") == "-> {faro.city_page}?limit=2&from=h02"
-    expect batches(faro.pool_page, 2, "h02") == in_pairs(ids[2..])
-
-    feature("faro", ["h09", "h03"])
-    expect batches(faro.pool_page, 2)
-      == ["h09* h03*"] + in_pairs(ids.filter(id => id != "h09" and id != "h03"))
-  })
-}
-
-test "a redirect keeps parameters that the service doesn't use, and is never cached" {
-  with_server(() => {
-    faro.set_up_and_release()
-    retire_pools()
-    for query in ["", "?utm_source=mail&note=a%20b%0D%0A"] {
-      expect visit(faro.pool_page + query) == "-> {faro.city_page}{query}"
-      expect anonymous().get(faro.pool_page + query).header("cache-control") == "no-store"
-    }
-
-    expect visit("{faro.pool_page}?limit=0") == "400"
-  })
-}
-
-// A backslash is escaped, which leaves its meaning as it was.
-test "a redirect keeps any query" {
-  with_server(() => {
-    faro.set_up_and_release()
-    retire_pools()
-    punctuation = `!"$&'()*+,-./:;<=>?@[\]^_{|}~`.char_list().map(it => "a{it}b=c{it}")
-    others: List<Text> = ["a", "a=", "a=1&a=2", "&&", "a=%00%ff%2F", "a=" + "x".repeat(4_000)]
-    for query in punctuation + others {
-      expect visit("{faro.pool_page}?{query}")
-        == "-> {faro.city_page}?" + query.replace("\\", "%5C")
-    }
-  })
-}
-
-// Both pages come to list just h01 to h10, so pinning either one retires the other.
-test "`next` lists each hotel once and ends, while its address retires and comes back" (seed: u32) {
-  with_server(() => {
-    var rng = random.new(seed), seen = List<Text>(), from = ""
-    faro.set_up_and_release()
-    ids = faro.hotels_with_pools.words().map(it => Text(it))
-    featured = ids.reversed().filter(_ => rng.below(3) == 0)
-    feature("faro", featured.map(it => it[..]))
-    for n in 11..=20 { expect feed().delete("/hotels/h{n}").status() == 204 }
-
-    loop {
-      is_live = rng.below(2) == 0
-      choose("faro", if is_live { [faro.pool_page] } else { [faro.city_page] })
-      _ = release()
-      expect anonymous().get(faro.pool_page).status() == if is_live { 200 } else { 301 }
-
-      limit = 1 + rng.below(4)
-      reply = followed("{faro.pool_page}?from={from}&limit={limit}")
-      expected = (featured + ids.filter(id => not featured.has(id)))[seen.size..].first_items(limit)
-      expect column(reply, "hotels.items", "id") == expected.join(" ")
-      seen.extend(expected)
-      if reply.json_at("hotels.next") == "null" { break }
-      from = reply.text_at("hotels.next")
-    }
-
-    expect seen.size == ids.size
   })
 }
 

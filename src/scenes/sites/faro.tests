@@ -1,7 +1,8 @@
 // Faro has 20 hotels, of which the first ten have pools, and Porto has eight with no features. The
 // policy is the default one.
 import /src/scenes/helpers/requests {
-  put_city, put_feature_filter, put_hotel, put_hotels, put_template, put_with_template, release,
+  editor, put_city, put_feature_filter, put_hotel, put_hotels, put_template, put_with_template,
+  release,
 }
 
 // These three are live.
@@ -22,4 +23,10 @@ pub fn set_up_and_release() {
   put_template("all", `{"pattern":"Hotels in {city}"}`)
   put_with_template(["pool"])
   expect release().int_at("live_pages") == 3
+}
+
+// Its address then redirects to the city's page.
+pub fn retire_pool_page() {
+  expect editor().delete("/templates/with").status() == 204
+  _ = release()
 }
