@@ -1,6 +1,5 @@
 // These tests run the real server on a simulated network, disk and clock.
 import json
-import random
 import tasks
 import server/access_test { Customer }
 import server/request_search
@@ -13,7 +12,6 @@ import ./scenes/helpers/requests {
   approval_of, choices_of, choose, demand_of, editor, feature, feed, list_of, no_demand,
   policy_with_budget, policy_with_overlaps, publisher, put_city, put_feature_filter, put_hotel,
   put_hotels, put_if, put_template, put_with_template, release, set_budget, set_demand,
-  with_max_pages,
 }
 import ./scenes/sites/faro
 import ./scenes/sites/lagos
@@ -38,34 +36,6 @@ fn with_server_on(files: [(Str, [u8])], scene: fn()) {
 pub fn with_old_data(folder: [(Str, [u8])], scene: fn()) {
   paths = folder.map(((name, _)) => "data/{name}")
   with_server_on(List.filled_by(folder.size, at => (paths[at][..], folder[at].1)), scene)
-}
-
-test "the publisher sets thresholds that are looser at exit than at entry" {
-  with_server(() => {
-    policy = `{"entry":{"min_hotels":3,"max_overlap":60},"exit":{"min_hotels":2,"max_overlap":75}}`
-    expect editor().get("/policy").int_at("entry.min_hotels") == 8
-    expect editor().put("/policy", policy).status() == 403
-    for (good, bad) in [("3", "2"), ("2", "0"), ("60", "76"), ("75", "101")] {
-      expect publisher().put("/policy", policy.replace(good, bad)).status() == 400
-    }
-
-    expect publisher().put("/policy", policy).status() == 200
-    expect editor().get("/policy").body == policy
-  })
-}
-
-test "a new policy needs a gap between its overlaps, unless it folds nothing" {
-  with_server(() => {
-    for both in [70, 0, 99] {
-      expect publisher().put("/policy", policy_with_overlaps(both, both)).status() == 400
-      expect editor().get("/policy").body == policy_with_overlaps(70, 80)
-    }
-
-    for (entry, exit) in [(79, 80), (100, 100), (99, 100), (0, 1)] {
-      expect publisher().put("/policy", policy_with_overlaps(entry, exit)).status() == 200
-      expect editor().get("/policy").body == policy_with_overlaps(entry, exit)
-    }
-  })
 }
 
 test "only a publisher releases, and each release is recorded" {
@@ -234,108 +204,6 @@ test "a city's preview says why each combination gets no page" {
     expect column(later, "combinations", "is_live") == "true true false false true"
     expect later.json_at("combinations.0.is_live") == "true"
     expect column(later, "combinations", "decision") == "selected selected folded too_thin selected"
-  })
-}
-
-test "a policy may have a budget of 1 to 1,000 pages, which a release records" {
-  with_server(() => {
-    for bad in [0, -1, 1_001] {
-      expect publisher().put("/policy", policy_with_budget(bad)).status() == 400
-      expect editor().get("/policy").body == policy_with_overlaps(70, 80)
-    }
-
-    for good in [1, 1_000] {
-      set_budget(good)
-      expect editor().get("/policy").body == policy_with_budget(good)
-      expect release().json_at("policy") == policy_with_budget(good)
-    }
-
-    unlimited = policy_with_overlaps(70, 80)
-    expect publisher().put("/policy", policy_with_budget(7).replace("7}", "null}")).body
-      == unlimited
-    expect publisher().put("/policy", unlimited).body == unlimited
-    expect release().json_at("policy") == unlimited
-    set_budget(7)
-    expect publisher().put("/policy", unlimited).body == policy_with_budget(7)
-    expect release().json_at("policy") == policy_with_budget(7)
-  })
-}
-
-test "a policy with just the thresholds keeps the budget, and a null removes it" {
-  with_server(() => {
-    faro.set_up_and_release()
-    set_budget(1)
-    _ = release()
-    expect visit(faro.pool_page) == "-> {faro.city_page}"
-
-    thresholds = policy_with_overlaps(60, 80)
-    expect publisher().put("/policy", thresholds).body == with_max_pages(thresholds, "1")
-    expect editor().get("/policy").body == with_max_pages(thresholds, "1") and additions() == ""
-
-    expect publisher().put("/policy", with_max_pages(thresholds, "null")).body == thresholds
-    _ = release()
-    expect visit(faro.pool_page) == faro.hotels_with_pools
-  })
-}
-
-test "the budget is always the last max_pages that a publisher sent and had accepted" (seed: u32) {
-  with_server(() => {
-    faro.set_up_and_release()
-    var rng = random.new(seed), thresholds = policy_with_overlaps(70, 80), budget = "null"
-    for _ in 0..30 {
-      (entry, is_publisher) = (60 + 10 * rng.below(4), rng.below(5) > 0)
-      max_pages = ["left out", "left out", "null", "0", "1", "1000"][rng.below(6)]
-      sent = policy_with_overlaps(entry, 80)
-      body = if max_pages == "left out" { sent } else { with_max_pages(sent, max_pages) }
-      reply = (if is_publisher { publisher() } else { editor() }).put("/policy", body)
-
-      is_valid = entry < 80 and max_pages != "0"
-      expect reply.status() == if not is_publisher { 403 } else if is_valid { 200 } else { 400 }
-      if reply.status() == 200 {
-        thresholds = sent
-        if max_pages != "left out" { budget = max_pages }
-      }
-
-      policy = if budget == "null" { thresholds } else { with_max_pages(thresholds, budget) }
-      if reply.status() == 200 { expect reply.body == policy }
-      if rng.below(3) == 0 { edit_something_else(edit rng) }
-      expect editor().get("/policy").body == policy
-    }
-  })
-}
-
-test "thresholds that race with a new budget neither remove it nor bring back the old one" {
-  with_server(() => {
-    set_budget(5)
-    simulate(only: [], () => {
-      _ = tasks.map_index(2, task => {
-        if task == 0 { return set_budget(1) }
-        expect publisher().put("/policy", policy_with_overlaps(60, 80)).status() == 200
-      })
-    })
-
-    expect editor().get("/policy").int_at("max_pages") == 1
-  })
-}
-
-test "each city has the whole budget, and pages over it retire with the next release" {
-  with_server(() => {
-    lagos.set_up()
-    put_city("porto", "Porto")
-    for n in 0..8 { put_hotel("porto", "p{n}", []) }
-    _ = release()
-
-    set_budget(2)
-    expect live_addresses()
-      == "{lagos.city_page} {lagos.pool_page} {lagos.spa_page} {lagos.pets_page}"
-    expect retirements() == [
-      "{lagos.spa_page} over_budget broader {lagos.city_page}",
-      "{lagos.pets_page} over_budget broader {lagos.city_page}",
-    ]
-    expect combinations("lagos", "decision")
-      == "selected folded folded selected over_budget over_budget"
-    expect release().int_at("live_pages") == 3
-    expect visit(lagos.spa_page) == "-> {lagos.city_page}" and has_no_changes()
   })
 }
 
@@ -899,157 +767,6 @@ test "a list that races with a release is kept, and a visitor sees all of it or 
   })
 }
 
-const faro_choices = "/choices/faro"
-const faro_featured = "/featured/faro"
-
-test "choices that are sent with a tag that matches nothing don't undo a block" {
-  with_server(() => {
-    faro.set_up_and_release()
-    choose("faro", blocked: [faro.pool_page])
-    expect put_if(`"nothing"`, faro_choices, choices_of([faro.city_page])) == 412
-    _ = release()
-    expect visit(faro.pool_page) == "-> {faro.city_page}"
-  })
-}
-
-test "of two editors who read the same choices, the second has to read them again" {
-  with_server(() => {
-    faro.set_up_and_release()
-    (first, block) = (tag_of(faro_choices), choices_of(blocked: [faro.pool_page]))
-    expect put_if(first, faro_choices, block) == 200
-    expect put_if(first, faro_choices, choices_of([faro.city_page])) == 412
-    expect editor().get(faro_choices).body == block
-
-    second = tag_of(faro_choices)
-    expect second != first
-    _ = release()
-    expect editor().put("/choices/porto", choices_of([faro.porto_page])).status() == 200
-    power_loss()
-    start([])
-    expect tag_of(faro_choices) == second
-
-    expect put_if(second, faro_choices, choices_of([faro.city_page], [faro.pool_page])) == 200
-    expect put_if("*", faro_choices, block) == 200
-    choose("faro")
-  })
-}
-
-test "of ten featured lists that are sent at once with one tag, one is saved and can be retried" {
-  with_server(() => {
-    faro.set_up_and_release()
-    (tag, lists) = (tag_of(faro_featured), faro.hotels_with_pools.words().map(id => list_of([id])))
-    clients = List.filled_by(10, n => editor().with_header("idempotency-key", "k{n}"))
-    statuses = tasks.map_index(10, n => put_if(tag, faro_featured, lists[n], clients[n]))
-    expect statuses.sorted() == [200] + List.filled(9, 412)
-
-    winner = statuses.find(200) else panic("one was saved")
-    expect featured_list("faro") == lists[winner]
-    expect put_if(tag, faro_featured, lists[winner], clients[winner]) == 200
-  })
-}
-
-// Some of these differ only in their order, or in whether an address is pinned or blocked.
-fn contents_for(path: Str) -> List<Text> {
-  if path == faro_featured {
-    return [list_of([]), list_of(["h01"]), list_of(["h01", "h02"]), list_of(["h02", "h01"])]
-  }
-
-  [
-    choices_of(),
-    choices_of([faro.city_page]),
-    choices_of([], [faro.city_page]),
-    choices_of([faro.city_page], [faro.pool_page]),
-  ]
-}
-
-fn edit_something_else(edit rng: random.Rng) {
-  match rng.below(6) {
-    0 => _ = release()
-    1 => set_demand("faro", [(faro.city_page, rng.below(9))])
-    2 => put_hotel("faro", "h01", [], price: 1 + rng.below(99))
-    3 => feature("porto", ["p0{1 + rng.below(8)}"])
-    4 => put_city("faro", "Faro Old Town")
-    else => {
-      power_loss()
-      start([])
-    }
-  }
-}
-
-test "a write with a tag replaces just the contents that were read with it" (seed: u32) {
-  with_server(() => {
-    faro.set_up_and_release()
-    paths = [faro_choices, faro_featured]
-    var rng = random.new(seed), saved = paths.map(path => contents_for(path)[0])
-    var reads = paths.map(path => List.filled(1, editor().get(path)))
-    for _ in 0..30 {
-      at = rng.below(2)
-      (earlier, sent) =
-        (reads[at][rng.below(reads[at].size)], contents_for(paths[at])[rng.below(4)])
-      is_current = earlier.body == saved[at]
-      expect put_if(earlier.header("etag"), paths[at], sent) == if is_current { 200 } else { 412 }
-      if is_current { saved[at] = sent }
-      if rng.below(3) == 0 { edit_something_else(edit rng) }
-
-      now = editor().get(paths[at])
-      expect now.body == saved[at]
-      expect reads[at].all(it => (it.header("etag") == now.header("etag")) == (it.body == now.body))
-      reads[at].push(now)
-    }
-  })
-}
-
-// Adds an item to one of the reply's lists as README.md says to, and starts again on a 412.
-fn add_to_list(path: Str, list: Str, item: Str) {
-  read = editor().get(path)
-  items = json.decode<List<Text>>(read.json_at(list)) + [item]
-  body = read.body.replace(
-    `"` + list + `":` + read.json_at(list),
-    `"` + list + `":` + json.encode(items),
-  )
-  status = put_if(read.header("etag"), path, body)
-  if status == 412 { add_to_list(path, list, item) } else { expect status == 200 }
-}
-
-test "when editors add to the same list at once with its tag, no addition is lost" {
-  with_server(() => {
-    lisbon.set_up()
-    (path, list, items) = each(
-      ("/choices/lisbon", "blocked", [lisbon.city_page, lisbon.pool_page, lisbon.quiet_pool_page]),
-      ("/featured/lisbon", "hotels", ["a", "b", "c"]),
-    )
-
-    simulate(only: [], () => {
-      _ = tasks.map_index(3, n => add_to_list(path, list, items[n]))
-    })
-
-    expect json.decode<List<Text>>(editor().get(path).json_at(list)).sorted()
-      == items.map(it => Text(it))
-  })
-}
-
-test "If-Match has to name the whole current tag, and no other condition stops a write" {
-  with_server(() => {
-    faro.set_up_and_release()
-    for path in [faro_choices, faro_featured] {
-      (tag, empty, other) = (tag_of(path), contents_for(path)[0], contents_for(path)[1])
-      for wrong in [" ", `""`, `"*"`, "W/{tag}", tag.replace(`"`, ""), tag[..9] + `"`, `"a", "b"`] {
-        expect put_if(wrong, path, other) == 412 and editor().get(path).body == empty
-      }
-
-      expect put_if(`"a", ` + tag, path, empty) == 200
-      for (name, value) in [("if-none-match", "*"), ("if-unmodified-since", "never")] {
-        expect editor().with_header(name, value).put(path, other).status() == 200
-      }
-
-      expect put_if(tag, path.replace("faro", "braga"), empty) == 404
-    }
-
-    expect put_if(`"stale"`, faro_featured, list_of(["p01"])) == 412
-    expect put_if(`"stale"`, "/demand/faro", no_demand) == 200
-  })
-}
-
 // The program wrote these before it knew of featured hotels. They have what
 // `faro.set_up_and_release` sends, and some demand and a block that change no page.
 const guided_data = embed "old_data/guided/"
@@ -1084,8 +801,9 @@ test "an old title that starts with its city gets a capital with the next releas
   with_old_data(featured_data, () => {
     expect live_titles() == ["évora hotels", "Hotels with pools in évora", "el Porto hotels"]
     expect editor().get("/policy").body == policy_with_budget(5)
-    expect put_if(tag_of(faro_choices), faro_choices, choices_of(blocked: ["/pages/faro/spa"]))
-      == 200
+    expect put_if(tag_of("/choices/faro"), "/choices/faro", choices_of(blocked: [
+      "/pages/faro/spa",
+    ])) == 200
     expect featured_list("faro") == list_of(["h09"])
 
     expect preview().json_at("retitled")

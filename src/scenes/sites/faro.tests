@@ -1,8 +1,10 @@
 // Faro has 20 hotels, of which the first ten have pools, and Porto has eight with no features. The
 // policy is the default one.
+import random
+import server/scenarios { power_loss, start }
 import /src/scenes/helpers/requests {
-  editor, put_city, put_feature_filter, put_hotel, put_hotels, put_template, put_with_template,
-  release,
+  editor, feature, put_city, put_feature_filter, put_hotel, put_hotels, put_template,
+  put_with_template, release, set_demand,
 }
 
 // These three are live.
@@ -29,4 +31,20 @@ pub fn set_up_and_release() {
 pub fn retire_pool_page() {
   expect editor().delete("/templates/with").status() == 204
   _ = release()
+}
+
+// Makes an edit, or restarts the server. Neither touches the policy, or Faro's choices or featured
+// list.
+pub fn edit_something_else(edit rng: random.Rng) {
+  match rng.below(6) {
+    0 => _ = release()
+    1 => set_demand("faro", [(city_page, rng.below(9))])
+    2 => put_hotel("faro", "h01", [], price: 1 + rng.below(99))
+    3 => feature("porto", ["p0{1 + rng.below(8)}"])
+    4 => put_city("faro", "Faro Old Town")
+    else => {
+      power_loss()
+      start([])
+    }
+  }
 }
