@@ -9,9 +9,9 @@ import ./scenes/helpers/replies {
   preview, retirements, tag_of, unmet_pins, visit,
 }
 import ./scenes/helpers/requests {
-  approval_of, choices_of, choose, demand_of, editor, feature, feed, list_of, no_demand,
-  policy_with_budget, policy_with_overlaps, publisher, put_city, put_feature_filter, put_hotel,
-  put_hotels, put_if, put_template, put_with_template, release, set_budget, set_demand,
+  approval_of, choices_of, choose, demand_of, editor, feature, feed, list_of, policy_with_budget,
+  policy_with_overlaps, publisher, put_city, put_feature_filter, put_hotel, put_hotels, put_if,
+  put_template, put_with_template, release, set_budget, set_demand,
 }
 import ./scenes/sites/faro
 import ./scenes/sites/lagos
@@ -207,261 +207,6 @@ test "a city's preview says why each combination gets no page" {
   })
 }
 
-test "a city's demand is replaced whole, comes back sorted, and goes with the city" {
-  with_server(() => {
-    expect editor().get("/demand/tavira").status() == 404
-    expect editor().put("/demand/tavira", demand_of([("/pages/porto", 1)])).status() == 404
-    tavira.set_up()
-    expect editor().get("/demand/tavira").body == no_demand
-
-    sent = demand_of([
-      ("{tavira.city_page}/a/b", 0),
-      ("{tavira.city_page}/a-b", 1_000_000_000),
-      (tavira.city_page, 7),
-    ])
-    sorted = demand_of([
-      (tavira.city_page, 7),
-      ("{tavira.city_page}/a-b", 1_000_000_000),
-      ("{tavira.city_page}/a/b", 0),
-    ])
-    expect editor().put("/demand/tavira", sent).body == sorted
-    power_loss()
-    start([])
-    expect editor().get("/demand/tavira").body == sorted
-
-    set_demand("tavira", [(tavira.spa_page, 5)])
-    expect editor().get("/demand/tavira").body == `{"searches":{"/pages/tavira/spa":5}}`
-    expect feed().delete("/cities/tavira").status() == 204
-    tavira.set_up()
-    expect editor().get("/demand/tavira").body == no_demand
-  })
-}
-
-const not_in_tavira: List<Str> = [
-  "/pages/tavira/pool/gym",
-  "/pages/porto/pool",
-  "/pages/tavira/",
-  "/pages/tavira/3-stars-or-more/4-stars-or-more",
-  "/pages/tavira/a/b/c/d/e",
-]
-
-test "demand with a bad address or count saves nothing" {
-  with_server(() => {
-    tavira.set_up()
-    set_demand("tavira", [(tavira.spa_page, 5)])
-    bodies = not_in_tavira.map(address => demand_of([(tavira.city_page, 1), (address, 1)]))
-      + ["-1", "1000000001", "1.5", `"1"`, "null", `1,"/pages/tavira":2`].map(
-        count => `{"searches":{"/pages/tavira":` + count + "}}"
-      )
-      + [`{}`]
-
-    for body in bodies {
-      expect editor().put("/demand/tavira", body).status() == 400
-      expect editor().get("/demand/tavira").body == demand_of([(tavira.spa_page, 5)])
-    }
-  })
-}
-
-// In order, and as long as the city's addresses can be.
-fn long_addresses(city: Str, count: Int) -> List<Text> {
-  start = "/pages/{city}/" + ["a", "b", "c"].map(it => it.repeat(40)).join("/")
-  List.filled_by(count, n => "{start}/d{n.zero_pad(39)}")
-}
-
-fn demand_for(addresses: [Text]) -> Text { demand_of(addresses.map(it => (it[..], 1_000_000_000))) }
-
-test "a city may list demand for 1,000 of the longest addresses, and a retry gets the same reply" {
-  with_server(() => {
-    city = "c".repeat(40)
-    put_city("{city}", "Somewhere")
-    expect editor().put("/demand/{city}", demand_for(long_addresses(city, 1_001))).status() == 400
-    (client, most) =
-      (editor().with_header("idempotency-key", "k"), demand_for(long_addresses(city, 1_000)))
-    for _ in 0..2 { expect client.put("/demand/{city}", most).body == most }
-  })
-}
-
-fn list_demand(city: Str, count: Int) -> Int {
-  addresses = List.filled_by(count, n => "/pages/{city}/f{n}")
-  editor().put("/demand/{city}", demand_for(addresses)).status()
-}
-
-test "the site may list demand for 100,000 addresses, even if editors race for the last" {
-  set_time_limit(120s)
-  with_server(() => {
-    for n in 0..102 { put_city("c{n}", "Somewhere") }
-
-    for n in 0..100 {
-      expect list_demand("c{n}", if n == 0 { 999 } else { 1_000 }) == 200
-    }
-
-    expect tasks.map_index(2, n => list_demand("c{100 + n}", 1)).sorted() == [200, 409]
-    expect list_demand("c0", 1_000) == 409 and list_demand("c1", 1_000) == 200
-    expect editor().get("/demand/c0").body.count("/pages/") == 999
-
-    expect feed().delete("/cities/c1").status() == 204
-    expect list_demand("c0", 1_000) == 200
-  })
-}
-
-test "demand picks between new near duplicates, and doesn't unseat the one that's live" {
-  with_server(() => {
-    lagos.set_up()
-    set_demand("lagos", [
-      (lagos.city_page, 900),
-      (lagos.gym_pool_page, 500),
-      (lagos.pool_page, 100),
-    ])
-    _ = release()
-    expect live_addresses()
-      == "{lagos.city_page} {lagos.gym_pool_page} {lagos.spa_page} {lagos.pets_page}"
-    expect combinations("lagos", "searches") == "900 500 0 100 0 0"
-    expect folded_into("lagos", 3) == lagos.gym_pool_page and visit(lagos.pool_page) == "404"
-
-    set_demand("lagos", [
-      (lagos.city_page, 900),
-      (lagos.gym_pool_page, 500),
-      (lagos.pool_page, 5_000),
-    ])
-    expect has_no_changes()
-  })
-}
-
-test "demand decides which live pages a budget keeps, and which page gets any new room" {
-  with_server(() => {
-    lagos.set_up()
-    _ = release()
-    set_demand("lagos", [(lagos.city_page, 900), (lagos.pets_page, 300), (lagos.spa_page, 50)])
-    set_budget(2)
-    expect retirements()
-      == [lagos.pool_page, lagos.spa_page].map(it => "{it} over_budget broader {lagos.city_page}")
-    expect combinations("lagos", "decision")
-      == "selected over_budget folded over_budget over_budget selected"
-    _ = release()
-
-    set_demand("lagos", [(lagos.city_page, 900), (lagos.pets_page, 300), (lagos.spa_page, 5_000)])
-    expect has_no_changes()
-    set_budget(3)
-    expect additions() == lagos.spa_page and retirements().is_empty()
-  })
-}
-
-test "a city's choices are replaced whole, and come back sorted" {
-  with_server(() => {
-    tavira.set_up()
-    expect editor().get("/choices/tavira").body == `{"pinned":[],"blocked":[]}`
-    sorted = choices_of([tavira.pool_page, tavira.spa_page], [tavira.city_page, tavira.wifi_page])
-    expect editor()
-        .put(
-          "/choices/tavira",
-          choices_of([tavira.spa_page, tavira.pool_page], [tavira.wifi_page, tavira.city_page]),
-        ).body
-      == sorted
-    power_loss()
-    start([])
-    expect editor().get("/choices/tavira").body == sorted
-
-    choose("tavira", blocked: [tavira.spa_page])
-    expect editor().get("/choices/tavira").body == `{"pinned":[],"blocked":["/pages/tavira/spa"]}`
-  })
-}
-
-test "choices with a bad address, one that comes twice or more than 100 save nothing" {
-  with_server(() => {
-    tavira.set_up()
-    addresses = long_addresses("tavira", 101)
-    many = addresses.map(it => it[..])
-    choose("tavira", many[..60], many[60..100])
-    bodies = not_in_tavira.flat_map(it => [
-      choices_of([tavira.city_page, it]),
-      choices_of([tavira.city_page], [it]),
-    ])
-      + [
-        choices_of([tavira.spa_page], [tavira.spa_page]),
-        choices_of([tavira.spa_page, tavira.spa_page]),
-        choices_of([], [tavira.spa_page, tavira.spa_page]),
-        choices_of(many[..60], many[60..]),
-        `{"pinned":[]}`,
-        `{"blocked":[]}`,
-      ]
-
-    for body in bodies {
-      expect editor().put("/choices/tavira", body).status() == 400
-      expect editor().get("/choices/tavira").body == choices_of(many[..60], many[60..100])
-    }
-  })
-}
-
-test "a city can't be deleted while it has choices" {
-  with_server(() => {
-    expect editor().get("/choices/porto").status() == 404
-    expect editor().put("/choices/porto", choices_of()).status() == 404
-    put_city("porto", "Porto")
-    demand = demand_of([("/pages/porto", 9)])
-    expect editor().put("/demand/porto", demand).status() == 200
-    for choices in [choices_of(blocked: ["/pages/porto/spa"]), choices_of(["/pages/porto"])] {
-      expect editor().put("/choices/porto", choices).status() == 200
-      expect feed().delete("/cities/porto").status() == 409
-      expect editor().get("/demand/porto").body == demand
-    }
-
-    expect editor().put("/choices/porto", choices_of()).status() == 200
-    expect feed().delete("/cities/porto").status() == 204
-    put_city("porto", "Porto")
-    expect editor().get("/demand/porto").body == no_demand
-  })
-}
-
-test "when a city is deleted just as it gets a pin, only one of the two happens" {
-  with_server(() => {
-    tavira.set_up()
-    statuses = simulate(only: [], () => tasks.map_index(2, task => {
-      if task == 0 { return feed().delete("/cities/tavira").status() }
-      editor().put("/choices/tavira", choices_of([tavira.city_page])).status()
-    }))
-
-    expect statuses is [204, 404] | [409, 200]
-    tavira.set_up()
-    expect editor().get("/choices/tavira").int_at("pinned.size") == statuses.count(it => it == 200)
-  })
-}
-
-test "a pin gets a folded page published, and it stays once the pin is removed" {
-  with_server(() => {
-    lagos.set_up()
-    _ = release()
-    choose("lagos", [lagos.gym_pool_page])
-    expect visit(lagos.gym_pool_page) == "404" and additions() == lagos.gym_pool_page
-    expect retirements() == ["{lagos.pool_page} near_duplicate equivalent {lagos.gym_pool_page}"]
-    expect combinations("lagos", "is_pinned") == "false true false false false false"
-    _ = release()
-    expect visit(lagos.pool_page) == "-> {lagos.gym_pool_page}"
-
-    choose("lagos")
-    expect has_no_changes()
-  })
-}
-
-test "a live page stays beside a pinned newcomer by the exit threshold, if there's room" {
-  with_server(() => {
-    lagos.set_up()
-    expect editor().delete("/templates/all").status() == 204
-    _ = release()
-    expect live_addresses()
-      == "{lagos.wifi_page} {lagos.pool_page} {lagos.spa_page} {lagos.pets_page}"
-    put_template("all", `{"pattern":"Hotels in {city}"}`)
-    expect folded_into("lagos", 0) == lagos.wifi_page
-
-    choose("lagos", [lagos.city_page])
-    expect additions() == lagos.city_page and retirements().is_empty()
-    set_budget(4)
-    expect additions() == lagos.city_page
-      and retirements() == ["{lagos.pets_page} over_budget broader {lagos.city_page}"]
-    _ = release()
-    expect has_no_changes()
-  })
-}
-
 test "a preview says why each unmet pin would have no page" {
   with_server(() => {
     lagos.set_up(first_with_pets: 34)
@@ -527,48 +272,6 @@ test "unmet pins are sorted across cities, and include those of a city with no p
     expect preview().json_at("unmet_pins")
       == `[{"address":"/pages/lagos-2","reason":"too_thin"},`
         + `{"address":"/pages/lagos/sauna","reason":"withdrawn"}]`
-  })
-}
-
-test "a block retires its page and the narrower ones, unless they're pinned" {
-  with_server(() => {
-    lagos.set_up()
-    _ = release()
-    choose("lagos", blocked: [lagos.pool_page])
-    expect retirements() == ["{lagos.pool_page} blocked broader {lagos.city_page}"]
-      and additions() == ""
-    expect combinations("lagos", "decision") == "selected blocked folded blocked selected selected"
-    expect anonymous().get(lagos.pool_page).status() == 200
-    _ = release()
-    expect visit(lagos.pool_page) == "-> {lagos.city_page}"
-
-    choose("lagos", [lagos.spa_page], [lagos.city_page])
-    expect preview().json_at("retired")
-      == `[{"address":"/pages/lagos","title":"Hotels in Lagos","reason":"blocked","outcome":"gone"},`
-        + `{"address":"/pages/lagos/pets","title":"Hotels with pets in Lagos","reason":"blocked",`
-        + `"outcome":"gone"}]`
-    expect preview().json_at("redirected") == `[{"address":"/pages/lagos/pool","outcome":"gone"}]`
-    _ = release()
-    expect live_addresses() == lagos.spa_page
-    expect [lagos.city_page, lagos.pets_page, lagos.pool_page].all(
-      address => visit(address) == "410"
-    )
-  })
-}
-
-test "a block that races with a release holds from that release or from the next" {
-  with_server(() => {
-    lisbon.set_up()
-    approval = approval_of(preview())
-    statuses = simulate(only: [], () => tasks.map_index(2, task => {
-      if task == 0 { return publisher().post("/releases", approval).status() }
-      editor().put("/choices/lisbon", choices_of(blocked: [lisbon.pool_page])).status()
-    }))
-
-    expect statuses is [201, 200] | [409, 200]
-    _ = release()
-    expect visit(lisbon.pool_page)
-      == if statuses[0] == 201 { "-> {lisbon.city_page}" } else { "404" }
   })
 }
 

@@ -112,3 +112,9 @@ pub fn release() -> Reply {
   expect reply.status() == 201
   reply
 }
+
+// In order, and as long as the city's addresses can be.
+pub fn long_addresses(city: Str, count: Int) -> List<Text> {
+  start = "/pages/{city}/" + ["a", "b", "c"].map(it => it.repeat(40)).join("/")
+  List.filled_by(count, n => "{start}/d{n.zero_pad(39)}")
+}

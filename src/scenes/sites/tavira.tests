@@ -14,3 +14,12 @@ pub fn set_up() {
     put_feature_filter(id, wording)
   }
 }
+
+// No page of Tavira could have any of these.
+pub const bad_addresses: List<Str> = [
+  "/pages/tavira/pool/gym",
+  "/pages/porto/pool",
+  "/pages/tavira/",
+  "/pages/tavira/3-stars-or-more/4-stars-or-more",
+  "/pages/tavira/a/b/c/d/e",
+]
