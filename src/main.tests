@@ -5,18 +5,16 @@ import server/access_test { Customer }
 import server/request_search
 import server/scenarios { TestClient, anonymous, power_loss, start }
 import ./scenes/helpers/replies {
-  additions, column, combinations, featured_list, folded_into, has_no_changes, live_addresses,
-  preview, retirements, tag_of, unmet_pins, visit,
+  column, featured_list, has_no_changes, live_addresses, preview, tag_of, visit,
 }
 import ./scenes/helpers/requests {
   approval_of, choices_of, choose, demand_of, editor, feature, feed, list_of, policy_with_budget,
   policy_with_overlaps, publisher, put_city, put_feature_filter, put_hotel, put_hotels, put_if,
   put_template, put_with_template, release, set_budget, set_demand,
 }
+import ./scenes/previews { expect_spoils_preview }
 import ./scenes/sites/faro
-import ./scenes/sites/lagos
 import ./scenes/sites/lisbon
-import ./scenes/sites/tavira
 
 with scenarios
 
@@ -50,50 +48,6 @@ test "only a publisher releases, and each release is recorded" {
     expect history.text_at("items.0.publisher") == "publisher"
     expect history.text_at("items.0.at").starts_with("2027-03-01T09:")
     expect history.int_at("items.0.policy.entry.min_hotels") == 3
-  })
-}
-
-test "a preview shows additions, new titles, retirements and redirects, and changes nothing" {
-  with_server(() => {
-    lisbon.set_up()
-    expect feed().get("/preview").status() == 403
-    expect column(preview(), "added", "address")
-      == "{lisbon.city_page} {lisbon.pool_page} {lisbon.quiet_pool_page}"
-    expect column(preview(), "added", "hotels") == "8 5 3" and visit(lisbon.pool_page) == "404"
-    _ = release()
-    expect preview().int_at("release") == 2 and preview().int_at("live_pages") == 3
-    expect preview().body.ends_with(`"added":[],"retitled":[],"retired":[],"redirected":[]}`)
-
-    for id in ["a", "b"] { put_hotel("lisbon", id, ["pool"]) }
-    put_feature_filter("pool", "swimming pools")
-    expect column(preview(), "retitled", "title") == "Hotels with swimming pools in Lisbon"
-    expect retirements() == ["{lisbon.quiet_pool_page} too_thin broader {lisbon.pool_page}"]
-    _ = release()
-
-    for id in ["f", "g"] { put_hotel("lisbon", id, ["pool"]) }
-    expect retirements() == ["{lisbon.pool_page} near_duplicate equivalent {lisbon.city_page}"]
-    expect column(preview(), "redirected", "address") == lisbon.quiet_pool_page
-    expect column(preview(), "redirected", "leads_to") == lisbon.city_page
-
-    expect editor().delete("/templates/all").status() == 204
-    expect retirements() == ["{lisbon.city_page} withdrawn equivalent {lisbon.pool_page}"]
-  })
-}
-
-test "a preview can be released only while it shows the same changes" {
-  with_server(() => {
-    lisbon.set_up()
-    stale = approval_of(preview())
-    put_feature_filter("quiet", "noisy")
-    expect publisher().post("/releases", stale).text_at("error") == "stale_preview"
-    expect publisher().post("/releases", `{"fingerprint":null}`).status() == 400
-    expect visit(lisbon.pool_page) == "404"
-
-    fresh = approval_of(preview())
-    put_hotel("lisbon", "i", [])
-    expect publisher().post("/releases", fresh).status() == 201
-    expect visit(lisbon.city_page) == "a b c d e f g h i"
-    expect publisher().post("/releases", fresh).text_at("error") == "stale_preview"
   })
 }
 
@@ -142,139 +96,6 @@ test "an old policy, name or wording that would now be refused is used until it'
   })
 }
 
-// Makes an edit after a preview, and expects that preview to be refused and a new one accepted.
-fn expect_spoils_preview(make_edit: fn()) {
-  (stale, shown) = (approval_of(preview()), anonymous().get("/pages").body)
-  make_edit()
-  expect publisher().post("/releases", stale).text_at("error") == "stale_preview"
-  expect anonymous().get("/pages").body == shown
-  expect publisher().post("/releases", approval_of(preview())).status() == 201
-}
-
-test "a new title, a retirement, a new policy or another release is enough to spoil a preview" {
-  with_server(() => {
-    lisbon.set_up()
-    _ = release()
-    expect_spoils_preview(() => put_feature_filter("quiet", "calm"))
-
-    put_feature_filter("quiet", "peaceful")
-    expect_spoils_preview(() => put_feature_filter("quiet", "noisy"))
-    expect_spoils_preview(() => { expect editor().delete("/templates/mood").status() == 204 })
-    expect_spoils_preview(() => { _ = release() })
-    expect_spoils_preview(() => {
-      policy = editor().get("/policy").body.replace("80", "81")
-      expect publisher().put("/policy", policy).status() == 200
-    })
-  })
-}
-
-test "a preview is spoiled when an address that's retiring, or retired, would lead somewhere else" {
-  with_server(() => {
-    lisbon.set_up()
-    _ = release()
-    put_hotel("lisbon", "f", ["quiet"])
-    put_template("mood", `{"pattern":"{m} hotels in {city}","slots":{"m":["quiet"]}}`)
-    expect retirements() == ["{lisbon.quiet_pool_page} withdrawn equivalent /pages/lisbon/quiet"]
-
-    expect_spoils_preview(() => for id in ["g", "i"] { put_hotel("lisbon", id, ["quiet"]) })
-    expect visit(lisbon.quiet_pool_page) == "-> {lisbon.pool_page}"
-
-    expect_spoils_preview(() => for id in ["g", "i"] { put_hotel("lisbon", id, []) })
-    expect visit(lisbon.quiet_pool_page) == "-> /pages/lisbon/quiet"
-  })
-}
-
-test "a city's preview says why each combination gets no page" {
-  with_server(() => {
-    lisbon.set_up()
-    expect editor().get("/preview/porto").status() == 404
-    reply = editor().get("/preview/lisbon")
-    expect column(reply, "combinations", "decision") == "selected selected folded too_thin selected"
-    expect column(reply, "combinations", "hotels") == "8 5 4 1 3"
-    expect reply.text_at("combinations.2.address") == "/pages/lisbon/spa"
-    expect reply.text_at("combinations.2.title") == "Hotels with spas in Lisbon"
-    expect reply.json_at("combinations.2.folded")
-      == `{"into":"/pages/lisbon/pool","shared_hotels":4}`
-
-    // Two hotels are enough for the page that's live, but not for the one that isn't.
-    _ = release()
-    put_hotel("lisbon", "a", ["pool", "spa", "gym"])
-    later = editor().get("/preview/lisbon")
-    expect column(later, "combinations", "hotels") == "8 5 4 2 2"
-    expect column(later, "combinations", "is_live") == "true true false false true"
-    expect later.json_at("combinations.0.is_live") == "true"
-    expect column(later, "combinations", "decision") == "selected selected folded too_thin selected"
-  })
-}
-
-test "a preview says why each unmet pin would have no page" {
-  with_server(() => {
-    lagos.set_up(first_with_pets: 34)
-    expect preview().json_at("unmet_pins") == "[]"
-    choose("lagos", [
-      lagos.pool_page,
-      lagos.gym_pool_page,
-      lagos.pets_page,
-      "{lagos.city_page}/sauna",
-      lagos.spa_page,
-    ])
-    set_budget(1)
-    expect additions() == lagos.pool_page
-    expect unmet_pins() == [
-      "{lagos.gym_pool_page} near_duplicate",
-      "{lagos.pets_page} too_thin",
-      "{lagos.city_page}/sauna withdrawn",
-      "{lagos.spa_page} over_budget",
-    ]
-  })
-}
-
-// Of the pages for spa, gym and pool, gym overlaps spa by 75% and pool by 88%.
-fn set_up_gym_between_spa_and_pool() {
-  tavira.set_up()
-  put_hotels("tavira", 22, [("spa", 1, 20), ("gym", 6, 20), ("pool", 6, 22)])
-  put_with_template(["spa", "gym", "pool"])
-}
-
-test "a pinned combination is folded into the pin that keeps it out, and unpinning that helps" {
-  with_server(() => {
-    set_up_gym_between_spa_and_pool()
-    _ = release()
-    expect live_addresses() == "{tavira.spa_page} {tavira.pool_page}"
-      and folded_into("tavira", 1) == tavira.pool_page
-
-    choose("tavira", [tavira.spa_page, tavira.gym_page])
-    expect editor().get("/preview/tavira").json_at("combinations.1.folded")
-      == `{"into":"/pages/tavira/spa","shared_hotels":15}`
-    expect unmet_pins() == ["{tavira.gym_page} near_duplicate"]
-
-    choose("tavira", [tavira.gym_page])
-    expect combinations("tavira", "decision") == "selected selected folded"
-      and folded_into("tavira", 2) == tavira.gym_page
-  })
-}
-
-test "a combination isn't folded into a closer page that was selected after it" {
-  with_server(() => {
-    set_up_gym_between_spa_and_pool()
-    set_demand("tavira", [(tavira.spa_page, 900), (tavira.gym_page, 500)])
-    expect combinations("tavira", "decision") == "selected folded selected"
-      and folded_into("tavira", 1) == tavira.spa_page
-  })
-}
-
-test "unmet pins are sorted across cities, and include those of a city with no pages" {
-  with_server(() => {
-    lagos.set_up()
-    choose("lagos", ["{lagos.city_page}/sauna"])
-    put_city("lagos-2", "Empty")
-    expect editor().put("/choices/lagos-2", choices_of(["/pages/lagos-2"])).status() == 200
-    expect preview().json_at("unmet_pins")
-      == `[{"address":"/pages/lagos-2","reason":"too_thin"},`
-        + `{"address":"/pages/lagos/sauna","reason":"withdrawn"}]`
-  })
-}
-
 // The program wrote these before it knew of demand, choices and budgets. They have what
 // `lagos.set_up` sends, though the city is called Faro, and one release.
 const plain_data = embed "old_data/plain/"
@@ -307,166 +128,6 @@ test "old data previews no changes, and guidance spoils a preview only by alteri
     expect_spoils_preview(() => choose("faro", blocked: ["/pages/faro/pets"]))
     set_budget(1)
     expect_spoils_preview(() => set_demand("faro", [("/pages/faro", 60)]))
-  })
-}
-
-test "a city's featured list starts empty, is replaced whole, and keeps its order" {
-  with_server(() => {
-    faro.set_up_and_release()
-    expect featured_list("faro") == `{"hotels":[]}`
-    feature("faro", ["h09", "h03"])
-    expect featured_list("faro") == `{"hotels":["h09","h03"]}`
-    expect featured_list("porto") == `{"hotels":[]}`
-
-    ten = ["h20", "h01", "h19", "h02", "h18", "h04", "h17", "h05", "h16", "h06"]
-    feature("faro", ten)
-    expect featured_list("faro") == list_of(ten)
-  })
-}
-
-test "a list that's too long, repeats a hotel or has one from elsewhere saves nothing" {
-  with_server(() => {
-    faro.set_up_and_release()
-    feature("faro", ["h09"])
-    eleven = "h01 h02 h03 h04 h05 h06 h07 h08 h09 h10 h11".words().list()
-    refusals: List<(Text, Int)> = [
-      (list_of(eleven), 400),
-      (list_of(["h03", "h01", "h03"]), 400),
-      (list_of(["H03"]), 400),
-      (list_of([""]), 400),
-      (`{}`, 400),
-      (`{"hotels":null}`, 400),
-      (list_of(["h99"]), 422),
-      (list_of(["p01"]), 422),
-    ]
-
-    for (body, status) in refusals {
-      expect editor().put("/featured/faro", body).status() == status
-      expect featured_list("faro") == list_of(["h09"])
-    }
-
-    expect editor().put("/featured/faro", list_of(["h03", "p01"])).text_at("field") == "hotels[1]"
-    expect feed().put("/featured/faro", list_of(["h03"])).status() == 403
-    expect editor().get("/featured/braga").status() == 404
-    expect editor().put("/featured/braga", list_of(["h03"])).status() == 404
-    expect featured_list("faro") == list_of(["h09"])
-  })
-}
-
-test "a featured list outlasts its hotels, and goes with its city" {
-  with_server(() => {
-    faro.set_up_and_release()
-    feature("porto", ["p02"])
-    expect feed().delete("/cities/porto").status() == 409
-    for n in 1..=8 { expect feed().delete("/hotels/p0{n}").status() == 204 }
-    expect featured_list("porto") == list_of(["p02"])
-    expect editor().put("/featured/porto", list_of(["p02"])).status() == 422
-
-    expect feed().delete("/cities/porto").status() == 204
-    put_city("porto", "Porto")
-    expect featured_list("porto") == `{"hotels":[]}`
-  })
-}
-
-test "when a city is deleted just as it gets a featured list, no list is left" {
-  with_server(() => {
-    tavira.set_up()
-    put_hotel("tavira", "inn", [])
-    statuses = simulate(only: [], () => tasks.map_index(2, task => {
-      if task == 0 {
-        return editor().put("/featured/tavira", list_of(["inn"])).status()
-      }
-
-      expect feed().delete("/hotels/inn").status() == 204
-      feed().delete("/cities/tavira").status()
-    }))
-
-    expect statuses is [200 | 404 | 422, 204]
-    tavira.set_up()
-    expect featured_list("tavira") == `{"hotels":[]}`
-  })
-}
-
-test "a city's pages open with its featured hotels at once, and go on by id" {
-  with_server(() => {
-    faro.set_up_and_release()
-    feature("faro", ["h09", "h03"])
-    expect visit(faro.pool_page) == "h09* h03* h01 h02 h04 h05 h06 h07 h08 h10"
-    expect visit(faro.city_page) == "{visit(faro.pool_page)} {faro.hotels_without_pools}"
-    expect visit(faro.porto_page) == faro.hotels_in_porto
-    expect anonymous().get(faro.pool_page).json_at("hotels.items.0.is_featured") == "true"
-    for path in ["/hotels/h09", "/cities/faro/hotels"] {
-      expect not feed().get(path).contains("is_featured")
-    }
-
-    feature("faro", [])
-    expect visit(faro.pool_page) == faro.hotels_with_pools
-      and visit(faro.city_page) == "{faro.hotels_with_pools} {faro.hotels_without_pools}"
-  })
-}
-
-test "featuring changes no preview, and outlasts a release and a restart" {
-  with_server(() => {
-    faro.set_up_and_release()
-    before = preview()
-    feature("faro", ["h09"])
-    expect preview().body == before.body and has_no_changes()
-    expect publisher().post("/releases", approval_of(before)).status() == 201
-    expect visit("{faro.pool_page}?limit=2") == "h09* h01"
-
-    power_loss()
-    start([])
-    expect visit("{faro.pool_page}?limit=2") == "h09* h01"
-  })
-}
-
-test "a featured hotel joins a page only with a release" {
-  with_server(() => {
-    faro.set_up_and_release()
-    put_hotel("faro", "h00", ["pool"])
-    feature("faro", ["h00", "h05"])
-    expect visit(faro.pool_page) == "h05* h01 h02 h03 h04 h06 h07 h08 h09 h10"
-    _ = release()
-    expect visit("{faro.pool_page}?limit=3") == "h00* h05* h01"
-
-    put_hotel("faro", "h15", ["pool"])
-    feature("faro", ["h15"])
-    expect visit(faro.pool_page) == "h00 {faro.hotels_with_pools}"
-    _ = release()
-    expect visit(faro.pool_page) == "h15* h00 {faro.hotels_with_pools}"
-  })
-}
-
-test "a featured hotel is only on the pages whose titles it fits" {
-  with_server(() => {
-    faro.set_up_and_release()
-    feature("faro", ["h15", "h09", "h08", "h07"])
-    put_hotel("faro", "h09", [])
-    put_hotel("porto", "h08", ["pool"])
-    expect visit(faro.pool_page) == "h07* h01 h02 h03 h04 h05 h06 h10"
-    expect visit("{faro.city_page}?limit=4") == "h15* h09* h07* h01"
-
-    _ = release()
-    expect visit(faro.porto_page) == "h08 {faro.hotels_in_porto}"
-    put_hotel("faro", "h08", ["pool"])
-    _ = release()
-    expect visit("{faro.pool_page}?limit=3") == "h08* h07* h01"
-  })
-}
-
-test "a list that races with a release is kept, and a visitor sees all of it or none" {
-  with_server(() => {
-    lisbon.set_up()
-    _ = release()
-    approval = approval_of(preview())
-    outcomes = simulate(only: [], () => tasks.map_index(3, task => match task {
-      0 => "{publisher().post("/releases", approval).status()}"
-      1 => "{editor().put("/featured/lisbon", list_of(["d", "b"])).status()}"
-      else => visit(lisbon.pool_page)
-    }))
-
-    expect outcomes is ["201", "200", "a b c d e" | "d* b* a c e"]
-    expect visit(lisbon.pool_page) == "d* b* a c e"
   })
 }
 
