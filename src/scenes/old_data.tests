@@ -1,4 +1,4 @@
-// What earlier builds stored still opens. The folders are in the order that they were written.
+// What earlier builds stored still opens. The oldest data comes first.
 import server/scenarios { anonymous, power_loss, start }
 import /src/main { with_server_on }
 import ./helpers/replies {
@@ -134,9 +134,8 @@ test "an old title that starts with its city gets a capital with the next releas
   with_old_data(featured_data, () => {
     expect live_titles() == ["évora hotels", "Hotels with pools in évora", "el Porto hotels"]
     expect editor().get("/policy").body == policy_with_budget(5)
-    expect put_if(tag_of("/choices/faro"), "/choices/faro", choices_of(blocked: [
-      "/pages/faro/spa",
-    ])) == 200
+    block = choices_of(blocked: ["/pages/faro/spa"])
+    expect put_if(tag_of("/choices/faro"), "/choices/faro", block) == 200
     expect featured_list("faro") == list_of(["h09"])
 
     expect preview().json_at("retitled")

@@ -74,6 +74,12 @@ pub fn set_budget(max_pages: Int) {
 
 pub const no_demand = `{"searches":{}}`
 
+// In order, and as long as the city's addresses can be.
+pub fn long_addresses(city: Str, count: Int) -> List<Text> {
+  start = "/pages/{city}/" + ["a", "b", "c"].map(it => it.repeat(40)).join("/")
+  List.filled_by(count, n => "{start}/d{n.zero_pad(39)}")
+}
+
 pub fn demand_of(searches: [(Str, Int)]) -> Text {
   json.object()
     .put("searches", Map.of(searches, ((address, count)) => (Text(address), count)))
@@ -111,10 +117,4 @@ pub fn release() -> Reply {
   reply = publisher().post("/releases", `{}`)
   expect reply.status() == 201
   reply
-}
-
-// In order, and as long as the city's addresses can be.
-pub fn long_addresses(city: Str, count: Int) -> List<Text> {
-  start = "/pages/{city}/" + ["a", "b", "c"].map(it => it.repeat(40)).join("/")
-  List.filled_by(count, n => "{start}/d{n.zero_pad(39)}")
 }
