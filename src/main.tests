@@ -3,8 +3,6 @@
 // the sites in scenes/sites/. What several topics send and read is in scenes/helpers/.
 import server/scenarios
 
-with scenarios
-
 pub fn with_server(scene: fn()) { with_server_on([], scene) }
 
 pub fn with_server_on(files: [(Str, [u8])], scene: fn()) {

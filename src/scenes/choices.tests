@@ -3,12 +3,14 @@ import tasks
 import server/scenarios { anonymous, power_loss, start }
 import /src/main { with_server }
 import ./helpers/replies {
-  additions, combinations, folded_into, has_no_changes, live_addresses, preview, retirements, visit,
+  additions, combinations, folded_into, has_no_changes, live_addresses, preview, retirements,
+  unmet_pins, visit,
 }
 import ./helpers/requests {
   approval_of, choices_of, choose, demand_of, editor, feed, long_addresses, no_demand, publisher,
   put_city, put_template, release, set_budget,
 }
+import ./sites/faro
 import ./sites/lagos
 import ./sites/lisbon
 import ./sites/tavira
@@ -128,6 +130,24 @@ test "a live page stays beside a pinned newcomer by the exit threshold, if there
       and retirements() == ["{lagos.pets_page} over_budget broader {lagos.city_page}"]
     _ = release()
     expect has_no_changes()
+  })
+}
+
+test "a pinned page that loses its hotels stays up until a release retires it" {
+  with_server(() => {
+    faro.set_up_and_release()
+    choose("faro", [faro.pool_page])
+    for id in faro.hotels_with_pools.words() {
+      expect feed().delete("/hotels/{id}").status() == 204
+    }
+
+    page = anonymous().get(faro.pool_page)
+    expect page.status() == 200 and page.json_at("hotels") == `{"items":[],"next":null}`
+
+    expect retirements() == ["{faro.pool_page} too_thin broader {faro.city_page}"]
+    expect unmet_pins() == ["{faro.pool_page} too_thin"]
+    _ = release()
+    expect visit(faro.pool_page) == "-> {faro.city_page}"
   })
 }
 

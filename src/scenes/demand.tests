@@ -8,6 +8,7 @@ import ./helpers/replies {
 import ./helpers/requests {
   demand_of, editor, feed, long_addresses, no_demand, put_city, release, set_budget, set_demand,
 }
+import ./sites/faro
 import ./sites/lagos
 import ./sites/tavira
 
@@ -135,5 +136,15 @@ test "demand decides which live pages a budget keeps, and which page gets any ne
     expect has_no_changes()
     set_budget(3)
     expect additions() == lagos.spa_page and retirements().is_empty()
+  })
+}
+
+test "demand reorders the list of pages with the next release, whose preview lists no change" {
+  with_server(() => {
+    faro.set_up_and_release()
+    set_demand("faro", [(faro.pool_page, 900)])
+    expect has_no_changes() and live_addresses() == "{faro.city_page} {faro.pool_page}"
+    _ = release()
+    expect live_addresses() == "{faro.pool_page} {faro.city_page}"
   })
 }

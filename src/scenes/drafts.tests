@@ -1,7 +1,9 @@
 // The filters and templates that editors keep.
 import server/scenarios
 import /src/main { with_server }
-import ./helpers/requests { editor, feed }
+import ./helpers/replies { has_no_changes, preview, rows }
+import ./helpers/requests { editor, feed, put_template }
+import ./sites/faro
 
 with scenarios
 
@@ -31,5 +33,18 @@ test "a template uses only permitted filters, which then can't be removed" {
     expect editor().delete("/filters/pool").status() == 409
     expect editor().delete("/templates/amenity").status() == 204
     expect editor().delete("/filters/pool").status() == 204
+  })
+}
+
+test "of the templates that give one search, the one whose id comes first gives its title" {
+  with_server(() => {
+    faro.set_up_and_release()
+    put_template("zone", `{"pattern":"Places to stay in {city}"}`)
+    expect has_no_changes()
+
+    put_template("abc", `{"pattern":"Where to stay in {city}"}`)
+    expect rows(preview(), "retitled", ["address", "title"])
+      == ["{faro.city_page} Where to stay in Faro", "{faro.porto_page} Where to stay in Porto"]
+    for list in ["added", "retired", "redirected"] { expect preview().json_at(list) == "[]" }
   })
 }

@@ -3,7 +3,7 @@
 import tasks
 import server/scenarios { anonymous, power_loss, start }
 import /src/main { with_server }
-import ./helpers/replies { featured_list, has_no_changes, preview, visit }
+import ./helpers/replies { featured_list, has_no_changes, hotels_of, preview, visit }
 import ./helpers/requests {
   approval_of, editor, feature, feed, list_of, publisher, put_city, put_hotel, release,
 }
@@ -154,6 +154,20 @@ test "a featured hotel is only on the pages whose titles it fits" {
     put_hotel("faro", "h08", ["pool"])
     _ = release()
     expect visit("{faro.pool_page}?limit=3") == "h08* h07* h01"
+  })
+}
+
+test "a hotel that takes a deleted one's id takes its featured place too, with no release" {
+  with_server(() => {
+    faro.set_up_and_release()
+    feature("faro", ["h09"])
+    expect feed().delete("/hotels/h09").status() == 204
+    expect visit("{faro.pool_page}?limit=2") == "h01 h02"
+
+    another = `{"name":"Another","city":"faro","stars":3,"price":90,"features":["pool"]}`
+    expect feed().put("/hotels/h09", another).status() == 200
+    page = anonymous().get("{faro.pool_page}?limit=2")
+    expect hotels_of(page) == "h09* h01" and page.text_at("hotels.items.0.name") == "Another"
   })
 }
 

@@ -80,6 +80,20 @@ test "`next` still leads on from a featured hotel that's deleted" {
   })
 }
 
+test "`next` leads on from where its hotel now stands, if the featured list changes" {
+  with_server(() => {
+    faro.set_up_and_release()
+    feature("faro", ["h09"])
+    first = anonymous().get("{faro.pool_page}?limit=1")
+    expect hotels_of(first) == "h09*" and first.text_at("hotels.next") == "h09"
+    expect visit("{faro.pool_page}?from=h09") == "h01 h02 h03 h04 h05 h06 h07 h08 h10"
+
+    feature("faro", [])
+    rest = anonymous().get("{faro.pool_page}?from=h09")
+    expect hotels_of(rest) == "h10" and rest.json_at("hotels.next") == "null"
+  })
+}
+
 test "paging carries on at an address that has come to redirect" {
   with_server(() => {
     faro.set_up_and_release()

@@ -1,14 +1,14 @@
 // The thresholds and the budget that a publisher sets.
 import random
 import tasks
-import server/scenarios
+import server/scenarios { anonymous }
 import /src/main { with_server }
 import ./helpers/replies {
   additions, combinations, has_no_changes, live_addresses, retirements, visit,
 }
 import ./helpers/requests {
-  editor, policy_with_budget, policy_with_overlaps, publisher, put_city, put_hotel, release,
-  set_budget, with_max_pages,
+  editor, policy_with_budget, policy_with_overlaps, publisher, put_city, put_hotel, put_hotels,
+  release, set_budget, with_max_pages,
 }
 import ./sites/faro
 import ./sites/lagos
@@ -39,6 +39,20 @@ test "a new policy needs a gap between its overlaps, unless it folds nothing" {
     for (entry, exit) in [(79, 80), (100, 100), (99, 100), (0, 1)] {
       expect publisher().put("/policy", policy_with_overlaps(entry, exit)).status() == 200
       expect editor().get("/policy").body == policy_with_overlaps(entry, exit)
+    }
+  })
+}
+
+test "a small page flickers if the overlaps have a narrow gap, and stays if they have a wide one" {
+  with_server(() => {
+    faro.set_up_and_release()
+    for (exit, statuses) in [(71, [200, 301, 200, 301]), (80, [200, 200, 200, 200])] {
+      expect publisher().put("/policy", policy_with_overlaps(70, exit)).status() == 200
+      for at, pools in [14, 15, 14, 15] {
+        put_hotels("faro", 20, [("pool", 1, pools)])
+        _ = release()
+        expect anonymous().get(faro.pool_page).status() == statuses[at]
+      }
     }
   })
 }

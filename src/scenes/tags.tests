@@ -148,3 +148,20 @@ test "If-Match has to name the whole current tag, and no other condition stops a
     expect put_if(`"stale"`, "/demand/faro", no_demand) == 200
   })
 }
+
+test "a stale tag is refused after a bad body and before a bad address, until it's good again" {
+  with_server(() => {
+    faro.set_up_and_release()
+    old_tag = tag_of(faro_choices)
+    reply = editor().put(faro_choices, choices_of(blocked: [faro.pool_page]))
+    expect reply.status() == 200 and not reply.header_text.lower_ascii().contains("etag")
+
+    foreign = `{"pinned":["/pages/porto"],"blocked":[]}`
+    expect put_if(old_tag, faro_choices, `{"pinned":[]}`) == 400
+    expect put_if(old_tag, faro_choices, foreign) == 412
+    expect put_if(tag_of(faro_choices), faro_choices, foreign) == 400
+
+    choose("faro")
+    expect put_if(old_tag, faro_choices, choices_of([faro.city_page])) == 200
+  })
+}
