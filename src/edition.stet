@@ -4,7 +4,6 @@ import ./guidance { Choices, Guidance }
 import ./hotel { Hotel }
 import ./hotel_set { Finder, HotelSet, Percent }
 import ./links { is_narrower }
-import ./names { Slug }
 import ./policy { Policy }
 import ./search { Search }
 import ./selection { Page }
@@ -43,51 +42,6 @@ pub spec fn Edition.has_ids_in_order(self) -> Bool {
   every j in 0..@hotel_ids.size {
     every i in 0..j { @hotel_ids[i] < @hotel_ids[j] }
   }
-}
-
-// The positions of those hotels that were released with the page, in the order given.
-pub fn Edition.positions_on(self, page: Page, ids: [Slug]) -> List<Size> {
-  claim every at in result {
-    at < @hotel_ids.size and page.hotels.has(at) and any id in ids { id == @hotel_ids[at] }
-  }
-
-  claim if @has_ids_in_order() {
-    every at, id in @hotel_ids {
-      if page.hotels.has(at) and (any it in ids { it == id }) { result.has(at) }
-    }
-  }
-
-  claim every j in 0..result.size {
-    every i in 0..j {
-      any later in 0..ids.size {
-        ids[later] == @hotel_ids[result[j]]
-          and any it in ids[..later] { it == @hotel_ids[result[i]] }
-      }
-    }
-  }
-
-  var positions = List<Size>()
-  for done, id in ids {
-    invariant every at in positions {
-      at < @hotel_ids.size and any it in ids[..done] { it == @hotel_ids[at] }
-    }
-
-    if @position_of(id) is some(at) and page.hotels.has(at) { positions.push(at) }
-  }
-
-  positions
-}
-
-fn Edition.position_of(self, id: Str) -> Size? {
-  claim if result is some(at) { at < @hotel_ids.size and @hotel_ids[at] == id }
-  claim if @has_ids_in_order() {
-    every at, it in @hotel_ids {
-      if it == id { result == some(at) }
-    }
-  }
-
-  at = @hotel_ids.partition_point(it => it < id)
-  if at < @hotel_ids.size and @hotel_ids[at] == id { at } else { none }
 }
 
 // Whatever the hotels and the policy are, no visitor is sent to a page about something else.

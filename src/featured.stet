@@ -21,28 +21,19 @@ spec fn Featured.rank(self, id: Str) -> Int {
   if id == "" { -1 } else { @hotels.find_where(it => it == id) else @hotels.size }
 }
 
-// What a page has yet to list: these featured hotels, and then the others whose ids are greater
-// than `others_after`.
-pub data Remaining { featured: List<Slug>, others_after: Text }
+// The hotels that a page has yet to list: those with greater ids than `after`, apart from the
+// featured ones that it has `passed`.
+pub type Remaining { passed: List<Slug>, after: Text }
+
+pub fn Remaining.has(self, id: Str) -> Bool { id > @after and not @passed.any(it => it == id) }
 
 // The cursor is the last id that was sent, or "" at the start.
 pub fn Featured.after(self, cursor: Str) -> Remaining {
-  claim every id in result.featured { @has(id) and @puts_before(cursor, id) }
-  claim every id in @hotels {
-    if @puts_before(cursor, id) { result.featured.has(id) }
-  }
+  claim every id: Text { result.has(id) == @puts_before(cursor, id) }
 
-  claim every j in 0..result.featured.size {
-    every i in 0..j { @puts_before(result.featured[i], result.featured[j]) }
-  }
-
-  claim every id: Text {
-    if not @has(id) { @puts_before(cursor, id) == (id > result.others_after) }
-  }
-
-  if cursor == "" { return Remaining { featured: @hotels, others_after: "" } }
+  if cursor == "" { return Remaining { passed: [], after: "" } }
   match @hotels.find_where(it => it == cursor) {
-    some(at) => Remaining { featured: copy @hotels[at + 1..], others_after: "" }
-    none => Remaining { featured: [], others_after: cursor }
+    some(at) => Remaining { passed: copy @hotels[..at + 1], after: "" }
+    none => Remaining { passed: @hotels, after: cursor }
   }
 }

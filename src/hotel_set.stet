@@ -16,7 +16,21 @@ pub fn HotelSet.of(take positions: BitSet) -> HotelSet {
 pub fn HotelSet.has(self, position: Int) -> Bool { @positions.has(position) }
 
 // In ascending order.
-pub fn HotelSet.list(self) -> List<Size> { @positions.list() }
+pub fn HotelSet.list(self, without: [Size] = []) -> List<Size> {
+  claim every at: Size { result.has(at) == (@has(at) and not without.has(at)) }
+  claim every j in 0..result.size {
+    every i in 0..j { result[i] < result[j] }
+  }
+
+  var rest = copy @positions
+  for done, position in without {
+    invariant every at: Size { rest.has(at) == (@has(at) and not without[..done].has(at)) }
+
+    rest.remove(position)
+  }
+
+  rest.list()
+}
 
 // How many hotels are in both of two sets, and how many are in either.
 pub data Overlap { both: Int, either: Int }

@@ -2,6 +2,7 @@
 // releases are made. The model calls none of the code that matches or orders hotels.
 import random
 import ./featured { Featured }
+import ./hotel { Hotel }
 import ./plan
 import ./policy { Policy, Thresholds }
 import ./state { City }
