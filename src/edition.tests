@@ -1,3 +1,4 @@
+import ./hotel { Hotel }
 import ./policy { Thresholds }
 import ./search { Condition }
 

@@ -9,6 +9,7 @@ import ./guidance { Guidance }
 import ./hotel { Hotel }
 import ./hotel_set { Finder, HotelSet }
 import ./policy { Policy }
+import ./redirects
 import ./search { Search }
 import ./selection { Page, Reason }
 import ./state { Release, State }
@@ -71,8 +72,8 @@ pub data CityPlan { current: Edition, candidates: List<Page>, guidance: Guidance
 fn CityPlan.unmet_pins(self, city: Str, policy: Policy) -> List<UnmetPin> {
   choices = @guidance.choices
   if choices.pinned.is_empty() { return [] }
-  live = edition.searches_of(@current.pages)
-  selected = edition.searches_of(@next.pages)
+  live = selection.searches_of(@current.pages)
+  selected = selection.searches_of(@next.pages)
   pinned = @candidates.filter(page => choices.is_pinned(page.search))
   found = Map.of(pinned, page => (page.search, page.hotels))
   choices.pinned.filter(pin => not selected.has(pin)).map(pin => {
@@ -229,7 +230,7 @@ pub fn for_city(state: State, combinations: [Combination], city: Str) -> CityPla
   claim every it in result.next.retired {
     not result.next.is_live(it.search) and any found: HotelSet {
       finds(it.search, found, result.next.hotel_ids, state)
-        and edition.is_fair(it.destination, it.search, found, result.next.pages, state.policy)
+        and redirects.is_fair(it.destination, it.search, found, result.next.pages, state.policy)
     }
   }
 
@@ -263,7 +264,7 @@ pub fn for_city(state: State, combinations: [Combination], city: Str) -> CityPla
   claim selection.goes_by_rank(
     result.next.pages,
     result.candidates,
-    edition.searches_of(result.current.pages),
+    selection.searches_of(result.current.pages),
     state.guidance_in(city),
     state.policy,
   )

@@ -6,6 +6,14 @@ import ./search { Search }
 
 pub data Page { search: Search, title: Text, hotels: HotelSet }
 
+pub fn searches_of(pages: [Page]) -> Set<Search> {
+  claim every search: Search {
+    result.has(search) == any page in pages { page.search == search }
+  }
+
+  Set.of(pages.map(page => page.search))
+}
+
 // Unlike `has`, this lets a proof use the one page in place of the other.
 pub spec fn Page.is_one_of(self, pages: [Page]) -> Bool {
   any page in pages { identical(page, self) }

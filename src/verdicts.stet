@@ -1,9 +1,9 @@
 // Tells editors what would become of each combination in one city, and why.
 import json { Json }
-import ./edition
 import ./guidance { Guidance }
 import ./plan { CityPlan }
 import ./policy { Policy, Thresholds }
+import ./redirects
 import ./search { Search }
 import ./selection { Page }
 
@@ -26,8 +26,8 @@ pub data Verdict is Json {
 pub fn explain(planned: CityPlan, city: Str, policy: Policy) -> List<Verdict> {
   pages = planned.next.pages
   Guidance { demand, choices } = planned.guidance
-  live = edition.searches_of(planned.current.pages)
-  selected = edition.searches_of(pages)
+  live = selection.searches_of(planned.current.pages)
+  selected = selection.searches_of(pages)
   ahead = counts_ahead(selection.ranked(planned.candidates, live, planned.guidance), selected)
   planned.candidates.map(candidate => {
     is_live = live.has(candidate.search)
@@ -74,7 +74,7 @@ fn counts_ahead(queue: [Page], selected: Set<Search>) -> Map<Search, Size> {
 // `pages` are those that were selected ahead of it, since a later one can't have kept it out.
 // Unlike a redirect, a fold goes by the hotels alone.
 fn fold(duplicate: Page, thresholds: Thresholds, pages: [Page], city: Str) -> Fold {
-  at = edition.closest_beyond(thresholds.max_overlap, duplicate.hotels, pages, _ => true)
+  at = redirects.closest_beyond(thresholds.max_overlap, duplicate.hotels, pages, _ => true)
     else panic("a near duplicate overlaps a page that was selected ahead of it")
 
   Fold {
