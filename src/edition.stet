@@ -1,11 +1,10 @@
 // One city's part of a release: its live pages, and where each of its retired addresses leads.
 import server/store
-import ./guidance { Choices, Guidance }
 import ./hotel_set { Finder }
 import ./policy { Policy }
 import ./redirects
 import ./search { Search }
-import ./selection { Page, searches_of }
+import ./selection { Page }
 
 // The numbers are positions in the edition's live pages, so one redirect can't lead to another.
 pub type Destination = equivalent(Size) | broader(Size) | gone
@@ -53,23 +52,16 @@ pub spec fn Edition.redirects_stay_on_topic(self) -> Bool {
   }
 }
 
-// Returns the edition that would follow this one. `hotel_ids` are those of the finder's hotels.
+// Returns the edition that would follow this one if these pages were released. `hotel_ids` are
+// those of the finder's hotels.
 pub fn Edition.next(
   self,
   take hotel_ids: List<Text>,
   edit finder: Finder,
-  candidates: [Page],
-  guidance: Guidance,
+  take pages: List<Page>,
   policy: Policy,
 ) -> Edition {
-  claim selection.are_distinct(result.pages, policy.exit.max_overlap)
-  claim @meets_thresholds(result.pages, candidates, guidance.choices, policy)
-  claim @keeps_incumbents(result.pages, candidates, guidance.choices, policy)
-  claim misses_none(result.pages, candidates, guidance.choices, policy)
-  claim selection.are_unblocked(result.pages, guidance.choices)
-  claim policy.allows_pages(result.pages.size)
-  claim selection.goes_by_rank(result.pages, candidates, searches_of(@pages), guidance, policy)
-  claim result.hotel_ids == old hotel_ids
+  claim result.hotel_ids == old hotel_ids and identical(result.pages, old pages)
 
   // No address is forgotten, and none is both live and retired.
   claim result.remembers(self)
@@ -80,90 +72,8 @@ pub fn Edition.next(
     redirects.is_fairly_retired(it, old finder.hotels, result.pages, policy)
   }
 
-  pages = @next_pages(candidates, guidance, policy)
   retired = redirects.retire(@published(), edit finder, pages, policy)
   Edition { hotel_ids, pages, retired }
-}
-
-// A page that's live now meets the exit threshold for size, and any other both entry thresholds.
-// The live pages come first, so a new one is measured against them all, except that a pinned one
-// goes before those that aren't pinned.
-pub spec fn Edition.meets_thresholds(
-  self,
-  pages: [Page],
-  candidates: [Page],
-  choices: Choices,
-  policy: Policy,
-) -> Bool {
-  every at, page in pages {
-    page.is_one_of(candidates)
-      and if @is_live(page.search) {
-        page.hotels.size >= policy.exit.min_hotels
-      } else {
-        selection.qualifies(page, pages[..at], policy.entry) and every later in at..pages.size {
-          not @is_live(pages[later].search)
-            or (choices.pinned.has(page.search) and not choices.pinned.has(pages[later].search))
-        }
-      }
-  }
-}
-
-// Unless it's blocked, a live page with enough hotels makes way only for a near duplicate, or for
-// pages that fill the budget, and only if they may displace it.
-pub spec fn Edition.keeps_incumbents(
-  self,
-  pages: [Page],
-  candidates: [Page],
-  choices: Choices,
-  policy: Policy,
-) -> Bool {
-  every page in candidates {
-    if @is_live(page.search) and page.hotels.size >= policy.exit.min_hotels {
-      pages.has(page)
-        or choices.rule_out(page.search)
-        or (any rival in pages {
-          @may_displace(rival.search, page.search, choices)
-            and rival.hotels.overlaps_over(page.hotels, policy.exit.max_overlap)
-        })
-        or (selection.is_full(pages, policy)
-          and every rival in pages { @may_displace(rival.search, page.search, choices) })
-    }
-  }
-}
-
-// A rival has to be live or pinned, and both if the live page is pinned too.
-spec fn Edition.may_displace(self, rival: Search, incumbent: Search, choices: Choices) -> Bool {
-  if choices.pinned.has(incumbent) {
-    @is_live(rival) and choices.pinned.has(rival)
-  } else {
-    @is_live(rival) or choices.pinned.has(rival)
-  }
-}
-
-// No candidate that's left out could be added.
-pub spec fn misses_none(
-  pages: [Page],
-  candidates: [Page],
-  choices: Choices,
-  policy: Policy,
-) -> Bool {
-  selection.is_full(pages, policy) or every page in candidates {
-    pages.has(page)
-      or choices.rule_out(page.search)
-      or not selection.qualifies(page, pages, policy.entry)
-  }
-}
-
-fn Edition.next_pages(self, candidates: [Page], guidance: Guidance, policy: Policy) -> List<Page> {
-  claim selection.are_distinct(result, policy.exit.max_overlap)
-  claim @meets_thresholds(result, candidates, guidance.choices, policy)
-  claim @keeps_incumbents(result, candidates, guidance.choices, policy)
-  claim misses_none(result, candidates, guidance.choices, policy)
-  claim selection.are_unblocked(result, guidance.choices)
-  claim policy.allows_pages(result.size)
-  claim selection.goes_by_rank(result, candidates, searches_of(@pages), guidance, policy)
-
-  selection.select(candidates, searches_of(@pages), guidance, policy)
 }
 
 pub fn Edition.address_count(self) -> Int { @pages.size + @retired.size }

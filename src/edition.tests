@@ -1,3 +1,4 @@
+import ./guidance { Guidance }
 import ./hotel { Hotel }
 import ./policy { Thresholds }
 import ./search { Condition }
@@ -24,7 +25,8 @@ fn Edition.after(self, hotels: [Str], searches: [Str], policy: Policy = small_to
     hotels: finder.find(search_for(text)),
   })
 
-  @next(List.filled_by(hotels.size, n => "h{n}"), edit finder, candidates, Guidance {}, policy)
+  pages = selection.select(candidates, selection.searches_of(@pages), Guidance {}, policy)
+  @next(List.filled_by(hotels.size, n => "h{n}"), edit finder, pages, policy)
 }
 
 // The edition that's left by a release for each list of searches, in a city with p, q and r hotels.
@@ -161,7 +163,6 @@ test "a release is in time, whatever has been retired and whatever the hotels ha
 
   all = Page { search: search_for(""), title: "", hotels: finder.find(search_for("")) }
   ids = List.filled_by(10_000, n => "h{n.zero_pad(4)}")
-  next =
-    Edition { ..Edition.empty(), retired }.next(ids, edit finder, [all], Guidance {}, small_town)
+  next = Edition { ..Edition.empty(), retired }.next(ids, edit finder, [all], small_town)
   expect next.retired.size == 7_500 and next.retired.all(it => it.destination is not :gone)
 }

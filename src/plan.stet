@@ -12,6 +12,7 @@ import ./policy { Policy }
 import ./redirects
 import ./search { Search }
 import ./selection { Page, Reason }
+import ./selection_rules
 import ./state { Release, State }
 import ./template { Combination, Filter }
 import ./title
@@ -32,7 +33,7 @@ pub type Plan {
   pub readonly unmet_pins: List<UnmetPin>,
 }
   claim every _, edition in @editions {
-    selection.are_distinct(edition.pages, @policy.exit.max_overlap)
+    selection_rules.are_distinct(edition.pages, @policy.exit.max_overlap)
       and @policy.allows_pages(edition.pages.size)
       and edition.redirects_stay_on_topic()
   }
@@ -107,7 +108,7 @@ pub fn for_site(state: State, address_quota: Int = max_addresses) -> Plan {
 
   claim if succeeds {
     every city, edition in result.editions {
-      selection.are_unblocked(edition.pages, state.choices_in(city))
+      selection_rules.are_unblocked(edition.pages, state.choices_in(city))
     }
   }
 
@@ -216,7 +217,6 @@ spec fn finds(search: Search, found: HotelSet, ids: [Text], state: State) -> Boo
 }
 
 pub fn for_city(state: State, combinations: [Combination], city: Str) -> CityPlan {
-  claim selection.are_distinct(result.next.pages, state.policy.exit.max_overlap)
   claim has_right_hotels(result.next, state, city)
   claim every page in result.next.pages {
     state.cities.row(city) is some(known) and any it in combinations {
@@ -241,27 +241,7 @@ pub fn for_city(state: State, combinations: [Combination], city: Str) -> CityPla
       and finds(page.search, page.hotels, result.next.hotel_ids, state)
   }
 
-  claim result.current.meets_thresholds(
-    result.next.pages,
-    result.candidates,
-    state.choices_in(city),
-    state.policy,
-  )
-  claim result.current.keeps_incumbents(
-    result.next.pages,
-    result.candidates,
-    state.choices_in(city),
-    state.policy,
-  )
-  claim edition.misses_none(
-    result.next.pages,
-    result.candidates,
-    state.choices_in(city),
-    state.policy,
-  )
-  claim selection.are_unblocked(result.next.pages, state.choices_in(city))
-  claim state.policy.allows_pages(result.next.pages.size)
-  claim selection.goes_by_rank(
+  claim selection_rules.are_kept_by(
     result.next.pages,
     result.candidates,
     selection.searches_of(result.current.pages),
@@ -279,7 +259,8 @@ pub fn for_city(state: State, combinations: [Combination], city: Str) -> CityPla
 
   current = state.edition_of(city)
   guidance = state.guidance_in(city)
-  next = current.next(hotel_ids, edit finder, candidates, guidance, state.policy)
+  pages = selection.select(candidates, selection.searches_of(current.pages), guidance, state.policy)
+  next = current.next(hotel_ids, edit finder, pages, state.policy)
   CityPlan { current, candidates, guidance, next }
 }
 

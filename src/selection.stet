@@ -3,6 +3,7 @@ import ./guidance { Choices, Guidance }
 import ./hotel_set { HotelSet }
 import ./policy { Policy, Thresholds }
 import ./search { Search }
+import ./selection_rules { are_in_order, is_unfit, outranks, qualify_in_turn }
 
 pub data Page { search: Search, title: Text, hotels: HotelSet }
 
@@ -19,26 +20,6 @@ pub spec fn Page.is_one_of(self, pages: [Page]) -> Bool {
   any page in pages { identical(page, self) }
 }
 
-pub spec fn are_distinct(pages: [Page], percent: Int) -> Bool {
-  every j in 0..pages.size {
-    every i in 0..j { not pages[i].hotels.overlaps_over(pages[j].hotels, percent) }
-  }
-}
-
-pub spec fn qualifies(page: Page, others: [Page], thresholds: Thresholds) -> Bool {
-  page.hotels.size >= thresholds.min_hotels and every other in others {
-    not other.hotels.overlaps_over(page.hotels, thresholds.max_overlap)
-  }
-}
-
-pub spec fn are_unblocked(pages: [Page], choices: Choices) -> Bool {
-  every page in pages { not choices.rule_out(page.search) }
-}
-
-pub spec fn is_full(pages: [Page], policy: Policy) -> Bool {
-  policy.max_pages is some(most) and pages.size == most
-}
-
 // `live` has the searches that have a page now.
 pub fn select(
   candidates: [Page],
@@ -46,25 +27,12 @@ pub fn select(
   guidance: Guidance,
   policy: Policy,
 ) -> List<Page> {
-  claim are_distinct(result, policy.exit.max_overlap)
-  claim policy.allows_pages(result.size)
-  claim are_unblocked(result, guidance.choices)
-
-  // Each page meets its thresholds against those before it: exit if it's live, and entry if not.
-  claim every at, page in result {
-    page.is_one_of(candidates)
-      and qualifies(
-        page,
-        result[..at],
-        if live.has(page.search) { policy.exit } else { policy.entry },
-      )
-  }
-
-  claim goes_by_rank(result, candidates, live, guidance, policy)
+  claim selection_rules.are_kept_by(result, candidates, live, guidance, policy)
 
   var chosen = List<Page>()
   queue = ranked(candidates, live, guidance)
   for done, candidate in queue {
+    invariant qualify_in_turn(chosen, candidates, live, policy)
     invariant every page in chosen {
       every later in done..queue.size { not outranks(queue[later], page, live, guidance) }
     }
@@ -82,6 +50,7 @@ pub fn select(
     if not is_near_duplicate(candidate.hotels, chosen, thresholds) { chosen.push(candidate) }
   }
 
+  proof selection_rules.follow_from_rank(chosen, candidates, live, guidance, policy)
   chosen
 }
 
@@ -102,66 +71,6 @@ pub fn ranked(candidates: [Page], live: Set<Search>, guidance: Guidance) -> List
       page.search.conditions.size,
     )
   )
-}
-
-spec fn group(search: Search, live: Set<Search>, choices: Choices) -> Int {
-  match (choices.pinned.has(search), live.has(search)) {
-    (true, true) => 1
-    (true, false) => 2
-    (false, true) => 3
-    (false, false) => 4
-  }
-}
-
-spec fn outranks(page: Page, other: Page, live: Set<Search>, guidance: Guidance) -> Bool {
-  searches = guidance.demand.searches
-  if group(page.search, live, guidance.choices) != group(other.search, live, guidance.choices) {
-    group(page.search, live, guidance.choices) < group(other.search, live, guidance.choices)
-  } else if (searches.get(page.search) else 0) != (searches.get(other.search) else 0) {
-    (searches.get(page.search) else 0) > (searches.get(other.search) else 0)
-  } else if page.hotels.size != other.hotels.size {
-    page.hotels.size > other.hotels.size
-  } else {
-    page.search.conditions.size < other.search.conditions.size
-  }
-}
-
-spec fn are_in_order(pages: [Page], live: Set<Search>, guidance: Guidance) -> Bool {
-  every j in 0..pages.size {
-    every i in 0..j { not outranks(pages[j], pages[i], live, guidance) }
-  }
-}
-
-// The page is too thin, or is a near duplicate of a chosen one that it doesn't outrank.
-spec fn is_unfit(
-  page: Page,
-  chosen: [Page],
-  live: Set<Search>,
-  guidance: Guidance,
-  policy: Policy,
-) -> Bool {
-  thresholds = if live.has(page.search) { policy.exit } else { policy.entry }
-  page.hotels.size < thresholds.min_hotels or any rival in chosen {
-    not outranks(page, rival, live, guidance)
-      and rival.hotels.overlaps_over(page.hotels, thresholds.max_overlap)
-  }
-}
-
-// The chosen pages are in order of rank, and no candidate has lost its place to one of lower rank.
-pub spec fn goes_by_rank(
-  chosen: [Page],
-  candidates: [Page],
-  live: Set<Search>,
-  guidance: Guidance,
-  policy: Policy,
-) -> Bool {
-  are_in_order(chosen, live, guidance) and every page in candidates {
-    chosen.has(page)
-      or guidance.choices.rule_out(page.search)
-      or is_unfit(page, chosen, live, guidance, policy)
-      or (is_full(chosen, policy)
-        and every rival in chosen { not outranks(page, rival, live, guidance) })
-  }
 }
 
 fn is_near_duplicate(hotels: HotelSet, pages: [Page], thresholds: Thresholds) -> Bool {

@@ -8,7 +8,7 @@ import ./guidance { Choices, Demand, Guidance }
 import ./hotel { Hotel }
 import ./names { CityName, is_visible }
 import ./policy { Policy, default_policy }
-import ./selection
+import ./selection_rules
 import ./template { Filter, Template }
 
 const max_cities = 1_000
@@ -261,7 +261,7 @@ spec fn saves_pages_by_policy(before: State, after: State) -> Bool {
     identical(after.editions.row(city), before.editions.row(city))
       or (after.editions.row(city) is some(edition)
         and after.releases.row(before.releases.size() + 1) is some(release)
-        and selection.are_distinct(edition.pages, release.policy.exit.max_overlap)
+        and selection_rules.are_distinct(edition.pages, release.policy.exit.max_overlap)
         and release.policy.allows_pages(edition.pages.size))
   }
 }
