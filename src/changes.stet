@@ -2,10 +2,11 @@
 import codec
 import json { Json }
 import sha256
+import ./city_plan { Reason }
 import ./edition { Edition, Retired }
-import ./guidance { Choices }
 import ./policy { Policy }
-import ./selection { Page, Reason }
+import ./search { Search }
+import ./selection { Page }
 
 pub type Outcome = equivalent | broader | gone
 
@@ -66,14 +67,13 @@ spec fn Changes.covers_retired(
   }
 }
 
+// `reasons` has one for each page that would retire.
 pub fn Changes.add_city(
   edit self,
   city: Str,
   current: Edition,
   next: Edition,
-  candidates: [Page],
-  choices: Choices,
-  policy: Policy,
+  reasons: Map<Search, Reason>,
 ) {
   claim @cover(city, current, next)
   claim (old @added).is_prefix_of(@added) and (old @retitled).is_prefix_of(@retitled)
@@ -90,15 +90,13 @@ pub fn Changes.add_city(
     }
   }
 
-  found = Map.of(candidates, page => (page.search, page.hotels))
   targets = Map.of(current.retired, it => (it.search, current.address_of(it.destination, city)))
   for retired in next.retired {
     address = retired.search.address(city)
     leads_to = next.address_of(retired.destination, city)
     outcome = outcome_of(retired)
     if titles.get(retired.search) is some(title) {
-      hotels = found.get(retired.search)
-      reason = selection.reason_left_out(retired.search, hotels, policy.exit, next.pages, choices)
+      reason = reasons[retired.search]
       @retired.push(Retirement { address, title, reason, outcome, leads_to })
     } else if targets[retired.search] != leads_to {
       @redirected.push(Redirection { address, outcome, leads_to })

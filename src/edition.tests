@@ -25,7 +25,7 @@ fn Edition.after(self, hotels: [Str], searches: [Str], policy: Policy = small_to
     hotels: finder.find(search_for(text)),
   })
 
-  pages = selection.select(candidates, selection.searches_of(@pages), Guidance {}, policy)
+  pages = selection.select(candidates, selection.searches_of(@pages), Guidance {}, policy).pages
   @next(List.filled_by(hotels.size, n => "h{n}"), edit finder, pages, policy)
 }
 

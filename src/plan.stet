@@ -4,14 +4,14 @@
 // is planned by itself.
 import error
 import ./changes { Changes }
+import ./city_plan { CityPlan, Reason }
 import ./edition { Edition }
-import ./guidance { Guidance }
 import ./hotel { Hotel }
 import ./hotel_set { Finder, HotelSet }
 import ./policy { Policy }
 import ./redirects
 import ./search { Search }
-import ./selection { Page, Reason }
+import ./selection { Page, Selection }
 import ./selection_rules
 import ./state { Release, State }
 import ./template { Combination, Filter }
@@ -68,22 +68,6 @@ pub fn Plan.save(self, edit state: State, publisher: Str, at: Moment) -> Release
   row
 }
 
-pub data CityPlan { current: Edition, candidates: List<Page>, guidance: Guidance, next: Edition }
-
-fn CityPlan.unmet_pins(self, city: Str, policy: Policy) -> List<UnmetPin> {
-  choices = @guidance.choices
-  if choices.pinned.is_empty() { return [] }
-  live = selection.searches_of(@current.pages)
-  selected = selection.searches_of(@next.pages)
-  pinned = @candidates.filter(page => choices.is_pinned(page.search))
-  found = Map.of(pinned, page => (page.search, page.hotels))
-  choices.pinned.filter(pin => not selected.has(pin)).map(pin => {
-    thresholds = policy.thresholds(live.has(pin))
-    reason = selection.reason_left_out(pin, found.get(pin), thresholds, @next.pages, choices)
-    UnmetPin { address: pin.address(city), reason }
-  })
-}
-
 pub fn for_site(state: State, address_quota: Int = max_addresses) -> Plan {
   claim if succeeds {
     result.number == state.next_release() and result.policy == state.policy
@@ -126,8 +110,9 @@ pub fn for_site(state: State, address_quota: Int = max_addresses) -> Plan {
   var unmet_pins = List<UnmetPin>()
   for city in cities(state) {
     planned = for_city(state, combinations, city)
-    unmet_pins.append(planned.unmet_pins(city, state.policy))
-    CityPlan { current, candidates, guidance, next } = take planned
+    unmet_pins.append(unmet_pins_in(city, planned))
+    retiring = planned.left_out(planned.live)
+    CityPlan { current, next, .. } = take planned
     if next.address_count() == 0 { continue }
     addresses += next.address_count()
     if addresses > address_quota {
@@ -137,12 +122,17 @@ pub fn for_site(state: State, address_quota: Int = max_addresses) -> Plan {
       )
     }
 
-    changes.add_city(city, current, next, candidates, guidance.choices, state.policy)
+    changes.add_city(city, current, next, retiring)
     editions[city] = next
   }
 
   unmet_pins.sort_by(it => it.address[..])
   Plan { number: state.next_release(), policy: state.policy, editions, changes, unmet_pins }
+}
+
+fn unmet_pins_in(city: Str, planned: CityPlan) -> List<UnmetPin> {
+  planned.left_out(planned.guidance.choices.pinned)
+    .map((pin, reason) => UnmetPin { address: pin.address(city), reason })
 }
 
 // A city that has been deleted still has its addresses.
@@ -259,9 +249,10 @@ pub fn for_city(state: State, combinations: [Combination], city: Str) -> CityPla
 
   current = state.edition_of(city)
   guidance = state.guidance_in(city)
-  pages = selection.select(candidates, selection.searches_of(current.pages), guidance, state.policy)
+  live = selection.searches_of(current.pages)
+  Selection { pages, pages_ahead } = selection.select(candidates, live, guidance, state.policy)
   next = current.next(hotel_ids, edit finder, pages, state.policy)
-  CityPlan { current, candidates, guidance, next }
+  CityPlan { current, next, candidates, live, guidance, policy: state.policy, pages_ahead }
 }
 
 fn candidates_in(city_name: Str, edit finder: Finder, combinations: [Combination]) -> List<Page> {

@@ -445,18 +445,18 @@ fn expect_right_unmet_pins(was: Site, now: Site, state: State, unmet: [UnmetPin]
 }
 
 fn expect_right_verdicts(was: Site, now: Site, state: State, city: Str) {
-  explained = verdicts.explain(for_city(state, drafted(state), city), city, state.policy)
+  explained = verdicts.explain(for_city(state, drafted(state), city), city)
   expect explained.map(it => it.address)
     == allowed_pages(state).keys().filter(it => city_of(it) == city)
   for it in explained {
     expect it.searches == searches_at(it.address, state)
       and it.is_pinned == pins(state).has(it.address)
-    expect now.live.has(it.address) == (it.decision is :selected)
-    expect (it.folded is not none) == (it.decision is :folded)
+    expect now.live.has(it.address) == (it.decision == "selected")
+    expect (it.folded is not none) == (it.decision == "folded")
     if it.folded is some(fold) { expect_right_fold(it.address, fold, was, now, state) }
-    if it.decision is :selected { continue }
+    if it.decision == "selected" { continue }
     expect objection(it.address, now.live, was, state)?.name
-      == it.decision.name.replace("folded", "near_duplicate")
+      == it.decision.replace("folded", "near_duplicate")
   }
 }
 

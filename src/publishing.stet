@@ -67,7 +67,7 @@ fn preview_city(_: Editor, request: Request, city: Slug) -> CityPreview {
   database.read(request, state => {
     if not state.cities.has(city) { fail error.not_found() }
     planned = plan.for_city(state, plan.drafted(state), city)
-    CityPreview { combinations: verdicts.explain(planned, city, state.policy) }
+    CityPreview { combinations: verdicts.explain(planned, city) }
   })
 }
 

@@ -5,7 +5,7 @@ import ./hotel_set { Finder, HotelSet, Percent }
 import ./links { is_narrower }
 import ./policy { Policy }
 import ./search { Search }
-import ./selection { Page, searches_of }
+import ./selection { Page, positions, searches_of }
 
 // Gives a destination to each published search that has no page now. One that was already retired
 // gets it afresh, since its old destination may be retiring too.
@@ -76,8 +76,6 @@ fn narrowest_broader(search: Search, pages: [Page]) -> Size? {
     .filter(at => search.is_within(pages[at].search))
     .min_by(at => (pages[at].hotels.size, pages[at].search.path()))
 }
-
-fn positions(pages: [Page]) -> List<Size> { List.filled_by(pages.size, at => at) }
 
 pub spec fn is_fairly_retired(
   retired: Retired,

@@ -1,4 +1,4 @@
-import ./guidance { Demand, MonthlySearches }
+import ./guidance { Choices, Demand, MonthlySearches }
 import ./hotel_set { span }
 import ./policy { MaxPages, default_policy }
 
@@ -14,7 +14,7 @@ fn titles(
   guidance: Guidance = Guidance {},
 ) -> List<Text> {
   live = Set.of(incumbents.map(it => it.search))
-  select(newcomers + incumbents, live, guidance, Policy { ..default_policy, max_pages })
+  select(newcomers + incumbents, live, guidance, Policy { ..default_policy, max_pages }).pages
     .map(it => it.title)
 }
 

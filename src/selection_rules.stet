@@ -118,23 +118,33 @@ spec fn goes_by_rank(
   guidance: Guidance,
   policy: Policy,
 ) -> Bool {
-  are_in_order(chosen, live, guidance) and every page in candidates {
-    chosen.has(page)
-      or guidance.choices.rule_out(page.search)
-      or is_unfit(page, chosen, live, guidance, policy)
-      or (is_full(chosen, policy)
-        and every rival in chosen { not outranks(page, rival, live, guidance) })
-  }
+  are_in_order(chosen, live, guidance)
+    and every page in candidates { is_settled(page, chosen, live, guidance, policy) }
 }
 
-pub spec fn are_in_order(pages: [Page], live: Set<Search>, guidance: Guidance) -> Bool {
+// The page is chosen, blocked or unfit, or pages that it doesn't outrank have filled the budget.
+pub spec fn is_settled(
+  page: Page,
+  chosen: [Page],
+  live: Set<Search>,
+  guidance: Guidance,
+  policy: Policy,
+) -> Bool {
+  chosen.has(page)
+    or guidance.choices.rule_out(page.search)
+    or is_unfit(page, chosen, live, guidance, policy)
+    or (is_full(chosen, policy)
+      and every rival in chosen { not outranks(page, rival, live, guidance) })
+}
+
+spec fn are_in_order(pages: [Page], live: Set<Search>, guidance: Guidance) -> Bool {
   every j in 0..pages.size {
     every i in 0..j { not outranks(pages[j], pages[i], live, guidance) }
   }
 }
 
 // The page is too thin, or is a near duplicate of a chosen one that it doesn't outrank.
-pub spec fn is_unfit(
+spec fn is_unfit(
   page: Page,
   chosen: [Page],
   live: Set<Search>,

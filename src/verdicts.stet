@@ -1,13 +1,6 @@
 // Tells editors what would become of each combination in one city, and why.
 import json { Json }
-import ./guidance { Guidance }
-import ./plan { CityPlan }
-import ./policy { Policy, Thresholds }
-import ./redirects
-import ./search { Search }
-import ./selection { Page }
-
-pub type Decision = selected | blocked | too_thin | folded | over_budget
+import ./city_plan { CityPlan, Reason }
 
 // `shared_hotels` is how many it has in common with the page that it's folded into.
 pub data Fold { into: Text, shared_hotels: Int }
@@ -19,66 +12,40 @@ pub data Verdict is Json {
   searches: Int,
   is_live: Bool,
   is_pinned: Bool,
-  decision: Decision,
+  decision: Text,
   folded: Fold?,
 }
 
-pub fn explain(planned: CityPlan, city: Str, policy: Policy) -> List<Verdict> {
-  pages = planned.next.pages
-  Guidance { demand, choices } = planned.guidance
-  live = selection.searches_of(planned.current.pages)
-  selected = selection.searches_of(pages)
-  ahead = counts_ahead(selection.ranked(planned.candidates, live, planned.guidance), selected)
-  planned.candidates.map(candidate => {
-    is_live = live.has(candidate.search)
-    thresholds = policy.thresholds(is_live)
-    verdict = Verdict {
+pub fn explain(planned: CityPlan, city: Str) -> List<Verdict> {
+  List.filled_by(planned.candidates.size, at => {
+    candidate = planned.candidates[at]
+    reason = planned.reason_at(at)
+    Verdict {
       address: candidate.search.address(city),
       title: candidate.title,
       hotels: candidate.hotels.size,
-      searches: demand.searches_for(candidate.search),
-      is_live,
-      is_pinned: choices.is_pinned(candidate.search),
-      decision: :selected,
-      folded: none,
-    }
-
-    if selected.has(candidate.search) { return verdict }
-    match selection.reason_left_out(
-      candidate.search, candidate.hotels, thresholds, pages, choices,
-    ) {
-      :withdrawn => panic("a template gives each candidate")
-      :blocked => Verdict { ..verdict, decision: :blocked }
-      :too_thin => Verdict { ..verdict, decision: :too_thin }
-      :near_duplicate => Verdict {
-        ..verdict,
-        decision: :folded,
-        folded: fold(candidate, thresholds, pages[..ahead[candidate.search]], city),
-      }
-      :over_budget => Verdict { ..verdict, decision: :over_budget }
+      searches: planned.guidance.demand.searches_for(candidate.search),
+      is_live: planned.live.has(candidate.search),
+      is_pinned: planned.guidance.choices.is_pinned(candidate.search),
+      decision: decision(reason),
+      folded: if reason == :near_duplicate { fold(planned, at, city) } else { none },
     }
   })
 }
 
-// For each candidate in the queue, how many pages had been selected when its turn came.
-fn counts_ahead(queue: [Page], selected: Set<Search>) -> Map<Search, Size> {
-  var counts = Map<Search, Size>(), count = 0
-  for candidate in queue {
-    counts[candidate.search] = count
-    if selected.has(candidate.search) { count += 1 }
+// A city's preview has words of its own for the reasons.
+fn decision(reason: Reason?) -> Text {
+  match reason {
+    none => "selected"
+    some(:near_duplicate) => "folded"
+    some(other) => other.name
   }
-
-  counts
 }
 
-// `pages` are those that were selected ahead of it, since a later one can't have kept it out.
-// Unlike a redirect, a fold goes by the hotels alone.
-fn fold(duplicate: Page, thresholds: Thresholds, pages: [Page], city: Str) -> Fold {
-  at = redirects.closest_beyond(thresholds.max_overlap, duplicate.hotels, pages, _ => true)
-    else panic("a near duplicate overlaps a page that was selected ahead of it")
-
+fn fold(planned: CityPlan, at: Size, city: Str) -> Fold {
+  page = planned.folded_into(at)
   Fold {
-    into: pages[at].search.address(city),
-    shared_hotels: pages[at].hotels.overlap(duplicate.hotels).both,
+    into: page.search.address(city),
+    shared_hotels: page.hotels.overlap(planned.candidates[at].hotels).both,
   }
 }
