@@ -87,7 +87,8 @@ pub State is saved_state.Stored {
 
     guard_listings(before, after, edit tx)
     guard_drafts(before, after, edit tx)
-    guard_guidance(before, after, edit tx)
+    guard_rows_by_city(before, after, edit tx)
+    guard_demand(before, after, edit tx)
     guard_featured(before, after, edit tx)
     guard_names(before, after, edit tx)
     guard_publishing(before, after, edit tx)
@@ -154,36 +155,45 @@ fn guard_drafts(before: State, after: State, edit tx: Tx) {
   )
 }
 
-fn guard_guidance(before: State, after: State, edit tx: Tx) {
-  has_city = after.demand.all_changes(
-    before.demand,
-    (city, _, now) => now is none or after.cities.has(city),
-  )
-    and after.cities.all_changes(
-      before.cities,
-      (city, _, now) => now is not none or not after.demand.has(city),
-    )
+// A city's row needs its city. Deleting a city drops its demand and its featured list, so no
+// request can strand those. It doesn't drop its choices, and so it's refused while there are any.
+fn guard_rows_by_city(before: State, after: State, edit tx: Tx) {
+  cities_exist = are_saved_for_cities(before.demand, after.demand, after)
+    and are_saved_for_cities(before.choices, after.choices, after)
+    and are_saved_for_cities(before.featured, after.featured, after)
 
-  kept_has_city = tx.keeps_rule("only a city that exists has demand", has_city)
-  proved require kept_has_city
+  kept_cities_exist = tx.keeps_rule("a city's row is saved only if the city exists", cities_exist)
+  proved require kept_cities_exist
 
-  city_exists = after.choices.all_changes(
-    before.choices,
-    (city, _, now) => now is none or after.cities.has(city),
-  )
-  kept_city_exists = tx.keeps_rule("choices are saved only for a city that exists", city_exists)
-  proved require kept_city_exists
+  are_dropped =
+    not strands(after.demand, before, after) and not strands(after.featured, before, after)
+  kept_are_dropped = tx.keeps_rule("a city's demand and featured list go with it", are_dropped)
+  proved require kept_are_dropped
 
-  none_stranded = after.cities.all_changes(
-    before.cities,
-    (city, _, now) => now is not none or not after.choices.has(city),
-  )
   tx.guard_rule(
     "a city with choices stays",
-    none_stranded,
+    not strands(after.choices, before, after),
     message: "The city still has pins or blocks.",
   )
+}
 
+fn are_saved_for_cities<V: Copy + Equal + Owned>(
+  was: store.Table<Text, V>,
+  rows: store.Table<Text, V>,
+  after: State,
+) -> Bool {
+  rows.all_changes(was, (city, _, row) => row is none or after.cities.has(city))
+}
+
+// Whether a city was deleted that still has one of these rows.
+fn strands<V: Copy + Owned>(rows: store.Table<Text, V>, before: State, after: State) -> Bool {
+  not after.cities.all_changes(
+    before.cities,
+    (city, _, now) => now is not none or not rows.has(city),
+  )
+}
+
+fn guard_demand(before: State, after: State, edit tx: Tx) {
   demand_fits = after.demand.total_change(before.demand, it => it.searches.size) <= 0
     or after.demand.all().map(row => row.read(it => it.searches.size)).sum()
       <= max_addresses_in_demand
@@ -196,18 +206,6 @@ fn guard_guidance(before: State, after: State, edit tx: Tx) {
 }
 
 fn guard_featured(before: State, after: State, edit tx: Tx) {
-  has_city = after.featured.all_changes(
-    before.featured,
-    (city, _, now) => now is none or after.cities.has(city),
-  )
-    and after.cities.all_changes(
-      before.cities,
-      (city, _, now) => now is not none or not after.featured.has(city),
-    )
-
-  kept_has_city = tx.keeps_rule("only a city that exists has featured hotels", has_city)
-  proved require kept_has_city
-
   are_local = after.featured.all_changes(before.featured, (city, _, now) => {
     now is not some(list) or list.hotels.all(id => after.is_hotel_in(id, city))
   })

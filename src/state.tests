@@ -12,6 +12,14 @@ fn is_allowed(make_edit: fn(edit State), role: Int = access.editor_role) -> Bool
   var before = State {}
   add_hotels(edit before, "lisbon", 1)
   add_release(edit before, 1, "faro", in_faro())
+  is_allowed_from(before, make_edit, role)
+}
+
+fn is_allowed_from(
+  before: State,
+  make_edit: fn(edit State),
+  role: Int = access.editor_role,
+) -> Bool {
   var after = copy before, tx = saved_state.fake_tx("someone", Moment.epoch(), role)
   make_edit(edit after)
   saved_state.run_rules(before, after, edit tx)
@@ -86,6 +94,22 @@ test "demand and choices are always those of a known city" {
   choices = Choices { blocked: [Search { conditions: [] }] }
   expect is_allowed(state => add_demand(edit state, city, 1)) == (city == "lisbon")
   expect is_allowed(state => state.choices.put(city, choices)) == (city == "lisbon")
+}
+
+test "a deleted city leaves no demand, choices or featured list behind" {
+  var before = State {}
+  add_hotels(edit before, "porto", 0)
+  add_demand(edit before, "porto", 1)
+  before.choices.put("porto", Choices { blocked: [Search { conditions: [] }] })
+  before.featured.put("porto", Featured { hotels: [] })
+
+  left = each("nothing", "demand", "choices", "featured")
+  expect is_allowed_from(before, state => {
+    state.cities.remove("porto")
+    if left != "demand" { state.demand.remove("porto") }
+    if left != "choices" { state.choices.remove("porto") }
+    if left != "featured" { state.featured.remove("porto") }
+  }) == (left == "nothing")
 }
 
 test "a featured list is that of a known city, and is saved with only that city's hotels" {
