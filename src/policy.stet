@@ -14,16 +14,6 @@ pub data Policy is Json { entry: Thresholds, exit: Thresholds, max_pages: MaxPag
   where entry.min_hotels > exit.min_hotels and entry.max_overlap <= exit.max_overlap,
     "must ask for more hotels at entry than at exit, and allow no more overlap"
 
-// What a publisher sends, with the same rule for thresholds. `max_pages` is none if it's left out,
-// and `some(none)` if it's null.
-pub data PolicyBody is Json { entry: Thresholds, exit: Thresholds, max_pages: MaxPages?? }
-  where entry.min_hotels > exit.min_hotels and entry.max_overlap <= exit.max_overlap,
-    "must ask for more hotels at entry than at exit, and allow no more overlap"
-
-pub fn PolicyBody.applied_to(self, current: Policy) -> Policy {
-  Policy { entry: @entry, exit: @exit, max_pages: @max_pages else current.max_pages }
-}
-
 pub fn Policy.thresholds(self, is_live: Bool) -> Thresholds {
   if is_live { @exit } else { @entry }
 }

@@ -9,12 +9,14 @@ import ./changes { Changes }
 import ./names { Slug }
 import ./paging { Batch, Wanted }
 import ./plan { Plan, UnmetPin }
-import ./policy { Policy, PolicyBody }
+import ./policy { Policy }
 import ./state { database, Release, State }
 import ./verdicts { Verdict }
 
 pub fn add_routes(edit router: http.Router<Text>) {
   router.read("GET /policy", show_policy)
+
+  // allow(mass-assignment): a publisher may set all of the policy.
   router.write("PUT /policy", put_policy)
   router.read("GET /releases", list_releases)
 
@@ -28,9 +30,17 @@ pub fn add_routes(edit router: http.Router<Text>) {
 
 fn show_policy(_: Editor) -> Policy { database.state().policy }
 
-fn put_policy(publisher: Publisher, request: Request, body: PolicyBody) -> Response {
+// Leaving out `max_pages` keeps the budget, and a null removes it. A Policy has none for both, so
+// this looks at the body's JSON too.
+fn put_policy(
+  publisher: Publisher,
+  request: Request,
+  body: http.Later<json.Doc>,
+  sent: Policy,
+) -> Response {
+  sets_budget = body.read().root().get("max_pages") is not none
   database.write(request, publisher.caller, (state, _) => {
-    policy = body.applied_to(state.policy)
+    policy = if sets_budget { sent } else { Policy { ..sent, max_pages: state.policy.max_pages } }
     if not policy.has_gaps() {
       fail error.bad_request("must allow less overlap at entry than at exit, unless both are 100")
     }
