@@ -13,12 +13,13 @@ pub fn Choices.is_pinned(self, search: Search) -> Bool { @pinned.has(search) }
 
 // A block covers the narrower searches too, so that a near copy can't take the page's place.
 pub fn Choices.is_blocked(self, search: Search) -> Bool {
-  claim result == @rule_out(search)
+  claim result == @is_ruled_out(search)
 
   @blocked.any(it => search.is_within(it)) and not @is_pinned(search)
 }
 
-pub spec fn Choices.rule_out(self, search: Search) -> Bool {
+// What `is_blocked` has to return, for claims to use.
+pub spec fn Choices.is_ruled_out(self, search: Search) -> Bool {
   not @pinned.has(search) and any it in @blocked { it == search or search.is_within(it) }
 }
 

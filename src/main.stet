@@ -9,18 +9,18 @@ import server/http
 import server/saved_state
 import ./access
 import ./drafts
-import ./featuring
+import ./featured_routes
+import ./guidance_routes
 import ./listings
 import ./publishing
 import ./site
 import ./state { database }
-import ./steering
 
 fn add_routes(edit router: http.Router<Text>) {
   listings.add_routes(edit router)
   drafts.add_routes(edit router)
-  steering.add_routes(edit router)
-  featuring.add_routes(edit router)
+  guidance_routes.add_routes(edit router)
+  featured_routes.add_routes(edit router)
   publishing.add_routes(edit router)
   site.add_routes(edit router)
   router.health("/healthz", () => true)

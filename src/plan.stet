@@ -167,7 +167,7 @@ spec fn are_stored(filters: [Filter], state: State) -> Bool {
 pub fn drafted(state: State) -> List<Combination> {
   claim every it in result {
     every city_name: Text {
-      is_drafted(it.spelling(city_name), it.search, city_name, state)
+      is_drafted(it.title_spec(city_name), it.search, city_name, state)
     }
   }
 
@@ -210,7 +210,7 @@ pub fn for_city(state: State, combinations: [Combination], city: Str) -> CityPla
   claim has_right_hotels(result.next, state, city)
   claim every page in result.next.pages {
     state.cities.row(city) is some(known) and any it in combinations {
-      page.search == it.search and page.title == it.spelling(known.name)
+      page.search == it.search and page.title == it.title_spec(known.name)
     }
   }
 
@@ -259,7 +259,7 @@ fn candidates_in(city_name: Str, edit finder: Finder, combinations: [Combination
   claim identical(finder.hotels, old finder.hotels)
   claim result.size == combinations.size and every at, page in result {
     page.search == combinations[at].search
-      and page.title == combinations[at].spelling(city_name)
+      and page.title == combinations[at].title_spec(city_name)
       and page.hotels.is_found_by(page.search, finder.hotels)
   }
 

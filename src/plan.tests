@@ -3,12 +3,12 @@ import server/saved_state
 import ./access
 import ./changes { Outcome }
 import ./featured { Featured }
-import ./guidance { Demand }
+import ./guidance { Choices, Demand }
 import ./hotel { Hotel }
 import ./policy { Thresholds }
 import ./search { Condition }
 import ./state { City }
-import ./template { Choices, Template }
+import ./template { SlotFilters, Template }
 import ./verdicts
 
 fn add_city_of_eight(edit state: State, city: Str) {
@@ -209,7 +209,7 @@ fn edit_filter_or_city(edit state: State, edit rng: random.Rng) {
 }
 
 fn edit_templates(edit state: State, edit rng: random.Rng) {
-  (moods, classes): (Choices, Choices) = (mood_ids.map(it => it), class_ids.map(it => it))
+  (moods, classes): (SlotFilters, SlotFilters) = (mood_ids.map(it => it), class_ids.map(it => it))
   templates = [
     ("all", Template { pattern: `{city} hotels` }),
     (
@@ -259,7 +259,7 @@ fn edit_guidance(edit state: State, edit rng: random.Rng) {
     1 | 2 => state.demand.put(city, Demand { searches: Map.of(searches, it => (it, rng.below(3))) })
     else => {
       blocks = min(rng.below(3), searches.size)
-      state.choices.put(city, guidance.Choices {
+      state.choices.put(city, Choices {
         pinned: Set.of(searches[blocks..]),
         blocked: searches[..blocks],
       })

@@ -30,7 +30,7 @@ pub spec fn are_distinct(pages: [Page], percent: Int) -> Bool {
 }
 
 pub spec fn are_unblocked(pages: [Page], choices: Choices) -> Bool {
-  every page in pages { not choices.rule_out(page.search) }
+  every page in pages { not choices.is_ruled_out(page.search) }
 }
 
 // A page that's live now meets the exit threshold for size, and any other both entry thresholds.
@@ -74,7 +74,7 @@ spec fn keeps_incumbents(
   every page in candidates {
     if live.has(page.search) and page.hotels.size >= policy.exit.min_hotels {
       pages.has(page)
-        or choices.rule_out(page.search)
+        or choices.is_ruled_out(page.search)
         or (any rival in pages {
           may_displace(rival.search, page.search, live, choices)
             and rival.hotels.overlaps_over(page.hotels, policy.exit.max_overlap)
@@ -102,7 +102,7 @@ spec fn may_displace(
 // No candidate that's left out could be added.
 spec fn misses_none(pages: [Page], candidates: [Page], choices: Choices, policy: Policy) -> Bool {
   is_full(pages, policy) or every page in candidates {
-    pages.has(page) or choices.rule_out(page.search) or not qualifies(page, pages, policy.entry)
+    pages.has(page) or choices.is_ruled_out(page.search) or not qualifies(page, pages, policy.entry)
   }
 }
 
@@ -131,7 +131,7 @@ pub spec fn is_settled(
   policy: Policy,
 ) -> Bool {
   chosen.has(page)
-    or guidance.choices.rule_out(page.search)
+    or guidance.choices.is_ruled_out(page.search)
     or is_unfit(page, chosen, live, guidance, policy)
     or (is_full(chosen, policy)
       and every rival in chosen { not outranks(page, rival, live, guidance) })

@@ -17,7 +17,7 @@ fn World.new(edit rng: random.Rng) -> World {
   var state = State {}
   for city in ["faro", "porto"] { state.cities.put(city, City { name: city }) }
   state.filters.put("pool", Filter { wording: "pools", condition: :feature("pool") })
-  slots = Map<Text, template.Choices>.of_pairs([("a", ["pool"])])
+  slots = Map<Text, template.SlotFilters>.of_pairs([("a", ["pool"])])
   state.templates.put("with", Template { pattern: `{a} in {city}`, slots })
   state.policy = Policy {
     entry: Thresholds { min_hotels: 2, max_overlap: 100 },

@@ -63,7 +63,7 @@ fn add_filters(edit state: State, count: Int) {
 
 // Adds templates that each allow 100 combinations of the filter f0.
 fn add_templates(edit state: State, count: Int) {
-  slots = Map<Text, template.Choices>.of_pairs([("a", List.filled(100, "f0"))])
+  slots = Map<Text, template.SlotFilters>.of_pairs([("a", List.filled(100, "f0"))])
   for n in 0..count {
     state.templates.put("t{n}", Template { pattern: `{a} {city}`, slots })
   }

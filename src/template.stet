@@ -24,10 +24,10 @@ pub type Pattern = Text
   where is_pattern(it),
     "must be at most 100 bytes of neutral words, one \{city} and up to 4 other slots"
 
-pub type Choices = List<Slug> where 1 <= it.size <= 200, "must list 1 to 200 filters"
+// The ids of the filters that may fill one slot.
+pub type SlotFilters = List<Slug> where 1 <= it.size <= 200, "must list 1 to 200 filters"
 
-// `slots` has the ids of the filters that may fill each slot.
-pub data Template is Json { pattern: Pattern, slots: Map<Text, Choices> = Map() }
+pub data Template is Json { pattern: Pattern, slots: Map<Text, SlotFilters> = Map() }
   where fills_pattern(slots, pattern), "must list filters for just the slots in its pattern"
 
 // One way to fill a template, which can be tried in any city.
@@ -55,7 +55,7 @@ fn is_pattern(text: Str) -> Bool {
     })
 }
 
-fn fills_pattern(slots: Map<Text, Choices>, pattern: Str) -> Bool {
+fn fills_pattern(slots: Map<Text, SlotFilters>, pattern: Str) -> Bool {
   names = filter_slots(pattern)
   slots.size == names.size and names.all(name => slots.has(name))
 }
@@ -67,7 +67,7 @@ pub fn Template.filter_ids(self) -> List<Text> {
 // This includes any that `combinations` goes on to leave out.
 pub fn Template.combination_count(self) -> Int {
   var count = 1
-  for _, choices in @slots { count *= choices.size }
+  for _, ids in @slots { count *= ids.size }
   count
 }
 
@@ -78,7 +78,7 @@ pub fn combinations(templates: [Template], filters: Map<Text, Filter>) -> List<C
     any template in templates {
       any chosen: List<Filter> {
         title.are_permitted(chosen, filters) and every city: Text {
-          title.names(it.spelling(city), it.search, city, template.pattern, chosen)
+          title.names(it.title_spec(city), it.search, city, template.pattern, chosen)
         }
       }
     }
@@ -110,8 +110,8 @@ fn Template.fillings(self, filters: Map<Text, Filter>) -> List<List<Filter>> {
 
     name = slot_name(word) else continue
     if name == "city" { continue }
-    choices = @slots[name].map(id => filters.get(id) else panic("a template's filters exist"))
-    fillings = fillings.flat_map(earlier => choices.map(filter => earlier + [filter]))
+    options = @slots[name].map(id => filters.get(id) else panic("a template's filters exist"))
+    fillings = fillings.flat_map(earlier => options.map(filter => earlier + [filter]))
   }
 
   fillings
@@ -124,7 +124,7 @@ fn fill(pattern: Str, chosen: [Filter], take search: Search) -> Combination {
   proved require chosen.size == title.slot_count(pattern.parts(' '))
   claim result.search == old search
   claim every city: Text {
-    title.spells(result.spelling(city), pattern.parts(' '), chosen, city)
+    title.spells(result.title_spec(city), pattern.parts(' '), chosen, city)
   }
 
   spec words = pattern.parts(' ')
@@ -162,12 +162,13 @@ fn fill(pattern: Str, chosen: [Filter], take search: Search) -> Combination {
   Combination { search, before_city, after_city: text }
 }
 
-pub spec fn Combination.spelling(self, city_name: Str) -> [u8] {
+// What `title` has to return, for claims to use.
+pub spec fn Combination.title_spec(self, city_name: Str) -> [u8] {
   title.with_capital(@before_city + city_name + @after_city)
 }
 
 pub fn Combination.title(self, city_name: Str) -> Text {
-  claim result == @spelling(city_name)
+  claim result == @title_spec(city_name)
 
   capitalized("{@before_city}{city_name}{@after_city}")
 }

@@ -34,7 +34,7 @@ test "a title gets the same capital from a city as from a wording, and no other"
   )
 
   filters = Map<Text, Filter>.of_pairs([("f", Filter { wording: name, condition: :feature("f") })])
-  slots = Map<Text, Choices>.of_pairs([("a", ["f"])])
+  slots = Map<Text, SlotFilters>.of_pairs([("a", ["f"])])
   pattern: Pattern = each(`{city}, {a}`, `{a}, {city}`)
   expect combinations([Template { pattern, slots }], filters).map(it => it.title(name))
     == ["{capital}, {name}"]

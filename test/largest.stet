@@ -39,10 +39,10 @@ fn add_drafts(api: web.Client) {
   )
 }
 
-fn put_template(api: web.Client, choices_in_last_slot: Int) {
+fn put_template(api: web.Client, filters_in_last_slot: Int) {
   var slots = Map<Text, List<Text>>(), first = 0
   for at, name in ["a", "b", "c", "d"] {
-    size = if name == "d" { choices_in_last_slot } else { slot_sizes[at] }
+    size = if name == "d" { filters_in_last_slot } else { slot_sizes[at] }
     slots[name] = List.filled_by(size, n => long_id("f", first + n))
     first += size
   }
@@ -66,7 +66,7 @@ fn put_broader_template(api: web.Client) {
   )
 }
 
-// The first 495 are those of pages that the template gives with one choice in its last slot.
+// The first 495 are those of pages that the template gives with one filter in its last slot.
 fn numbered_address(city: Str, number: Int) -> Text {
   features = [number % 11, 11 + number / 11 % 9, 20 + number / 99 % 5, 25 + 100 * (number / 495)]
   "/pages/{city}/" + features.map(it => long_id("f", it)).join("/")
