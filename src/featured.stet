@@ -22,18 +22,30 @@ spec fn Featured.rank(self, id: Str) -> Int {
 }
 
 // The hotels that a page has yet to list: those with greater ids than `after`, apart from the
-// featured ones that it has `passed`.
-pub type Remaining { passed: List<Slug>, after: Text }
+// featured ones that it has `passed`. The other featured ones are `coming`.
+pub type Remaining { passed: List<Slug>, coming: List<Slug>, after: Text }
 
-pub fn Remaining.has(self, id: Str) -> Bool { id > @after and not @passed.any(it => it == id) }
+// This is inline because a page may ask it of 10,000 hotels.
+pub inline fn Remaining.has(self, id: Str) -> Bool {
+  id > @after and not @passed.any(it => it == id)
+}
+
+pub fn Remaining.features(self, id: Str) -> Bool { @coming.any(it => it == id) }
 
 // The cursor is the last id that was sent, or "" at the start.
 pub fn Featured.after(self, cursor: Str) -> Remaining {
   claim every id: Text { result.has(id) == @puts_before(cursor, id) }
+  claim every id: Text {
+    if result.has(id) { result.features(id) == @has(id) }
+  }
 
-  if cursor == "" { return Remaining { passed: [], after: "" } }
+  if cursor == "" { return Remaining { passed: [], coming: @hotels, after: "" } }
   match @hotels.find_where(it => it == cursor) {
-    some(at) => Remaining { passed: copy @hotels[..at + 1], after: "" }
-    none => Remaining { passed: @hotels, after: cursor }
+    some(at) => Remaining {
+      passed: copy @hotels[..at + 1],
+      coming: copy @hotels[at + 1..],
+      after: "",
+    }
+    none => Remaining { passed: @hotels, coming: [], after: cursor }
   }
 }

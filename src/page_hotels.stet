@@ -46,7 +46,7 @@ pub fn hotels_on(
     hotel = state.hotels.get(id) else continue
     if hotel.city != city or not page.search.matches(hotel) { continue }
     if items.size == wanted.limit { return Batch { next: items[items.size - 1].id, items } }
-    items.push(PageHotel { id, hotel: Flat(hotel), is_featured: featured.has(id) })
+    items.push(PageHotel { id, hotel: Flat(hotel), is_featured: remaining.features(id) })
   }
 
   Batch { items, next: none }
